@@ -1,0 +1,98 @@
+// Why the quota method in sharing.stet is fair. Nothing here is compiled into the page.
+import ./sharing { Need }
+
+// How many portions it takes to bring a site up to its exact share of `total`, rounded down.
+pub spec fn lack(need: Need, total: Int, everyone: Int) -> Int {
+  max(0, total * need.headcount / everyone - need.has)
+}
+
+pub spec fn owed(needs: [Need], total: Int, everyone: Int) -> Int {
+  needs.sum(need => lack(need, total, everyone))
+}
+
+spec fn is_under(need: Need, total: Int, everyone: Int) -> Bool {
+  need.has * everyone < total * need.headcount
+}
+
+pub spec fn is_worse_off(a: Need, b: Need) -> Bool {
+  (a.has + 1) * b.headcount < (b.has + 1) * a.headcount
+}
+
+pub spec fn is_next(needs: [Need], chosen: Need, total: Int, everyone: Int) -> Bool {
+  is_under(chosen, total, everyone) and every other in needs {
+    not (is_under(other, total, everyone) and is_worse_off(other, chosen))
+  }
+}
+
+pub spec fn is_not_ahead(fed: Need, other: Need) -> Bool {
+  other.headcount == 0 or (fed.has - 1) * other.headcount < (other.has + 1) * fed.headcount
+}
+
+pub proof fn needier_is_transitive(a: Need, b: Need, c: Need) {
+  claim if is_worse_off(a, b) and is_worse_off(b, c) { is_worse_off(a, c) }
+}
+
+// What's true of the site that's dealt the next portion, when `count` out of `total` have gone.
+pub proof fn dealing_is_fair(needs: [Need], chosen: Need, count: Int, total: Int, everyone: Int) {
+  require everyone == needs.sum(need => need.headcount) and 0 <= count < total <= everyone
+  require is_next(needs, chosen, count + 1, everyone)
+  claim chosen.has * everyone < total * chosen.headcount and chosen.has < chosen.headcount
+  claim every other in needs {
+    other.headcount == 0 or chosen.has * other.headcount < (other.has + 1) * chosen.headcount
+  } by {
+    is_not_passed_over(chosen, other, count + 1, everyone)
+  }
+
+  // Either this portion is owed to the site, or there's one to spare.
+  claim lack(chosen, total, everyone) > 0 or owed(needs, total, everyone) < total - count
+
+  if lack(chosen, total, everyone) == 0 {
+    prove every other in needs {
+      lack(other, total, everyone) == 0 or other.has * everyone >= (count + 1) * other.headcount
+    } by {
+      lacking_is_needier(other, chosen, total, everyone)
+    }
+
+    later_portions_cover(needs, count + 1, total, everyone)
+  }
+}
+
+proof fn is_not_passed_over(chosen: Need, other: Need, total: Int, everyone: Int) {
+  require everyone > 0 and is_under(chosen, total, everyone)
+  require not (is_under(other, total, everyone) and is_worse_off(other, chosen))
+  claim other.headcount == 0 or chosen.has * other.headcount < (other.has + 1) * chosen.headcount
+}
+
+proof fn lacking_is_needier(a: Need, b: Need, total: Int, everyone: Int) {
+  require everyone > 0 and total > 0
+  claim if lack(a, total, everyone) > 0 and lack(b, total, everyone) == 0 { is_worse_off(a, b) }
+
+  if lack(a, total, everyone) > 0 and lack(b, total, everyone) == 0 {
+    prove (a.has + 1) * everyone <= total * a.headcount
+    prove total * b.headcount < (b.has + 1) * everyone
+    prove a.headcount > 0
+    prove (a.has + 1) * everyone * b.headcount <= total * a.headcount * b.headcount
+    prove total * b.headcount * a.headcount < (b.has + 1) * everyone * a.headcount
+  }
+}
+
+// Sites that have their share of the first `dealt` portions are owed at most their share of the
+// rest.
+pub proof fn later_portions_cover(needs: [Need], dealt: Int, total: Int, everyone: Int) {
+  require everyone > 0 and 0 <= dealt <= total
+  require every need in needs {
+    lack(need, total, everyone) == 0 or need.has * everyone >= dealt * need.headcount
+  }
+
+  claim owed(needs, total, everyone) * everyone
+    <= (total - dealt) * needs.sum(need => need.headcount)
+
+  if needs.size > 0 {
+    later_portions_cover(needs[1..], dealt, total, everyone)
+    prove owed(needs, total, everyone)
+      == lack(needs[0], total, everyone) + owed(needs[1..], total, everyone)
+    prove needs.sum(need => need.headcount)
+      == needs[0].headcount + needs[1..].sum(need => need.headcount)
+    prove lack(needs[0], total, everyone) * everyone <= (total - dealt) * needs[0].headcount
+  }
+}
