@@ -1,0 +1,77 @@
+// The water, gas and ingredients that are on hand, and how much can be cooked from them.
+import ./recipes { Recipe, Supply, oil_per_portion }
+
+type Amount = Int where it >= 0
+
+// There's an amount for each Supply, in the order of its table.
+pub type Stock { amounts: [Amount; 9] }
+
+pub fn Stock.new() -> Stock { Stock { amounts: [0; 9] } }
+
+pub fn Stock.of(self, supply: Supply) -> Int { @amounts[Int(supply)] }
+
+pub fn Stock.add(edit self, supply: Supply, amount: Size) { @amounts[Int(supply)] += amount }
+
+// Takes away as much of the amount as there is, and returns how much that was.
+pub fn Stock.lose(edit self, supply: Supply, amount: Size) -> Int {
+  lost = min(amount, @of(supply))
+  @amounts[Int(supply)] -= lost
+  lost
+}
+
+// Returns the first supply that there's too little of for a batch.
+pub fn Stock.short_of(self, recipe: Recipe, portions: Size) -> Supply? {
+  claim (result is none) == every supply: Supply { recipe.takes(supply) * portions <= @of(supply) }
+
+  if recipe.grams * portions > @of(recipe.staple) { return recipe.staple }
+  if recipe.water * portions > @of(:water) { return :water }
+  if recipe.gas * portions > @of(:gas) { return :gas }
+  if oil_per_portion * portions > @of(:oil) { return :oil }
+  none
+}
+
+// The largest batch of a recipe that there's enough for.
+pub fn Stock.most_of(self, recipe: Recipe) -> Size {
+  claim every supply: Supply { recipe.takes(supply) * result <= @of(supply) }
+
+  by_staple = @of(recipe.staple) / recipe.grams
+  by_oil = @of(:oil) / oil_per_portion
+  min(min(by_staple, by_oil), min(@of(:water) / recipe.water, @of(:gas) / recipe.gas))
+}
+
+// What's left once a batch's supplies have been taken out.
+pub fn Stock.after(self, recipe: Recipe, portions: Size) -> Stock {
+  proved require every supply: Supply { recipe.takes(supply) * portions <= @of(supply) }
+  claim every supply: Supply {
+    result.of(supply) == @of(supply) - recipe.takes(supply) * portions
+  }
+
+  var left = self
+  left.amounts[Int(recipe.staple)] -= recipe.grams * portions
+  left.amounts[Int(Supply.water)] -= recipe.water * portions
+  left.amounts[Int(Supply.gas)] -= recipe.gas * portions
+  left.amounts[Int(Supply.oil)] -= oil_per_portion * portions
+  left
+}
+
+// The most portions that any mix of recipes can make. A recipe that takes less water than another
+// never takes more gas, so it's best to make all we can of the thriftiest, and then of the next.
+pub fn Stock.most_portions(self, can_soak: Bool) -> Int {
+  var left = self, total = 0
+  for recipe in Recipe.all {
+    if recipe.soak > 0 and not can_soak { continue }
+    portions = left.most_of(recipe)
+    left = left.after(recipe, portions)
+    total += portions
+  }
+
+  total
+}
+
+claim every a: Recipe {
+  every b: Recipe {
+    if Int(a) < Int(b) {
+      a.water <= b.water and a.gas <= b.gas and a.staple != b.staple
+    }
+  }
+}
