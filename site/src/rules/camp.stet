@@ -1,0 +1,95 @@
+// A tent site: its people, and the food that's there or on the way.
+import ./clock { Minute }
+import ./food { Food, Holding }
+
+// `travel` is the drive from the kitchen in minutes, when the road is clear.
+pub table Site | label: Str  | travel: Size {
+  stadium      | "Stadyum"   | 10
+  school       | "Okul"      | 15
+  market       | "Pazar"     | 20
+  grove        | "Zeytinlik" | 25
+  village      | "Tepeköy"   | 35
+}
+
+// Food that has been sent to a site.
+pub data Load { food: Food, sent_at: Minute, arrives_at: Minute }
+
+// `fed` counts the people here who have eaten at the current sitting.
+pub data Camp { site: Site, headcount: Size, travel: Size, fed: Size = 0, loads: List<Load> = [] }
+
+pub fn Camp.new(site: Site, headcount: Size) -> Camp {
+  Camp { site, headcount, travel: site.travel }
+}
+
+pub fn Camp.waiting(self) -> Size { max(@headcount - @fed, 0) }
+
+pub fn Camp.unserved(self) -> Int { @loads.sum(load => load.food.portions) }
+
+pub fn Camp.on_site(self, now: Minute) -> Int {
+  @loads.sum(load => if load.arrives_at <= now { load.food.portions } else { 0 })
+}
+
+// Serves those who are waiting, oldest food first, and returns how many ate.
+pub fn Camp.serve(edit self, now: Minute, holding: Holding) -> Int {
+  // Everyone who can be fed is, and each of them takes one portion.
+  claim result == min(old @waiting(), (old @loads).sum(load => servable(load, now, holding)))
+  claim @fed == old @fed + result
+  claim @loads.sum(load => load.food.portions)
+    == (old @loads).sum(load => load.food.portions) - result
+
+  // Nothing is taken from food that's past its time, or still on the road.
+  claim @loads.size == (old @loads).size
+  claim every i, load in old @loads {
+    @loads[i].food.ready_at == load.food.ready_at
+      and (servable(load, now, holding) > 0 or @loads[i] == load)
+  }
+
+  var served = 0
+  for i in 0..@loads.size {
+    if @loads[i].arrives_at > now or not @loads[i].food.is_good(now, holding) { continue }
+    portions = min(@loads[i].food.portions, @waiting())
+    @loads[i].food.portions -= portions
+    @fed += portions
+    served += portions
+  }
+
+  served
+}
+
+spec fn servable(load: Load, now: Int, holding: Int) -> Int {
+  if load.arrives_at <= now and now - load.food.ready_at <= holding {
+    load.food.portions
+  } else {
+    0
+  }
+}
+
+// Loads are kept oldest first, which is the order they're served in.
+pub fn Camp.receive(edit self, take load: Load) {
+  place = @loads.find_where(other => other.food.ready_at > load.food.ready_at) else @loads.size
+  @loads.insert(place, load)
+}
+
+// Throws out the food that's past its time, and returns how many portions that was.
+pub fn Camp.clear_out(edit self, now: Minute, holding: Holding) -> Int {
+  claim every load in @loads { now - load.food.ready_at <= holding }
+
+  before = @unserved()
+  @loads.retain(load => load.food.portions > 0 and load.food.is_good(now, holding))
+  before - @unserved()
+}
+
+// People who haven't eaten are counted as the first to leave.
+pub fn Camp.change_headcount(edit self, change: Int) {
+  @headcount = max(@headcount + change, 0)
+  @fed = min(@fed, @headcount)
+}
+
+// A road that gets slower also holds up the vans that are on it.
+pub fn Camp.change_road(edit self, travel: Size, now: Minute) {
+  delay = max(travel - @travel, 0)
+  @travel = travel
+  for edit load in @loads {
+    if load.arrives_at > now { load.arrives_at += delay }
+  }
+}
