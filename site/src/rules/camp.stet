@@ -1,6 +1,7 @@
 // A tent site: its people, and the food that's there or on the way.
-import ./clock { Minute }
+import ./clock { Minute, Sitting }
 import ./food { Food, Holding }
+import ./sharing { Need }
 
 // `travel` is the drive from the kitchen in minutes, when the road is clear.
 pub table Site | label: Str  | travel: Size {
@@ -13,6 +14,12 @@ pub table Site | label: Str  | travel: Size {
 
 // Food that has been sent to a site.
 pub data Load { food: Food, sent_at: Minute, arrives_at: Minute }
+
+// Whether it will be there, and still good, at some time while the sitting is open.
+pub fn Load.is_in_time(self, sitting: Sitting, holding: Holding) -> Bool {
+  served_at = max(@arrives_at, sitting.opens)
+  served_at < sitting.closes and @food.is_good(served_at, holding)
+}
 
 // `fed` counts the people here who have eaten at the current sitting.
 pub data Camp { site: Site, headcount: Size, travel: Size, fed: Size = 0, loads: List<Load> = [] }
@@ -27,6 +34,18 @@ pub fn Camp.unserved(self) -> Int { @loads.sum(load => load.food.portions) }
 
 pub fn Camp.on_site(self, now: Minute) -> Int {
   @loads.sum(load => if load.arrives_at <= now { load.food.portions } else { 0 })
+}
+
+// How many people here have eaten at the current sitting, or have a portion coming.
+pub fn Camp.need(self, sitting: Sitting, holding: Holding) -> Need {
+  coming =
+    @loads.sum(load => if load.is_in_time(sitting, holding) { load.food.portions } else { 0 })
+  Need { headcount: @headcount, has: min(@fed + coming, @headcount) }
+}
+
+// The load that would leave for here at `time`.
+pub fn Camp.load_of(self, food: Food, time: Minute) -> Load {
+  Load { food, sent_at: time, arrives_at: time + @travel }
 }
 
 // Serves those who are waiting, oldest food first, and returns how many ate.

@@ -1,0 +1,177 @@
+// The kitchen and its tent sites at one moment, and all that the coordinator can do to them.
+import ./camp { Camp, Site }
+import ./cauldron { BatchSize, Cauldron, CauldronId, cauldron_count }
+import ./clock { Minute, Sitting, current_sitting, tick }
+import ./food { Food, Holding }
+import ./recipes { Recipe, Supply }
+import ./sharing { Need, share }
+import ./stock { Stock }
+
+pub type Refusal = in_use | short_of(Supply) | not_soaked | not_ready | nobody_to_feed
+
+// How one site did at a sitting that has closed.
+pub data Tally { sitting: Sitting, site: Site, fed: Size, missed: Size }
+
+// `started`, `served` and `wasted` count portions since the day began.
+pub type Kitchen {
+  pub readonly now: Minute,
+  pub readonly holding: Holding,
+  pub readonly stock: Stock,
+  pub readonly cauldrons: [Cauldron; cauldron_count] = [Cauldron.empty; cauldron_count],
+  pub readonly camps: List<Camp>,
+  pub readonly started: Int = 0,
+  pub readonly served: Int = 0,
+  pub readonly wasted: Int = 0,
+  pub readonly tallies: List<Tally> = [],
+}
+  // Food that's past its holding time is never in a cauldron, on the road or at a site.
+  claim every cauldron in @cauldrons {
+    if cauldron is :filled(food) { @now - food.ready_at <= @holding }
+  }
+  claim every camp in @camps {
+    every load in camp.loads { @now - load.food.ready_at <= @holding }
+  }
+
+// There's a headcount for each Site, in the order of its table.
+pub fn Kitchen.new(now: Minute, holding: Holding, stock: Stock, headcounts: [Size; 5]) -> Kitchen {
+  Kitchen { now, holding, stock, camps: Site.all.map(site => Camp(site, headcounts[Int(site)])) }
+}
+
+// Puts a batch on the burner, or in to soak. Beans have their gas and cooking water set aside now
+// too, so that they can't be left soaked with nothing to cook them.
+pub fn Kitchen.start(edit self, id: CauldronId, recipe: Recipe, portions: BatchSize) {
+  spec is_on_hand = every supply: Supply {
+    recipe.takes(supply) * portions <= old @stock.of(supply)
+  }
+
+  claim succeeds == (is_on_hand and old @cauldrons[id] == :empty)
+  claim if fails { identical(self, old self) }
+  claim if succeeds {
+    every supply: Supply {
+      @stock.of(supply) == old @stock.of(supply) - recipe.takes(supply) * portions
+    }
+  }
+
+  if @cauldrons[id] != :empty { fail Refusal.in_use }
+  if @stock.short_of(recipe, portions) is some(supply) { fail Refusal.short_of(supply) }
+  @stock = @stock.after(recipe, portions)
+  @started += portions
+  @cauldrons[id] = if recipe.soak > 0 {
+    :soaking(portions, @now + recipe.soak)
+  } else {
+    :filled(Food { recipe, portions, ready_at: @now + recipe.cook })
+  }
+}
+
+// Lights the burner under beans that have had their soak.
+pub fn Kitchen.light(edit self, id: CauldronId) {
+  claim succeeds == (old @cauldrons[id] is :soaking(_, until) and until <= @now)
+
+  :soaking(portions, soaked_at) = @cauldrons[id] else fail Refusal.not_soaked
+  if @now < soaked_at { fail Refusal.not_soaked }
+  @cauldrons[id] = :filled(Food { recipe: :beans, portions, ready_at: @now + Recipe.beans.cook })
+}
+
+// What each site needs of this food if it leaves now. One that it can't reach in time needs none.
+pub fn Kitchen.needs_for(self, food: Food) -> List<Need> {
+  @camps.map(camp => {
+    if current_sitting(@now) is some(sitting)
+        and camp.load_of(food, @now).is_in_time(sitting, @holding) {
+      camp.need(sitting, @holding)
+    } else {
+      Need { headcount: 0, has: 0 }
+    }
+  })
+}
+
+// How many portions each site would get if this food left now.
+pub fn Kitchen.shares_of(self, food: Food) -> List<Size> {
+  claim result.size == @camps.size and result.sum() <= food.portions
+
+  // No site gets food that would be past its time when the van got there.
+  claim every i, camp in @camps {
+    result[i] == 0 or @now + camp.travel - food.ready_at <= @holding
+  }
+
+  share(food.portions, @needs_for(food))
+}
+
+// Sends each site its share of a cauldron. Whatever nobody needs stays in it.
+pub fn Kitchen.send(edit self, id: CauldronId) {
+  claim if fails { identical(self, old self) }
+  claim if succeeds {
+    old @cauldrons[id] is :filled(food) and 0 <= @now - food.ready_at <= @holding
+  }
+
+  food = @cauldrons[id].ready_food(@now) else fail Refusal.not_ready
+  shares = @shares_of(food)
+  left = food.portions - shares.sum()
+  if left == food.portions { fail Refusal.nobody_to_feed }
+
+  for i, portions in shares {
+    if portions > 0 {
+      @camps[i].receive(@camps[i].load_of(Food { ..food, portions }, @now))
+    }
+  }
+
+  @cauldrons[id] = if left == 0 { :empty } else { :filled(Food { ..food, portions: left }) }
+}
+
+// Frees a cauldron by throwing out the cooked food that's in it.
+pub fn Kitchen.throw_out(edit self, id: CauldronId) {
+  food = @cauldrons[id].ready_food(@now) else fail Refusal.not_ready
+  @wasted += food.portions
+  @cauldrons[id] = :empty
+}
+
+// A shorter holding time applies at once to the food that's already cooked.
+pub fn Kitchen.set_holding(edit self, holding: Holding) { @set_time_and_holding(@now, holding) }
+
+// Moves the clock on by one step.
+pub fn Kitchen.advance(edit self) {
+  sitting = current_sitting(@now)
+  @set_time_and_holding(@now + tick, @holding)
+  if sitting is some(current) {
+    if current.is_open(@now) { @serve() } else if @now >= current.closes { @close(current) }
+  }
+}
+
+// Nothing else changes the time or the holding time, so spoiled food is thrown out only here.
+fn Kitchen.set_time_and_holding(edit self, now: Minute, holding: Holding) {
+  for edit cauldron in @cauldrons {
+    if cauldron.is_spoiled(now, holding) {
+      @wasted += cauldron.portions()
+      cauldron = :empty
+    }
+  }
+
+  for edit camp in @camps { @wasted += camp.clear_out(now, holding) }
+  @now = now
+  @holding = holding
+}
+
+fn Kitchen.serve(edit self) {
+  for edit camp in @camps { @served += camp.serve(@now, @holding) }
+}
+
+fn Kitchen.close(edit self, sitting: Sitting) {
+  for edit camp in @camps {
+    @tallies.push(Tally { sitting, site: camp.site, fed: camp.fed, missed: camp.waiting() })
+    camp.fed = 0
+  }
+}
+
+// The rest are things that happen to the kitchen.
+
+pub fn Kitchen.deliver(edit self, supply: Supply, amount: Size) { @stock.add(supply, amount) }
+
+// Returns how much was really lost, which is no more than there was.
+pub fn Kitchen.lose(edit self, supply: Supply, amount: Size) -> Int { @stock.lose(supply, amount) }
+
+pub fn Kitchen.change_headcount(edit self, site: Site, change: Int) {
+  @camps[Int(site)].change_headcount(change)
+}
+
+pub fn Kitchen.change_road(edit self, site: Site, travel: Size) {
+  @camps[Int(site)].change_road(travel, @now)
+}

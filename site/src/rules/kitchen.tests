@@ -1,0 +1,106 @@
+import ./clock { at }
+
+// There are 500 people, and `amount` of every supply.
+fn kitchen_with(amount: Size, holding: Holding) -> Kitchen {
+  var stock = Stock()
+  for supply in Supply.all { stock.add(supply, amount) }
+  Kitchen(at(6, 0), holding, stock, [200, 100, 100, 50, 50])
+}
+
+fn wait_until(edit kitchen: Kitchen, time: Minute) {
+  while kitchen.now < time { kitchen.advance() }
+}
+
+test "a short batch is cooked, shared by headcount, and served when the sitting opens" {
+  var kitchen = kitchen_with(1_000_000, 120)
+  kitchen.start(0, :lentil, 250)
+  expect kitchen.stock.of(:water) == 875_000
+  expect kitchen.start(0, :rice, 1) fails Refusal.in_use
+  wait_until(edit kitchen, at(6, 45))
+  expect kitchen.send(0) fails Refusal.not_ready
+  kitchen.advance()
+  kitchen.send(0)
+  expect kitchen.camps.map(camp => camp.unserved()) == [100, 50, 50, 25, 25]
+  wait_until(edit kitchen, at(7, 25))
+  expect kitchen.served == 0
+  kitchen.advance()
+  expect kitchen.served == 250
+  wait_until(edit kitchen, at(9, 0))
+  expect kitchen.tallies.map(tally => tally.missed) == [100, 50, 50, 25, 25]
+}
+
+test "food goes only to the sites that it would reach within its time" {
+  var kitchen = kitchen_with(1_000_000, 60)
+  kitchen.start(0, :lentil, 200)
+  wait_until(edit kitchen, at(7, 30))
+  kitchen.send(0)
+  expect kitchen.camps.map(camp => camp.unserved()) == [100, 50, 50, 0, 0]
+}
+
+test "food that wouldn't last until the sitting isn't sent, and is thrown out" {
+  var kitchen = kitchen_with(1_000_000, 60)
+  kitchen.start(0, :canned_beans, 200)
+  wait_until(edit kitchen, at(6, 25))
+  expect kitchen.send(0) fails Refusal.nobody_to_feed
+  wait_until(edit kitchen, at(7, 30))
+  expect kitchen.wasted == 200 and kitchen.cauldrons[0] == :empty
+}
+
+test "food that spoils in a van that's held up is never served" {
+  var kitchen = kitchen_with(1_000_000, 60)
+  kitchen.start(0, :lentil, 250)
+  wait_until(edit kitchen, at(6, 50))
+  kitchen.send(0)
+  kitchen.change_road(:village, 65)
+  wait_until(edit kitchen, at(9, 0))
+  expect kitchen.served == 225 and kitchen.wasted == 25
+}
+
+test "beans can't be lit until they've soaked for eight hours" {
+  var kitchen = kitchen_with(1_000_000, 120)
+  kitchen.start(0, :beans, 100)
+  wait_until(edit kitchen, at(13, 55))
+  expect kitchen.light(0) fails Refusal.not_soaked
+  kitchen.advance()
+  kitchen.light(0)
+  expect kitchen.cauldrons[0]
+    == :filled(Food { recipe: :beans, portions: 100, ready_at: at(15, 30) })
+}
+
+type Ticks = Int where 1 <= it <= 16
+
+type Step =
+  | start(CauldronId, Recipe, BatchSize)
+  | light(CauldronId)
+  | send_all
+  | throw_out(CauldronId)
+  | hold(Holding)
+  | people(Site, i8)
+  | road(Site, u8)
+
+fn try_step(edit kitchen: Kitchen, step: Step) {
+  match step {
+    :start(id, recipe, portions) => kitchen.start(id, recipe, portions)
+    :light(id) => kitchen.light(id)
+    :send_all => for id in 0..cauldron_count {
+      kitchen.send(id) catch _ {}
+    }
+    :throw_out(id) => kitchen.throw_out(id)
+    :hold(holding) => kitchen.set_holding(holding)
+    :people(site, change) => kitchen.change_headcount(site, change)
+    :road(site, travel) => kitchen.change_road(site, travel)
+  }
+}
+
+test "every portion is in a cauldron, out for serving, served or thrown out" (
+  steps: List<(Step, Ticks)>,
+) {
+  var kitchen = kitchen_with(400_000, 90)
+  kitchen.start(0, :tarhana, 300)
+  for (step, ticks) in steps {
+    try_step(edit kitchen, step) catch _ {}
+    for _ in 0..ticks { kitchen.advance() }
+    held = kitchen.cauldrons.sum(it => it.portions()) + kitchen.camps.sum(it => it.unserved())
+    expect kitchen.started == held + kitchen.served + kitchen.wasted
+  }
+}
