@@ -1,18 +1,8 @@
 import ./clock { at }
-
-// There are 500 people, and `amount` of every supply.
-fn kitchen_with(amount: Size, holding: Holding) -> Kitchen {
-  var stock = Stock()
-  for supply in Supply.all { stock.add(supply, amount) }
-  Kitchen(at(6, 0), holding, stock, [200, 100, 100, 50, 50])
-}
-
-fn wait_until(edit kitchen: Kitchen, time: Minute) {
-  while kitchen.now < time { kitchen.advance() }
-}
+import ./fixtures { small_kitchen, wait_until }
 
 test "a short batch is cooked, shared by headcount, and served when the sitting opens" {
-  var kitchen = kitchen_with(1_000_000, 120)
+  var kitchen = small_kitchen()
   kitchen.start(0, :lentil, 250)
   expect kitchen.stock.of(:water) == 875_000
   expect kitchen.start(0, :rice, 1) fails Refusal.in_use
@@ -30,7 +20,7 @@ test "a short batch is cooked, shared by headcount, and served when the sitting 
 }
 
 test "food goes only to the sites that it would reach within its time" {
-  var kitchen = kitchen_with(1_000_000, 60)
+  var kitchen = small_kitchen(holding: 60)
   kitchen.start(0, :lentil, 200)
   wait_until(edit kitchen, at(7, 30))
   kitchen.send(0)
@@ -38,7 +28,7 @@ test "food goes only to the sites that it would reach within its time" {
 }
 
 test "food that wouldn't last until the sitting isn't sent, and is thrown out" {
-  var kitchen = kitchen_with(1_000_000, 60)
+  var kitchen = small_kitchen(holding: 60)
   kitchen.start(0, :canned_beans, 200)
   wait_until(edit kitchen, at(6, 25))
   expect kitchen.send(0) fails Refusal.nobody_to_feed
@@ -47,7 +37,7 @@ test "food that wouldn't last until the sitting isn't sent, and is thrown out" {
 }
 
 test "food that spoils in a van that's held up is never served" {
-  var kitchen = kitchen_with(1_000_000, 60)
+  var kitchen = small_kitchen(holding: 60)
   kitchen.start(0, :lentil, 250)
   wait_until(edit kitchen, at(6, 50))
   kitchen.send(0)
@@ -57,7 +47,7 @@ test "food that spoils in a van that's held up is never served" {
 }
 
 test "beans can't be lit until they've soaked for eight hours" {
-  var kitchen = kitchen_with(1_000_000, 120)
+  var kitchen = small_kitchen()
   kitchen.start(0, :beans, 100)
   wait_until(edit kitchen, at(13, 55))
   expect kitchen.light(0) fails Refusal.not_soaked
@@ -95,7 +85,7 @@ fn try_step(edit kitchen: Kitchen, step: Step) {
 test "every portion is in a cauldron, out for serving, served or thrown out" (
   steps: List<(Step, Ticks)>,
 ) {
-  var kitchen = kitchen_with(400_000, 90)
+  var kitchen = small_kitchen(scarce: [(:water, 400_000)], holding: 90)
   kitchen.start(0, :tarhana, 300)
   for (step, ticks) in steps {
     try_step(edit kitchen, step) catch _ {}

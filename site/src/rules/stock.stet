@@ -54,18 +54,23 @@ pub fn Stock.after(self, recipe: Recipe, portions: Size) -> Stock {
   left
 }
 
+// `limit` is the supply that runs out first, or none if every ingredient can be used up.
+pub data Capacity { portions: Int = 0, limit: Supply? = none }
+
 // The most portions that any mix of recipes can make. A recipe that takes less water than another
 // never takes more gas, so it's best to make all we can of the thriftiest, and then of the next.
-pub fn Stock.most_portions(self, can_soak: Bool) -> Int {
-  var left = self, total = 0
+pub fn Stock.capacity(self, can_soak: Bool = false) -> Capacity {
+  var left = self, capacity = Capacity {}
   for recipe in Recipe.all {
     if recipe.soak > 0 and not can_soak { continue }
     portions = left.most_of(recipe)
     left = left.after(recipe, portions)
-    total += portions
+    capacity.portions += portions
+    lacking = left.short_of(recipe, 1)
+    if capacity.limit is none and lacking != recipe.staple { capacity.limit = lacking }
   }
 
-  total
+  capacity
 }
 
 claim every a: Recipe {

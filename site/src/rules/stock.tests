@@ -25,7 +25,8 @@ test "no more can be lost than there is" {
 
 test "dry beans count only while there's time to soak them" {
   stock = stock_of([(:water, 7000), (:gas, 900), (:oil, 900), (:dry_beans, 9000)])
-  expect stock.most_portions(true) == 10 and stock.most_portions(false) == 0
+  expect stock.capacity(can_soak: true) == Capacity { portions: 10, limit: :water }
+  expect stock.capacity() == Capacity { portions: 0, limit: none }
 }
 
 // Tries every mix of the recipes.
@@ -43,7 +44,7 @@ fn best_mix(stock: Stock, recipes: [Recipe], water: Int, gas: Int, oil: Int) -> 
 
 type Few = Int where 0 <= it <= 3
 
-test "no mix of recipes makes more than most_portions says" (
+test "no mix of recipes makes more than the stock's capacity" (
   staples: [Few; 6],
   water: u8,
   gas: u8,
@@ -51,5 +52,6 @@ test "no mix of recipes makes more than most_portions says" (
 ) {
   var stock = stock_of([(:water, Int(water) * 30), (:gas, gas), (:oil, oil)])
   for i, recipe in Recipe.all { stock.add(recipe.staple, staples[i] * recipe.grams + 7) }
-  expect stock.most_portions(true) == best_mix(stock, Recipe.all, Int(water) * 30, gas, oil)
+  expect stock.capacity(can_soak: true).portions
+    == best_mix(stock, Recipe.all, Int(water) * 30, gas, oil)
 }

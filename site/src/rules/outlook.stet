@@ -1,0 +1,130 @@
+// Looks ahead: who will be fed by what's already cooking, and how many meals remain possible.
+import ./cauldron { Cauldron, cauldron_count }
+import ./clock { Minute, Sitting, current_sitting, day_ends, sittings_left }
+import ./food { Food }
+import ./kitchen { Kitchen }
+import ./recipes { Recipe, Supply }
+import ./sharing { Need, people, provided, share }
+import ./stock { Capacity, Stock }
+
+// A delivery that hasn't come yet. It's late if it's `due` after it was `promised`.
+pub data Delivery { supply: Supply, amount: Size, promised: Minute, due: Minute }
+
+// The stock that there would be at `time`, if the deliveries came when they're due.
+pub fn stock_by(stock: Stock, deliveries: [Delivery], time: Minute) -> Stock {
+  var later = stock
+  for delivery in deliveries {
+    if delivery.due <= time { later.add(delivery.supply, delivery.amount) }
+  }
+
+  later
+}
+
+// How far one sitting is provided for at each site, and by which food.
+pub data Cover { sitting: Sitting, needs: List<Need>, foods: List<Food> = [] }
+
+pub fn Cover.gap(self) -> Int { people(@needs) - provided(@needs) }
+
+// The needs of the sites that this food would reach in time, if it left as soon as it could.
+fn Cover.needs_for(self, kitchen: Kitchen, food: Food) -> List<Need> {
+  List.filled_by(@needs.size, i => {
+    load = kitchen.camps[i].load_of(food, max(kitchen.now, food.ready_at))
+    if load.is_in_time(@sitting, kitchen.holding) {
+      @needs[i]
+    } else {
+      Need { headcount: 0, has: 0 }
+    }
+  })
+}
+
+// How many of the people who have nothing coming this food would reach in time.
+pub fn Cover.reach(self, kitchen: Kitchen, food: Food) -> Int {
+  needs = @needs_for(kitchen, food)
+  people(needs) - provided(needs)
+}
+
+// Shares the food out as the kitchen would.
+pub fn Cover.add(edit self, kitchen: Kitchen, food: Food) {
+  for i, portions in share(food.portions, @needs_for(kitchen, food)) { @needs[i].has += portions }
+  @foods.push(food)
+}
+
+// When to light the burner. Food is best ready an hour before the sitting, which leaves time for
+// the drive, unless it would then have less than a quarter of an hour left when the sitting opens.
+pub fn time_to_cook(kitchen: Kitchen, recipe: Recipe, sitting: Sitting) -> Minute {
+  max(kitchen.now, sitting.opens - min(60, kitchen.holding - 15) - recipe.cook)
+}
+
+fn food_from(kitchen: Kitchen, cauldron: Cauldron, sitting: Sitting) -> Food? {
+  match cauldron {
+    :empty => none
+    :filled(food) => food
+    :soaking(portions, until) => {
+      lit_at = max(until, time_to_cook(kitchen, :beans, sitting))
+      Food { recipe: :beans, portions, ready_at: lit_at + Recipe.beans.cook }
+    }
+  }
+}
+
+// There's a cover for each sitting that's left. A cauldron's purpose is the first sitting that can
+// use what's in it.
+pub data Outlook { covers: List<Cover>, purposes: List<Sitting?> }
+
+pub fn Outlook.new(kitchen: Kitchen) -> Outlook {
+  var outlook = Outlook { covers: [], purposes: List<Sitting?>.filled(cauldron_count, none) }
+  for sitting in sittings_left(kitchen.now) {
+    var cover = already_sent(kitchen, sitting)
+    var foods = List<(Int, Food)>()
+    for id, cauldron in kitchen.cauldrons {
+      if outlook.purposes[id] is none {
+        foods.push((id, food_from(kitchen, cauldron, sitting) else continue))
+      }
+    }
+
+    for (id, food) in foods.sorted_by(it => it.1.ready_at) {
+      if cover.reach(kitchen, food) == 0 { continue }
+      cover.add(kitchen, food)
+      outlook.purposes[id] = sitting
+    }
+
+    outlook.covers.push(cover)
+  }
+
+  outlook
+}
+
+fn already_sent(kitchen: Kitchen, sitting: Sitting) -> Cover {
+  if sitting != current_sitting(kitchen.now) {
+    return Cover {
+      sitting,
+      needs: kitchen.camps.map(camp => Need { headcount: camp.headcount, has: 0 }),
+    }
+  }
+
+  Cover {
+    sitting,
+    needs: kitchen.camps.map(camp => camp.need(sitting, kitchen.holding)),
+    foods: kitchen.camps.flat_map(camp => camp.loads.map(load => load.food)),
+  }
+}
+
+// Portions for the rest of today: those that people need, those that have been started and will
+// reach someone, and those that the stores could still make, now and after the deliveries.
+pub data Meals { needed: Int, started: Int, in_store: Capacity, on_order: Int }
+
+pub fn Meals.possible(self) -> Int { @started + @in_store.portions }
+
+pub fn Meals.new(kitchen: Kitchen, deliveries: [Delivery]) -> Meals {
+  covers = Outlook(kitchen).covers
+  needed = covers.sum(cover => people(cover.needs)) - kitchen.camps.sum(camp => camp.fed)
+  nearest = kitchen.camps.map(camp => camp.travel).min() else 0
+  can_soak = kitchen.now + Recipe.beans.soak + Recipe.beans.cook + nearest < day_ends
+  in_store = kitchen.stock.capacity(can_soak: can_soak)
+  delivered = stock_by(kitchen.stock, deliveries, day_ends).capacity(can_soak: can_soak)
+  Meals {
+    needed,
+    started: needed - covers.sum(cover => cover.gap()),
+    in_store,
+    on_order: delivered.portions - in_store.portions,
+  }
+}

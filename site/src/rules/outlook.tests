@@ -1,0 +1,31 @@
+import ./clock { at }
+import ./fixtures { small_kitchen, wait_until }
+
+test "each cauldron counts for the first sitting that can use it" {
+  var kitchen = small_kitchen()
+  kitchen.start(0, :lentil, 250)
+  kitchen.start(3, :beans, 100)
+  outlook = Outlook(kitchen)
+  expect outlook.purposes[0] == :breakfast and outlook.purposes[3] == :dinner
+  expect outlook.covers.map(cover => cover.gap()) == [250, 500, 400]
+}
+
+test "the meals that remain possible leave out food that nobody will eat" {
+  var kitchen = small_kitchen(scarce: [(:water, 330_000), (:canned_beans, 20_000)])
+  kitchen.start(0, :lentil, 300)
+  kitchen.start(1, :lentil, 300)
+  tanker = Delivery { supply: :water, amount: 50_000, promised: at(10, 0), due: at(10, 0) }
+
+  // The last 30 liters make 100 portions of canned beans, and 100 of bulgur.
+  in_store = Capacity { portions: 200, limit: :water }
+  expect Meals(kitchen, [tanker]) == Meals { needed: 1500, started: 500, in_store, on_order: 250 }
+
+  wait_until(edit kitchen, at(6, 50))
+  kitchen.send(0)
+  wait_until(edit kitchen, at(7, 30))
+  expect Meals(kitchen, []) == Meals { needed: 1200, started: 200, in_store, on_order: 0 }
+
+  // With ten minutes left, the second cauldron can only reach the 80 who wait at the stadium.
+  wait_until(edit kitchen, at(8, 40))
+  expect Meals(kitchen, []).possible() == 280
+}
