@@ -1,0 +1,116 @@
+// The planner's judgment: which batch would help most next, and when to substitute. These are rules
+// of thumb. The planner cuts whatever they choose down to what's on hand.
+import ./cauldron { cauldron_size }
+import ./clock { Minute }
+import ./food { Food }
+import ./kitchen { Kitchen }
+import ./menu { Dish, dish_of, menu }
+import ./outlook { Cover, Delivery, stock_by, time_to_cook }
+import ./recipes { Recipe, Supply }
+import ./stock { Stock }
+
+// A delivery can be cooked for a sitting if it comes this many minutes before that opens.
+const delivery_margin = 60
+
+pub type Objection = not_soaked | too_slow | short_of(Supply) | must_save(Supply)
+
+// Why a batch isn't the recipe that's on the menu.
+pub data Substitution { usual: Recipe, objection: Objection }
+
+// `cover` is a position in a Draft's covers, where 0 is the current sitting.
+pub data Batch { recipe: Recipe, portions: Size, cover: Size }
+
+// A plan partway through. Its stock and covers allow for the batches that have been chosen so far.
+pub data Draft { kitchen: read Kitchen, deliveries: [Delivery], stock: Stock, covers: [Cover] }
+
+// The current sitting comes first. Beans are put to soak only in a cauldron that it can spare.
+pub fn Draft.next_batch(self) -> (Batch, Substitution?)? {
+  if @covers.is_empty() { return none }
+  if @batch_to_cook() is some(choice) { return choice }
+  (try @batch_to_soak(), none)
+}
+
+fn Draft.batch_to_cook(self) -> (Batch, Substitution?)? {
+  dish = try scarcest_dish(@covers[0])
+  usual = @sized(dish.usual)
+  objection = if usual.recipe.soak > 0 { some(Objection.not_soaked) } else { @objection_to(usual) }
+  reason = objection else return (usual, none)
+
+  // Failing all else, make whatever can still be made, even if it's a part of a batch.
+  quick = Recipe.all.filter(recipe => recipe.soak == 0).map(recipe => @sized(recipe))
+  preferred = [@sized(dish.stand_in)] + quick.reversed()
+  batch = preferred.first_where(it => @objection_to(it) is none)
+    else try quick.first_where(it => it.portions > 0 and @stock.most_of(it.recipe) > 0)
+  if batch.recipe == dish.usual { return (batch, none) }
+  (batch, Substitution { usual: dish.usual, objection: reason })
+}
+
+fn Draft.batch_to_soak(self) -> Batch? {
+  for i, cover in @covers {
+    dishes = menu(cover.sitting)
+    if not dishes.has(:stew) or portions_of(cover, :stew) > 0 { continue }
+    portions = min(cauldron_size, cover.gap() / dishes.size)
+    ready_at = @food(:beans, portions, i).ready_at
+    is_in_time = @kitchen.camps.all(camp => ready_at + camp.travel <= cover.sitting.opens)
+    batch = Batch { recipe: :beans, portions, cover: i }
+    if is_in_time and @objection_to(batch) is none { return batch }
+  }
+
+  none
+}
+
+// A batch for the current sitting, sized so that a few equal ones would feed all that it can reach.
+fn Draft.sized(self, recipe: Recipe) -> Batch {
+  wanted = @reach(recipe, 0)
+  Batch { recipe, portions: wanted.ceil_div(max(1, wanted.ceil_div(cauldron_size))), cover: 0 }
+}
+
+fn Draft.objection_to(self, batch: Batch) -> Objection? {
+  reach = @reach(batch.recipe, batch.cover)
+  is_outrun =
+    Recipe.all.any(other => @stock.most_of(other) > 0 and @reach(other, batch.cover) > reach)
+  if batch.portions == 0 or is_outrun { return :too_slow }
+  if @stock.short_of(batch.recipe, batch.portions) is some(supply) { return :short_of(supply) }
+  :must_save(try @squandered(batch, @stock.after(batch.recipe, batch.portions)))
+}
+
+// The supply that would run out, if this batch would cost someone a meal that a thriftier one
+// wouldn't.
+fn Draft.squandered(self, batch: Batch, left: Stock) -> Supply? {
+  var needed = 0
+  for i, cover in @covers {
+    needed += cover.gap()
+    cutoff = if i == 0 { @kitchen.now } else { cover.sitting.opens - delivery_margin }
+    before = stock_by(@stock, @deliveries, cutoff).capacity()
+    after = stock_by(left, @deliveries, cutoff).capacity()
+    made = if i >= batch.cover { batch.portions } else { 0 }
+    if made + after.portions < min(needed, before.portions) { return after.limit }
+  }
+
+  none
+}
+
+pub fn Draft.start_of(self, recipe: Recipe, cover: Size) -> Minute {
+  if recipe.soak > 0 {
+    @kitchen.now
+  } else {
+    time_to_cook(@kitchen, recipe, @covers[cover].sitting)
+  }
+}
+
+pub fn Draft.food(self, recipe: Recipe, portions: Size, cover: Size) -> Food {
+  lit_at = max(@kitchen.now + recipe.soak, time_to_cook(@kitchen, recipe, @covers[cover].sitting))
+  Food { recipe, portions, ready_at: lit_at + recipe.cook }
+}
+
+fn Draft.reach(self, recipe: Recipe, cover: Size) -> Int {
+  @covers[cover].reach(@kitchen, @food(recipe, cauldron_size, cover))
+}
+
+fn scarcest_dish(cover: Cover) -> Dish? {
+  menu(cover.sitting).min_by(dish => portions_of(cover, dish))
+}
+
+fn portions_of(cover: Cover, dish: Dish) -> Int {
+  cover.foods.sum(food => if dish_of(food.recipe) == dish { food.portions } else { 0 })
+}

@@ -1,0 +1,58 @@
+// Decides what to put in each empty cauldron.
+import ./cauldron { BatchSize, CauldronId, cauldron_count }
+import ./choosing { Draft, Substitution }
+import ./clock { Minute, Sitting }
+import ./kitchen { Kitchen }
+import ./outlook { Cover, Delivery, Outlook }
+import ./recipes { Recipe, Supply }
+
+pub data Proposal {
+  cauldron: CauldronId,
+  recipe: Recipe,
+  portions: BatchSize,
+  sitting: Sitting,
+  start_at: Minute,
+  substitution: Substitution?,
+}
+
+// The covers say who would be fed if every proposal were followed.
+pub data Plan { proposals: List<Proposal>, covers: List<Cover> }
+
+// The deliveries only decide how thrifty to be. Nothing is proposed from them until they've come.
+pub fn Plan.new(kitchen: Kitchen, deliveries: [Delivery]) -> Plan {
+  // The water, gas and ingredients for all the proposals together are on hand.
+  claim every supply: Supply {
+    result.proposals.sum(it => it.recipe.takes(supply) * it.portions) <= kitchen.stock.of(supply)
+  }
+
+  // Each is for an empty cauldron of its own.
+  claim every proposal in result.proposals { kitchen.cauldrons[proposal.cauldron] == :empty }
+  claim every i in 1..result.proposals.size {
+    result.proposals[i - 1].cauldron < result.proposals[i].cauldron
+  }
+
+  var stock = copy kitchen.stock
+  var covers = Outlook(kitchen).covers
+  var proposals = List<Proposal>()
+  for cauldron in 0..cauldron_count {
+    invariant every supply: Supply {
+      proposals.sum(it => it.recipe.takes(supply) * it.portions) + stock.of(supply)
+        == kitchen.stock.of(supply)
+    }
+
+    if kitchen.cauldrons[cauldron] != :empty { continue }
+    draft = Draft { kitchen, deliveries, stock, covers }
+    (batch, substitution) = draft.next_batch() else break
+    recipe = batch.recipe
+    portions = BatchSize.of(min(batch.portions, stock.most_of(recipe))) else break
+    start_at = draft.start_of(recipe, batch.cover)
+    food = draft.food(recipe, portions, batch.cover)
+    sitting = covers[batch.cover].sitting
+
+    proposals.push(Proposal { cauldron, recipe, portions, sitting, start_at, substitution })
+    stock = stock.after(recipe, portions)
+    covers[batch.cover].add(kitchen, food)
+  }
+
+  Plan { proposals, covers }
+}
