@@ -165,8 +165,7 @@ fn Kitchen.close(edit self, sitting: Sitting) {
 
 pub fn Kitchen.deliver(edit self, supply: Supply, amount: Size) { @stock.add(supply, amount) }
 
-// Returns how much was really lost, which is no more than there was.
-pub fn Kitchen.lose(edit self, supply: Supply, amount: Size) -> Int { @stock.lose(supply, amount) }
+pub fn Kitchen.lose(edit self, supply: Supply, amount: Size) { @stock.lose(supply, amount) }
 
 pub fn Kitchen.change_headcount(edit self, site: Site, change: Int) {
   @camps[Int(site)].change_headcount(change)

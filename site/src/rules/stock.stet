@@ -12,11 +12,9 @@ pub fn Stock.of(self, supply: Supply) -> Int { @amounts[Int(supply)] }
 
 pub fn Stock.add(edit self, supply: Supply, amount: Size) { @amounts[Int(supply)] += amount }
 
-// Takes away as much of the amount as there is, and returns how much that was.
-pub fn Stock.lose(edit self, supply: Supply, amount: Size) -> Int {
-  lost = min(amount, @of(supply))
-  @amounts[Int(supply)] -= lost
-  lost
+// Takes away as much of the amount as there is.
+pub fn Stock.lose(edit self, supply: Supply, amount: Size) {
+  @amounts[Int(supply)] -= min(amount, @of(supply))
 }
 
 // Returns the first supply that there's too little of for a batch.

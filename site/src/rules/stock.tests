@@ -12,14 +12,14 @@ test "a batch needs every one of its supplies, to the gram" {
 
   for supply in [Supply.water, Supply.gas, Supply.oil, Supply.lentils] {
     var less = copy stock
-    expect less.lose(supply, 1) == 1
+    less.lose(supply, 1)
     expect less.short_of(:lentil, 10) == supply and less.most_of(:lentil) == 9
   }
 }
 
 test "no more can be lost than there is" {
   var stock = stock_of([(:rice, 70)])
-  expect stock.lose(:rice, 100) == 70
+  stock.lose(:rice, 100)
   expect stock.of(:rice) == 0
 }
 

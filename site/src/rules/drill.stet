@@ -1,0 +1,110 @@
+// A kitchen going through a scenario, with a record of what was heard and what was cooked.
+import ./cauldron { BatchSize, CauldronId }
+import ./clock { Minute, Sitting, at, day_ends, day_starts }
+import ./food { Holding }
+import ./kitchen { Kitchen }
+import ./outlook { Delivery }
+import ./radio { Report }
+import ./recipes { Recipe }
+import ./scenarios { Cue, Scenario }
+
+// Something that the coordinator does.
+pub type Move =
+  | start(CauldronId, Recipe, BatchSize)
+  | light(CauldronId)
+  | send(CauldronId)
+  | throw_out(CauldronId)
+  | hold(Holding)
+
+// A time that a cauldron spends soaking or cooking.
+pub data Spell { cauldron: CauldronId, recipe: Recipe, is_soak: Bool, from: Minute, to: Minute }
+
+pub type Drill {
+  pub readonly kitchen: Kitchen,
+  pub readonly deliveries: List<Delivery>,
+  pub readonly reports: List<Report> = [],
+  pub readonly spells: List<Spell> = [],
+  cues: List<Cue>,
+}
+
+pub fn Drill.new(scenario: Scenario, holding: Holding) -> Drill {
+  script = scenario.script()
+  kitchen = Kitchen(at(1, 0), holding, script.stock, script.headcounts)
+  var drill = Drill { kitchen, deliveries: script.deliveries, cues: script.cues }
+
+  // The night shift has put beans to soak for lunch.
+  drill.play(:start(5, :beans, 300)) catch _ { panic("every scenario has enough for these") }
+  drill.advance_to(day_starts)
+  drill
+}
+
+pub fn Drill.is_over(self) -> Bool { @kitchen.now >= day_ends }
+
+pub fn Drill.play(edit self, move: Move) {
+  match move {
+    :start(id, recipe, portions) => @kitchen.start(id, recipe, portions)
+    :light(id) => @kitchen.light(id)
+    :send(id) => @kitchen.send(id)
+    :throw_out(id) => @kitchen.throw_out(id)
+    :hold(holding) => {
+      wasted = @kitchen.wasted
+      @kitchen.set_holding(holding)
+      @report_waste_since(wasted)
+    }
+  }
+
+  if move is :start(id, _, _) | :light(id) { @record_spell(id) }
+}
+
+fn Drill.record_spell(edit self, cauldron: CauldronId) {
+  from = @kitchen.now
+  @spells.push(match @kitchen.cauldrons[cauldron] {
+    :soaking(_, until) => Spell { cauldron, recipe: :beans, is_soak: true, from, to: until }
+    :filled(food) => Spell {
+      cauldron,
+      recipe: food.recipe,
+      is_soak: false,
+      from,
+      to: food.ready_at,
+    }
+    :empty => return
+  })
+}
+
+pub fn Drill.advance_to(edit self, time: Minute) {
+  while @kitchen.now < min(time, day_ends) { @advance() }
+}
+
+fn Drill.advance(edit self) {
+  wasted = @kitchen.wasted
+  @kitchen.advance()
+  @report_waste_since(wasted)
+
+  now = @kitchen.now
+  for cue in @cues.filter(it => it.at == now) { @follow(cue) }
+  for delivery in @deliveries.filter(it => it.due <= now) {
+    @kitchen.deliver(delivery.supply, delivery.amount)
+    @reports.push(radio.delivered(now, delivery))
+  }
+
+  @deliveries.retain(it => it.due > now)
+  @reports.append(radio.from_kitchen(@kitchen))
+}
+
+fn Drill.follow(edit self, cue: Cue) {
+  @reports.push(radio.announce(cue, @kitchen))
+  match cue.event {
+    :headcount(site, change) => @kitchen.change_headcount(site, change)
+    :road(site, travel) => @kitchen.change_road(site, travel)
+    :loss(supply, amount) => @kitchen.lose(supply, amount)
+    :delay(supply, until) => for edit delivery in @deliveries {
+      if delivery.supply == supply { delivery.due = until }
+    }
+  }
+}
+
+fn Drill.report_waste_since(edit self, wasted: Int) {
+  if @kitchen.wasted > wasted {
+    @reports.push(radio.spoiled(@kitchen.now, @kitchen.wasted - wasted))
+  }
+}

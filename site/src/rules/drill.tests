@@ -1,0 +1,31 @@
+test "the tanker comes at its delayed time, and only once" {
+  var drill = Drill(:late_tanker, 120)
+  drill.advance_to(at(15, 25))
+  expect drill.kitchen.stock.of(:water) == 800_000
+  expect drill.deliveries.map(it => (it.promised, it.due)) == [(at(10, 0), at(15, 30))]
+  drill.advance_to(at(15, 30))
+  expect drill.reports.last()?.text == "1,000 L of water has arrived."
+  drill.advance_to(at(23, 0))
+  expect drill.kitchen.stock.of(:water) == 1_800_000 and drill.kitchen.now == day_ends
+}
+
+test "food that's left in a cauldron gets a warning, and is then thrown out" {
+  var drill = Drill(:aftershock, 60)
+  drill.play(:start(0, :lentil, 120))
+  drill.advance_to(at(9, 0))
+  expect drill.reports.map(it => (it.at, it.text)) == [
+    (at(7, 20), "Only 30 min is left for 120 portions still in the kitchen."),
+    (at(7, 55), "Thrown out: 120 portions past the holding time."),
+    (at(9, 0), "Breakfast is over. 1,150 people went without."),
+  ]
+}
+
+test "every cue of every scenario is heard" (scenario: Scenario) {
+  var drill = Drill(scenario, 120)
+  drill.advance_to(day_ends)
+  for cue in scenario.script().cues {
+    expect drill.reports.any(report => report.at == cue.at and report.text.starts_with(cue.cause))
+  }
+
+  expect drill.deliveries.is_empty()
+}

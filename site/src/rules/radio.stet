@@ -1,0 +1,71 @@
+// What the coordinator is told as the day goes on.
+import ./clock { Minute, Sitting }
+import ./kitchen { Kitchen }
+import ./outlook { Delivery }
+import ./scenarios { Cue }
+import ./words
+
+// Food is near its limit when it has this many minutes left.
+pub const near_limit = 30
+
+pub type Tone = news | good | bad
+pub data Report { at: Minute, tone: Tone, text: Text }
+
+// The kitchen is as it was just before the event.
+pub fn announce(cue: Cue, kitchen: Kitchen) -> Report {
+  (tone, figures): (Tone, Text) = match cue.event {
+    :headcount(site, change) if change < 0 => (:news, "{site.label} has {-change} fewer to feed.")
+    :headcount(site, change) => (:news, "{site.label} has {change} more to feed.")
+    :road(site, travel) => (
+      if travel > kitchen.camps[Int(site)].travel { :bad } else { :good },
+      "{site.label} is now {words.span(travel)} away.",
+    )
+    :delay(supply, until) =>
+      (:bad, "The {words.supply_name(supply)} is now due at {words.time(until)}.")
+    :loss(supply, amount) => {
+      lost = words.amount(supply, min(amount, kitchen.stock.of(supply)))
+      (:bad, "We've lost {lost} of {words.supply_name(supply)}.")
+    }
+  }
+
+  Report { at: cue.at, tone, text: "{cue.cause} {figures}" }
+}
+
+pub fn delivered(at: Minute, delivery: Delivery) -> Report {
+  amount = words.amount(delivery.supply, delivery.amount)
+  Report { at, tone: :good, text: "{amount} of {words.supply_name(delivery.supply)} has arrived." }
+}
+
+pub fn spoiled(at: Minute, portions: Int) -> Report {
+  Report { at, tone: :bad, text: "Thrown out: {words.portions(portions)} past the holding time." }
+}
+
+// The food that has just come near its limit, and the sitting that has just closed.
+pub fn from_kitchen(kitchen: Kitchen) -> List<Report> {
+  at = kitchen.now
+  var reports = List<Report>()
+  aging = kitchen.cauldrons
+    .filter_map(cauldron => cauldron.ready_food(at))
+    .filter(food => food.good_until(kitchen.holding) - at == near_limit)
+    .sum(food => food.portions)
+  if aging > 0 {
+    text = "Only {words.span(near_limit)} is left for {words.portions(aging)} still in the kitchen."
+    reports.push(Report { at, tone: :bad, text })
+  }
+
+  if Sitting.all.first_where(it => it.closes == at) is some(sitting) {
+    reports.push(closed(kitchen, sitting))
+  }
+
+  reports
+}
+
+fn closed(kitchen: Kitchen, sitting: Sitting) -> Report {
+  at = kitchen.now
+  missed = kitchen.tallies.filter(tally => tally.sitting == sitting).sum(tally => tally.missed)
+  if missed == 0 {
+    return Report { at, tone: :good, text: "{sitting.label} is over. Everyone ate." }
+  }
+
+  Report { at, tone: :bad, text: "{sitting.label} is over. {words.people(missed)} went without." }
+}
