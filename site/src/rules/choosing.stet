@@ -62,7 +62,11 @@ fn Draft.batch_to_soak(self) -> Batch? {
 // A batch for the current sitting, sized so that a few equal ones would feed all that it can reach.
 fn Draft.sized(self, recipe: Recipe) -> Batch {
   wanted = @reach(recipe, 0)
-  Batch { recipe, portions: wanted.ceil_div(max(1, wanted.ceil_div(cauldron_size))), cover: 0 }
+  even = wanted.ceil_div(max(1, wanted.ceil_div(cauldron_size)))
+
+  // The last of a supply goes into one cauldron, and doesn't leave a few portions for another.
+  most = min(wanted, @stock.most_of(recipe))
+  Batch { recipe, portions: if even < most <= cauldron_size { most } else { even }, cover: 0 }
 }
 
 fn Draft.objection_to(self, batch: Batch) -> Objection? {

@@ -24,7 +24,7 @@ test "a short holding time puts off the cooking" {
 }
 
 test "tarhana stands in once the lentils are spoken for" {
-  plan = Plan(small_kitchen(scarce: [(:lentils, 13_000), (:dry_beans, 0)]), [])
+  plan = Plan(small_kitchen(scarce: [(:lentils, 12_500), (:dry_beans, 0)]), [])
   expect batches(plan) == "250 lentil, 250 tarhana"
   expect plan.proposals[1].substitution?.objection == :short_of(:lentils)
 }
@@ -65,4 +65,9 @@ test "the plan feeds as many at the next sitting as the stock allows" (amounts: 
   kitchen = small_kitchen(scarce: Supply.all.map(it => (it, Size(amounts[Int(it)]))))
   plan = Plan(kitchen, [])
   expect 500 - plan.covers[0].gap() == min(500, kitchen.stock.capacity().portions)
+}
+
+test "the last of a supply isn't split between two cauldrons" {
+  plan = Plan(small_kitchen(scarce: [(:lentils, 13_000), (:dry_beans, 0)]), [])
+  expect batches(plan) == "260 lentil, 240 tarhana"
 }

@@ -1,0 +1,63 @@
+import ./clock { at }
+import ./food { Holding }
+import ./scenarios { Scenario }
+
+// Plays a whole day as advised. It fails if the kitchen refuses any of the advice.
+fn follow_advice(scenario: Scenario, holding: Holding) -> Drill {
+  var drill = Drill(scenario, holding)
+  while not drill.is_over() {
+    if due_now(drill).first() is some(advice) {
+      drill.play(advice.move())
+    } else {
+      drill.advance_to(next_stop(drill))
+    }
+  }
+
+  drill
+}
+
+fn missed(drill: Drill) -> List<Int> {
+  Sitting.all.map(
+    sitting => drill.kitchen.tallies.filter(it => it.sitting == sitting).sum(it => it.missed)
+  )
+}
+
+// Of 1,010 liters, breakfast takes 473 and two batches of beans 420. The other 117 make 200
+// portions of canned beans and 485 of bulgur, so with 300 of bean stew there's lunch for 985 out of
+// 1,081.
+test "trusting the late tanker leaves lunch short, and every site bears its part" {
+  drill = follow_advice(:late_tanker, 120)
+  expect missed(drill) == [0, 96, 0]
+  for tally in drill.kitchen.tallies.filter(it => it.sitting == :lunch) {
+    expect (tally.fed * 1081 - 985 * (tally.fed + tally.missed)).abs() < 1081
+  }
+}
+
+test "six cauldrons are used twice over when the crowd outgrows them" {
+  // Only Tepeköy misses its lunch, since the landslide puts it beyond the holding time.
+  expect missed(follow_advice(:aftershock, 120)) == [0, 128, 0]
+}
+
+test "the kitchen never refuses what's advised" (scenario: Scenario, holding: Holding) {
+  set_time_limit(10m)
+  expect follow_advice(scenario, holding).kitchen.served > 2000
+}
+
+test "leftovers are thrown out only to feed more people" {
+  var drill = Drill(:aftershock, 60)
+  drill.play(:start(0, :canned_beans, 10))
+  drill.advance_to(at(6, 25))
+
+  // These beans won't last until breakfast, but four cauldrons are enough for it.
+  expect advise(drill).all(it => it.job != :throw_out)
+  drill.play(:start(1, :beans, 10))
+  expect advise(drill).filter(it => it.job == :throw_out).map(it => it.cauldron) == [0]
+}
+
+test "the clock stops for news and for new jobs, but not again for one that's ignored" {
+  var drill = Drill(:late_tanker, 120)
+  drill.play(:start(0, :tarhana, 100))
+  expect next_stop(drill) == at(6, 30)
+  drill.advance_to(at(6, 30))
+  expect next_stop(drill) == at(6, 35)
+}

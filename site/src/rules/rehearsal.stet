@@ -1,0 +1,44 @@
+// All that's saved of a drill is its scenario and the coordinator's moves. The rest is found by
+// playing those again, so nothing in the browser's storage can put the kitchen outside its rules.
+import json { Json }
+import ./clock { Minute, day_starts }
+import ./drill { Drill, Move }
+import ./food { Holding }
+import ./scenarios { Scenario }
+
+pub data Turn { at: Minute, move: Move }
+
+// `holding` is the holding time that the day began with.
+pub data Rehearsal {
+  scenario: Scenario = :late_tanker,
+  holding: Holding = 120,
+  turns: List<Turn> = [],
+  now: Minute = day_starts,
+}
+
+pub Rehearsal is Json
+
+pub fn Rehearsal.replay(self) -> Drill {
+  var drill = Drill(@scenario, @holding)
+  for turn in @turns {
+    drill.advance_to(turn.at)
+
+    // A saved move is refused only if it was edited, or saved under other rules. It's left out.
+    drill.play(turn.move) catch _ { continue }
+  }
+
+  drill.advance_to(@now)
+  drill
+}
+
+// Fails with the kitchen's Refusal, and then records nothing.
+pub fn Rehearsal.play(edit self, move: Move) {
+  var drill = @replay()
+  drill.play(move)
+  @turns.push(Turn { at: drill.kitchen.now, move })
+}
+
+// Takes back the last move, and puts the clock back to when it was made.
+pub fn Rehearsal.undo(edit self) {
+  if @turns.pop() is some(turn) { @now = turn.at }
+}
