@@ -1,0 +1,8 @@
+main {
+  display: grid;
+  grid-template-columns: minmax(0, 1fr);
+  gap: 14px;
+  max-width: 1560px;
+  margin: 0 auto;
+  padding: 14px 18px 40px;
+}

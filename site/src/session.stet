@@ -1,0 +1,72 @@
+// The drill that's on the screen, and its clock.
+import storage
+import widgets/toasts
+import ./rules/advice { advise, due_now, next_stop }
+import ./rules/clock { Minute, tick }
+import ./rules/drill { Move }
+import ./rules/kitchen { Refusal }
+import ./rules/rehearsal { Rehearsal }
+import ./rules/words
+
+// When another tab moves the drill on, this one stops, so that two clocks never run at once.
+live saved = storage.slot("rehearsal", Rehearsal {}, on.outside_change: pause())
+
+pub var is_running = false
+pub var stops_for_news = true
+
+pub live scenario = @saved.value.scenario
+pub live drill = @saved.value.replay()
+pub live kitchen = @drill.kitchen
+pub live now = @kitchen.now
+pub live advice = advise(@drill)
+pub live due = @advice.filter(it => it.at <= @now)
+pub live can_undo = not @saved.value.turns.is_empty()
+
+task run_clock {
+  run while @is_running
+
+  loop {
+    // A clock that won't stop goes slower, to leave time to think.
+    await sleep(if @stops_for_news { 400ms } else { 1500ms })
+    stop = next_stop(@drill)
+    go_to(@now + tick)
+    if @drill.is_over() or (@stops_for_news and @now == stop) { pause() }
+  }
+}
+
+fn go_to(time: Minute) { @saved.change(it => it.now = time) }
+
+pub fn pause() { @is_running = false }
+
+pub fn run_or_pause() { @is_running = not @is_running and not @drill.is_over() }
+
+pub fn set_stops_for_news(stops: Bool) { @stops_for_news = stops }
+
+pub fn skip_ahead() {
+  pause()
+  go_to(next_stop(@drill))
+}
+
+pub fn play(move: Move) {
+  @saved.change(it => it.play(move)) catch refusal { toasts.show(explain(refusal), kind: :warning) }
+}
+
+// Does the jobs that are showing, and not any that those give rise to.
+pub fn do_all_due() {
+  for job in due_now(@drill) { play(job.move()) }
+}
+
+pub fn undo() {
+  pause()
+  @saved.change(it => it.undo())
+}
+
+fn explain(refusal: Refusal) -> Text {
+  match refusal {
+    :in_use => "That cauldron is in use."
+    :short_of(supply) => "The stores are short of {words.supply_name(supply)}."
+    :not_soaked => "There are no soaked beans in that cauldron."
+    :not_ready => "There's no cooked food in that cauldron."
+    :nobody_to_feed => "That food can't reach anyone who needs it in time."
+  }
+}

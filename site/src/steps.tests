@@ -1,0 +1,24 @@
+// What the page tests have in common.
+import test_tabs { BrowserTab, css }
+
+pub fn clock(tab: BrowserTab) -> Text { tab.texts(css(".clock time")).join("") }
+
+// What a cauldron's card says, from its badge down.
+pub fn card(tab: BrowserTab, number: Int) -> Text {
+  id = "#cauldron-{number}"
+  tab.texts(css("{id} .badge, {id} h3, {id} p")).join(" | ")
+}
+
+// Does all that's advised before `time`, which has to be one that the clock stops at.
+pub fn follow_advice_until(tab: BrowserTab, time: Str) {
+  while clock(tab) < time {
+    tab.click(if tab.is_disabled("Do all that's due") { "Skip ahead" } else { "Do all that's due" })
+  }
+
+  expect clock(tab) == time
+}
+
+pub fn skip_to(tab: BrowserTab, time: Str) {
+  while clock(tab) < time { tab.click("Skip ahead") }
+  expect clock(tab) == time
+}

@@ -1,0 +1,183 @@
+// The six cauldrons: what's in each, and what the page proposes for it.
+import icons { Icon }
+import ../rules/advice { Advice }
+import ../rules/cauldron { CauldronId, cauldron_count }
+import ../rules/choosing { Substitution }
+import ../rules/clock { Minute }
+import ../rules/food { Food }
+import ../rules/planner { Proposal }
+import ../rules/radio { near_limit }
+import ../rules/recipes { Recipe }
+import ../rules/words
+import ../session
+import ./bar { Bar }
+import ./pot { Pot }
+
+pub view Cauldrons() {
+  <section aria-label="Cauldrons">
+    <header>
+      <h2>"Cauldrons"</h2>
+      <p class="prompt">{prompt(session.advice, session.now)}</p>
+      <button
+        class.primary={not session.due.is_empty()}
+        disabled={session.due.is_empty()}
+        on.click={session.do_all_due()}
+      >
+        <Icon name={icons.check_check}/>"Do all that's due"
+      </button>
+    </header>
+    <div class="cauldrons">
+      for id in 0..cauldron_count { <Card id={id}/> }
+    </div>
+  </section>
+}
+
+fn prompt(advice: [Advice], now: Minute) -> Text {
+  next = advice.first() else return "Nothing is due. Run the clock, or skip ahead."
+  if next.at > now {
+    return "Nothing is due until {words.time(next.at)}. Run the clock, or skip ahead."
+  }
+
+  "{advice.count(it => it.at <= now).with_noun("job is", "jobs are")} due now."
+}
+
+view Card(id: CauldronId) {
+  live cauldron = session.kitchen.cauldrons[id]
+  live advice = session.advice.first_where(it => it.cauldron == id)
+  live is_due = session.due.any(it => it.cauldron == id)
+
+  <article id="cauldron-{id + 1}" class="panel" class.due={@is_due} aria-label="Cauldron {id + 1}">
+    <span class="numeral" aria-hidden="true">"{id + 1}"</span>
+    <Pot cauldron={@cauldron} now={session.now}/>
+    match @cauldron {
+      :empty => if @advice?.job is some(:start(proposal)) {
+        <Proposed proposal={proposal}/>
+      } else {
+        <Idle/>
+      }
+      :soaking(portions, until) => <Soaking
+        id={id}
+        portions={portions}
+        until={until}
+        advice={@advice}
+      />
+      :filled(food) if session.now < food.ready_at => <Cooking food={food}/>
+      :filled(food) => <Ready id={id} food={food} is_in_the_way={@advice?.job == :throw_out}/>
+    }
+  </article>
+}
+
+view Idle() {
+  <span class="badge">"Empty"</span>
+  <div class="about"><p>"Nothing is proposed."</p></div>
+}
+
+view Proposed(proposal: Proposal) {
+  id = proposal.cauldron
+
+  <span class="badge primary">"Proposed"</span>
+  <div class="about">
+    <h3>{words.recipe_name(proposal.recipe)}</h3>
+    <p>"{words.portions(proposal.portions)} for {proposal.sitting.name}"</p>
+    if proposal.start_at > session.now { <p>"Best started at {words.time(proposal.start_at)}"</p> }
+    if proposal.recipe.soak > 0 {
+      <p>"Must soak for {words.span(proposal.recipe.soak)} first"</p>
+    }
+    if proposal.substitution is some(substitution) {
+      <p class="substitution">{explain(substitution)}</p>
+    }
+  </div>
+  <footer>
+    verb = if proposal.recipe.soak > 0 { "Soak" } else { "Start" }
+    <button
+      class="advised"
+      aria-label="{verb} cauldron {id + 1}"
+      on.click={session.play(:start(id, proposal.recipe, proposal.portions))}
+    >
+      {verb}
+    </button>
+  </footer>
+}
+
+fn explain(substitution: Substitution) -> Text {
+  reason: Text = match substitution.objection {
+    :not_soaked => "no time to soak"
+    :too_slow => "no time to cook it"
+    :short_of(supply) => "short of {words.supply_name(supply)}"
+    :must_save(supply) => "to save {words.supply_name(supply)}"
+  }
+
+  "Instead of {words.recipe_name(substitution.usual).lower_ascii()}: {reason}"
+}
+
+view Soaking(id: CauldronId, portions: Int, until: Minute, advice: Advice?) {
+  left = until - session.now
+
+  <span class="badge wet">
+    if left > 0 { "Soaking" } else { "Soaked" }
+  </span>
+  <div class="about soaking">
+    <h3>{words.recipe_name(:beans)}</h3>
+    <p>{words.portions(portions)}</p>
+    <Bar part={Recipe.beans.soak - left} whole={Recipe.beans.soak}/>
+    if left > 0 { <p>"Soaked at {words.time(until)}"</p> }
+    if advice is some(next) and next.job is :light(sitting) {
+      <p>"Light at {words.time(next.at)} for {sitting.name}"</p>
+    }
+  </div>
+  <footer>
+    <button
+      class="advised"
+      aria-label="Light cauldron {id + 1}"
+      disabled={left > 0}
+      on.click={session.play(:light(id))}
+    >
+      "Light"
+    </button>
+  </footer>
+}
+
+view Cooking(food: Food) {
+  <span class="badge warning">"Cooking"</span>
+  <div class="about">
+    <h3>{words.recipe_name(food.recipe)}</h3>
+    <p>{words.portions(food.portions)}</p>
+    <Bar part={food.recipe.cook - (food.ready_at - session.now)} whole={food.recipe.cook}/>
+    <p>"Ready at {words.time(food.ready_at)}"</p>
+  </div>
+}
+
+view Ready(id: CauldronId, food: Food, is_in_the_way: Bool) {
+  holding = session.kitchen.holding
+  left = food.good_until(holding) - session.now
+  is_near_limit = left <= near_limit
+
+  if is_near_limit {
+    <span class="badge danger">"Near its limit"</span>
+  } else {
+    <span class="badge success">"Ready"</span>
+  }
+  <div class="about ready" class.near-limit={is_near_limit}>
+    <h3>{words.recipe_name(food.recipe)}</h3>
+    <p>{words.portions(food.portions)}</p>
+    <Bar part={left} whole={holding}/>
+    <p>"Serve by {words.time(food.good_until(holding))}"</p>
+    if is_in_the_way { <p class="substitution">"This cauldron is needed"</p> }
+  </div>
+  <footer>
+    <button
+      class.advised={not is_in_the_way}
+      aria-label="Send cauldron {id + 1}"
+      on.click={session.play(:send(id))}
+    >
+      "Send"
+    </button>
+    <button
+      class={if is_in_the_way { "advised" } else { "ghost" }}
+      aria-label="Throw out cauldron {id + 1}"
+      on.click={session.play(:throw_out(id))}
+    >
+      "Throw out"
+    </button>
+  </footer>
+}
