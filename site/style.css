@@ -42,3 +42,6 @@ h2 { font: 700 1.25rem var(--font-heading) }
 @media (prefers-reduced-motion: reduce) {
   * { animation: none !important; transition: none !important }
 }
+
+dialog.roomy { width: min(42rem, 100vw - 16px); max-width: none }
+td.key-figure { color: var(--primary-text); font-weight: 700 }

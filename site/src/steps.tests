@@ -1,5 +1,5 @@
 // What the page tests have in common.
-import test_tabs { BrowserTab, css }
+import test_tabs { BrowserTab, css, role }
 
 pub fn clock(tab: BrowserTab) -> Text { tab.texts(css(".clock time")).join("") }
 
@@ -21,4 +21,16 @@ pub fn follow_advice_until(tab: BrowserTab, time: Str) {
 pub fn skip_to(tab: BrowserTab, time: Str) {
   while clock(tab) < time { tab.click("Skip ahead") }
   expect clock(tab) == time
+}
+
+// The cells of one column of a table, counting from 1.
+pub fn column(tab: BrowserTab, table: Str, number: Int) -> Text {
+  tab.texts(css("{table} tbody tr > :nth-child({number})")).join(" | ")
+}
+
+pub fn cook(tab: BrowserTab, number: Int, recipe: Str, portions: Int) {
+  tab.click("Choose for cauldron {number}")
+  tab.click(role(:radio, recipe))
+  tab.type("Portions", "{portions}")
+  tab.click("Start cooking")
 }

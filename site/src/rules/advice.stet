@@ -2,10 +2,11 @@
 import ./cauldron { CauldronId, cauldron_count }
 import ./clock { Minute, Sitting, current_sitting, tick }
 import ./drill { Drill, Move }
+import ./kitchen { Kitchen }
 import ./outlook { Outlook, time_to_cook }
 import ./planner { Plan, Proposal }
 
-pub type Job = start(Proposal) | light(Sitting) | send(portions: Int) | throw_out
+pub type Job = start(Proposal) | light(Sitting) | send | throw_out
 
 pub data Advice { key cauldron: CauldronId, job: Job, at: Minute }
 
@@ -13,33 +14,52 @@ pub fn Advice.move(self) -> Move {
   match @job {
     :start(proposal) => :start(@cauldron, proposal.recipe, proposal.portions)
     :light(_) => :light(@cauldron)
-    :send(_) => :send(@cauldron)
+    :send => :send(@cauldron)
     :throw_out => :throw_out(@cauldron)
   }
 }
 
+// The soonest comes first.
 pub fn advise(drill: Drill) -> List<Advice> {
-  kitchen = drill.kitchen
-  plan = Plan(kitchen, drill.deliveries)
-  purposes = Outlook(kitchen).purposes
-  var all =
+  plan = Plan(drill.kitchen, drill.deliveries)
+  to_start =
     plan.proposals.map(it => Advice { cauldron: it.cauldron, job: :start(it), at: it.start_at })
+  (for_cooked_food(drill, plan) + for_beans(drill.kitchen) + to_start).sorted_by(it => it.at)
+}
+
+fn for_beans(kitchen: Kitchen) -> List<Advice> {
+  purposes = Outlook(kitchen).purposes
+  var all = List<Advice>()
   for cauldron in 0..cauldron_count {
     if kitchen.cauldrons[cauldron] is :soaking(_, until) and purposes[cauldron] is some(sitting) {
       at = max(until, time_to_cook(kitchen, :beans, sitting))
       all.push(Advice { cauldron, job: :light(sitting), at })
     }
-
-    food = kitchen.cauldrons[cauldron].ready_food(kitchen.now) else continue
-    wanted = kitchen.shares_of(food).sum()
-    if wanted > 0 {
-      all.push(Advice { cauldron, job: :send(wanted), at: kitchen.now })
-    } else if is_in_the_way(drill, plan, cauldron) {
-      all.push(Advice { cauldron, job: :throw_out, at: kitchen.now })
-    }
   }
 
-  all.sorted_by(it => (it.at, it.cauldron))
+  all
+}
+
+// The oldest food goes first, and a cauldron is due only if those before it leave someone hungry.
+fn for_cooked_food(drill: Drill, plan: Plan) -> List<Advice> {
+  at = drill.kitchen.now
+  var ready = List<(Minute, CauldronId)>()
+  for cauldron in 0..cauldron_count {
+    food = drill.kitchen.cauldrons[cauldron].ready_food(at) else continue
+    ready.push((food.ready_at, cauldron))
+  }
+
+  var trial = copy drill.kitchen, all = List<Advice>()
+  for (_, cauldron) in ready.sorted() {
+    trial.send(cauldron) catch _ {
+      if is_in_the_way(drill, plan, cauldron) { all.push(Advice { cauldron, job: :throw_out, at }) }
+      continue
+    }
+
+    all.push(Advice { cauldron, job: :send, at })
+  }
+
+  all
 }
 
 // Leftovers are kept for latecomers, unless more people could be fed by emptying their cauldron.

@@ -11,7 +11,9 @@ import ../rules/recipes { Recipe }
 import ../rules/words
 import ../session
 import ./bar { Bar }
+import ./batch_dialog { BatchDialog }
 import ./pot { Pot }
+import ./send_dialog { SendDialog }
 
 pub view Cauldrons() {
   <section aria-label="Cauldrons">
@@ -50,11 +52,10 @@ view Card(id: CauldronId) {
     <span class="numeral" aria-hidden="true">"{id + 1}"</span>
     <Pot cauldron={@cauldron} now={session.now}/>
     match @cauldron {
-      :empty => if @advice?.job is some(:start(proposal)) {
-        <Proposed proposal={proposal}/>
-      } else {
-        <Idle/>
-      }
+      :empty => <Empty
+        id={id}
+        proposal={if @advice?.job is some(:start(it)) { some(it) } else { none }}
+      />
       :soaking(portions, until) => <Soaking
         id={id}
         portions={portions}
@@ -67,14 +68,45 @@ view Card(id: CauldronId) {
   </article>
 }
 
-view Idle() {
-  <span class="badge">"Empty"</span>
-  <div class="about"><p>"Nothing is proposed."</p></div>
+view Empty(id: CauldronId, proposal: Proposal?) {
+  var is_choosing = false
+
+  fn choose() {
+    session.pause()
+    @is_choosing = true
+  }
+
+  if proposal is some(batch) {
+    <Proposed proposal={batch}/>
+  } else {
+    <span class="badge">"Empty"</span>
+    <div class="about"><p>"Nothing is proposed."</p></div>
+  }
+  <footer>
+    if proposal is some(batch) {
+      verb = if batch.recipe.soak > 0 { "Soak" } else { "Start" }
+      <button
+        class="advised"
+        aria-label="{verb} cauldron {id + 1}"
+        on.click={session.play(:start(id, batch.recipe, batch.portions))}
+      >
+        {verb}
+      </button>
+    }
+    <button
+      class.ghost={proposal is not none}
+      aria-label="Choose for cauldron {id + 1}"
+      on.click={choose()}
+    >
+      "Choose…"
+    </button>
+  </footer>
+  if @is_choosing {
+    <BatchDialog id={id} proposal={proposal} on.close={@is_choosing = false}/>
+  }
 }
 
 view Proposed(proposal: Proposal) {
-  id = proposal.cauldron
-
   <span class="badge primary">"Proposed"</span>
   <div class="about">
     <h3>{words.recipe_name(proposal.recipe)}</h3>
@@ -87,16 +119,6 @@ view Proposed(proposal: Proposal) {
       <p class="substitution">{explain(substitution)}</p>
     }
   </div>
-  <footer>
-    verb = if proposal.recipe.soak > 0 { "Soak" } else { "Start" }
-    <button
-      class="advised"
-      aria-label="{verb} cauldron {id + 1}"
-      on.click={session.play(:start(id, proposal.recipe, proposal.portions))}
-    >
-      {verb}
-    </button>
-  </footer>
 }
 
 fn explain(substitution: Substitution) -> Text {
@@ -148,6 +170,13 @@ view Cooking(food: Food) {
 }
 
 view Ready(id: CauldronId, food: Food, is_in_the_way: Bool) {
+  var is_sharing = false
+
+  fn share() {
+    session.pause()
+    @is_sharing = true
+  }
+
   holding = session.kitchen.holding
   left = food.good_until(holding) - session.now
   is_near_limit = left <= near_limit
@@ -168,9 +197,9 @@ view Ready(id: CauldronId, food: Food, is_in_the_way: Bool) {
     <button
       class.advised={not is_in_the_way}
       aria-label="Send cauldron {id + 1}"
-      on.click={session.play(:send(id))}
+      on.click={share()}
     >
-      "Send"
+      "Send…"
     </button>
     <button
       class={if is_in_the_way { "advised" } else { "ghost" }}
@@ -180,4 +209,7 @@ view Ready(id: CauldronId, food: Food, is_in_the_way: Bool) {
       "Throw out"
     </button>
   </footer>
+  if @is_sharing {
+    <SendDialog id={id} food={food} on.close={@is_sharing = false}/>
+  }
 }

@@ -1,0 +1,61 @@
+import test_tabs { css, open_tab }
+import ../steps { card, column, cook, skip_to }
+
+with test_tabs
+
+test "a cauldron is divided by headcount, and the next one counts it" {
+  tab = open_tab("/")
+  tab.click("Do all that's due")
+  skip_to(tab, "06:50")
+  tab.click("Send cauldron 1")
+
+  // The exact shares of 300 are 113.5, 69.1, 52.0, 38.4 and 27.0.
+  expect column(tab, "dialog", 2) == "358 | 218 | 164 | 121 | 85"
+  expect column(tab, "dialog", 4) == "114 | 69 | 52 | 38 | 27"
+  expect column(tab, "dialog", 5) == "3 | 2 | 2 | 1 | 1"
+  expect column(tab, "dialog", 6) == "07:00 | 07:05 | 07:10 | 07:15 | 07:25"
+  tab.click("Send 300 portions")
+  tab.click("Send cauldron 2")
+  expect column(tab, "dialog", 3) == "114 | 69 | 52 | 38 | 27"
+  expect column(tab, "dialog", 4) == "113 | 69 | 52 | 39 | 27"
+}
+
+test "food near its limit goes only as far as it will keep" {
+  tab = open_tab("/")
+  tab.click("Start cauldron 1")
+  skip_to(tab, "08:20")
+  tab.click("Send cauldron 1")
+  expect column(tab, "dialog", 4) == "125 | 76 | 57 | 42 | 0"
+  expect column(tab, "dialog", 6).ends_with("08:45 | Wouldn't keep")
+  tab.click("Cancel")
+  skip_to(tab, "08:45")
+  tab.click("Send cauldron 1")
+  expect column(tab, "dialog", 6).starts_with("Wouldn't keep | After breakfast")
+  expect tab.is_disabled("Send 0 portions")
+}
+
+test "what nobody needs stays in the cauldron" {
+  tab = open_tab("/")
+  for number in 1..=4 { cook(tab, number, "Tarhana soup", 300) }
+  skip_to(tab, "06:30")
+  for number in 1..=3 {
+    tab.click("Send cauldron {number}")
+    tab.click("Send 300 portions")
+  }
+
+  skip_to(tab, "06:35")
+  tab.click("Send cauldron 4")
+  expect tab.is_visible("That leaves 254 portions in the cauldron, for anyone who comes late.")
+  tab.click("Send 46 portions")
+  expect card(tab, 4) == "Ready | Tarhana soup | 254 portions | Serve by 08:30"
+}
+
+test "a cauldron isn't due to be sent if those before it will feed everyone" {
+  tab = open_tab("/")
+  for number in 1..=4 { cook(tab, number, "Tarhana soup", 300) }
+  tab.click("Soak cauldron 5")
+  skip_to(tab, "06:30")
+  expect tab.is_visible("3 jobs are due now.")
+  tab.click("Do all that's due")
+  expect tab.count(css(".toast")) == 0
+}
