@@ -6,3 +6,5 @@ main {
   margin: 0 auto;
   padding: 14px 18px 40px;
 }
+
+.overview { display: grid; grid-template-columns: 310px minmax(0, 1fr) 270px; gap: 12px }
