@@ -9,6 +9,7 @@
   --panel: light-dark(#fffcf6, #231d19);
   --line: light-dark(#e4d9c6, #3b322b);
   --track: light-dark(#ece3d3, #362d27);
+  --ground: light-dark(#e6dfbf, #2b2c20);
   --good: light-dark(#2c7a52, #62c08e);
   --caution: light-dark(#9a5f00, #f0b24a);
   --bad: light-dark(#b92b27, #ff8078);

@@ -19,8 +19,8 @@ test "the meals still possible leave out the late tanker until it comes" {
   follow_advice_until(tab, "10:40")
   expect tab.texts(css(".meals.short .figure")) == ["1,285 for 2,162 needed today"]
 
-  // With the water, 23,432 g of gas make 200 + 1,250 + 1,200 + 1,000 portions, and then the last 87
-  // liters make 174 of lentil soup. That's 3,824 in all.
+  // With the tanker, 1,030 liters would make 200 + 1,250 + 1,200 + 1,000 portions, and the last 87
+  // would make 174 of lentil soup. That's 3,824 in all.
   expect tab.texts(css(".detail")) == [
     "600 under way, and 685 more by the thriftiest recipes before the water runs out. Deliveries would add 3,139.",
   ]

@@ -1,0 +1,36 @@
+import test_tabs { css, open_tab }
+import ../steps { follow_advice_until, skip_to }
+
+with test_tabs
+
+test "the map follows one cauldron from the vans to the tents" {
+  tab = open_tab("/")
+  tab.click("Start cauldron 1")
+  skip_to(tab, "06:50")
+  tab.click("Send cauldron 1")
+  tab.click("Send 300 portions")
+  expect tab.texts(css(".van text")) == ["114", "69", "52", "38", "27"]
+  expect tab.texts(css("#site-stadium text")) == ["Stadyum · 358", "114 coming"]
+  expect tab.count(css("#site-stadium .tent")) == 12
+    and tab.count(css("#site-stadium .coming")) == 3
+  expect tab.count(css(".tent.hungry")) == 0
+
+  skip_to(tab, "08:45")
+  expect tab.count(css(".van")) == 0
+  expect tab.texts(css("#site-stadium .state")) == ["244 waiting"]
+  expect tab.count(css("#site-stadium .fed")) == 3 and tab.count(css("#site-stadium .hungry")) == 9
+}
+
+test "cauldrons that leave together share a van, and delays show on the roads" {
+  tab = open_tab("/")
+  follow_advice_until(tab, "06:50")
+  tab.click("Do all that's due")
+
+  // The exact shares of 900 are 340.6, 207.4, 156.0, 115.1 and 80.9.
+  expect tab.texts(css(".van text")) == ["341", "207", "156", "115", "81"]
+  expect tab.count(css(".road.slow, .truck.late")) == 0
+
+  skip_to(tab, "11:45")
+  expect tab.texts(css(".truck.late text")) == ["Water 15:30"] and tab.count(css(".road.slow")) == 1
+  expect tab.texts(css("#site-village .state")) == ["1 h 10 min away"]
+}
