@@ -1,6 +1,8 @@
 import widgets/toasts
+import ./session
 import ./views/cauldrons { Cauldrons }
 import ./views/radio_log { RadioLog }
+import ./views/shares { Shares }
 import ./views/stores { Stores }
 import ./views/top_bar { TopBar }
 import ./views/valley { Valley }
@@ -11,6 +13,9 @@ view Page() {
     <main>
       <div class="overview"><Stores/><Valley/><RadioLog/></div>
       <Cauldrons/>
+      <div class="details">
+        if session.plan.covers.first() is some(cover) { <Shares cover={cover}/> }
+      </div>
     </main>
     <toasts.ToastList/>
   </div>

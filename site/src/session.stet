@@ -5,6 +5,7 @@ import ./rules/advice { advise, due_now, next_stop }
 import ./rules/clock { Minute, tick }
 import ./rules/drill { Move }
 import ./rules/kitchen { Refusal }
+import ./rules/planner { Plan }
 import ./rules/rehearsal { Rehearsal }
 import ./rules/words
 
@@ -18,6 +19,7 @@ pub live scenario = @saved.value.scenario
 pub live drill = @saved.value.replay()
 pub live kitchen = @drill.kitchen
 pub live now = @kitchen.now
+pub live plan = Plan(@kitchen, @drill.deliveries)
 pub live advice = advise(@drill)
 pub live due = @advice.filter(it => it.at <= @now)
 pub live can_undo = not @saved.value.turns.is_empty()

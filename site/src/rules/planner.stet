@@ -5,6 +5,7 @@ import ./clock { Minute, Sitting }
 import ./kitchen { Kitchen }
 import ./outlook { Cover, Delivery, Outlook }
 import ./recipes { Recipe, Supply }
+import ./stock { Stock }
 
 pub data Proposal {
   cauldron: CauldronId,
@@ -15,8 +16,8 @@ pub data Proposal {
   substitution: Substitution?,
 }
 
-// The covers say who would be fed if every proposal were followed.
-pub data Plan { proposals: List<Proposal>, covers: List<Cover> }
+// The covers say who would be fed if every proposal were followed, and `spare` what would be left.
+pub data Plan { proposals: List<Proposal>, covers: List<Cover>, spare: Stock }
 
 // The deliveries only decide how thrifty to be. Nothing is proposed from them until they've come.
 pub fn Plan.new(kitchen: Kitchen, deliveries: [Delivery]) -> Plan {
@@ -54,5 +55,5 @@ pub fn Plan.new(kitchen: Kitchen, deliveries: [Delivery]) -> Plan {
     covers[batch.cover].add(kitchen, food)
   }
 
-  Plan { proposals, covers }
+  Plan { proposals, covers, spare: stock }
 }

@@ -35,7 +35,7 @@ test "a batch that isn't a whole number of portions that fit can't be started" {
   }
 
   tab.press("escape")
-  expect card(tab, 5) == "Empty | Nothing is proposed."
+  expect card(tab, 5) == "Empty | It isn't needed for breakfast."
 }
 
 test "a batch that there's too little water for can't be started" {

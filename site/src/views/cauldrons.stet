@@ -5,7 +5,7 @@ import ../rules/cauldron { CauldronId, cauldron_count }
 import ../rules/choosing { Substitution }
 import ../rules/clock { Minute }
 import ../rules/food { Food }
-import ../rules/planner { Proposal }
+import ../rules/planner { Plan, Proposal }
 import ../rules/radio { near_limit }
 import ../rules/recipes { Recipe }
 import ../rules/words
@@ -80,7 +80,7 @@ view Empty(id: CauldronId, proposal: Proposal?) {
     <Proposed proposal={batch}/>
   } else {
     <span class="badge">"Empty"</span>
-    <div class="about"><p>"Nothing is proposed."</p></div>
+    <div class="about"><p>{why_idle(session.plan)}</p></div>
   }
   <footer>
     if proposal is some(batch) {
@@ -104,6 +104,15 @@ view Empty(id: CauldronId, proposal: Proposal?) {
   if @is_choosing {
     <BatchDialog id={id} proposal={proposal} on.close={@is_choosing = false}/>
   }
+}
+
+fn why_idle(plan: Plan) -> Text {
+  cover = plan.covers.first() else return "The day is over."
+  if cover.gap() == 0 { return "It isn't needed for {cover.sitting.name}." }
+  capacity = plan.spare.capacity()
+  if capacity.portions > 0 { return "No new batch could be served in time." }
+  supply = capacity.limit else return "There's nothing left to cook."
+  "There's too little {words.supply_name(supply)} to cook with."
 }
 
 view Proposed(proposal: Proposal) {
