@@ -2,7 +2,9 @@
 import ./clock { Minute }
 import ./recipes { Recipe, Supply }
 
-pub fn time(minute: Minute) -> Text { "{(minute / 60).zero_pad(2)}:{(minute % 60).zero_pad(2)}" }
+pub fn time(minute: Minute) -> Text {
+  "{(minute / 60 % 24).zero_pad(2)}:{(minute % 60).zero_pad(2)}"
+}
 
 pub fn span(minutes: Int) -> Text {
   if minutes < 60 { return "{minutes} min" }
@@ -44,6 +46,6 @@ pub table turkish_name(recipe: Recipe) -> Str {
   :bulgur       => "Bulgur pilavı"
 }
 
-expect time(365) == "06:05"
+expect [365, 1500].map(time) == ["06:05", "01:00"]
 expect [45, 120, 95].map(span) == ["45 min", "2 h", "1 h 35 min"]
 expect [0, 99, 2590, 1_200_000].map(n => amount(:water, n)) == ["0 L", "99 mL", "2.5 L", "1,200 L"]

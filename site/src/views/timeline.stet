@@ -1,0 +1,93 @@
+// The whole day, with a lane for each cauldron.
+import ../rules/advice { Advice }
+import ../rules/cauldron { cauldron_count }
+import ../rules/clock { Minute, Sitting, day_ends, day_starts }
+import ../rules/drill { Drill, Spell }
+import ../rules/recipes { Recipe }
+import ../rules/words
+import ../session
+
+type Stage = soaking | cooking | holding | proposed
+data Block { stage: Stage, recipe: Recipe, from: Minute, to: Minute }
+
+pub view Timeline() {
+  <section class="panel" aria-label="The day">
+    <h2>"The day"</h2>
+    <div class="chart">
+      for sitting in Sitting.all {
+        <div
+          class="sitting"
+          style.left="{percent(sitting.opens)}%"
+          style.right="{100.0 - percent(sitting.closes)}%"
+        >
+          {sitting.label}
+        </div>
+      }
+      for id in 0..cauldron_count { <Lane id={id}/> }
+      for delivery in session.drill.deliveries key delivery.supply {
+        <div class="marker delivery" style.left="{percent(delivery.due)}%">
+          <span>{delivery.supply.label}</span>
+        </div>
+      }
+      <div class="marker now" style.left="{percent(session.now)}%"></div>
+      <div class="hours" aria-hidden="true">
+        for minute in day_starts..=day_ends by 120 { <span>{(minute / 60).zero_pad(2)}</span> }
+      </div>
+    </div>
+    <p class="legend food-lentil">
+      for stage in Stage.all {
+        <span><i class="stage-{stage.name}"></i>{stage.name}</span>
+      }
+    </p>
+  </section>
+}
+
+view Lane(id: Int) {
+  <div id="lane-{id + 1}" class="lane">
+    <b>"{id + 1}"</b>
+    for i, block in blocks(session.drill, session.advice, id) key i {
+      <div
+        class="block stage-{block.stage.name} food-{block.recipe.name}"
+        role="img"
+        aria-label={describe(block)}
+        data-tip={describe(block)}
+        style.left="{percent(block.from)}%"
+        style.right="{100.0 - percent(block.to)}%"
+      ></div>
+    }
+  </div>
+}
+
+// How far through the day a time is.
+fn percent(time: Minute) -> F64 {
+  100.0 * F64(time.clamp(day_starts, day_ends) - day_starts) / F64(day_ends - day_starts)
+}
+
+fn describe(block: Block) -> Text {
+  "{words.recipe_name(block.recipe)}, {block.stage.name}, {words.time(block.from)} to {words.time(block.to)}"
+}
+
+fn blocks(drill: Drill, advice: [Advice], id: Int) -> List<Block> {
+  var all = drill.spells.filter(it => it.cauldron == id).map(begun)
+  if drill.kitchen.cauldrons[id] is :filled(food) {
+    to = food.good_until(drill.kitchen.holding)
+    all.push(Block { stage: :holding, recipe: food.recipe, from: food.ready_at, to })
+  }
+
+  all + advice.filter(it => it.cauldron == id).filter_map(proposed)
+}
+
+fn begun(spell: Spell) -> Block {
+  stage: Stage = if spell.is_soak { :soaking } else { :cooking }
+  Block { stage, recipe: spell.recipe, from: spell.from, to: spell.to }
+}
+
+fn proposed(advice: Advice) -> Block? {
+  (recipe, minutes) = match advice.job {
+    :start(it) => (it.recipe, if it.recipe.soak > 0 { it.recipe.soak } else { it.recipe.cook })
+    :light(_) => (Recipe.beans, Recipe.beans.cook)
+    :send | :throw_out => return none
+  }
+
+  Block { stage: :proposed, recipe, from: advice.at, to: advice.at + minutes }
+}

@@ -1,0 +1,20 @@
+import test_tabs { css, open_tab }
+import ../steps { follow_advice_until }
+
+with test_tabs
+
+test "a batch is drawn where it's proposed, and then with its cooking and holding times" {
+  tab = open_tab("/")
+  expect tab.attribute(css("#lane-4 .block"), "aria-label") == "Bean stew, proposed, 06:00 to 14:00"
+  tab.type("Holding time", "1 h 30 min")
+  follow_advice_until(tab, "11:00")
+  tab.click("Start cauldron 1")
+  holding = css("#lane-1 .stage-holding")
+  expect tab.attribute(holding, "aria-label") == "Bulgur pilaf, holding, 11:30 to 13:00"
+
+  // 13:00 is the middle of the day.
+  expect tab.attribute(holding, "style")?.contains("right: 50%") == true
+  expect tab.count(css("#lane-1 .stage-cooking")) == 2
+  expect tab.attribute(css("#lane-6 .stage-cooking"), "aria-label")
+    == "Bean stew, cooking, 10:00 to 11:30"
+}
