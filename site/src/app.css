@@ -9,3 +9,5 @@ main {
 
 .overview { display: grid; grid-template-columns: 310px minmax(0, 1fr) 270px; gap: 12px }
 .details { display: grid; grid-template-columns: minmax(0, 2fr) minmax(0, 3fr); gap: 12px }
+.details > :global(:only-child) { grid-column: 1 / -1 }
+.ending { display: grid; grid-template-columns: minmax(0, 1fr) 340px; gap: 12px }

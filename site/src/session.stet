@@ -7,6 +7,7 @@ import ./rules/drill { Move }
 import ./rules/kitchen { Refusal }
 import ./rules/planner { Plan }
 import ./rules/rehearsal { Rehearsal }
+import ./rules/scenarios { Scenario }
 import ./rules/words
 
 // When another tab moves the drill on, this one stops, so that two clocks never run at once.
@@ -61,6 +62,12 @@ pub fn do_all_due() {
 pub fn undo() {
   pause()
   @saved.change(it => it.undo())
+}
+
+// A new drill keeps the holding time that was chosen last.
+pub fn begin(take chosen: Scenario) {
+  pause()
+  @saved.set(Rehearsal { scenario: chosen, holding: @kitchen.holding })
 }
 
 fn explain(refusal: Refusal) -> Text {

@@ -2,9 +2,11 @@
 import ./cauldron { CauldronId, cauldron_count }
 import ./clock { Minute, Sitting, current_sitting, tick }
 import ./drill { Drill, Move }
+import ./food { Holding }
 import ./kitchen { Kitchen }
 import ./outlook { Outlook, time_to_cook }
 import ./planner { Plan, Proposal }
+import ./scenarios { Scenario }
 
 pub type Job = start(Proposal) | light(Sitting) | send | throw_out
 
@@ -86,4 +88,18 @@ pub fn next_stop(drill: Drill) -> Minute {
   }
 
   ahead.kitchen.now
+}
+
+// Plays a whole day as advised.
+pub fn follow_advice(scenario: Scenario, holding: Holding) -> Drill {
+  var drill = Drill(scenario, holding)
+  while not drill.is_over() {
+    if due_now(drill).first() is some(advice) {
+      drill.play(advice.move()) catch _ { panic("the kitchen refused what was advised") }
+    } else {
+      drill.advance_to(next_stop(drill))
+    }
+  }
+
+  drill
 }

@@ -1,20 +1,4 @@
 import ./clock { at }
-import ./food { Holding }
-import ./scenarios { Scenario }
-
-// Plays a whole day as advised. It fails if the kitchen refuses any of the advice.
-fn follow_advice(scenario: Scenario, holding: Holding) -> Drill {
-  var drill = Drill(scenario, holding)
-  while not drill.is_over() {
-    if due_now(drill).first() is some(advice) {
-      drill.play(advice.move())
-    } else {
-      drill.advance_to(next_stop(drill))
-    }
-  }
-
-  drill
-}
 
 fn missed(drill: Drill) -> List<Int> {
   Sitting.all.map(

@@ -8,7 +8,7 @@ import ../session
 
 const holding_times: List<Holding> = [60, 90, 120, 180, 240]
 
-pub view TopBar() {
+pub view TopBar(on.new_drill) {
   <header class="top-bar dark">
     <div class="title">
       <img src="/icon.svg" alt="" width="36" height="36"/>
@@ -38,6 +38,9 @@ pub view TopBar() {
       </label>
       <button class="ghost" disabled={not session.can_undo} on.click={session.undo()}>
         <Icon name={icons.undo_2}/>"Undo"
+      </button>
+      <button class="ghost" on.click={on.new_drill()}>
+        <Icon name={icons.list_restart}/>"New drill"
       </button>
     </div>
   </header>

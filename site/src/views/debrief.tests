@@ -1,0 +1,56 @@
+import test_tabs { css, open_tab, role }
+import ../steps { clock, column, follow_advice_until }
+
+with test_tabs
+
+test "a day of following every proposal ends with a short lunch" {
+  tab = open_tab("/")
+  follow_advice_until(tab, "20:00")
+  expect tab.is_visible("96 meals were missed today.") and tab.is_disabled("Run")
+
+  // 946 + 985 + 1,203 ate, and dinner was already cooking for the 58 who left for Mersin.
+  expect tab.texts(css(".yours")) == ["3,134", "96", "58"]
+  expect column(tab, "#debrief", 3)
+    == "326 of 358 | 199 of 218 | 273 of 299 | 110 of 121 | 77 of 85"
+  expect column(tab, "#debrief", 4) == "all 358 | all 160 | all 299 | all 301 | all 85"
+  expect column(tab, "#debrief", 5) == "32 | 19 | 26 | 11 | 8"
+
+  tab.click("Rehearse this day again")
+  expect clock(tab) == "06:00" and tab.is_disabled("Undo")
+}
+
+test "everyone can be fed by keeping back the water that dinner's beans would take" {
+  tab = open_tab("/")
+  tab.click("Choose for cauldron 4")
+  tab.type("Portions", "100")
+  tab.click("Put to soak")
+  follow_advice_until(tab, "20:00")
+  expect tab.texts(css("#debrief h2")) == ["Everyone ate. Elinize sağlık!"]
+  expect tab.texts(css(".yours")) == ["3,230", "0", "58"]
+  expect tab.is_visible("96 by following every proposal")
+}
+
+test "choosing another drill warns of what's lost, and keeps the holding time" {
+  tab = open_tab("/")
+  tab.type("Holding time", "3 h")
+  tab.click("Skip ahead")
+  tab.click("New drill")
+  expect tab.is_visible("The drill that's under way will be lost.")
+  tab.click("Cancel")
+  expect clock(tab) == "06:35"
+
+  tab.click("New drill")
+  tab.click(role(:button, "Aftershock"))
+  expect clock(tab) == "06:00" and tab.value("Holding time") == "180"
+  expect tab.texts(css("#site-stadium .name")) == ["Stadyum · 365"]
+}
+
+test "an unscripted day is the same after a reload" {
+  tab = open_tab("/")
+  tab.click("New drill")
+  tab.click(role(:button, "An unscripted day"))
+  for _ in 0..5 { tab.click("Skip ahead") }
+  before = tab.texts(css(".name, .report p"))
+  tab.reload()
+  expect tab.texts(css(".name, .report p")) == before
+}
