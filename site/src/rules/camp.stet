@@ -32,10 +32,6 @@ pub fn Camp.waiting(self) -> Size { max(@headcount - @fed, 0) }
 
 pub fn Camp.unserved(self) -> Int { @loads.sum(load => load.food.portions) }
 
-pub fn Camp.on_site(self, now: Minute) -> Int {
-  @loads.sum(load => if load.arrives_at <= now { load.food.portions } else { 0 })
-}
-
 // How many people here have eaten at the current sitting, or have a portion coming.
 pub fn Camp.need(self, sitting: Sitting, holding: Holding) -> Need {
   coming =

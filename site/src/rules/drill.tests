@@ -15,6 +15,7 @@ test "food that's left in a cauldron gets a warning, and is then thrown out" {
   drill.advance_to(at(9, 0))
   expect drill.reports.map(it => (it.at, it.text)) == [
     (at(7, 20), "Only 30 min is left for 120 portions still in the kitchen."),
+    (at(7, 30), "Breakfast has begun, with 1,150 people still waiting."),
     (at(7, 55), "Thrown out: 120 portions past the holding time."),
     (at(9, 0), "Breakfast is over. 1,150 people went without."),
   ]

@@ -40,7 +40,7 @@ pub fn spoiled(at: Minute, portions: Int) -> Report {
   Report { at, tone: :bad, text: "Thrown out: {words.portions(portions)} past the holding time." }
 }
 
-// The food that has just come near its limit, and the sitting that has just closed.
+// The food that has just come near its limit, and the sitting that has just opened or closed.
 pub fn from_kitchen(kitchen: Kitchen) -> List<Report> {
   at = kitchen.now
   var reports = List<Report>()
@@ -53,11 +53,26 @@ pub fn from_kitchen(kitchen: Kitchen) -> List<Report> {
     reports.push(Report { at, tone: :bad, text })
   }
 
-  if Sitting.all.first_where(it => it.closes == at) is some(sitting) {
-    reports.push(closed(kitchen, sitting))
+  for sitting in Sitting.all {
+    if sitting.opens == at { reports.push(opened(kitchen, sitting)) }
+    if sitting.closes == at { reports.push(closed(kitchen, sitting)) }
   }
 
   reports
+}
+
+fn opened(kitchen: Kitchen, sitting: Sitting) -> Report {
+  at = kitchen.now
+  waiting = kitchen.camps.sum(camp => camp.waiting())
+  if waiting == 0 {
+    return Report { at, tone: :good, text: "{sitting.label} is served. Afiyet olsun!" }
+  }
+
+  Report {
+    at,
+    tone: :bad,
+    text: "{sitting.label} has begun, with {words.people(waiting)} still waiting.",
+  }
 }
 
 fn closed(kitchen: Kitchen, sitting: Sitting) -> Report {

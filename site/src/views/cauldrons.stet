@@ -19,7 +19,7 @@ pub view Cauldrons() {
   <section aria-label="Cauldrons">
     <header>
       <h2>"Cauldrons"</h2>
-      <p class="prompt">{prompt(session.advice, session.now)}</p>
+      <p class="prompt">{prompt(session.due.size)}</p>
       <button
         class.primary={not session.due.is_empty()}
         disabled={session.due.is_empty()}
@@ -34,13 +34,9 @@ pub view Cauldrons() {
   </section>
 }
 
-fn prompt(advice: [Advice], now: Minute) -> Text {
-  next = advice.first() else return "Nothing is due. Run the clock, or skip ahead."
-  if next.at > now {
-    return "Nothing is due until {words.time(next.at)}. Run the clock, or skip ahead."
-  }
-
-  "{advice.count(it => it.at <= now).with_noun("job is", "jobs are")} due now."
+fn prompt(due: Int) -> Text {
+  if due == 0 { return "Nothing is due. Run the clock, or skip ahead." }
+  "{due.with_noun("job is", "jobs are")} due now."
 }
 
 view Card(id: CauldronId) {

@@ -11,7 +11,7 @@ pub data Road { bend: Point, end: Point }
 
 pub table road_to(site: Site) -> Road {
   :stadium => Road { bend: (275.0, 150.0), end: (205.0, 100.0) }
-  :school  => Road { bend: (270.0, 345.0), end: (410.0, 348.0) }
+  :school  => Road { bend: (270.0, 345.0), end: (425.0, 348.0) }
   :market  => Road { bend: (410.0, 205.0), end: (440.0, 105.0) }
   :grove   => Road { bend: (520.0, 215.0), end: (650.0, 345.0) }
   :village => Road { bend: (660.0, 240.0), end: (695.0, 105.0) }
@@ -44,7 +44,7 @@ pub view RoadLine(road: Road, is_slow: Bool = false) {
 
 const trees: List<(Int, Int)> = [
   (762, 262), (738, 246), (778, 292), (756, 318), (780, 350), (712, 262), (760, 378), (530, 352),
-  (548, 378), (514, 382), (322, 62), (338, 142), (318, 122), (560, 150), (584, 166), (30, 60),
+  (548, 378), (524, 388), (322, 62), (338, 142), (318, 122), (560, 150), (584, 166), (30, 60),
   (22, 112), (200, 378), (228, 366), (252, 384), (772, 204),
 ]
 

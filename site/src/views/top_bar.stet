@@ -30,7 +30,11 @@ pub view TopBar(on.new_drill) {
       </label>
       <label>
         "Holding time"
-        <select value={session.kitchen.holding} on.change={session.play(:hold(value))}>
+        <select
+          disabled={session.drill.is_over()}
+          value={session.kitchen.holding}
+          on.change={session.play(:hold(value))}
+        >
           for minutes in holding_times {
             <option value="{minutes}">{words.span(minutes)}</option>
           }

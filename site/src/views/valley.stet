@@ -1,6 +1,7 @@
 // A map of the tent sites, with the vans and the tanker on its roads.
 import ../rules/camp { Camp, Load }
 import ../rules/clock { Minute, Sitting, current_sitting }
+import ../rules/food { Holding }
 import ../rules/outlook { Delivery }
 import ../rules/words
 import ../session
@@ -69,13 +70,16 @@ view TentSite(camp: Camp, sitting: Sitting) {
     }
     <rect class="sign" x="-86" y="-3" width="172" height="42" rx="9"/>
     <text class="name" y="15">"{camp.site.label} · {camp.headcount}"</text>
-    <text class="state" y="31">{state(camp, is_open, session.now)}</text>
+    <text class="state" y="31">{state(camp, sitting, session.now, session.kitchen.holding)}</text>
   </g>
 }
 
-fn state(camp: Camp, is_open: Bool, now: Minute) -> Text {
-  here = camp.on_site(now)
-  on_road = camp.unserved() - here
+fn state(camp: Camp, sitting: Sitting, now: Minute, holding: Holding) -> Text {
+  is_open = sitting.is_open(now)
+  in_time = camp.loads.filter(it => it.is_in_time(sitting, holding))
+  here = in_time.filter(it => it.arrives_at <= now).sum(it => it.food.portions)
+  on_road = in_time.filter(it => it.arrives_at > now).sum(it => it.food.portions)
+  lost = camp.unserved() - here - on_road
   var parts = List<Text>()
   if is_open {
     parts.push(if camp.waiting() == 0 { "All fed" } else { "{camp.waiting()} waiting" })
@@ -86,6 +90,7 @@ fn state(camp: Camp, is_open: Bool, now: Minute) -> Text {
   }
 
   if on_road > 0 { parts.push("{on_road} coming") }
+  if lost > 0 and parts.size < 2 { parts.push("{lost} won't make it") }
   if parts.is_empty() { "{words.span(camp.travel)} away" } else { parts.join(", ") }
 }
 
@@ -107,7 +112,7 @@ view Van(road: Road, load: Load) {
   progress = F64(session.now - load.sent_at) / F64(load.arrives_at - load.sent_at)
 
   // It starts outside the kitchen's yard, where the roads have parted, and stops short of the sign.
-  (x, y) = road.at(0.4 + 0.42 * progress)
+  (x, y) = road.at(0.36 + 0.4 * progress)
 
   <g class="vehicle van food-{load.food.recipe.name}" style.translate="{x}px {y}px">
     <path class="cab" d="M12-11H19L24-4V3H12Z"/>

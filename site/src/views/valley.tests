@@ -34,3 +34,14 @@ test "cauldrons that leave together share a van, and delays show on the roads" {
   expect tab.texts(css(".truck.late text")) == ["Water 15:30"] and tab.count(css(".road.slow")) == 1
   expect tab.texts(css("#site-village .state")) == ["1 h 10 min away"]
 }
+
+test "food that will spoil on a blocked road isn't shown as coming" {
+  tab = open_tab("/")
+  tab.click("New drill")
+  tab.click("Aftershock")
+  follow_advice_until(tab, "11:40")
+  expect tab.texts(css("#site-village .state")) == ["89 won't make it"]
+  follow_advice_until(tab, "13:35")
+  expect tab.is_visible("Thrown out: 89 portions past the holding time.")
+  expect tab.texts(css("#site-village .state")) == ["128 waiting"] and tab.count(css(".van")) == 0
+}
