@@ -18,7 +18,7 @@
 
 html, body { background: var(--paper); font-variant-numeric: tabular-nums }
 h1, h2, h3, p, dl, dd { margin: 0 }
-h2 { font: 700 1.25rem var(--font-heading) }
+h2 { outline: none; font: 700 1.25rem var(--font-heading) }
 
 .panel {
   display: flex;

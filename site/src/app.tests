@@ -87,3 +87,27 @@ test "the drill goes on when nothing can be saved" {
   tab.click("Skip ahead")
   expect clock(tab) == "06:35" and card(tab, 1).starts_with("Cooking")
 }
+
+test "the keys run the drill, but not from inside a dialog" {
+  tab = open_tab("/")
+  tab.press("d")
+  tab.press("s")
+  expect clock(tab) == "06:35" and card(tab, 4).starts_with("Soaking")
+  tab.press("?")
+  expect tab.is_visible("Skip to the next news or job")
+  tab.press("s")
+  tab.click("Close")
+  expect clock(tab) == "06:35"
+}
+
+test "a saved drill that can't be read gives a new one" {
+  tab = open_tab("/")
+  tab.store(:local, "rehearsal", `{"holding": 9000, "now": 700}`)
+  tab.reload()
+  expect clock(tab) == "06:00" and tab.value("Holding time") == "120"
+}
+
+test "no run of clicks breaks the page" {
+  set_time_limit(120s)
+  open_tab("/").run_random_steps(300)
+}

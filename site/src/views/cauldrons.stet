@@ -44,7 +44,13 @@ view Card(id: CauldronId) {
   live advice = session.advice.first_where(it => it.cauldron == id)
   live is_due = session.due.any(it => it.cauldron == id)
 
-  <article id="cauldron-{id + 1}" class="panel" class.due={@is_due} aria-label="Cauldron {id + 1}">
+  <article
+    tabindex="-1"
+    id="cauldron-{id + 1}"
+    class="panel"
+    class.due={@is_due}
+    aria-label="Cauldron {id + 1}"
+  >
     <span class="numeral" aria-hidden="true">"{id + 1}"</span>
     <Pot cauldron={@cauldron} now={session.now}/>
     match @cauldron {

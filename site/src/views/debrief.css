@@ -1,5 +1,5 @@
 #debrief { gap: 16px; padding: clamp(14px, 2.5vw, 26px) }
-h2 { outline: none; font-size: 2rem }
+h2 { font-size: 2rem }
 i { color: var(--good) }
 dl { display: grid; grid-template-columns: repeat(auto-fit, minmax(12rem, 1fr)); gap: 10px }
 dl > div { display: block; padding: 12px 14px; border-radius: 10px; background: var(--paper) }

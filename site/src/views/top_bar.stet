@@ -8,7 +8,7 @@ import ../session
 
 const holding_times: List<Holding> = [60, 90, 120, 180, 240]
 
-pub view TopBar(on.new_drill) {
+pub view TopBar(on.new_drill, on.help) {
   <header class="top-bar dark">
     <div class="title">
       <img src="/icon.svg" alt="" width="36" height="36"/>
@@ -45,6 +45,14 @@ pub view TopBar(on.new_drill) {
       </button>
       <button class="ghost" on.click={on.new_drill()}>
         <Icon name={icons.list_restart}/>"New drill"
+      </button>
+      <button
+        class="ghost icon"
+        aria-label="How it works"
+        data-tip="How it works"
+        on.click={on.help()}
+      >
+        <Icon name={icons.circle_question_mark}/>
       </button>
     </div>
   </header>

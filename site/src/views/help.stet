@@ -1,0 +1,44 @@
+// The rules that the console keeps, and its keys.
+import widgets/dialog
+import ../rules/cauldron { cauldron_size }
+
+// The children are the list of keys.
+pub view Help(children: view(), on.close) {
+  <dialog.Dialog class="roomy" aria-label="How it works" on.close={on.close()}>
+    <div class="stack">
+      <h2 tabindex="-1" autofocus>"How it works"</h2>
+      <p>
+        "You run an "
+        <i lang="tr">"aşevi"</i>
+        ", a relief kitchen, for a day. Everyone at five tent "
+        "sites needs one portion at each of three sittings, and a cauldron makes up to {cauldron_size}. "
+        "Start batches, light the beans once they've soaked, and send out what's ready."
+      </p>
+      <p>
+        <strong>"Old food is never sent or served. "</strong>
+        "The holding time runs from when a batch is ready, through the drive and the wait. Food that "
+        "passes it is thrown out, wherever it is."
+      </p>
+      <p>
+        <strong>"Shortages are shared by headcount, "</strong>
+        "in whole portions, among the sites that the food can reach in time. What has left can't be "
+        "called back, so a site that falls behind is made up first."
+      </p>
+      <p>
+        <strong>"Proposals use only what's on hand. "</strong>
+        "A batch takes all its supplies when it starts, or goes in to soak. The proposals do trust a "
+        "delivery's latest time when they decide how much to save. You needn't."
+      </p>
+      <p>
+        <strong>"Meals still possible "</strong>
+        "is the food that's under way and will reach someone, plus the most that the stores could "
+        "make. It doesn't allow for how long that would take to cook."
+      </p>
+      children()
+      <p class="muted">
+        "The places and amounts are made up for practice. They aren't food safety guidance."
+      </p>
+      <button on.click={on.close()}>"Close"</button>
+    </div>
+  </dialog.Dialog>
+}
