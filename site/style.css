@@ -40,9 +40,16 @@ h2 { outline: none; font: 700 1.25rem var(--font-heading) }
 .food-bulgur { --food: #c08a3e; --bits: #7c4a16 }
 .food-soaking { --food: #8cc3e3; --bits: #fffaf0 }
 
+dialog.roomy { width: min(42rem, 100vw - 16px); max-width: none }
+td.key-figure { color: var(--primary-text); font-weight: 700 }
+tbody tr { --row-background: transparent }
+
 @media (prefers-reduced-motion: reduce) {
   * { animation: none !important; transition: none !important }
 }
 
-dialog.roomy { width: min(42rem, 100vw - 16px); max-width: none }
-td.key-figure { color: var(--primary-text); font-weight: 700 }
+/* Shares are for comparing, so on a phone they stay in a table, and lose a column or two. */
+@media (max-width: 560px) {
+  :is(dialog, #shares) :is(th, td) { padding-inline: 2px; font-size: 0.78rem }
+  dialog tr > :nth-child(3), #shares tr > :is(:nth-child(3), :nth-child(5)) { display: none }
+}

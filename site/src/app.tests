@@ -111,3 +111,13 @@ test "no run of clicks breaks the page" {
   set_time_limit(120s)
   open_tab("/").run_random_steps(300)
 }
+
+test "the page fits a phone" {
+  set_time_limit(120s)
+  tab = open_tab("/")
+  tab.resize(360, 740)
+  follow_advice_until(tab, "11:30")
+  expect not tab.overflows_horizontally(css("html"))
+  tab.click("Send cauldron 1")
+  expect not tab.overflows_horizontally(css("dialog"))
+}

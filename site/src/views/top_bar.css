@@ -21,3 +21,10 @@ small { display: block; color: #cdbba5; font-size: 0.78rem }
 time { display: block; font-size: 1.75rem; font-weight: 700; line-height: 1 }
 .clock > div { min-width: 7.5rem }
 .run { min-width: 5.8rem }
+
+/* On a phone only the clock stays in reach, along the bottom. */
+@media (max-width: 680px) {
+  .top-bar { position: static; padding-inline: 12px }
+  .clock { position: fixed; inset: auto 0 0; z-index: 5; gap: 6px; padding: 8px 12px; background: inherit }
+  .clock > div { flex: 1; min-width: 0 }
+}
