@@ -52,6 +52,11 @@ pub fn Kitchen.start(edit self, id: CauldronId, recipe: Recipe, portions: BatchS
     }
   }
 
+  // Dry beans soak for eight hours.
+  claim if succeeds and recipe == :beans {
+    @cauldrons[id] is :soaking(_, until) and until == @now + 8 * 60
+  }
+
   if @cauldrons[id] != :empty { fail Refusal.in_use }
   if @stock.short_of(recipe, portions) is some(supply) { fail Refusal.short_of(supply) }
   @stock = @stock.after(recipe, portions)
@@ -74,6 +79,18 @@ pub fn Kitchen.light(edit self, id: CauldronId) {
 
 // What each site needs of this food if it leaves now. One that it can't reach in time needs none.
 pub fn Kitchen.needs_for(self, food: Food) -> List<Need> {
+  claim result.size == @camps.size
+
+  // No site is left out if the food could be served there, still good, before the sitting closes.
+  claim if current_sitting(@now) is some(sitting) {
+    every i, camp in @camps {
+      served_at = max(@now + camp.travel, sitting.opens)
+      if served_at < sitting.closes and served_at - food.ready_at <= @holding {
+        result[i].headcount == camp.headcount
+      }
+    }
+  }
+
   @camps.map(camp => {
     if current_sitting(@now) is some(sitting)
         and camp.load_of(food, @now).is_in_time(sitting, @holding) {
@@ -103,6 +120,23 @@ pub fn Kitchen.send(edit self, id: CauldronId) {
     old @cauldrons[id] is :filled(food) and 0 <= @now - food.ready_at <= @holding
   }
 
+  // What leaves for each site is exactly its share, and the cauldron keeps the rest.
+  claim if succeeds and old @cauldrons[id] is :filled(food) {
+    due = (old self).shares_of(food)
+    @cauldrons[id].portions() == food.portions - due.sum()
+      and every i, camp in old @camps { portions_in(@camps[i]) == portions_in(camp) + due[i] }
+  }
+
+  // Sending food doesn't make it any younger.
+  claim if succeeds and old @cauldrons[id] is :filled(food) {
+    (if @cauldrons[id] is :filled(rest) { rest.ready_at == food.ready_at })
+      and every i, camp in old @camps {
+        every load in @camps[i].loads {
+          load.food.ready_at == food.ready_at or camp.loads.has(load)
+        }
+      }
+  }
+
   food = @cauldrons[id].ready_food(@now) else fail Refusal.not_ready
   shares = @shares_of(food)
   left = food.portions - shares.sum()
@@ -116,6 +150,8 @@ pub fn Kitchen.send(edit self, id: CauldronId) {
 
   @cauldrons[id] = if left == 0 { :empty } else { :filled(Food { ..food, portions: left }) }
 }
+
+spec fn portions_in(camp: Camp) -> Int { camp.loads.sum(load => load.food.portions) }
 
 // Frees a cauldron by throwing out the cooked food that's in it.
 pub fn Kitchen.throw_out(edit self, id: CauldronId) {

@@ -19,12 +19,13 @@ pub fn provided(needs: [Need]) -> Int { needs.sum(need => need.has) }
 // Returns how many of the available portions each site gets. A site's "exact share" is its part, by
 // headcount, of all that the sites have afterward.
 pub fn share(available: Size, needs: [Need]) -> List<Size> {
-  spec crowd = people(needs)
-  spec total = min(provided(needs) + available, crowd)
+  spec crowd = needs.sum(need => need.headcount)
+  spec had = needs.sum(need => need.has)
+  spec total = min(had + available, crowd)
   claim result.size == needs.size
 
   // The shares add up to what's available, unless that's more than is needed.
-  claim result.sum() == min(available, crowd - provided(needs))
+  claim result.sum() == min(available, crowd - had)
 
   // No site is taken past its exact share, rounded up.
   claim every i, need in needs {
@@ -33,7 +34,7 @@ pub fn share(available: Size, needs: [Need]) -> List<Size> {
 
   // If there's enough to bring every site to its exact share, rounded down, they all get there.
   // There always is when none has anything yet.
-  claim if crowd > 0 and (provided(needs) == 0 or owed(needs, total, crowd) <= result.sum()) {
+  claim if crowd > 0 and (had == 0 or owed(needs, total, crowd) <= result.sum()) {
     every i, need in needs { need.has + result[i] >= total * need.headcount / crowd }
   }
 
