@@ -51,5 +51,6 @@ tbody tr { --row-background: transparent }
 /* Shares are for comparing, so on a phone they stay in a table, and lose a column or two. */
 @media (max-width: 560px) {
   :is(dialog, #shares) :is(th, td) { padding-inline: 2px; font-size: 0.78rem }
+  :is(dialog, #shares) :is(th, td):last-child { padding-left: 14px }
   dialog tr > :nth-child(3), #shares tr > :is(:nth-child(3), :nth-child(5)) { display: none }
 }
