@@ -4,10 +4,7 @@
 // Rounding each cauldron by itself would let the errors pile up on one site. So portions are dealt
 // one by one, by Balinski and Young's quota method, which keeps the running totals fair after every
 // one.
-import ./sharing_proof {
-  dealing_is_fair, is_next, is_not_ahead, is_worse_off, later_portions_cover, needier_is_transitive,
-  owed,
-}
+import ./sharing_proof { dealing_is_fair, is_next, is_not_ahead, later_portions_cover, owed }
 
 // How many people a site has, and how many portions it already has for this meal.
 pub data Need { headcount: Size, has: Size } where has <= headcount
@@ -103,15 +100,7 @@ fn next_in_line(needs: [Need], total: Int, everyone: Int) -> Size? {
     }
 
     if not is_under(need, total, everyone) { continue }
-    if best is some(site) {
-      if not is_needier(need, needs[site]) { continue }
-      prove every other in needs[..i] {
-        is_worse_off(other, needs[site]) or not is_worse_off(other, need)
-      } by {
-        needier_is_transitive(other, need, needs[site])
-      }
-    }
-
+    if best is some(site) and not is_needier(need, needs[site]) { continue }
     best = i
   }
 

@@ -2,7 +2,7 @@
 import ./sharing { Need }
 
 // How many portions it takes to bring a site up to its exact share of `total`, rounded down.
-pub spec fn lack(need: Need, total: Int, everyone: Int) -> Int {
+spec fn lack(need: Need, total: Int, everyone: Int) -> Int {
   max(0, total * need.headcount / everyone - need.has)
 }
 
@@ -14,7 +14,7 @@ spec fn is_under(need: Need, total: Int, everyone: Int) -> Bool {
   need.has * everyone < total * need.headcount
 }
 
-pub spec fn is_worse_off(a: Need, b: Need) -> Bool {
+spec fn is_worse_off(a: Need, b: Need) -> Bool {
   (a.has + 1) * b.headcount < (b.has + 1) * a.headcount
 }
 
@@ -28,10 +28,6 @@ pub spec fn is_not_ahead(fed: Need, other: Need) -> Bool {
   other.headcount == 0 or (fed.has - 1) * other.headcount < (other.has + 1) * fed.headcount
 }
 
-pub proof fn needier_is_transitive(a: Need, b: Need, c: Need) {
-  claim if is_worse_off(a, b) and is_worse_off(b, c) { is_worse_off(a, c) }
-}
-
 // What's true of the site that's dealt the next portion, when `count` out of `total` have gone.
 pub proof fn dealing_is_fair(needs: [Need], chosen: Need, count: Int, total: Int, everyone: Int) {
   require everyone == needs.sum(need => need.headcount) and 0 <= count < total <= everyone
@@ -39,8 +35,6 @@ pub proof fn dealing_is_fair(needs: [Need], chosen: Need, count: Int, total: Int
   claim chosen.has * everyone < total * chosen.headcount and chosen.has < chosen.headcount
   claim every other in needs {
     other.headcount == 0 or chosen.has * other.headcount < (other.has + 1) * chosen.headcount
-  } by {
-    is_not_passed_over(chosen, other, count + 1, everyone)
   }
 
   // Either this portion is owed to the site, or there's one to spare.
@@ -57,22 +51,12 @@ pub proof fn dealing_is_fair(needs: [Need], chosen: Need, count: Int, total: Int
   }
 }
 
-proof fn is_not_passed_over(chosen: Need, other: Need, total: Int, everyone: Int) {
-  require everyone > 0 and is_under(chosen, total, everyone)
-  require not (is_under(other, total, everyone) and is_worse_off(other, chosen))
-  claim other.headcount == 0 or chosen.has * other.headcount < (other.has + 1) * chosen.headcount
-}
-
 proof fn lacking_is_needier(a: Need, b: Need, total: Int, everyone: Int) {
   require everyone > 0 and total > 0
   claim if lack(a, total, everyone) > 0 and lack(b, total, everyone) == 0 { is_worse_off(a, b) }
 
   if lack(a, total, everyone) > 0 and lack(b, total, everyone) == 0 {
     prove (a.has + 1) * everyone <= total * a.headcount
-    prove total * b.headcount < (b.has + 1) * everyone
-    prove a.headcount > 0
-    prove (a.has + 1) * everyone * b.headcount <= total * a.headcount * b.headcount
-    prove total * b.headcount * a.headcount < (b.has + 1) * everyone * a.headcount
   }
 }
 
@@ -87,12 +71,5 @@ pub proof fn later_portions_cover(needs: [Need], dealt: Int, total: Int, everyon
   claim owed(needs, total, everyone) * everyone
     <= (total - dealt) * needs.sum(need => need.headcount)
 
-  if needs.size > 0 {
-    later_portions_cover(needs[1..], dealt, total, everyone)
-    prove owed(needs, total, everyone)
-      == lack(needs[0], total, everyone) + owed(needs[1..], total, everyone)
-    prove needs.sum(need => need.headcount)
-      == needs[0].headcount + needs[1..].sum(need => need.headcount)
-    prove lack(needs[0], total, everyone) * everyone <= (total - dealt) * needs[0].headcount
-  }
+  if needs.size > 0 { later_portions_cover(needs[1..], dealt, total, everyone) }
 }
