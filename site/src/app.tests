@@ -121,3 +121,13 @@ test "the page fits a phone" {
   tab.click("Send cauldron 1")
   expect not tab.overflows_horizontally(css("dialog"))
 }
+
+test "food that's thrown out frees its cauldron, and goes to no site" {
+  tab = open_tab("/")
+  tab.click("Start cauldron 1")
+  skip_to(tab, "06:50")
+  tab.click("Throw out cauldron 1")
+  expect card(tab, 1).starts_with("Proposed")
+  skip_to(tab, "07:30")
+  expect tab.is_visible("Breakfast has begun, with 946 people still waiting.")
+}

@@ -27,6 +27,7 @@ test "everyone can be fed by keeping back the water that dinner's beans would ta
   follow_advice_until(tab, "20:00")
   expect tab.texts(css("#debrief h2")) == ["Everyone ate. Elinize sağlık!"]
   expect tab.texts(css(".yours")) == ["3,230", "0", "58"]
+  expect tab.is_visible("3,134 by following every proposal")
   expect tab.is_visible("96 by following every proposal")
 }
 

@@ -1,5 +1,5 @@
 import test_tabs { css, open_tab }
-import ../steps { follow_advice_until }
+import ../steps { follow_advice_until, skip_to }
 
 with test_tabs
 
@@ -30,4 +30,17 @@ test "the meals still possible leave out the late tanker until it comes" {
   follow_advice_until(tab, "15:30")
   expect tab.texts(css(".utility-water .amount")) == ["1,000 L"]
     and tab.count(css(".meals.short")) == 0
+}
+
+test "a leak takes gas from the stores, and the gauge falls with it" {
+  tab = open_tab("/")
+  tab.click("New drill")
+  tab.click("A leak in the gas store")
+  skip_to(tab, "07:10")
+  expect tab.has_text(css(".report.fresh"), "We've lost 10 kg of gas.")
+
+  // Of 34 kilos, the night shift's beans took 4.5.
+  expect tab.texts(css(".utility-gas .amount")) == ["19.5 kg"]
+  expect tab.attribute(css(".utility-gas .bar > div"), "style") == "width: 57%;"
+  expect tab.has_text(css(".detail"), "before the gas runs out")
 }

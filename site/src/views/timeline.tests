@@ -14,6 +14,9 @@ test "a batch is drawn where it's proposed, and then with its cooking and holdin
 
   // 13:00 is the middle of the day.
   expect tab.attribute(holding, "style")?.contains("right: 50%") == true
+
+  // The tanker is now due at 15:30, which is 9.5 hours into 14.
+  expect tab.attribute(css(".delivery"), "style")?.starts_with("left: 67.8") == true
   expect tab.count(css("#lane-1 .stage-cooking")) == 2
   expect tab.attribute(css("#lane-6 .stage-cooking"), "aria-label")
     == "Bean stew, cooking, 10:00 to 11:30"
