@@ -17,8 +17,21 @@ pub data Load { food: Food, sent_at: Minute, arrives_at: Minute }
 
 // Whether it will be there, and still good, at some time while the sitting is open.
 pub fn Load.is_in_time(self, sitting: Sitting, holding: Holding) -> Bool {
+  claim result == can_be_eaten(@food.ready_at, @arrives_at, sitting, holding)
+
   served_at = max(@arrives_at, sitting.opens)
+  prove is_servable(@food.ready_at, @arrives_at, served_at, holding)
+    == (served_at - @food.ready_at <= holding)
   served_at < sitting.closes and @food.is_good(served_at, holding)
+}
+
+// There's a minute of the sitting at which the food has arrived, and is within its holding time.
+pub spec fn can_be_eaten(ready_at: Int, arrives_at: Int, sitting: Sitting, holding: Int) -> Bool {
+  any minute in sitting.opens..sitting.closes { is_servable(ready_at, arrives_at, minute, holding) }
+}
+
+spec fn is_servable(ready_at: Int, arrives_at: Int, now: Int, holding: Int) -> Bool {
+  arrives_at <= now and now - ready_at <= holding
 }
 
 // `fed` counts the people here who have eaten at the current sitting.
@@ -34,9 +47,24 @@ pub fn Camp.unserved(self) -> Int { @loads.sum(load => load.food.portions) }
 
 // How many people here have eaten at the current sitting, or have a portion coming.
 pub fn Camp.need(self, sitting: Sitting, holding: Holding) -> Need {
+  claim result.headcount == @headcount and result.has == provided_for(self, sitting, holding)
+
   coming =
     @loads.sum(load => if load.is_in_time(sitting, holding) { load.food.portions } else { 0 })
   Need { headcount: @headcount, has: min(@fed + coming, @headcount) }
+}
+
+// A portion counts toward a site's share only if it has been eaten at this sitting, or can be.
+pub spec fn provided_for(camp: Camp, sitting: Sitting, holding: Int) -> Int {
+  min(camp.fed + camp.loads.sum(load => edible(load, sitting, holding)), camp.headcount)
+}
+
+spec fn edible(load: Load, sitting: Sitting, holding: Int) -> Int {
+  if can_be_eaten(load.food.ready_at, load.arrives_at, sitting, holding) {
+    load.food.portions
+  } else {
+    0
+  }
 }
 
 // The load that would leave for here at `time`.
@@ -72,7 +100,7 @@ pub fn Camp.serve(edit self, now: Minute, holding: Holding) -> Int {
 }
 
 spec fn servable(load: Load, now: Int, holding: Int) -> Int {
-  if load.arrives_at <= now and now - load.food.ready_at <= holding {
+  if is_servable(load.food.ready_at, load.arrives_at, now, holding) {
     load.food.portions
   } else {
     0

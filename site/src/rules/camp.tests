@@ -34,3 +34,30 @@ test "a blocked road delays only the vans that haven't arrived" {
   camp.change_road(45, 415)
   expect camp.loads.map(load => load.arrives_at) == [415, 455]
 }
+
+// Breakfast is served from minute 450 until just before 540.
+fn has_for_breakfast(loads: List<Load>, holding: Holding, fed: Size = 0) -> Int {
+  Camp { ..Camp(:school, 100), fed, loads }.need(:breakfast, holding).has
+}
+
+test "food that will spoil on the road isn't counted as a site's share" {
+  expect has_for_breakfast([soup(30, 410, 470)], 60) == 30
+  expect has_for_breakfast([soup(30, 410, 475)], 60) == 0
+  expect has_for_breakfast([soup(30, 410, 475)], 90) == 30
+}
+
+test "food that will spoil before the sitting opens isn't counted" {
+  expect has_for_breakfast([soup(30, 390, 405)], 60) == 30
+  expect has_for_breakfast([soup(30, 385, 405)], 60) == 0
+}
+
+test "food that arrives just as the sitting closes isn't counted" {
+  expect has_for_breakfast([soup(30, 500, 535)], 60) == 30
+  expect has_for_breakfast([soup(30, 500, 540)], 60) == 0
+}
+
+test "a site has what it has eaten plus what's coming, up to its headcount" {
+  expect has_for_breakfast([], 60, fed: 40) == 40
+  expect has_for_breakfast([soup(30, 450, 465), soup(5, 455, 470)], 60, fed: 40) == 75
+  expect has_for_breakfast([soup(70, 450, 465)], 60, fed: 40) == 100
+}

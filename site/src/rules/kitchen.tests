@@ -46,6 +46,33 @@ test "food that spoils in a van that's held up is never served" {
   expect kitchen.served == 225 and kitchen.wasted == 25
 }
 
+test "a site whose food will spoil on the road is made up from the next batch" {
+  var kitchen = small_kitchen(holding: 60)
+  kitchen.start(0, :lentil, 250)
+  wait_until(edit kitchen, at(6, 30))
+  kitchen.start(1, :lentil, 25)
+  wait_until(edit kitchen, at(7, 10))
+  kitchen.send(0)
+
+  // Tepeköy's 25 portions are good until 07:50, and will now get there at 07:55.
+  kitchen.change_road(:village, 45)
+  wait_until(edit kitchen, at(7, 20))
+  kitchen.send(1)
+  wait_until(edit kitchen, at(9, 0))
+  expect kitchen.tallies.map(tally => tally.fed) == [100, 50, 50, 25, 25]
+  expect kitchen.wasted == 25
+}
+
+test "no food is sent that would arrive just as the sitting closes" {
+  var kitchen = small_kitchen(holding: 240)
+  kitchen.start(0, :lentil, 150)
+  wait_until(edit kitchen, at(8, 40))
+  kitchen.send(0)
+
+  // Okul's van gets there at 08:55, and Pazar's would at 09:00.
+  expect kitchen.camps.map(camp => camp.unserved()) == [100, 50, 0, 0, 0]
+}
+
 test "beans can't be lit until they've soaked for eight hours" {
   var kitchen = small_kitchen()
   kitchen.start(0, :beans, 100)
