@@ -26,6 +26,11 @@ pub fn sittings_left(now: Minute) -> List<Sitting> {
 
 // The sitting that's being served, or else the next one. Food that's sent now is for this one.
 pub fn current_sitting(now: Minute) -> Sitting? {
+  claim if result is some(sitting) { now < sitting.closes }
+  claim every other: Sitting {
+    if now < other.closes { result is some(sitting) and sitting.opens <= other.opens }
+  }
+
   Sitting.all.first_where(sitting => now < sitting.closes)
 }
 

@@ -1,5 +1,5 @@
 // The kitchen and its tent sites at one moment, and all that the coordinator can do to them.
-import ./camp { Camp, Site }
+import ./camp { Camp, Site, can_be_eaten, provided_for }
 import ./cauldron { BatchSize, Cauldron, CauldronId, cauldron_count }
 import ./clock { Minute, Sitting, current_sitting, tick }
 import ./food { Food, Holding }
@@ -30,6 +30,11 @@ pub type Kitchen {
   }
   claim every camp in @camps {
     every load in camp.loads { @now - load.food.ready_at <= @holding }
+  }
+
+  // A cauldron is free as soon as its last portion has gone.
+  claim every cauldron in @cauldrons {
+    if cauldron is :filled(food) { food.portions > 0 }
   }
 
 // There's a headcount for each Site, in the order of its table.
@@ -91,6 +96,17 @@ pub fn Kitchen.needs_for(self, food: Food) -> List<Need> {
     }
   }
 
+  // Such a site is counted with just what it has, and no other site is counted at all.
+  claim every i, camp in @camps {
+    if current_sitting(@now) is some(sitting)
+        and can_be_eaten(food.ready_at, @now + camp.travel, sitting, @holding) {
+      result[i].headcount == camp.headcount
+        and result[i].has == provided_for(camp, sitting, @holding)
+    } else {
+      result[i].headcount == 0
+    }
+  }
+
   @camps.map(camp => {
     if current_sitting(@now) is some(sitting)
         and camp.load_of(food, @now).is_in_time(sitting, @holding) {
@@ -105,12 +121,45 @@ pub fn Kitchen.needs_for(self, food: Food) -> List<Need> {
 pub fn Kitchen.shares_of(self, food: Food) -> List<Size> {
   claim result.size == @camps.size and result.sum() <= food.portions
 
+  // So all that `share` claims is true of the kitchen's shares.
+  claim result == share(food.portions, @needs_for(food))
+
   // No site gets food that would be past its time when the van got there.
   claim every i, camp in @camps {
     result[i] == 0 or @now + camp.travel - food.ready_at <= @holding
   }
 
+  // No site gets food that it couldn't serve at this sitting, or that nobody there is left to eat.
+  claim every i, camp in @camps { result[i] <= could_use(self, camp, food) }
+
+  // None is kept back while anyone whom it could reach has nothing coming.
+  claim if result.sum() < food.portions {
+    every i, camp in @camps { result[i] == could_use(self, camp, food) }
+  }
+
+  // No site that could use it is passed over for a better fed one, give or take a portion each.
+  claim if current_sitting(@now) is some(sitting) {
+    every i, camp in @camps {
+      every j, other in @camps {
+        if result[i] > 0 and could_use(self, other, food) > 0 {
+          (provided_for(camp, sitting, @holding) + result[i] - 1) * other.headcount
+            < (provided_for(other, sitting, @holding) + result[j] + 1) * camp.headcount
+        }
+      }
+    }
+  }
+
   share(food.portions, @needs_for(food))
+}
+
+// How many people at a site have nothing coming, and could eat this food if it left now.
+spec fn could_use(kitchen: Kitchen, camp: Camp, food: Food) -> Int {
+  sitting = current_sitting(kitchen.now) else return 0
+  if not can_be_eaten(food.ready_at, kitchen.now + camp.travel, sitting, kitchen.holding) {
+    return 0
+  }
+
+  camp.headcount - provided_for(camp, sitting, kitchen.holding)
 }
 
 // Sends each site its share of a cauldron. Whatever nobody needs stays in it.
@@ -118,6 +167,11 @@ pub fn Kitchen.send(edit self, id: CauldronId) {
   claim if fails { identical(self, old self) }
   claim if succeeds {
     old @cauldrons[id] is :filled(food) and 0 <= @now - food.ready_at <= @holding
+  }
+
+  // Cooked food is refused only if nobody could use it.
+  claim if old @cauldrons[id] is :filled(food) and food.ready_at <= @now {
+    fails == every camp in old @camps { could_use(old self, camp, food) == 0 }
   }
 
   // What leaves for each site is exactly its share, and the cauldron keeps the rest.
