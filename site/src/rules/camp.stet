@@ -45,6 +45,11 @@ pub fn Camp.waiting(self) -> Size { max(@headcount - @fed, 0) }
 
 pub fn Camp.unserved(self) -> Int { @loads.sum(load => load.food.portions) }
 
+// How many of the portions at a site, or on their way there, came off the burner at this minute.
+pub spec fn cooked_at(camp: Camp, minute: Int) -> Int {
+  camp.loads.sum(load => if load.food.ready_at == minute { load.food.portions } else { 0 })
+}
+
 // How many people here have eaten at the current sitting, or have a portion coming.
 pub fn Camp.need(self, sitting: Sitting, holding: Holding) -> Need {
   claim result.headcount == @headcount and result.has == provided_for(self, sitting, holding)
@@ -130,6 +135,12 @@ pub fn Camp.change_headcount(edit self, change: Int) {
 
 // A road that gets slower also holds up the vans that are on it.
 pub fn Camp.change_road(edit self, travel: Size, now: Minute) {
+  claim @travel == travel and @loads.size == (old @loads).size
+  claim every i, load in old @loads {
+    held_up = if load.arrives_at > now { max(travel - old @travel, 0) } else { 0 }
+    @loads[i].food == load.food and @loads[i].arrives_at == load.arrives_at + held_up
+  }
+
   delay = max(travel - @travel, 0)
   @travel = travel
   for edit load in @loads {

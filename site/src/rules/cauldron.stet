@@ -26,3 +26,20 @@ pub fn Cauldron.ready_food(self, now: Minute) -> Food? {
 pub fn Cauldron.is_spoiled(self, now: Minute, holding: Holding) -> Bool {
   self is :filled(food) and not food.is_good(now, holding)
 }
+
+// All that one step may do to a cauldron. Food is dated as it goes on the burner, and never again.
+pub spec fn may_become(before: Cauldron, after: Cauldron, now: Int) -> Bool {
+  match (before, after) {
+    (_, :empty) => true
+    (:empty, :soaking(_, until)) => until == now + 8 * 60
+    (:empty, :filled(food)) => food.recipe != :beans and is_just_lit(food, now)
+    (:soaking(_, until), :filled(food)) =>
+      until <= now and food.recipe == :beans and is_just_lit(food, now)
+    (:filled(food), :filled(rest)) => rest.ready_at == food.ready_at
+      and rest.recipe == food.recipe
+      and rest.portions <= food.portions
+    (_, :soaking(_, _)) => after == before
+  }
+}
+
+spec fn is_just_lit(food: Food, now: Int) -> Bool { food.ready_at == now + food.recipe.cook }

@@ -1,6 +1,6 @@
 // The kitchen and its tent sites at one moment, and all that the coordinator can do to them.
-import ./camp { Camp, Site, can_be_eaten, provided_for }
-import ./cauldron { BatchSize, Cauldron, CauldronId, cauldron_count }
+import ./camp { Camp, Site, can_be_eaten, cooked_at, provided_for }
+import ./cauldron { BatchSize, Cauldron, CauldronId, cauldron_count, may_become }
 import ./clock { Minute, Sitting, current_sitting, tick }
 import ./food { Food, Holding }
 import ./recipes { Recipe, Supply }
@@ -32,6 +32,21 @@ pub type Kitchen {
     every load in camp.loads { @now - load.food.ready_at <= @holding }
   }
 
+  // Those ages are true ones. Food is dated as it's cooked, and no step changes that date, in a
+  // cauldron or after it has left.
+  claim every method {
+    every id in 0..cauldron_count { may_become(old @cauldrons[id], @cauldrons[id], @now) }
+  }
+  claim every method except [send] {
+    @camps.size == (old @camps).size and every i, camp in old @camps {
+      every minute: Minute { cooked_at(@camps[i], minute) <= cooked_at(camp, minute) }
+    }
+  }
+
+  // Nor does a step turn the clock back, or change the holding time unasked.
+  claim every pub method except [advance] { @now == old @now }
+  claim every pub method except [set_holding] { @holding == old @holding }
+
   // A cauldron is free as soon as its last portion has gone.
   claim every cauldron in @cauldrons {
     if cauldron is :filled(food) { food.portions > 0 }
@@ -62,6 +77,15 @@ pub fn Kitchen.start(edit self, id: CauldronId, recipe: Recipe, portions: BatchS
     @cauldrons[id] is :soaking(_, until) and until == @now + 8 * 60
   }
 
+  // Anything else is ready once it has had its time on the burner.
+  claim if succeeds and recipe != :beans {
+    @cauldrons[id] is :filled(food)
+      and food.recipe == recipe
+      and food.ready_at == @now + recipe.cook
+  }
+
+  claim if succeeds { @cauldrons[id].portions() == portions }
+
   if @cauldrons[id] != :empty { fail Refusal.in_use }
   if @stock.short_of(recipe, portions) is some(supply) { fail Refusal.short_of(supply) }
   @stock = @stock.after(recipe, portions)
@@ -76,6 +100,10 @@ pub fn Kitchen.start(edit self, id: CauldronId, recipe: Recipe, portions: BatchS
 // Lights the burner under beans that have had their soak.
 pub fn Kitchen.light(edit self, id: CauldronId) {
   claim succeeds == (old @cauldrons[id] is :soaking(_, until) and until <= @now)
+  claim if fails { identical(self, old self) }
+  claim if succeeds {
+    @cauldrons[id] is :filled(food) and food.ready_at == @now + Recipe.beans.cook
+  }
 
   :soaking(portions, soaked_at) = @cauldrons[id] else fail Refusal.not_soaked
   if @now < soaked_at { fail Refusal.not_soaked }
@@ -191,6 +219,17 @@ pub fn Kitchen.send(edit self, id: CauldronId) {
       }
   }
 
+  // Each site's share has the cauldron's date, and what was there already keeps its own.
+  claim if succeeds and old @cauldrons[id] is :filled(food) {
+    due = (old self).shares_of(food)
+    every i, camp in old @camps {
+      every minute: Minute {
+        cooked_at(@camps[i], minute)
+          == cooked_at(camp, minute) + if minute == food.ready_at { due[i] } else { 0 }
+      }
+    }
+  }
+
   food = @cauldrons[id].ready_food(@now) else fail Refusal.not_ready
   shares = @shares_of(food)
   left = food.portions - shares.sum()
@@ -215,10 +254,16 @@ pub fn Kitchen.throw_out(edit self, id: CauldronId) {
 }
 
 // A shorter holding time applies at once to the food that's already cooked.
-pub fn Kitchen.set_holding(edit self, holding: Holding) { @set_time_and_holding(@now, holding) }
+pub fn Kitchen.set_holding(edit self, holding: Holding) {
+  claim @holding == holding
+
+  @set_time_and_holding(@now, holding)
+}
 
 // Moves the clock on by one step.
 pub fn Kitchen.advance(edit self) {
+  claim @now == old @now + tick
+
   sitting = current_sitting(@now)
   @set_time_and_holding(@now + tick, @holding)
   if sitting is some(current) {
