@@ -1,3 +1,5 @@
+import ./clock { tick }
+
 test "the tanker comes at its delayed time, and only once" {
   var drill = Drill(:late_tanker, 120)
   drill.advance_to(at(15, 25))
@@ -29,4 +31,13 @@ test "every cue of every scenario is heard" (scenario: Scenario) {
   }
 
   expect drill.deliveries.is_empty()
+}
+
+// Food is served as the clock ticks, so a van that came between ticks could be counted in vain.
+test "every drive takes a whole number of ticks" (scenario: Scenario) {
+  var drill = Drill(scenario, 120)
+  while not drill.is_over() {
+    expect drill.kitchen.camps.all(camp => camp.travel > 0 and camp.travel % tick == 0)
+    drill.advance()
+  }
 }

@@ -302,8 +302,11 @@ pub fn Kitchen.deliver(edit self, supply: Supply, amount: Size) { @stock.add(sup
 
 pub fn Kitchen.lose(edit self, supply: Supply, amount: Size) { @stock.lose(supply, amount) }
 
+// Newcomers don't wait for the next tick, by which the spare food that's counted as theirs may have
+// spoiled, or the sitting closed.
 pub fn Kitchen.change_headcount(edit self, site: Site, change: Int) {
   @camps[Int(site)].change_headcount(change)
+  if current_sitting(@now) is some(sitting) and sitting.is_open(@now) { @serve() }
 }
 
 pub fn Kitchen.change_road(edit self, site: Site, travel: Size) {

@@ -73,6 +73,21 @@ test "no food is sent that would arrive just as the sitting closes" {
   expect kitchen.camps.map(camp => camp.unserved()) == [100, 50, 0, 0, 0]
 }
 
+test "newcomers eat a site's spare food at once, since it's counted as theirs" {
+  // They come at the soup's last minute, or at the sitting's last tick.
+  (holding, time): (Holding, Minute) = each((60, at(7, 50)), (240, at(8, 55)))
+  var kitchen = small_kitchen(holding: holding)
+  for id in 0..2 { kitchen.start(id, :lentil, 250) }
+  wait_until(edit kitchen, at(6, 50))
+  for id in 0..2 { kitchen.send(id) }
+  kitchen.change_headcount(:school, -30)
+  wait_until(edit kitchen, time)
+  kitchen.change_headcount(:school, 30)
+  expect kitchen.camps[1].need(:breakfast, holding).has == 100
+  wait_until(edit kitchen, at(9, 0))
+  expect kitchen.tallies[1].fed == 100 and kitchen.wasted == 0
+}
+
 test "beans can't be lit until they've soaked for eight hours" {
   var kitchen = small_kitchen()
   kitchen.start(0, :beans, 100)
@@ -119,5 +134,36 @@ test "every portion is in a cauldron, out for serving, served or thrown out" (
     for _ in 0..ticks { kitchen.advance() }
     held = kitchen.cauldrons.sum(it => it.portions()) + kitchen.camps.sum(it => it.unserved())
     expect kitchen.started == held + kitchen.served + kitchen.wasted
+  }
+}
+
+// What can change while food is on its way. In a drill, a drive is a whole number of ticks.
+type Upset = send(CauldronId) | hold(Holding) | people(Site, i8) | road(Site, Ticks)
+type Pause = Int where 0 <= it <= 4
+
+test "a site is counted as having just what it goes on to eat, if nothing else changes" (
+  holding: Holding,
+  upsets: [(Pause, Upset); 12],
+) {
+  var kitchen = small_kitchen(holding: holding)
+  for id in 0..cauldron_count {
+    kitchen.start(id, if id < 3 { :tarhana } else { :lentil }, 150)
+  }
+
+  wait_until(edit kitchen, at(7, 0))
+  kitchen.send(0)
+  for (pause, upset) in upsets {
+    wait_until(edit kitchen, min(kitchen.now + pause * tick, at(8, 55)))
+    match upset {
+      :send(id) => kitchen.send(id) catch _ {}
+      :hold(minutes) => kitchen.set_holding(minutes)
+      :people(site, change) => kitchen.change_headcount(site, change)
+      :road(site, ticks) => kitchen.change_road(site, ticks * tick)
+    }
+
+    var later = copy kitchen
+    wait_until(edit later, at(9, 0))
+    expect kitchen.camps.map(camp => camp.need(:breakfast, kitchen.holding).has)
+      == later.tallies.map(tally => tally.fed)
   }
 }
