@@ -104,7 +104,7 @@ pub fn Camp.serve(edit self, now: Minute, holding: Holding) -> Int {
   served
 }
 
-spec fn servable(load: Load, now: Int, holding: Int) -> Int {
+pub spec fn servable(load: Load, now: Int, holding: Int) -> Int {
   if is_servable(load.food.ready_at, load.arrives_at, now, holding) {
     load.food.portions
   } else {
@@ -121,6 +121,9 @@ pub fn Camp.receive(edit self, take load: Load) {
 // Throws out the food that's past its time, and returns how many portions that was.
 pub fn Camp.clear_out(edit self, now: Minute, holding: Holding) -> Int {
   claim every load in @loads { now - load.food.ready_at <= holding }
+  claim every minute: Minute {
+    if now - minute <= holding { cooked_at(self, minute) == cooked_at(old self, minute) }
+  }
 
   before = @unserved()
   @loads.retain(load => load.food.portions > 0 and load.food.is_good(now, holding))

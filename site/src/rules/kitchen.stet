@@ -1,5 +1,5 @@
 // The kitchen and its tent sites at one moment, and all that the coordinator can do to them.
-import ./camp { Camp, Site, can_be_eaten, cooked_at, provided_for }
+import ./camp { Camp, Site, can_be_eaten, cooked_at, provided_for, servable }
 import ./cauldron { BatchSize, Cauldron, CauldronId, cauldron_count, may_become }
 import ./clock { Minute, Sitting, current_sitting, tick }
 import ./food { Food, Holding }
@@ -46,6 +46,27 @@ pub type Kitchen {
   // Nor does a step turn the clock back, or change the holding time unasked.
   claim every pub method except [advance] { @now == old @now }
   claim every pub method except [set_holding] { @holding == old @holding }
+
+  // Every portion is in a cauldron, out for serving, served or thrown out.
+  claim @started
+    == @cauldrons.sum(cauldron => cauldron.portions()) + @camps.sum(portions_in) + @served + @wasted
+
+  // Nobody is counted as fed, or as having come or gone, but by the two steps that say how.
+  claim every pub method except [advance, change_headcount] {
+    @served == old @served and every i, camp in old @camps {
+      @camps[i].fed == camp.fed and @camps[i].headcount == camp.headcount
+    }
+  }
+  claim every camp in @camps { camp.fed <= camp.headcount }
+
+  // Good food is thrown out only when the coordinator asks for that.
+  claim every pub method except [send, throw_out] {
+    every id, cauldron in old @cauldrons {
+      if cauldron is :filled(food) and @now - food.ready_at <= @holding {
+        @cauldrons[id] == cauldron
+      }
+    }
+  }
 
   // A cauldron is free as soon as its last portion has gone.
   claim every cauldron in @cauldrons {
@@ -264,6 +285,20 @@ pub fn Kitchen.set_holding(edit self, holding: Holding) {
 pub fn Kitchen.advance(edit self) {
   claim @now == old @now + tick
 
+  // People eat only good food, while a sitting is open, and the next sitting starts from nothing.
+  claim if current_sitting(old @now) is some(current) {
+    every i, camp in old @camps {
+      eating = if current.opens <= @now {
+        can_feed(camp, camp.headcount, @now, @holding)
+      } else {
+        0
+      }
+
+      @camps[i].headcount == camp.headcount
+        and @camps[i].fed == if @now < current.closes { camp.fed + eating } else { 0 }
+    }
+  }
+
   sitting = current_sitting(@now)
   @set_time_and_holding(@now + tick, @holding)
   if sitting is some(current) {
@@ -271,8 +306,21 @@ pub fn Kitchen.advance(edit self) {
   }
 }
 
+// How many of a headcount haven't eaten, and have good food at their site.
+spec fn can_feed(camp: Camp, headcount: Int, now: Int, holding: Int) -> Int {
+  min(max(headcount - camp.fed, 0), camp.loads.sum(load => servable(load, now, holding)))
+}
+
 // Nothing else changes the time or the holding time, so spoiled food is thrown out only here.
 fn Kitchen.set_time_and_holding(edit self, now: Minute, holding: Holding) {
+  claim @now == now and @holding == holding
+  claim every i, camp in old @camps {
+    @camps[i].headcount == camp.headcount
+      and @camps[i].fed == camp.fed
+      and @camps[i].loads.sum(load => servable(load, now, holding))
+        == camp.loads.sum(load => servable(load, now, holding))
+  }
+
   for edit cauldron in @cauldrons {
     if cauldron.is_spoiled(now, holding) {
       @wasted += cauldron.portions()
@@ -286,10 +334,19 @@ fn Kitchen.set_time_and_holding(edit self, now: Minute, holding: Holding) {
 }
 
 fn Kitchen.serve(edit self) {
+  claim @now == old @now and @holding == old @holding
+  claim every i, camp in old @camps {
+    @camps[i].headcount == camp.headcount
+      and @camps[i].fed == camp.fed + can_feed(camp, camp.headcount, @now, @holding)
+  }
+
   for edit camp in @camps { @served += camp.serve(@now, @holding) }
 }
 
 fn Kitchen.close(edit self, sitting: Sitting) {
+  claim @now == old @now and @holding == old @holding
+  claim every i, camp in old @camps { identical(@camps[i], Camp { ..camp, fed: 0 }) }
+
   for edit camp in @camps {
     @tallies.push(Tally { sitting, site: camp.site, fed: camp.fed, missed: camp.waiting() })
     camp.fed = 0
@@ -305,6 +362,13 @@ pub fn Kitchen.lose(edit self, supply: Supply, amount: Size) { @stock.lose(suppl
 // Newcomers don't wait for the next tick, by which the spare food that's counted as theirs may have
 // spoiled, or the sitting closed.
 pub fn Kitchen.change_headcount(edit self, site: Site, change: Int) {
+  spec is_open = current_sitting(old @now) is some(current) and current.opens <= old @now
+  claim every i, camp in old @camps {
+    headcount = if i == Int(site) { max(camp.headcount + change, 0) } else { camp.headcount }
+    eating = if is_open { can_feed(camp, headcount, @now, @holding) } else { 0 }
+    @camps[i].headcount == headcount and @camps[i].fed == min(camp.fed + eating, headcount)
+  }
+
   @camps[Int(site)].change_headcount(change)
   if current_sitting(@now) is some(sitting) and sitting.is_open(@now) { @serve() }
 }
