@@ -34,3 +34,13 @@ pub fn cook(tab: BrowserTab, number: Int, recipe: Str, portions: Int) {
   tab.type("Portions", "{portions}")
   tab.click("Start cooking")
 }
+
+// Stops at 07:30, when the soup in cauldron 2 will keep as far as the nearest three sites, and the
+// newer soup in cauldron 1 to all five.
+pub fn cook_two_soups(tab: BrowserTab) {
+  tab.type("Holding time", "1 h")
+  cook(tab, 2, "Lentil soup", 150)
+  skip_to(tab, "06:35")
+  cook(tab, 1, "Lentil soup", 100)
+  skip_to(tab, "07:30")
+}

@@ -1,5 +1,5 @@
 // The next thing to do with each cauldron, and when.
-import ./cauldron { CauldronId, cauldron_count }
+import ./cauldron { Cauldron, CauldronId, cauldron_count }
 import ./clock { Minute, Sitting, current_sitting, tick }
 import ./drill { Drill, Move }
 import ./food { Holding }
@@ -21,8 +21,26 @@ pub fn Advice.move(self) -> Move {
   }
 }
 
+// Older food may keep only as far as the nearest sites. If it goes first, newer food can make up
+// the others, but not the other way around.
+spec fn sends_oldest_first(advice: [Advice], cauldrons: [Cauldron; cauldron_count]) -> Bool {
+  every j, later in advice {
+    every i in 0..j {
+      if advice[i].job == :send and later.job == :send {
+        ready_at(cauldrons[advice[i].cauldron]) <= ready_at(cauldrons[later.cauldron])
+      }
+    }
+  }
+}
+
+spec fn ready_at(cauldron: Cauldron) -> Int {
+  if cauldron is :filled(food) { food.ready_at } else { 0 }
+}
+
 // The soonest comes first.
 pub fn advise(drill: Drill) -> List<Advice> {
+  claim sends_oldest_first(result, drill.kitchen.cauldrons)
+
   plan = Plan(drill.kitchen, drill.deliveries)
   to_start =
     plan.proposals.map(it => Advice { cauldron: it.cauldron, job: :start(it), at: it.start_at })
@@ -44,15 +62,26 @@ fn for_beans(kitchen: Kitchen) -> List<Advice> {
 
 // The oldest food goes first, and a cauldron is due only if those before it leave someone hungry.
 fn for_cooked_food(drill: Drill, plan: Plan) -> List<Advice> {
+  claim sends_oldest_first(result, drill.kitchen.cauldrons)
+  claim every it in result { it.at == drill.kitchen.now and it.job is :send | :throw_out }
+
   at = drill.kitchen.now
   var ready = List<(Minute, CauldronId)>()
   for cauldron in 0..cauldron_count {
+    invariant every it in ready { it.0 == ready_at(drill.kitchen.cauldrons[it.1]) }
+
     food = drill.kitchen.cauldrons[cauldron].ready_food(at) else continue
     ready.push((food.ready_at, cauldron))
   }
 
   var trial = copy drill.kitchen, all = List<Advice>()
-  for (_, cauldron) in ready.sorted() {
+  queue = ready.sorted()
+  for i, (_, cauldron) in queue {
+    invariant sends_oldest_first(all, drill.kitchen.cauldrons)
+    invariant every it in all {
+      every j in i..queue.size { ready_at(drill.kitchen.cauldrons[it.cauldron]) <= queue[j].0 }
+    }
+
     trial.send(cauldron) catch _ {
       if is_in_the_way(drill, plan, cauldron) { all.push(Advice { cauldron, job: :throw_out, at }) }
       continue
@@ -73,6 +102,8 @@ fn is_in_the_way(drill: Drill, plan: Plan, cauldron: CauldronId) -> Bool {
 }
 
 pub fn due_now(drill: Drill) -> List<Advice> {
+  claim sends_oldest_first(result, drill.kitchen.cauldrons)
+
   advise(drill).filter(it => it.at <= drill.kitchen.now)
 }
 

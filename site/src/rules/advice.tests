@@ -1,4 +1,6 @@
 import ./clock { at }
+import ./drill { quiet_drill }
+import ./fixtures { two_soups }
 
 fn missed(drill: Drill) -> List<Int> {
   Sitting.all.map(
@@ -44,4 +46,13 @@ test "the clock stops for news and for new jobs, but not again for one that's ig
   expect next_stop(drill) == at(6, 30)
   drill.advance_to(at(6, 30))
   expect next_stop(drill) == at(6, 35)
+}
+
+test "the oldest food goes first, so that newer food can make up the far sites" {
+  (older, newer): (CauldronId, CauldronId) = each((0, 1), (1, 0))
+  var drill = quiet_drill(two_soups((older, 150), (newer, 100)))
+  sends = due_now(drill).filter(it => it.job == :send)
+  expect sends.map(it => it.cauldron) == [older, newer]
+  for advice in sends { drill.play(advice.move()) }
+  expect drill.kitchen.camps.map(camp => camp.unserved()) == [100, 50, 50, 25, 25]
 }

@@ -1,5 +1,8 @@
 import ./clock { tick }
 
+// A drill in which nothing goes wrong.
+pub fn quiet_drill(take kitchen: Kitchen) -> Drill { Drill { kitchen, deliveries: [], cues: [] } }
+
 test "the tanker comes at its delayed time, and only once" {
   var drill = Drill(:late_tanker, 120)
   drill.advance_to(at(15, 25))

@@ -1,4 +1,5 @@
 // What the tests of the rules have in common.
+import ./cauldron { BatchSize, CauldronId }
 import ./clock { Minute, at }
 import ./food { Holding }
 import ./kitchen { Kitchen }
@@ -17,4 +18,15 @@ pub fn small_kitchen(scarce: [(Supply, Size)] = [], holding: Holding = 120) -> K
 
 pub fn wait_until(edit kitchen: Kitchen, time: Minute) {
   while kitchen.now < time { kitchen.advance() }
+}
+
+// It's 07:30. The older soup will keep as far as the nearest three sites, and the newer to all
+// five.
+pub fn two_soups(older: (CauldronId, BatchSize), newer: (CauldronId, BatchSize)) -> Kitchen {
+  var kitchen = small_kitchen(holding: 60)
+  kitchen.start(older.0, :lentil, older.1)
+  wait_until(edit kitchen, at(6, 40))
+  kitchen.start(newer.0, :lentil, newer.1)
+  wait_until(edit kitchen, at(7, 30))
+  kitchen
 }

@@ -1,5 +1,6 @@
+import ./cauldron { CauldronId }
 import ./clock { at }
-import ./fixtures { small_kitchen, wait_until }
+import ./fixtures { small_kitchen, two_soups, wait_until }
 
 test "each cauldron counts for the first sitting that can use it" {
   var kitchen = small_kitchen()
@@ -28,4 +29,10 @@ test "the meals that remain possible leave out food that nobody will eat" {
   // With ten minutes left, the second cauldron can only reach the 80 who wait at the stadium.
   wait_until(edit kitchen, at(8, 40))
   expect Meals(kitchen, []).possible() == 280
+}
+
+test "the forecast shares out the oldest food first" {
+  (older, newer): (CauldronId, CauldronId) = each((0, 1), (1, 0))
+  cover = Outlook(two_soups((older, 150), (newer, 100))).covers[0]
+  expect cover.needs.map(need => need.has) == [100, 50, 50, 25, 25]
 }

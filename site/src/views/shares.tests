@@ -1,5 +1,5 @@
 import test_tabs { css, open_tab }
-import ../steps { card, column, follow_advice_until }
+import ../steps { card, column, cook_two_soups, follow_advice_until }
 
 with test_tabs
 
@@ -20,4 +20,13 @@ test "a short lunch is forecast by headcount, and is then sent just as forecast"
   follow_advice_until(tab, "11:45")
   expect column(tab, "#shares", 3) == "326 | 199 | 273 | 110 | 77"
   expect card(tab, 1) == "Empty | There's too little water to cook with."
+}
+
+test "doing all that's due sends the oldest food first, which keeps the shares even" {
+  tab = open_tab("/")
+  cook_two_soups(tab)
+  tab.click("Do all that's due")
+
+  // The exact shares of 250 are 94.6, 57.6, 43.3, 32.0 and 22.5.
+  expect column(tab, "#shares", 3) == "95 | 58 | 43 | 32 | 22"
 }
