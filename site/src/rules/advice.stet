@@ -6,6 +6,7 @@ import ./food { Holding }
 import ./kitchen { Kitchen }
 import ./outlook { Outlook, time_to_cook }
 import ./planner { Plan, Proposal }
+import ./recipes { Supply }
 import ./scenarios { Scenario }
 
 pub type Job = start(Proposal) | light(Sitting) | send | throw_out
@@ -37,17 +38,41 @@ spec fn ready_at(cauldron: Cauldron) -> Int {
   if cauldron is :filled(food) { food.ready_at } else { 0 }
 }
 
+spec fn takes(job: Job, supply: Supply) -> Int {
+  if job is :start(proposal) { proposal.recipe.takes(supply) * proposal.portions } else { 0 }
+}
+
 // The soonest comes first.
 pub fn advise(drill: Drill) -> List<Advice> {
   claim sends_oldest_first(result, drill.kitchen.cauldrons)
 
+  // These are the proposals that the page shows, so the planner's promises have to reach this far.
+  claim every supply: Supply {
+    result.sum(it => takes(it.job, supply)) <= drill.kitchen.stock.of(supply)
+  }
+
+  claim every it in result {
+    if it.job is :start(_) { drill.kitchen.cauldrons[it.cauldron] == :empty }
+  }
+
   plan = Plan(drill.kitchen, drill.deliveries)
   to_start =
     plan.proposals.map(it => Advice { cauldron: it.cauldron, job: :start(it), at: it.start_at })
-  (for_cooked_food(drill, plan) + for_beans(drill.kitchen) + to_start).sorted_by(it => it.at)
+  under_way = for_cooked_food(drill, plan) + for_beans(drill.kitchen)
+  prove every supply: Supply { under_way.sum(it => takes(it.job, supply)) == 0 }
+  prove every supply: Supply {
+    to_start.sum(it => takes(it.job, supply))
+      == plan.proposals.sum(it => it.recipe.takes(supply) * it.portions)
+  }
+
+  (under_way + to_start).sorted_by(it => it.at)
 }
 
 fn for_beans(kitchen: Kitchen) -> List<Advice> {
+  claim every it in result {
+    it.job is :light(_) and kitchen.cauldrons[it.cauldron] is :soaking(_, until) and until <= it.at
+  }
+
   purposes = Outlook(kitchen).purposes
   var all = List<Advice>()
   for cauldron in 0..cauldron_count {

@@ -68,6 +68,9 @@ pub type Kitchen {
     }
   }
 
+  // What's on hand changes only by a batch, a delivery or a loss.
+  claim every method except [start, deliver, lose] { @stock == old @stock }
+
   // A cauldron is free as soon as its last portion has gone.
   claim every cauldron in @cauldrons {
     if cauldron is :filled(food) { food.portions > 0 }
@@ -355,9 +358,21 @@ fn Kitchen.close(edit self, sitting: Sitting) {
 
 // The rest are things that happen to the kitchen.
 
-pub fn Kitchen.deliver(edit self, supply: Supply, amount: Size) { @stock.add(supply, amount) }
+pub fn Kitchen.deliver(edit self, supply: Supply, amount: Size) {
+  claim every it: Supply {
+    @stock.of(it) == old @stock.of(it) + if it == supply { amount } else { 0 }
+  }
 
-pub fn Kitchen.lose(edit self, supply: Supply, amount: Size) { @stock.lose(supply, amount) }
+  @stock.add(supply, amount)
+}
+
+pub fn Kitchen.lose(edit self, supply: Supply, amount: Size) {
+  claim every it: Supply {
+    @stock.of(it) == max(old @stock.of(it) - if it == supply { amount } else { 0 }, 0)
+  }
+
+  @stock.lose(supply, amount)
+}
 
 // Newcomers don't wait for the next tick, by which the spare food that's counted as theirs may have
 // spoiled, or the sitting closed.

@@ -36,4 +36,13 @@ pub fn Recipe.takes(self, supply: Supply) -> Int {
   }
 }
 
+// The claims about what's on hand all go by `takes`, so nothing may be cooked from thin air.
+claim every recipe: Recipe {
+  recipe.staple is not :water | :gas | :oil
+    and recipe.takes(recipe.staple) > 0
+    and recipe.takes(:water) > 0
+    and recipe.takes(:gas) > 0
+    and recipe.cook > 0
+}
+
 expect Supply.all.map(supply => Recipe.beans.takes(supply)) == [700, 15, 10, 0, 0, 80, 0, 0, 0]
