@@ -4,7 +4,10 @@
 // Rounding each cauldron by itself would let the errors pile up on one site. So portions are dealt
 // one by one, by Balinski and Young's quota method, which keeps the running totals fair after every
 // one.
-import ./sharing_proof { dealing_is_fair, is_next, is_not_ahead, later_portions_cover, owed }
+import ./sharing_proof {
+  deal, deal_one, dealing_can_pause, dealing_is_fair, is_next, is_not_ahead, later_portions_cover,
+  owed, shares_add_up,
+}
 
 // How many people a site has, and how many portions it already has for this meal.
 pub data Need { headcount: Size, has: Size } where has <= headcount
@@ -47,6 +50,9 @@ pub fn share(available: Size, needs: [Need]) -> List<Size> {
     }
   }
 
+  // Who gets each portion depends only on what the sites have by then.
+  claim is_after(deal(needs, total - had), needs, result)
+
   everyone = people(needs)
   before = provided(needs)
   after = min(before + available, everyone)
@@ -57,6 +63,7 @@ pub fn share(available: Size, needs: [Need]) -> List<Size> {
   }
 
   for count in before..after {
+    invariant identical(dealt, deal(needs, count - before))
     invariant dealt.sum(need => need.has) == count and dealt.sum(need => need.headcount) == everyone
     invariant every i, need in needs {
       dealt[i].headcount == need.headcount and dealt[i].has == need.has + shares[i]
@@ -77,11 +84,50 @@ pub fn share(available: Size, needs: [Need]) -> List<Size> {
     site =
       next_in_line(dealt, count + 1, everyone) else panic("some site is always under its share")
     proof dealing_is_fair(dealt, dealt[site], count, after, everyone)
+    prove identical(
+      deal_one(dealt),
+      dealt.with_item_at(site, Need { ..dealt[site], has: dealt[site].has + 1 }),
+    )
     dealt[site] = Need { ..dealt[site], has: dealt[site].has + 1 }
     shares[site] += 1
   }
 
   shares
+}
+
+// Two cauldrons give each site what one large one would, if they go to the same sites and nothing
+// changes in between.
+pub proof fn splitting_changes_nothing(
+  first: Size,
+  second: Size,
+  both: Size,
+  needs: [Need],
+  later: [Need],
+) {
+  require both == first + second
+  claim if share(first, needs) returns from_first
+      and share(second, later) returns from_second
+      and share(both, needs) returns at_once
+      and is_after(later, needs, from_first) {
+    every i in 0..needs.size { from_first[i] + from_second[i] == at_once[i] }
+  }
+
+  room = needs.sum(need => need.headcount) - needs.sum(need => need.has)
+  sent = min(first, room)
+  prove if share(first, needs) returns shares and is_after(later, needs, shares) {
+    identical(later, deal(needs, sent))
+      and later.sum(need => need.headcount) == needs.sum(need => need.headcount)
+      and later.sum(need => need.has) == needs.sum(need => need.has) + sent
+  }
+
+  dealing_can_pause(needs, sent, min(second, room - sent))
+}
+
+// `later` is how the sites stand once they've been given these shares.
+spec fn is_after(later: [Need], needs: [Need], shares: [Size]) -> Bool {
+  later.size == needs.size and shares.size == needs.size and every i, need in needs {
+    later[i].headcount == need.headcount and later[i].has == need.has + shares[i]
+  }
 }
 
 // Of the sites that have less than their exact share of `total`, finds the one that would still be
@@ -92,11 +138,29 @@ fn next_in_line(needs: [Need], total: Int, everyone: Int) -> Size? {
     site < needs.size and is_next(needs, needs[site], total, everyone)
   }
 
+  claim if result is some(site) {
+    every earlier in 0..site { not is_next(needs, needs[earlier], total, everyone) }
+  }
+
+  // There's always such a site while there's a portion to deal.
+  claim if everyone == needs.sum(need => need.headcount) and needs.sum(need => need.has) < total {
+    result is not none
+  }
+
+  proof shares_add_up(needs, total, everyone)
   var best: Size? = none
   for i, need in needs {
     invariant match best {
       some(site) => site < i and is_next(needs[..i], needs[site], total, everyone)
       none => every other in needs[..i] { not is_under(other, total, everyone) }
+    }
+
+    invariant if best is some(site) {
+      every other in needs[..site] {
+        if other.has * everyone < total * other.headcount {
+          (needs[site].has + 1) * other.headcount < (other.has + 1) * needs[site].headcount
+        }
+      }
     }
 
     if not is_under(need, total, everyone) { continue }

@@ -73,3 +73,38 @@ pub proof fn later_portions_cover(needs: [Need], dealt: Int, total: Int, everyon
 
   if needs.size > 0 { later_portions_cover(needs[1..], dealt, total, everyone) }
 }
+
+// If no site is under its share of `total`, then together they have all of theirs.
+pub proof fn shares_add_up(needs: [Need], total: Int, everyone: Int) {
+  claim if every need in needs { not is_under(need, total, everyone) } {
+    needs.sum(need => need.has) * everyone >= total * needs.sum(need => need.headcount)
+  }
+
+  if needs.size > 0 { shares_add_up(needs[1..], total, everyone) }
+}
+
+// What the sites have after `count` more portions are dealt, each to the first that's next in line.
+pub spec fn deal(needs: [Need], count: Int) -> [Need] {
+  claim result.size == needs.size
+
+  if count <= 0 { needs } else { deal_one(deal(needs, count - 1)) }
+}
+
+pub spec fn deal_one(needs: [Need]) -> [Need] {
+  opaque
+
+  claim result.size == needs.size
+
+  total = needs.sum(need => need.has) + 1
+  everyone = needs.sum(need => need.headcount)
+  site = needs.find_where(need => is_next(needs, need, total, everyone)) else return needs
+  chosen = needs[site]
+  needs.with_item_at(site, Need { ..chosen, has: min(chosen.has + 1, chosen.headcount) })
+}
+
+pub proof fn dealing_can_pause(needs: [Need], first: Int, second: Int) {
+  require first >= 0 and second >= 0
+  claim identical(deal(deal(needs, first), second), deal(needs, first + second))
+
+  if second > 0 { dealing_can_pause(needs, first, second - 1) }
+}
