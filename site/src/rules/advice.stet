@@ -2,12 +2,13 @@
 import ./cauldron { Cauldron, CauldronId, cauldron_count }
 import ./clock { Minute, Sitting, current_sitting, tick }
 import ./drill { Drill, Move }
-import ./food { Holding }
+import ./food { Food, Holding }
 import ./kitchen { Kitchen }
 import ./outlook { Outlook, time_to_cook }
 import ./planner { Plan, Proposal }
 import ./recipes { Supply }
 import ./scenarios { Scenario }
+import ./sharing { people }
 
 pub type Job = start(Proposal) | light(Sitting) | send | throw_out
 
@@ -116,6 +117,21 @@ fn for_cooked_food(drill: Drill, plan: Plan) -> List<Advice> {
   }
 
   all
+}
+
+// The cauldron to send before this food, if the order could matter: the oldest that can still feed
+// someone, but won't keep as far.
+pub fn to_send_before(kitchen: Kitchen, food: Food) -> CauldronId? {
+  var older = List<(Minute, CauldronId)>()
+  for cauldron in 0..cauldron_count {
+    other = kitchen.cauldrons[cauldron].ready_food(kitchen.now) else continue
+    reaches_fewer = people(kitchen.needs_for(other)) < people(kitchen.needs_for(food))
+    if reaches_fewer and kitchen.shares_of(other).sum() > 0 {
+      older.push((other.ready_at, cauldron))
+    }
+  }
+
+  older.min().map(it => it.1)
 }
 
 // Leftovers are kept for latecomers, unless more people could be fed by emptying their cauldron.

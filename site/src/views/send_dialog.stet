@@ -2,6 +2,7 @@
 import fields
 import extra/data_table
 import widgets/dialog
+import ../rules/advice { to_send_before }
 import ../rules/camp { Load }
 import ../rules/cauldron { CauldronId }
 import ../rules/clock { Sitting, current_sitting }
@@ -45,6 +46,12 @@ pub view SendDialog(id: CauldronId, food: Food, on.close) {
       </p>
       <data_table.Table table={@table} label="Shares" cards={false}/>
       <p class="outcome">{outcome(@total, food.portions)}</p>
+      if to_send_before(session.kitchen, food) is some(older) {
+        <p class="alert warning">
+          "Cauldron {older + 1} is older, and won't keep as far. Send it first, or the nearest "
+          "sites may get more than their share."
+        </p>
+      }
       <footer>
         <button type="button" on.click={on.close()}>"Cancel"</button>
         <button class="primary" autofocus disabled={@total == 0}>

@@ -1,5 +1,5 @@
 import test_tabs { css, open_tab }
-import ../steps { card, column, cook, skip_to }
+import ../steps { card, column, cook, cook_two_soups, skip_to }
 
 with test_tabs
 
@@ -58,4 +58,17 @@ test "a cauldron isn't due to be sent if those before it will feed everyone" {
   expect tab.is_visible("3 jobs are due now.")
   tab.click("Do all that's due")
   expect tab.count(css(".toast")) == 0
+}
+
+test "sending newer food ahead of food that won't keep as far gets a warning" {
+  tab = open_tab("/")
+  cook_two_soups(tab)
+  tab.click("Send cauldron 1")
+  expect tab.texts(css("dialog .warning")).join("").starts_with("Cauldron 2 is older")
+  tab.click("Cancel")
+  tab.click("Send cauldron 2")
+  expect tab.count(css("dialog .warning")) == 0
+  tab.click("Send 150 portions")
+  tab.click("Send cauldron 1")
+  expect tab.count(css("dialog .warning")) == 0
 }
