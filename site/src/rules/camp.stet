@@ -138,15 +138,21 @@ pub fn Camp.change_headcount(edit self, change: Int) {
 
 // A road that gets slower also holds up the vans that are on it.
 pub fn Camp.change_road(edit self, travel: Size, now: Minute) {
-  claim @travel == travel and @loads.size == (old @loads).size
-  claim every i, load in old @loads {
-    held_up = if load.arrives_at > now { max(travel - old @travel, 0) } else { 0 }
-    @loads[i].food == load.food and @loads[i].arrives_at == load.arrives_at + held_up
-  }
+  claim is_rerouted(old self, self, travel, now)
 
   delay = max(travel - @travel, 0)
   @travel = travel
   for edit load in @loads {
     if load.arrives_at > now { load.arrives_at += delay }
   }
+}
+
+// Each van that's still on the road is later by the time that was added, with the same food.
+pub spec fn is_rerouted(before: Camp, after: Camp, travel: Int, now: Int) -> Bool {
+  after.travel == travel
+    and after.loads.size == before.loads.size
+    and every i, load in before.loads {
+      held_up = if load.arrives_at > now { max(travel - before.travel, 0) } else { 0 }
+      after.loads[i].food == load.food and after.loads[i].arrives_at == load.arrives_at + held_up
+    }
 }

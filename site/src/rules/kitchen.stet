@@ -1,5 +1,5 @@
 // The kitchen and its tent sites at one moment, and all that the coordinator can do to them.
-import ./camp { Camp, Site, can_be_eaten, cooked_at, provided_for, servable }
+import ./camp { Camp, Site, can_be_eaten, cooked_at, is_rerouted, provided_for, servable }
 import ./cauldron { BatchSize, Cauldron, CauldronId, cauldron_count, may_become }
 import ./clock { Minute, Sitting, current_sitting, tick }
 import ./food { Food, Holding }
@@ -47,6 +47,20 @@ pub type Kitchen {
   claim every pub method except [advance] { @now == old @now }
   claim every pub method except [set_holding] { @holding == old @holding }
 
+  // Only news of a road changes how long a drive takes, or when a van that has left gets there.
+  claim every method except [change_road] {
+    every i, camp in old @camps { @camps[i].travel == camp.travel }
+  }
+  claim every method except [send, change_road] {
+    every i, camp in old @camps {
+      every load in @camps[i].loads {
+        any was in camp.loads {
+          was.arrives_at == load.arrives_at and was.food.ready_at == load.food.ready_at
+        }
+      }
+    }
+  }
+
   // Every portion is in a cauldron, out for serving, served or thrown out.
   claim @started
     == @cauldrons.sum(cauldron => cauldron.portions()) + @camps.sum(portions_in) + @served + @wasted
@@ -59,7 +73,7 @@ pub type Kitchen {
   }
   claim every camp in @camps { camp.fed <= camp.headcount }
 
-  // Good food is thrown out only when the coordinator asks for that.
+  // A cauldron's good food is thrown out only when the coordinator asks for that.
   claim every pub method except [send, throw_out] {
     every id, cauldron in old @cauldrons {
       if cauldron is :filled(food) and @now - food.ready_at <= @holding {
@@ -254,6 +268,13 @@ pub fn Kitchen.send(edit self, id: CauldronId) {
     }
   }
 
+  // A van is due after the whole of its drive.
+  claim every i, camp in old @camps {
+    every load in @camps[i].loads {
+      camp.loads.has(load) or load.arrives_at == @now + camp.travel
+    }
+  }
+
   food = @cauldrons[id].ready_food(@now) else fail Refusal.not_ready
   shares = @shares_of(food)
   left = food.portions - shares.sum()
@@ -389,5 +410,9 @@ pub fn Kitchen.change_headcount(edit self, site: Site, change: Int) {
 }
 
 pub fn Kitchen.change_road(edit self, site: Site, travel: Size) {
+  claim every i, camp in old @camps {
+    if i == Int(site) { is_rerouted(camp, @camps[i], travel, @now) } else { @camps[i] == camp }
+  }
+
   @camps[Int(site)].change_road(travel, @now)
 }
