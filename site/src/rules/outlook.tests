@@ -36,3 +36,12 @@ test "the forecast shares out the oldest food first" {
   cover = Outlook(two_soups((older, 150), (newer, 100))).covers[0]
   expect cover.needs.map(need => need.has) == [100, 50, 50, 25, 25]
 }
+
+test "the forecast doesn't count food that will spoil on the road" {
+  var kitchen = small_kitchen(holding: 60)
+  kitchen.start(0, :lentil, 250)
+  wait_until(edit kitchen, at(6, 50))
+  kitchen.send(0)
+  kitchen.change_road(:village, 65)
+  expect Outlook(kitchen).covers[0].needs.map(need => need.has) == [100, 50, 50, 25, 0]
+}

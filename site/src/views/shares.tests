@@ -1,5 +1,5 @@
 import test_tabs { css, open_tab }
-import ../steps { card, column, cook_two_soups, follow_advice_until }
+import ../steps { card, column, cook, cook_two_soups, follow_advice_until, skip_to }
 
 with test_tabs
 
@@ -29,4 +29,24 @@ test "doing all that's due sends the oldest food first, which keeps the shares e
 
   // The exact shares of 250 are 94.6, 57.6, 43.3, 32.0 and 22.5.
   expect column(tab, "#shares", 3) == "95 | 58 | 43 | 32 | 22"
+}
+
+test "food that will spoil on the road isn't shown anywhere as a site's share" {
+  tab = open_tab("/")
+  for number in 1..=3 { cook(tab, number, "Tarhana soup", 300) }
+  skip_to(tab, "07:30")
+  for number in 1..=2 {
+    tab.click("Send cauldron {number}")
+    tab.click("Send 300 portions")
+  }
+
+  expect column(tab, "#shares", 3) == "227 | 138 | 104 | 77 | 54"
+  expect tab.count(css("#site-village .coming")) == 1
+
+  // The soup is now good until 08:00, and gets to Tepeköy at 08:05.
+  tab.type("Holding time", "1 h 30 min")
+  expect column(tab, "#shares", 3) == "227 | 138 | 104 | 77 | 0"
+  expect tab.count(css("#site-village .coming")) == 0
+  tab.click("Send cauldron 3")
+  expect column(tab, "dialog", 3) == "227 | 138 | 104 | 77 | 0"
 }
