@@ -92,6 +92,11 @@ pub fn Camp.serve(edit self, now: Minute, holding: Holding) -> Int {
       and (servable(load, now, holding) > 0 or @loads[i] == load)
   }
 
+  // Serving changes no times, and adds no food.
+  claim @headcount == old @headcount and @travel == old @travel
+  claim every i, load in old @loads { @loads[i].arrives_at == load.arrives_at }
+  claim every minute: Minute { cooked_at(self, minute) <= cooked_at(old self, minute) }
+
   var served = 0
   for i in 0..@loads.size {
     if @loads[i].arrives_at > now or not @loads[i].food.is_good(now, holding) { continue }
