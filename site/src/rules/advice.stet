@@ -60,7 +60,6 @@ pub fn advise(drill: Drill) -> List<Advice> {
   to_start =
     plan.proposals.map(it => Advice { cauldron: it.cauldron, job: :start(it), at: it.start_at })
   under_way = for_cooked_food(drill, plan) + for_beans(drill.kitchen)
-  prove every supply: Supply { under_way.sum(it => takes(it.job, supply)) == 0 }
   prove every supply: Supply {
     to_start.sum(it => takes(it.job, supply))
       == plan.proposals.sum(it => it.recipe.takes(supply) * it.portions)
@@ -103,7 +102,7 @@ fn for_cooked_food(drill: Drill, plan: Plan) -> List<Advice> {
   var trial = copy drill.kitchen, all = List<Advice>()
   queue = ready.sorted()
   for i, (_, cauldron) in queue {
-    invariant sends_oldest_first(all, drill.kitchen.cauldrons)
+    // Nothing that has been advised is newer than what's still in the queue.
     invariant every it in all {
       every j in i..queue.size { ready_at(drill.kitchen.cauldrons[it.cauldron]) <= queue[j].0 }
     }

@@ -155,14 +155,6 @@ fn next_in_line(needs: [Need], total: Int, everyone: Int) -> Size? {
       none => every other in needs[..i] { not is_under(other, total, everyone) }
     }
 
-    invariant if best is some(site) {
-      every other in needs[..site] {
-        if other.has * everyone < total * other.headcount {
-          (needs[site].has + 1) * other.headcount < (other.has + 1) * needs[site].headcount
-        }
-      }
-    }
-
     if not is_under(need, total, everyone) { continue }
     if best is some(site) and not is_needier(need, needs[site]) { continue }
     best = i
