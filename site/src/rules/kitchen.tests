@@ -1,5 +1,5 @@
 import ./clock { at }
-import ./fixtures { small_kitchen, wait_until }
+import ./fixtures { small_kitchen, two_soups, wait_until }
 
 test "a short batch is cooked, shared by headcount, and served when the sitting opens" {
   var kitchen = small_kitchen()
@@ -61,6 +61,16 @@ test "a site whose food will spoil on the road is made up from the next batch" {
   wait_until(edit kitchen, at(9, 0))
   expect kitchen.tallies.map(tally => tally.fed) == [100, 50, 50, 25, 25]
   expect kitchen.wasted == 25
+}
+
+test "a shortage is shared by headcount even if the newer cauldron is tried first" {
+  var kitchen = two_soups((0, 150), (1, 100))
+  tries: [CauldronId] = [1, 0, 1]
+  for id in tries {
+    kitchen.send(id) catch _ {}
+  }
+
+  expect kitchen.camps.map(camp => camp.unserved()) == [100, 50, 50, 25, 25]
 }
 
 test "no food is sent that would arrive just as the sitting closes" {
