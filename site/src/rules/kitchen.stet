@@ -228,11 +228,27 @@ spec fn could_use(kitchen: Kitchen, camp: Camp, food: Food) -> Int {
   camp.headcount - provided_for(camp, sitting, kitchen.holding)
 }
 
+spec fn is_wanted(kitchen: Kitchen, food: Food) -> Bool {
+  any camp in kitchen.camps { could_use(kitchen, camp, food) > 0 }
+}
+
 // Sends each site its share of a cauldron. Whatever nobody needs stays in it.
 pub fn Kitchen.send(edit self, id: CauldronId) {
   claim if fails { identical(self, old self) }
   claim if succeeds {
     old @cauldrons[id] is :filled(food) and 0 <= @now - food.ready_at <= @holding
+  }
+
+  // Food that a site depends on isn't spent on sites that other cooked food could feed: whoever
+  // could use this cauldron could use every other one that's waiting to go.
+  claim if succeeds and old @cauldrons[id] is :filled(food) {
+    every cauldron in old @cauldrons {
+      if cauldron is :filled(other) and other.ready_at <= @now and is_wanted(old self, other) {
+        every camp in old @camps {
+          could_use(old self, camp, food) <= could_use(old self, camp, other)
+        }
+      }
+    }
   }
 
   // Cooked food is refused only if nobody could use it.

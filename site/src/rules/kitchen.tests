@@ -177,3 +177,27 @@ test "a site is counted as having just what it goes on to eat, if nothing else c
       == later.tallies.map(tally => tally.fed)
   }
 }
+
+test "the order in which cooked food is tried changes no site's total" (
+  batches: [(Pause, BatchSize); 3],
+  tries: List<CauldronId>,
+) {
+  var kitchen = small_kitchen(holding: 60)
+  for id in 0..3 {
+    wait_until(edit kitchen, min(kitchen.now + batches[id].0 * tick, at(6, 45)))
+    kitchen.start(id, :lentil, batches[id].1)
+  }
+
+  wait_until(edit kitchen, at(7, 35))
+  var in_order = copy kitchen
+  for id in tries {
+    kitchen.send(id) catch _ {}
+  }
+
+  for id in 0..3 {
+    kitchen.send(id) catch _ {}
+    in_order.send(id) catch _ {}
+  }
+
+  expect kitchen.camps.map(camp => camp.unserved()) == in_order.camps.map(camp => camp.unserved())
+}
