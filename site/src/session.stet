@@ -77,5 +77,6 @@ fn explain(refusal: Refusal) -> Text {
     :not_soaked => "There are no soaked beans in that cauldron."
     :not_ready => "There's no cooked food in that cauldron."
     :nobody_to_feed => "That food can't reach anyone who needs it in time."
+    :older_first(id) => "Cauldron {id + 1} is older, and has to go first."
   }
 }

@@ -2,13 +2,12 @@
 import ./cauldron { Cauldron, CauldronId, cauldron_count }
 import ./clock { Minute, Sitting, current_sitting, tick }
 import ./drill { Drill, Move }
-import ./food { Food, Holding }
+import ./food { Holding }
 import ./kitchen { Kitchen }
 import ./outlook { Outlook, time_to_cook }
 import ./planner { Plan, Proposal }
 import ./recipes { Supply }
 import ./scenarios { Scenario }
-import ./sharing { people }
 
 pub type Job = start(Proposal) | light(Sitting) | send | throw_out
 
@@ -23,8 +22,7 @@ pub fn Advice.move(self) -> Move {
   }
 }
 
-// Older food may keep only as far as the nearest sites. If it goes first, newer food can make up
-// the others, but not the other way around.
+// The kitchen may refuse newer food until older food has gone.
 spec fn sends_oldest_first(advice: [Advice], cauldrons: [Cauldron; cauldron_count]) -> Bool {
   every j, later in advice {
     every i in 0..j {
@@ -116,21 +114,6 @@ fn for_cooked_food(drill: Drill, plan: Plan) -> List<Advice> {
   }
 
   all
-}
-
-// The cauldron to send before this food, if the order could matter: the oldest that can still feed
-// someone, but won't keep as far.
-pub fn to_send_before(kitchen: Kitchen, food: Food) -> CauldronId? {
-  var older = List<(Minute, CauldronId)>()
-  for cauldron in 0..cauldron_count {
-    other = kitchen.cauldrons[cauldron].ready_food(kitchen.now) else continue
-    reaches_fewer = people(kitchen.needs_for(other)) < people(kitchen.needs_for(food))
-    if reaches_fewer and kitchen.shares_of(other).sum() > 0 {
-      older.push((other.ready_at, cauldron))
-    }
-  }
-
-  older.min().map(it => it.1)
 }
 
 // Leftovers are kept for latecomers, unless more people could be fed by emptying their cauldron.

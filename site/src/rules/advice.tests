@@ -1,6 +1,6 @@
 import ./clock { at }
 import ./drill { quiet_drill }
-import ./fixtures { two_soups, wait_until }
+import ./fixtures { two_soups }
 
 fn missed(drill: Drill) -> List<Int> {
   Sitting.all.map(
@@ -55,29 +55,4 @@ test "the oldest food goes first, so that newer food can make up the far sites" 
   expect sends.map(it => it.cauldron) == [older, newer]
   for advice in sends { drill.play(advice.move()) }
   expect drill.kitchen.camps.map(camp => camp.unserved()) == [100, 50, 50, 25, 25]
-}
-
-test "newer food that goes first leaves the far sites short, so there's a warning" {
-  var kitchen = two_soups((0, 150), (1, 100))
-  expect warning_for(kitchen, 1) == 0 and warning_for(kitchen, 0) is none
-  kitchen.send(1)
-  kitchen.send(0)
-  expect kitchen.camps.map(camp => camp.unserved()) == [115, 58, 57, 10, 10]
-}
-
-test "there's no warning if the older food would keep as far, or can feed nobody" {
-  var kitchen = two_soups((0, 150), (1, 100))
-  kitchen.set_holding(90)
-  expect warning_for(kitchen, 1) is none
-  wait_until(edit kitchen, at(8, 10))
-  expect warning_for(kitchen, 1) == 0
-  kitchen.advance()
-  expect warning_for(kitchen, 1) is none
-}
-
-fn warning_for(kitchen: Kitchen, id: CauldronId) -> CauldronId? {
-  to_send_before(
-    kitchen,
-    kitchen.cauldrons[id].ready_food(kitchen.now) else panic("it isn't ready"),
-  )
 }

@@ -7,7 +7,13 @@ import ./recipes { Recipe, Supply }
 import ./sharing { Need, share }
 import ./stock { Stock }
 
-pub type Refusal = in_use | short_of(Supply) | not_soaked | not_ready | nobody_to_feed
+pub type Refusal =
+  | in_use
+  | short_of(Supply)
+  | not_soaked
+  | not_ready
+  | nobody_to_feed
+  | older_first(CauldronId)
 
 // How one site did at a sitting that has closed.
 pub data Tally { sitting: Sitting, site: Site, fed: Size, missed: Size }
@@ -232,6 +238,54 @@ spec fn is_wanted(kitchen: Kitchen, food: Food) -> Bool {
   any camp in kitchen.camps { could_use(kitchen, camp, food) > 0 }
 }
 
+// Older food may keep only as far as the nearest sites. If it goes first, newer food can make up
+// the others, but not the other way around.
+spec fn goes_before(kitchen: Kitchen, cauldron: Cauldron, food: Food) -> Bool {
+  :filled(older) = cauldron else return false
+  sitting = current_sitting(kitchen.now) else return false
+  older.ready_at < food.ready_at and is_wanted(kitchen, older) and any camp in kitchen.camps {
+    arrives_at = kitchen.now + camp.travel
+    camp.headcount > 0
+      and can_be_eaten(food.ready_at, arrives_at, sitting, kitchen.holding)
+      and not can_be_eaten(older.ready_at, arrives_at, sitting, kitchen.holding)
+  }
+}
+
+// The oldest of the cauldrons that have to be sent, or thrown out, before this cooked food may go.
+pub fn Kitchen.to_send_before(self, food: Food) -> CauldronId? {
+  claim match result {
+    some(id) => goes_before(self, @cauldrons[id], food)
+    none => every cauldron in @cauldrons { not goes_before(self, cauldron, food) }
+  }
+
+  var oldest: CauldronId? = none, ready_at = food.ready_at
+  for id in 0..cauldron_count {
+    if @cauldrons[id] is :filled(other)
+        and other.ready_at < ready_at
+        and @feeds_only_nearer(other, food) {
+      oldest = id
+      ready_at = other.ready_at
+    }
+  }
+
+  oldest
+}
+
+// Whether someone needs the older food, and it can't reach a site that the newer can.
+fn Kitchen.feeds_only_nearer(self, older: Food, newer: Food) -> Bool {
+  require older.ready_at < newer.ready_at
+  claim result == goes_before(self, :filled(older), newer)
+
+  near = @needs_for(older)
+  far = @needs_for(newer)
+  if near.all(need => need.has == need.headcount) { return false }
+  for i, need in near {
+    if need.headcount < far[i].headcount { return true }
+  }
+
+  false
+}
+
 // Sends each site its share of a cauldron. Whatever nobody needs stays in it.
 pub fn Kitchen.send(edit self, id: CauldronId) {
   claim if fails { identical(self, old self) }
@@ -251,9 +305,11 @@ pub fn Kitchen.send(edit self, id: CauldronId) {
     }
   }
 
-  // Cooked food is refused only if nobody could use it.
+  // Cooked food is refused only if nobody could use it, or older food has to go first.
   claim if old @cauldrons[id] is :filled(food) and food.ready_at <= @now {
-    fails == every camp in old @camps { could_use(old self, camp, food) == 0 }
+    succeeds
+      == (is_wanted(old self, food)
+        and every other in old @cauldrons { not goes_before(old self, other, food) })
   }
 
   // What leaves for each site is exactly its share, and the cauldron keeps the rest.
@@ -295,6 +351,7 @@ pub fn Kitchen.send(edit self, id: CauldronId) {
   shares = @shares_of(food)
   left = food.portions - shares.sum()
   if left == food.portions { fail Refusal.nobody_to_feed }
+  if @to_send_before(food) is some(older) { fail Refusal.older_first(older) }
 
   for i, portions in shares {
     if portions > 0 {

@@ -73,6 +73,18 @@ test "a shortage is shared by headcount even if the newer cauldron is tried firs
   expect kitchen.camps.map(camp => camp.unserved()) == [100, 50, 50, 25, 25]
 }
 
+test "newer food waits only for older food that can feed someone, and won't keep as far" {
+  var kitchen = two_soups((0, 150), (1, 100))
+  newer = kitchen.cauldrons[1].ready_food(kitchen.now) else panic("it's ready")
+  expect kitchen.send(1) fails Refusal.older_first(0)
+  kitchen.set_holding(90)
+  expect kitchen.to_send_before(newer) is none
+  wait_until(edit kitchen, at(8, 10))
+  expect kitchen.send(1) fails Refusal.older_first(0)
+  kitchen.advance()
+  expect kitchen.send(1) succeeds
+}
+
 test "no food is sent that would arrive just as the sitting closes" {
   var kitchen = small_kitchen(holding: 240)
   kitchen.start(0, :lentil, 150)

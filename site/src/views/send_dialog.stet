@@ -2,7 +2,6 @@
 import fields
 import extra/data_table
 import widgets/dialog
-import ../rules/advice { to_send_before }
 import ../rules/camp { Load }
 import ../rules/cauldron { CauldronId }
 import ../rules/clock { Sitting, current_sitting }
@@ -30,6 +29,7 @@ pub view SendDialog(id: CauldronId, food: Food, on.close) {
   live rows = rows_for(session.kitchen, food)
   live table = data_table.table(@rows, row => row.site, columns)
   live total = @rows.sum(row => row.gets)
+  live older = session.kitchen.to_send_before(food)
 
   fn send() {
     session.play(:send(id))
@@ -46,15 +46,15 @@ pub view SendDialog(id: CauldronId, food: Food, on.close) {
       </p>
       <data_table.Table table={@table} label="Shares" cards={false}/>
       <p class="outcome">{outcome(@total, food.portions)}</p>
-      if to_send_before(session.kitchen, food) is some(older) {
+      if @older is some(older) {
         <p class="alert warning">
-          "Cauldron {older + 1} is older, and won't keep as far. Send it first, or the nearest "
-          "sites may get more than their share."
+          "Cauldron {older + 1} is older, and won't keep as far. It has to go first, so that this "
+          "one can make up the sites that it misses."
         </p>
       }
       <footer>
         <button type="button" on.click={on.close()}>"Cancel"</button>
-        <button class="primary" autofocus disabled={@total == 0}>
+        <button class="primary" autofocus disabled={@total == 0 or @older is not none}>
           "Send {words.portions(@total)}"
         </button>
       </footer>

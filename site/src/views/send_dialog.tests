@@ -60,15 +60,16 @@ test "a cauldron isn't due to be sent if those before it will feed everyone" {
   expect tab.count(css(".toast")) == 0
 }
 
-test "sending newer food ahead of food that won't keep as far gets a warning" {
+test "newer food can't be sent ahead of food that won't keep as far" {
   tab = open_tab("/")
   cook_two_soups(tab)
   tab.click("Send cauldron 1")
   expect tab.texts(css("dialog .warning")).join("").starts_with("Cauldron 2 is older")
+  expect tab.is_disabled("Send 100 portions")
   tab.click("Cancel")
   tab.click("Send cauldron 2")
   expect tab.count(css("dialog .warning")) == 0
   tab.click("Send 150 portions")
   tab.click("Send cauldron 1")
-  expect tab.count(css("dialog .warning")) == 0
+  expect tab.count(css("dialog .warning")) == 0 and not tab.is_disabled("Send 100 portions")
 }
