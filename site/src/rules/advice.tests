@@ -1,6 +1,6 @@
 import ./clock { at }
 import ./drill { quiet_drill }
-import ./fixtures { two_soups }
+import ./fixtures { small_kitchen, two_soups, wait_until }
 
 fn missed(drill: Drill) -> List<Int> {
   Sitting.all.map(
@@ -55,4 +55,31 @@ test "the oldest food goes first, so that newer food can make up the far sites" 
   expect sends.map(it => it.cauldron) == [older, newer]
   for advice in sends { drill.play(advice.move()) }
   expect drill.kitchen.camps.map(camp => camp.unserved()) == [100, 50, 50, 25, 25]
+}
+
+fn forecast(kitchen: Kitchen) -> List<Size> {
+  Plan(kitchen, []).covers[0].needs.map(need => need.has)
+}
+
+// Who eats at this sitting if there's no news, just the batches that are now advised are cooked,
+// and each is sent when it's due.
+fn fed_as_planned(kitchen: Kitchen) -> List<Size> {
+  sitting = current_sitting(kitchen.now) else panic("the day is over")
+  var drill = quiet_drill(kitchen)
+  to_cook = advise(drill).filter(it => it.job is :start(_) | :light(_))
+  for now in kitchen.now..sitting.closes by tick {
+    for advice in to_cook.filter(it => it.at == now) { drill.play(advice.move()) }
+    for advice in due_now(drill).filter(it => it.job == :send) { drill.play(advice.move()) }
+    drill.advance_to(now + tick)
+  }
+
+  drill.kitchen.tallies.filter(it => it.sitting == sitting).map(it => it.fed)
+}
+
+test "the forecast allows for a proposal that will be ready before what's already cooking" {
+  // This soup is ready at 08:40, in time for only the nearest two sites.
+  var kitchen = small_kitchen()
+  wait_until(edit kitchen, at(7, 50))
+  kitchen.start(0, :lentil, 250)
+  expect forecast(kitchen) == fed_as_planned(kitchen)
 }
