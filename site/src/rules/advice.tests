@@ -83,3 +83,34 @@ test "the forecast allows for a proposal that will be ready before what's alread
   kitchen.start(0, :lentil, 250)
   expect forecast(kitchen) == fed_as_planned(kitchen)
 }
+
+type Wait = Int where 0 <= it <= 24
+type Deed = own(Move) | as_advised
+pub type Deeds = [(Wait, Deed); 24]
+
+// The kitchens that a coordinator passes through, who dawdles and only sometimes takes advice.
+pub fn kitchens_along(scenario: Scenario, deeds: Deeds) -> List<Kitchen> {
+  var drill = Drill(scenario, 120), kitchens = List<Kitchen>()
+  for (wait, deed) in deeds {
+    drill.advance_to(drill.kitchen.now + wait * tick)
+    if drill.is_over() { break }
+    match deed {
+      :own(move) => drill.play(move) catch _ {}
+      :as_advised => if due_now(drill).first() is some(advice) { drill.play(advice.move()) }
+    }
+
+    kitchens.push(drill.kitchen)
+  }
+
+  kitchens
+}
+
+test "each site eats just what's forecast, if the plan is followed" (
+  scenario: Scenario,
+  deeds: Deeds,
+) {
+  set_time_limit(10m)
+  for kitchen in kitchens_along(scenario, deeds) {
+    expect forecast(kitchen) == fed_as_planned(kitchen)
+  }
+}
