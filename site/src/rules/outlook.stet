@@ -20,8 +20,19 @@ pub fn stock_by(stock: Stock, deliveries: [Delivery], time: Minute) -> Stock {
   later
 }
 
-// How far one sitting is provided for at each site, and by which food.
-pub data Cover { sitting: Sitting, needs: List<Need>, foods: List<Food> = [] }
+// How far one sitting is provided for at each site. `sent` counts only the food that has left, and
+// `needs` counts what's still `to_send` as well. `foods` has both kinds.
+pub type Cover {
+  pub readonly sitting: Sitting,
+  pub readonly needs: List<Need>,
+  pub readonly foods: List<Food>,
+  sent: List<Need>,
+  to_send: List<Food> = [],
+}
+
+fn Cover.new(sitting: Sitting, sent: [Need], foods: [Food]) -> Cover {
+  Cover { sitting, needs: sent, foods, sent }
+}
 
 pub fn Cover.gap(self) -> Int { people(@needs) - provided(@needs) }
 
@@ -43,10 +54,15 @@ pub fn Cover.reach(self, kitchen: Kitchen, food: Food) -> Int {
   people(needs) - provided(needs)
 }
 
-// Shares the food out as the kitchen would.
+// Shares the food out as the kitchen would, in the order that it's ready. So a quick batch changes
+// the shares of a slower one that was added before it.
 pub fn Cover.add(edit self, kitchen: Kitchen, food: Food) {
-  for i, portions in share(food.portions, @needs_for(kitchen, food)) { @needs[i].has += portions }
   @foods.push(food)
+  @to_send.push(food)
+  @needs = @sent
+  for next in @to_send.sorted_by(it => it.ready_at) {
+    for i, portions in share(next.portions, @needs_for(kitchen, next)) { @needs[i].has += portions }
+  }
 }
 
 // When to light the burner. Food is best ready an hour before the sitting, which leaves time for
@@ -95,17 +111,14 @@ pub fn Outlook.new(kitchen: Kitchen) -> Outlook {
 
 fn already_sent(kitchen: Kitchen, sitting: Sitting) -> Cover {
   if sitting != current_sitting(kitchen.now) {
-    return Cover {
-      sitting,
-      needs: kitchen.camps.map(camp => Need { headcount: camp.headcount, has: 0 }),
-    }
+    return Cover(sitting, kitchen.camps.map(camp => Need { headcount: camp.headcount, has: 0 }), [])
   }
 
-  Cover {
+  Cover(
     sitting,
-    needs: kitchen.camps.map(camp => camp.need(sitting, kitchen.holding)),
-    foods: kitchen.camps.flat_map(camp => camp.loads.map(load => load.food)),
-  }
+    kitchen.camps.map(camp => camp.need(sitting, kitchen.holding)),
+    kitchen.camps.flat_map(camp => camp.loads.map(load => load.food)),
+  )
 }
 
 // Portions for the rest of today: those that people need, those that have been started and will
