@@ -23,6 +23,12 @@ test "a short holding time puts off the cooking" {
   expect Plan(kitchen, []).proposals[0].start_at == at(10, 45)
 }
 
+test "a holding time that ends between ticks still gives a time that the clock stops at" {
+  var kitchen = small_kitchen(holding: 61)
+  wait_until(edit kitchen, at(9, 0))
+  expect Plan(kitchen, []).proposals[0].start_at == at(11, 0)
+}
+
 test "tarhana stands in once the lentils are spoken for" {
   plan = Plan(small_kitchen(scarce: [(:lentils, 12_500), (:dry_beans, 0)]), [])
   expect batches(plan) == "250 lentil, 250 tarhana"
