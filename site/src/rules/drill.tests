@@ -26,6 +26,13 @@ test "food that's left in a cauldron gets a warning, and is then thrown out" {
   ]
 }
 
+test "food gets one warning before it's thrown out, whatever the holding time" (holding: Holding) {
+  var drill = Drill(:aftershock, holding)
+  drill.play(:start(0, :lentil, 120))
+  drill.advance_to(at(6, 50) + holding - 20)
+  expect drill.reports.count(it => it.text.ends_with("still in the kitchen.")) == 1
+}
+
 test "every cue of every scenario is heard" (scenario: Scenario) {
   var drill = Drill(scenario, 120)
   drill.advance_to(day_ends)

@@ -1,6 +1,6 @@
 // Looks ahead: who will be fed by what's already cooking, and how many meals remain possible.
 import ./cauldron { Cauldron, cauldron_count }
-import ./clock { Minute, Sitting, current_sitting, day_ends, sittings_left }
+import ./clock { Minute, Sitting, current_sitting, day_ends, sittings_left, tick }
 import ./food { Food }
 import ./kitchen { Kitchen }
 import ./recipes { Recipe, Supply }
@@ -68,6 +68,8 @@ pub fn Cover.add(edit self, kitchen: Kitchen, food: Food) {
 // When to light the burner. Food is best ready an hour before the sitting, which leaves time for
 // the drive, unless it would then have less than a quarter of an hour left when the sitting opens.
 pub fn time_to_cook(kitchen: Kitchen, recipe: Recipe, sitting: Sitting) -> Minute {
+  claim if kitchen.now % tick == 0 { result % tick == 0 }
+
   max(kitchen.now, sitting.opens - min(60, kitchen.holding - 15) - recipe.cook)
 }
 
