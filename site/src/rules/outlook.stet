@@ -70,7 +70,8 @@ pub fn Cover.add(edit self, kitchen: Kitchen, food: Food) {
 pub fn time_to_cook(kitchen: Kitchen, recipe: Recipe, sitting: Sitting) -> Minute {
   claim if kitchen.now % tick == 0 { result % tick == 0 }
 
-  max(kitchen.now, sitting.opens - min(60, kitchen.holding - 15) - recipe.cook)
+  lead = min(60, kitchen.holding - 15) / tick * tick
+  max(kitchen.now, sitting.opens - lead - recipe.cook)
 }
 
 fn food_from(kitchen: Kitchen, cauldron: Cauldron, sitting: Sitting) -> Food? {

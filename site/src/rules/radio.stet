@@ -1,5 +1,5 @@
 // What the coordinator is told as the day goes on.
-import ./clock { Minute, Sitting }
+import ./clock { Minute, Sitting, tick }
 import ./kitchen { Kitchen }
 import ./outlook { Delivery }
 import ./scenarios { Cue }
@@ -46,7 +46,7 @@ pub fn from_kitchen(kitchen: Kitchen) -> List<Report> {
   var reports = List<Report>()
   aging = kitchen.cauldrons
     .filter_map(cauldron => cauldron.ready_food(at))
-    .filter(food => food.good_until(kitchen.holding) - at == near_limit)
+    .filter(food => near_limit <= food.good_until(kitchen.holding) - at < near_limit + tick)
     .sum(food => food.portions)
   if aging > 0 {
     text = "Only {words.span(near_limit)} is left for {words.portions(aging)} still in the kitchen."
