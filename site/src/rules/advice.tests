@@ -40,6 +40,15 @@ test "leftovers are thrown out only to feed more people" {
   expect advise(drill).filter(it => it.job == :throw_out).map(it => it.cauldron) == [0]
 }
 
+test "good food isn't thrown out for a cauldron that sending will free anyway" {
+  var kitchen = small_kitchen(holding: 60)
+  for id in 0..cauldron_count { kitchen.start(id, :lentil, 100) }
+  wait_until(edit kitchen, at(7, 30))
+
+  // Four cauldrons feed the three sites in reach, and the other two sites need just one batch.
+  expect due_now(quiet_drill(kitchen)).map(it => it.job) == [Job.send, :send, :send, :send]
+}
+
 test "the clock stops for news and for new jobs, but not again for one that's ignored" {
   var drill = Drill(:late_tanker, 120)
   drill.play(:start(0, :tarhana, 100))
