@@ -123,3 +123,31 @@ test "each site eats just what's forecast, if the plan is followed" (
     expect forecast(kitchen) == fed_as_planned(kitchen)
   }
 }
+
+// How many would go without at this sitting after these jobs, and the proposals that follow.
+fn gap_after(kitchen: Kitchen, jobs: [Advice]) -> Int {
+  var drill = quiet_drill(kitchen)
+  for advice in jobs { drill.play(advice.move()) }
+  Plan(drill.kitchen, []).covers[0].gap()
+}
+
+test "a cauldron is due to be thrown out just if that feeds more, with all else that's due" (
+  scenario: Scenario,
+  deeds: Deeds,
+) {
+  set_time_limit(10m)
+  for kitchen in kitchens_along(scenario, deeds) {
+    jobs = due_now(quiet_drill(kitchen)).filter(it => it.job is :send | :throw_out)
+    for cauldron in 0..cauldron_count {
+      sending = Advice { cauldron, job: :send, at: kitchen.now }
+      if kitchen.cauldrons[cauldron].ready_food(kitchen.now) is none or jobs.has(sending) {
+        continue
+      }
+
+      emptying = Advice { ..sending, job: :throw_out }
+      others = jobs.filter(it => it != emptying)
+      expect jobs.has(emptying)
+        == (gap_after(kitchen, others + [emptying]) < gap_after(kitchen, others))
+    }
+  }
+}
