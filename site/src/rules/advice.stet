@@ -4,7 +4,7 @@ import ./clock { Minute, Sitting, current_sitting, tick }
 import ./drill { Drill, Move }
 import ./food { Holding }
 import ./kitchen { Kitchen }
-import ./outlook { Outlook, time_to_cook }
+import ./outlook { Delivery, Outlook, time_to_cook }
 import ./planner { Plan, Proposal }
 import ./recipes { Supply }
 import ./scenarios { Scenario }
@@ -57,7 +57,7 @@ pub fn advise(drill: Drill) -> List<Advice> {
   plan = Plan(drill.kitchen, drill.deliveries)
   to_start =
     plan.proposals.map(it => Advice { cauldron: it.cauldron, job: :start(it), at: it.start_at })
-  under_way = for_cooked_food(drill, plan) + for_beans(drill.kitchen)
+  under_way = for_cooked_food(drill) + for_beans(drill.kitchen)
   prove every supply: Supply {
     to_start.sum(it => takes(it.job, supply))
       == plan.proposals.sum(it => it.recipe.takes(supply) * it.portions)
@@ -84,7 +84,7 @@ fn for_beans(kitchen: Kitchen) -> List<Advice> {
 }
 
 // The oldest food goes first, and a cauldron is due only if those before it leave someone hungry.
-fn for_cooked_food(drill: Drill, plan: Plan) -> List<Advice> {
+fn for_cooked_food(drill: Drill) -> List<Advice> {
   claim sends_oldest_first(result, drill.kitchen.cauldrons)
   claim every it in result { it.at == drill.kitchen.now and it.job is :send | :throw_out }
 
@@ -97,7 +97,7 @@ fn for_cooked_food(drill: Drill, plan: Plan) -> List<Advice> {
     ready.push((food.ready_at, cauldron))
   }
 
-  var trial = copy drill.kitchen, all = List<Advice>()
+  var trial = copy drill.kitchen, all = List<Advice>(), leftovers = List<CauldronId>()
   queue = ready.sorted()
   for i, (_, cauldron) in queue {
     // Nothing that has been advised is newer than what's still in the queue.
@@ -106,22 +106,37 @@ fn for_cooked_food(drill: Drill, plan: Plan) -> List<Advice> {
     }
 
     trial.send(cauldron) catch _ {
-      if is_in_the_way(drill, plan, cauldron) { all.push(Advice { cauldron, job: :throw_out, at }) }
+      leftovers.push(cauldron)
       continue
     }
 
     all.push(Advice { cauldron, job: :send, at })
   }
 
-  all
+  all + in_the_way(trial, drill.deliveries, leftovers)
+    .map(cauldron => Advice { cauldron, job: :throw_out, at })
 }
 
-// Leftovers are kept for latecomers, unless more people could be fed by emptying their cauldron.
-fn is_in_the_way(drill: Drill, plan: Plan, cauldron: CauldronId) -> Bool {
-  cover = plan.covers.first() else return false
-  var emptied = copy drill.kitchen
-  emptied.throw_out(cauldron) catch _ { return false }
-  Plan(emptied, drill.deliveries).covers[0].gap() < cover.gap()
+// Leftovers are kept for latecomers, unless more people could be fed by emptying one more cauldron.
+fn in_the_way(
+  kitchen: Kitchen,
+  deliveries: [Delivery],
+  leftovers: [CauldronId],
+) -> List<CauldronId> {
+  var trial = copy kitchen, to_empty = List<CauldronId>()
+  for cauldron in leftovers {
+    before = going_without(trial, deliveries)
+    trial.throw_out(cauldron) catch _ { panic("leftovers are cooked food") }
+    if going_without(trial, deliveries) >= before { break }
+    to_empty.push(cauldron)
+  }
+
+  to_empty
+}
+
+// How many would miss the current sitting, if there is one, even with the proposed batches.
+fn going_without(kitchen: Kitchen, deliveries: [Delivery]) -> Int {
+  Plan(kitchen, deliveries).covers.first()?.gap() else 0
 }
 
 pub fn due_now(drill: Drill) -> List<Advice> {
