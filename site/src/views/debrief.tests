@@ -31,6 +31,17 @@ test "everyone can be fed by keeping back the water that dinner's beans would ta
   expect tab.is_visible("96 by following every proposal")
 }
 
+test "a holding time that's chosen at dinner doesn't change the advised day's lunch" {
+  tab = open_tab("/")
+  tab.click("New drill")
+  tab.click("Aftershock")
+  follow_advice_until(tab, "18:30")
+  tab.type("Holding time", "3 h")
+  follow_advice_until(tab, "20:00")
+  expect tab.is_visible("128 meals were missed today.")
+  expect tab.is_visible("128 by following every proposal")
+}
+
 test "choosing another drill warns of what's lost, and keeps the holding time" {
   tab = open_tab("/")
   tab.type("Holding time", "3 h")
