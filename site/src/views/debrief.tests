@@ -42,6 +42,21 @@ test "a holding time that's chosen at dinner doesn't change the advised day's lu
   expect tab.is_visible("128 by following every proposal")
 }
 
+test "whoever follows every proposal matches the advised day, whenever the holding time changes" {
+  set_time_limit(120s)
+  (first, second) = each(("1 h", "4 h"), ("4 h", "1 h"))
+  time = each("09:00", "11:40", "14:00")
+  tab = open_tab("/")
+  tab.click("New drill")
+  tab.click("Aftershock")
+  tab.type("Holding time", first)
+  follow_advice_until(tab, time)
+  tab.type("Holding time", second)
+  follow_advice_until(tab, "20:00")
+  expect tab.texts(css("dd.advised"))
+    == tab.texts(css(".yours")).map(figure => "{figure} by following every proposal")
+}
+
 test "choosing another drill warns of what's lost, and keeps the holding time" {
   tab = open_tab("/")
   tab.type("Holding time", "3 h")
