@@ -16,8 +16,9 @@ live saved = storage.slot("rehearsal", Rehearsal {}, on.outside_change: pause())
 pub var is_running = false
 pub var stops_for_news = true
 
-pub live scenario = @saved.value.scenario
-pub live drill = @saved.value.replay()
+pub live rehearsal = @saved.value
+pub live scenario = @rehearsal.scenario
+pub live drill = @rehearsal.replay()
 pub live kitchen = @drill.kitchen
 pub live now = @kitchen.now
 pub live plan = Plan(@kitchen, @drill.deliveries)

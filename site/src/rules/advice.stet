@@ -2,12 +2,10 @@
 import ./cauldron { Cauldron, CauldronId, cauldron_count }
 import ./clock { Minute, Sitting, current_sitting, tick }
 import ./drill { Drill, Move }
-import ./food { Holding }
 import ./kitchen { Kitchen }
 import ./outlook { Delivery, Outlook, time_to_cook }
 import ./planner { Plan, Proposal }
 import ./recipes { Supply }
-import ./scenarios { Scenario }
 
 pub type Job = start(Proposal) | light(Sitting) | send | throw_out
 
@@ -159,16 +157,13 @@ pub fn next_stop(drill: Drill) -> Minute {
   ahead.kitchen.now
 }
 
-// Plays a whole day as advised.
-pub fn follow_advice(scenario: Scenario, holding: Holding) -> Drill {
-  var drill = Drill(scenario, holding)
-  while not drill.is_over() {
+// Moves the clock on to `time`, doing all that's advised before then.
+pub fn follow_advice(edit drill: Drill, time: Minute) {
+  while drill.kitchen.now < time and not drill.is_over() {
     if due_now(drill).first() is some(advice) {
       drill.play(advice.move()) catch _ { panic("the kitchen refused what was advised") }
     } else {
-      drill.advance_to(next_stop(drill))
+      drill.advance_to(min(next_stop(drill), time))
     }
   }
-
-  drill
 }

@@ -1,6 +1,14 @@
-import ./clock { at }
+import ./clock { at, day_ends }
 import ./drill { quiet_drill }
 import ./fixtures { small_kitchen, two_soups, wait_until }
+import ./food { Holding }
+import ./scenarios { Scenario }
+
+fn advised_day(scenario: Scenario, holding: Holding) -> Drill {
+  var drill = Drill(scenario, holding)
+  follow_advice(edit drill, day_ends)
+  drill
+}
 
 fn missed(drill: Drill) -> List<Int> {
   Sitting.all.map(
@@ -12,7 +20,7 @@ fn missed(drill: Drill) -> List<Int> {
 // portions of canned beans and 485 of bulgur, so with 300 of bean stew there's lunch for 985 out of
 // 1,081.
 test "trusting the late tanker leaves lunch short, and every site bears its part" {
-  drill = follow_advice(:late_tanker, 120)
+  drill = advised_day(:late_tanker, 120)
   expect missed(drill) == [0, 96, 0]
   for tally in drill.kitchen.tallies.filter(it => it.sitting == :lunch) {
     expect (tally.fed * 1081 - 985 * (tally.fed + tally.missed)).abs() < 1081
@@ -21,12 +29,12 @@ test "trusting the late tanker leaves lunch short, and every site bears its part
 
 test "six cauldrons are used twice over when the crowd outgrows them" {
   // Only Tepeköy misses its lunch, since the landslide puts it beyond the holding time.
-  expect missed(follow_advice(:aftershock, 120)) == [0, 128, 0]
+  expect missed(advised_day(:aftershock, 120)) == [0, 128, 0]
 }
 
 test "the kitchen never refuses what's advised" (scenario: Scenario, holding: Holding) {
   set_time_limit(10m)
-  expect follow_advice(scenario, holding).kitchen.served > 2000
+  expect advised_day(scenario, holding).kitchen.served > 2000
 }
 
 test "leftovers are thrown out only to feed more people" {

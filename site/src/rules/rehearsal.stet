@@ -1,7 +1,8 @@
 // All that's saved of a drill is its scenario and the coordinator's moves. The rest is found by
 // playing those again, so nothing in the browser's storage can put the kitchen outside its rules.
 import json { Json }
-import ./clock { Minute, day_starts }
+import ./advice { follow_advice }
+import ./clock { Minute, day_ends, day_starts }
 import ./drill { Drill, Move }
 import ./food { Holding }
 import ./scenarios { Scenario }
@@ -28,6 +29,18 @@ pub fn Rehearsal.replay(self) -> Drill {
   }
 
   drill.advance_to(@now)
+  drill
+}
+
+// The whole day with every proposal followed, under the holding times that the coordinator chose.
+pub fn Rehearsal.as_advised(self) -> Drill {
+  var drill = Drill(@scenario, @holding)
+  for turn in @turns.filter(it => it.move is :hold(_)) {
+    follow_advice(edit drill, turn.at)
+    drill.play(turn.move) catch _ { panic("a holding time is never refused") }
+  }
+
+  follow_advice(edit drill, day_ends)
   drill
 }
 

@@ -1,7 +1,6 @@
 // How the day went, beside how it would have gone by following the page's advice.
 import fields
 import extra/data_table
-import ../rules/advice { follow_advice }
 import ../rules/camp { Site }
 import ../rules/clock { Sitting }
 import ../rules/kitchen { Kitchen }
@@ -20,7 +19,7 @@ const columns = [
 
 pub view Debrief(on.new_drill) {
   live kitchen = session.kitchen
-  live advised = follow_advice(session.scenario, @kitchen.holding).kitchen
+  live advised = session.rehearsal.as_advised().kitchen
   live table = data_table.table(rows_for(@kitchen), row => row.site, columns)
 
   <section id="debrief" class="panel" aria-label="Debrief">
