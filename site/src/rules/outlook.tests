@@ -31,6 +31,12 @@ test "the meals that remain possible leave out food that nobody will eat" {
   expect Meals(kitchen, []).possible() == 280
 }
 
+test "no meal is still possible once it's too late to cook one" {
+  var kitchen = small_kitchen()
+  wait_until(edit kitchen, at(19, 45))
+  expect Meals(kitchen, []).possible() == 0
+}
+
 test "the forecast shares out the oldest food first" {
   (older, newer): (CauldronId, CauldronId) = each((0, 1), (1, 0))
   cover = Outlook(two_soups((older, 150), (newer, 100))).covers[0]
