@@ -37,6 +37,24 @@ test "no meal is still possible once it's too late to cook one" {
   expect Meals(kitchen, []).possible() == 0
 }
 
+test "an ingredient counts for just as long as the kitchen could get a meal of it to anyone" {
+  recipe = Recipe.all[each(0..Recipe.all.size)]
+  others = Recipe.all.filter(it => it != recipe).map(it => (it.staple, Size(0)))
+  var kitchen = small_kitchen(scarce: others, holding: 240)
+  while kitchen.now < day_ends {
+    var trial = copy kitchen
+    while trial.now < day_ends {
+      trial.start(0, recipe, 1) catch _ {}
+      trial.light(0) catch _ {}
+      trial.send(0) catch _ {}
+      trial.advance()
+    }
+
+    expect (Meals(kitchen, []).possible() > 0) == (trial.served > 0)
+    kitchen.advance()
+  }
+}
+
 test "the forecast shares out the oldest food first" {
   (older, newer): (CauldronId, CauldronId) = each((0, 1), (1, 0))
   cover = Outlook(two_soups((older, 150), (newer, 100))).covers[0]
