@@ -133,10 +133,12 @@ pub fn Meals.possible(self) -> Int { @started + @in_store.portions }
 pub fn Meals.new(kitchen: Kitchen, deliveries: [Delivery]) -> Meals {
   covers = Outlook(kitchen).covers
   needed = covers.sum(cover => people(cover.needs)) - kitchen.camps.sum(camp => camp.fed)
-  nearest = kitchen.camps.map(camp => camp.travel).min() else 0
-  can_soak = kitchen.now + Recipe.beans.soak + Recipe.beans.cook + nearest < day_ends
-  in_store = kitchen.stock.capacity(can_soak: can_soak)
-  delivered = stock_by(kitchen.stock, deliveries, day_ends).capacity(can_soak: can_soak)
+  nearest = kitchen.camps.map(camp => camp.travel).min() else panic("a kitchen has sites")
+
+  // The last meal is served a tick before the day ends.
+  minutes = day_ends - tick - nearest - kitchen.now
+  in_store = kitchen.stock.capacity(minutes: minutes)
+  delivered = stock_by(kitchen.stock, deliveries, day_ends).capacity(minutes: minutes)
   Meals {
     needed,
     started: needed - covers.sum(cover => cover.gap()),

@@ -57,10 +57,11 @@ pub data Capacity { portions: Int = 0, limit: Supply? = none }
 
 // The most portions that any mix of recipes can make. A recipe that takes less water than another
 // never takes more gas, so it's best to make all we can of the thriftiest, and then of the next.
-pub fn Stock.capacity(self, can_soak: Bool = false) -> Capacity {
+// It counts the recipes that take at most `minutes`, which by default leaves out dry beans.
+pub fn Stock.capacity(self, minutes: Int = Recipe.beans.soak) -> Capacity {
   var left = self, capacity = Capacity {}
   for recipe in Recipe.all {
-    if recipe.soak > 0 and not can_soak { continue }
+    if recipe.soak + recipe.cook > minutes { continue }
     portions = left.most_of(recipe)
     left = left.after(recipe, portions)
     capacity.portions += portions

@@ -32,7 +32,7 @@ pub view Help(children: view(), on.close) {
       <p>
         <strong>"Meals still possible "</strong>
         "is the food that's under way and will reach someone, plus the most that the stores could "
-        "make. It doesn't allow for how long that would take to cook."
+        "make of dishes that can still be served today. It doesn't allow for a wait for a cauldron."
       </p>
       children()
       <p class="muted">
