@@ -1,4 +1,6 @@
 import test_tabs { open_tab }
+import ../rules/clock { Sitting }
+import ../rules/words
 import ../steps { card, follow_advice_until, skip_to }
 
 with test_tabs
@@ -11,4 +13,27 @@ test "a proposal for lunch says that it would spoil if it were started at nine" 
   skip_to(tab, "12:30")
   expect tab.is_visible("Thrown out: 216 portions past the holding time.")
   expect proposal.contains("Cooked now, it would spoil before lunch")
+}
+
+test "a card warns just when its Start or Light would spoil the food before its sitting" {
+  set_time_limit(120s)
+  holding = each(60, 120, 180)
+  tab = open_tab("/")
+  tab.type("Holding time", words.span(holding))
+  stops: [(Str, Sitting)] = [
+    ("06:00", :breakfast), ("09:00", :lunch), ("10:40", :lunch), ("14:00", :dinner),
+    ("15:50", :dinner),
+  ]
+  for (time, sitting) in stops {
+    follow_advice_until(tab, time)
+    for number in 1..=6 {
+      before = card(tab, number)
+      if before.starts_with("Empty") or not before.contains("for {sitting.name}") { continue }
+      verb = if before.starts_with("Soaked") { "Light" } else { "Start" }
+      tab.click("{verb} cauldron {number}")
+      ready_at = card(tab, number).cut_text("Ready at ").1 else panic("it isn't cooking")
+      expect before.contains("would spoil") == (ready_at < words.time(sitting.opens - holding))
+      tab.click("Undo")
+    }
+  }
 }
