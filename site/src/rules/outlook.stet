@@ -74,6 +74,11 @@ pub fn time_to_cook(kitchen: Kitchen, recipe: Recipe, sitting: Sitting) -> Minut
   max(kitchen.now, sitting.opens - lead - recipe.cook)
 }
 
+// Whether a batch that went on the burner now would be past its time when the sitting opens.
+pub fn is_too_soon(kitchen: Kitchen, recipe: Recipe, sitting: Sitting) -> Bool {
+  kitchen.now + recipe.cook + kitchen.holding < sitting.opens
+}
+
 fn food_from(kitchen: Kitchen, cauldron: Cauldron, sitting: Sitting) -> Food? {
   match cauldron {
     :empty => none

@@ -15,6 +15,7 @@ h3 { font-size: 1.08rem }
 .ready { --bar: var(--good) }
 .near-limit { --bar: var(--bad) }
 .about .substitution { color: var(--caution); font-weight: 600 }
+.about .too-soon { color: var(--bad); font-weight: 600 }
 
 footer { display: flex; flex-wrap: wrap; gap: 4px }
 footer button { flex: 1; padding-inline: 6px; white-space: nowrap }

@@ -3,8 +3,9 @@ import icons { Icon }
 import ../rules/advice { Advice }
 import ../rules/cauldron { CauldronId, cauldron_count }
 import ../rules/choosing { Substitution }
-import ../rules/clock { Minute }
+import ../rules/clock { Minute, Sitting }
 import ../rules/food { Food }
+import ../rules/outlook { is_too_soon }
 import ../rules/planner { Plan, Proposal }
 import ../rules/radio { near_limit }
 import ../rules/recipes { Recipe }
@@ -125,11 +126,20 @@ view Proposed(proposal: Proposal) {
     if proposal.start_at > session.now { <p>"Best started at {words.time(proposal.start_at)}"</p> }
     if proposal.recipe.soak > 0 {
       <p>"Must soak for {words.span(proposal.recipe.soak)} first"</p>
+    } else {
+      <SpoilWarning recipe={proposal.recipe} sitting={proposal.sitting}/>
     }
     if proposal.substitution is some(substitution) {
       <p class="substitution">{explain(substitution)}</p>
     }
   </div>
+}
+
+// Start and Light act at once, whatever time is advised.
+view SpoilWarning(recipe: Recipe, sitting: Sitting) {
+  if is_too_soon(session.kitchen, recipe, sitting) {
+    <p class="too-soon">"Cooked now, it would spoil before {sitting.name}"</p>
+  }
 }
 
 fn explain(substitution: Substitution) -> Text {
@@ -156,6 +166,7 @@ view Soaking(id: CauldronId, portions: Int, until: Minute, advice: Advice?) {
     if left > 0 { <p>"Soaked at {words.time(until)}"</p> }
     if advice is some(next) and next.job is :light(sitting) {
       <p>"Light at {words.time(next.at)} for {sitting.name}"</p>
+      if left <= 0 { <SpoilWarning recipe={:beans} sitting={sitting}/> }
     }
   </div>
   <footer>
