@@ -1,4 +1,4 @@
-import test_tabs { css, open_tab }
+import test_tabs { css, open_tab, role, wait }
 import ../steps { follow_advice_until }
 
 with test_tabs
@@ -20,4 +20,13 @@ test "a batch is drawn where it's proposed, and then with its cooking and holdin
   expect tab.count(css("#lane-1 .stage-cooking")) == 2
   expect tab.attribute(css("#lane-6 .stage-cooking"), "aria-label")
     == "Bean stew, cooking, 10:00 to 11:30"
+}
+
+test "the keyboard can find out when a batch was cooked" {
+  tab = open_tab("/")
+  follow_advice_until(tab, "09:00")
+  tab.focus("Covered")
+  tab.press("tab")
+  wait(1s)
+  expect tab.texts(role(:tooltip)) == ["Lentil soup, cooking, 06:00 to 06:50"]
 }
