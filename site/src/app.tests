@@ -100,6 +100,15 @@ test "the keys run the drill, but not from inside a dialog" {
   expect clock(tab) == "06:35"
 }
 
+test "the keyboard can reach everything that has a tooltip" {
+  tab = open_tab("/")
+  for time in ["06:00", "11:30", "20:00"] {
+    follow_advice_until(tab, time)
+    tips = tab.count(css("[data-tip]"))
+    expect tips > 0 and tab.count(css("button[data-tip], [data-tip][tabindex='0']")) == tips
+  }
+}
+
 test "a saved drill that can't be read gives a new one" {
   tab = open_tab("/")
   tab.store(:local, "rehearsal", `{"holding": 9000, "now": 700}`)
