@@ -49,6 +49,7 @@ view Lane(id: Int) {
       <div
         class="block stage-{block.stage.name} food-{block.recipe.name}"
         role="img"
+        tabindex="0"
         aria-label={describe(block)}
         data-tip={describe(block)}
         style.left="{percent(block.from)}%"
