@@ -88,6 +88,18 @@ pub type Kitchen {
     }
   }
 
+  // Nor are beans, however long they wait to be lit.
+  claim every pub method except [light] {
+    every id, cauldron in old @cauldrons {
+      if cauldron is :soaking(_, _) { @cauldrons[id] == cauldron }
+    }
+  }
+
+  // A cauldron gains portions only by a batch, which has to take their supplies.
+  claim every pub method except [start] {
+    every id, cauldron in old @cauldrons { @cauldrons[id].portions() <= cauldron.portions() }
+  }
+
   // What's on hand changes only by a batch, a delivery or a loss.
   claim every method except [start, deliver, lose] { @stock == old @stock }
 
@@ -98,6 +110,10 @@ pub type Kitchen {
 
 // There's a headcount for each Site, in the order of its table.
 pub fn Kitchen.new(now: Minute, holding: Holding, stock: Stock, headcounts: [Size; 5]) -> Kitchen {
+  claim result.now == now and result.holding == holding and result.stock == stock
+  claim result.camps.size == headcounts.size
+  claim every i, camp in result.camps { Int(camp.site) == i and camp.headcount == headcounts[i] }
+
   Kitchen { now, holding, stock, camps: Site.all.map(site => Camp(site, headcounts[Int(site)])) }
 }
 
@@ -319,6 +335,8 @@ pub fn Kitchen.send(edit self, id: CauldronId) {
       and every i, camp in old @camps { portions_in(@camps[i]) == portions_in(camp) + due[i] }
   }
 
+  claim every other, cauldron in old @cauldrons { other == id or @cauldrons[other] == cauldron }
+
   // Sending food doesn't make it any younger.
   claim if succeeds and old @cauldrons[id] is :filled(food) {
     (if @cauldrons[id] is :filled(rest) { rest.ready_at == food.ready_at })
@@ -366,6 +384,11 @@ spec fn portions_in(camp: Camp) -> Int { camp.loads.sum(load => load.food.portio
 
 // Frees a cauldron by throwing out the cooked food that's in it.
 pub fn Kitchen.throw_out(edit self, id: CauldronId) {
+  claim succeeds == (old @cauldrons[id] is :filled(food) and food.ready_at <= @now)
+  claim every other, cauldron in old @cauldrons {
+    @cauldrons[other] == if succeeds and other == id { :empty } else { cauldron }
+  }
+
   food = @cauldrons[id].ready_food(@now) else fail Refusal.not_ready
   @wasted += food.portions
   @cauldrons[id] = :empty

@@ -31,6 +31,7 @@ pub fn Stock.short_of(self, recipe: Recipe, portions: Size) -> Supply? {
 // The largest batch of a recipe that there's enough for.
 pub fn Stock.most_of(self, recipe: Recipe) -> Size {
   claim every supply: Supply { recipe.takes(supply) * result <= @of(supply) }
+  claim any supply: Supply { recipe.takes(supply) * (result + 1) > @of(supply) }
 
   by_staple = @of(recipe.staple) / recipe.grams
   by_oil = @of(:oil) / oil_per_portion
