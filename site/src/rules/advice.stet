@@ -103,7 +103,8 @@ fn for_cooked_food(drill: Drill) -> List<Advice> {
       every j in i..queue.size { ready_at(drill.kitchen.cauldrons[it.cauldron]) <= queue[j].0 }
     }
 
-    trial.send(cauldron) catch _ {
+    trial.send(cauldron) catch refusal {
+      if refusal != :nobody_to_feed { panic("this is the oldest cooked food that's left") }
       leftovers.push(cauldron)
       continue
     }

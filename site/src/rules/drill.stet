@@ -67,7 +67,7 @@ fn Drill.record_spell(edit self, cauldron: CauldronId) {
       from,
       to: food.ready_at,
     }
-    :empty => return
+    :empty => panic("a batch has just been started or lit here")
   })
 }
 

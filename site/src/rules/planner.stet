@@ -45,7 +45,8 @@ pub fn Plan.new(kitchen: Kitchen, deliveries: [Delivery]) -> Plan {
     draft = Draft { kitchen, deliveries, stock, covers }
     (batch, substitution) = draft.next_batch() else break
     recipe = batch.recipe
-    portions = BatchSize.of(min(batch.portions, stock.most_of(recipe))) else break
+    portions = BatchSize.of(min(batch.portions, stock.most_of(recipe)))
+      else panic("a chosen batch fits a cauldron, and some of it is on hand")
     start_at = draft.start_of(recipe, batch.cover)
     food = draft.food(recipe, portions, batch.cover)
     sitting = covers[batch.cover].sitting

@@ -74,7 +74,7 @@ fn rows_for(kitchen: Kitchen) -> List<Row> {
 }
 
 fn fed_at(kitchen: Kitchen, site: Site, sitting: Sitting) -> Text {
-  tally =
-    kitchen.tallies.first_where(it => it.site == site and it.sitting == sitting) else return ""
+  tally = kitchen.tallies.first_where(it => it.site == site and it.sitting == sitting)
+    else panic("every sitting has closed")
   if tally.missed == 0 { "all {tally.fed}" } else { "{tally.fed} of {tally.fed + tally.missed}" }
 }
