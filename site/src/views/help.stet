@@ -22,7 +22,8 @@ pub view Help(children: view(), on.close) {
       <p>
         <strong>"Shortages are shared by headcount, "</strong>
         "in whole portions, among the sites that the food can reach in time. What has left can't be "
-        "called back, so a site that falls behind is made up first."
+        "called back, so a site that falls behind is made up first. Older food that won't keep as "
+        "far has to go before newer food."
       </p>
       <p>
         <strong>"Proposals use only what's on hand. "</strong>

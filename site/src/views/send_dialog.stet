@@ -45,12 +45,13 @@ pub view SendDialog(id: CauldronId, food: Food, on.close) {
         "It's divided by headcount, counting what each site has had for this sitting."
       </p>
       <data_table.Table table={@table} label="Shares" cards={false}/>
-      <p class="outcome">{outcome(@total, food.portions)}</p>
       if @older is some(older) {
         <p class="alert warning">
           "Cauldron {older + 1} is older, and won't keep as far. It has to go first, so that this "
           "one can make up the sites that it misses."
         </p>
+      } else {
+        <p class="outcome">{outcome(@total, food.portions)}</p>
       }
       <footer>
         <button type="button" on.click={on.close()}>"Cancel"</button>

@@ -65,7 +65,7 @@ test "newer food can't be sent ahead of food that won't keep as far" {
   cook_two_soups(tab)
   tab.click("Send cauldron 1")
   expect tab.texts(css("dialog .warning")).join("").starts_with("Cauldron 2 is older")
-  expect tab.is_disabled("Send 100 portions")
+  expect tab.is_disabled("Send 100 portions") and tab.count(css(".outcome")) == 0
   tab.click("Cancel")
   tab.click("Send cauldron 2")
   expect tab.count(css("dialog .warning")) == 0
