@@ -1,5 +1,5 @@
 // What the page tests have in common.
-import test_tabs { BrowserTab, css, role }
+import test_tabs { BrowserTab, css, role, wait }
 
 pub fn clock(tab: BrowserTab) -> Text { tab.texts(css(".clock time")).join("") }
 
@@ -20,6 +20,17 @@ pub fn follow_advice_until(tab: BrowserTab, time: Str) {
 
 pub fn skip_to(tab: BrowserTab, time: Str) {
   while clock(tab) < time { tab.click("Skip ahead") }
+  expect clock(tab) == time
+}
+
+// Runs the clock to a time that it wouldn't stop at by itself.
+pub fn run_to(tab: BrowserTab, time: Str) {
+  while clock(tab) < time {
+    if tab.is_visible("Run") { tab.click("Run") }
+    wait(200ms)
+  }
+
+  if tab.is_visible("Pause") { tab.click("Pause") }
   expect clock(tab) == time
 }
 

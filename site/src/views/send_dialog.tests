@@ -1,5 +1,5 @@
 import test_tabs { css, open_tab }
-import ../steps { card, column, cook, cook_two_soups, skip_to }
+import ../steps { card, column, cook, cook_two_soups, run_to, skip_to }
 
 with test_tabs
 
@@ -72,4 +72,20 @@ test "newer food can't be sent ahead of food that won't keep as far" {
   tab.click("Send 150 portions")
   tab.click("Send cauldron 1")
   expect tab.count(css("dialog .warning")) == 0 and not tab.is_disabled("Send 100 portions")
+}
+
+test "the far sites get more of a cauldron if the next one won't reach them" {
+  tab = open_tab("/")
+  cook(tab, 1, "Lentil soup", 300)
+  run_to(tab, "08:10")
+  cook(tab, 2, "Tarhana soup", 300)
+  tab.click("Send cauldron 1")
+  expect column(tab, "dialog", 4) == "40 | 25 | 104 | 77 | 54"
+  tab.click("Send 300 portions")
+  run_to(tab, "08:40")
+  tab.click("Send cauldron 2")
+  expect column(tab, "dialog", 4) == "187 | 113 | 0 | 0 | 0"
+  tab.click("Send 300 portions")
+  skip_to(tab, "20:00")
+  expect column(tab, "#debrief", 2) == "227 of 358 | 138 of 218 | 104 of 164 | 77 of 121 | 54 of 85"
 }
