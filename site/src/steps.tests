@@ -26,11 +26,11 @@ pub fn skip_to(tab: BrowserTab, time: Str) {
 // Runs the clock to a time that it wouldn't stop at by itself.
 pub fn run_to(tab: BrowserTab, time: Str) {
   while clock(tab) < time {
-    if tab.is_visible("Run") { tab.click("Run") }
+    if tab.is_visible(role(:button, "Run")) { tab.click("Run") }
     wait(200ms)
   }
 
-  if tab.is_visible("Pause") { tab.click("Pause") }
+  if tab.is_visible(role(:button, "Pause")) { tab.click("Pause") }
   expect clock(tab) == time
 }
 

@@ -213,3 +213,71 @@ test "the order in which cooked food is tried changes no site's total" (
 
   expect kitchen.camps.map(camp => camp.unserved()) == in_order.camps.map(camp => camp.unserved())
 }
+
+type Crowd = Int where 1 <= it <= 400
+type Quick = Recipe where it != :beans
+
+// A batch, and the sites that it would be in time for if it left as soon as it was ready.
+data Potful { portions: Int, sites: List<Int> }
+
+// The evenest that anyone could do, in fractions of a portion. The group of sites with the least
+// food in reach, by the head, shares all of that food. Then the same goes for those that are left.
+fn evenest(headcounts: [Int], batches: [Potful]) -> List<F64> {
+  var eaten = List<F64>.filled(5, 0.0), sites: List<Int> = [0, 1, 2, 3, 4], left = copy batches
+  while not sites.is_empty() {
+    var worst = List<Int>(), least = 2.0
+    for bits in 1..(1 << sites.size) {
+      group =
+        List.filled_by(sites.size, i => i).filter(i => (bits >> i) & 1 == 1).map(i => sites[i])
+      food = left.filter(it => it.sites.any(site => group.has(site))).sum(it => it.portions)
+      each_gets = min(F64(food) / F64(group.sum(site => headcounts[site])), 1.0)
+      if each_gets <= least {
+        worst = group
+        least = each_gets
+      }
+    }
+
+    for site in worst { eaten[site] = least * F64(headcounts[site]) }
+    sites.retain(site => not worst.has(site))
+    left.retain(it => not it.sites.any(site => worst.has(site)))
+  }
+
+  eaten
+}
+
+test "batches that cook together feed the sites as evenly as their reach allows" (
+  sites: [(Crowd, Ticks); 5],
+  holding: Holding,
+  batches: [(Pause, Quick, BatchSize)?; 6],
+) {
+  // The last batch is lit before the first is ready.
+  first_lit = each(at(7, 30), at(7, 45), at(8, 0))
+  var kitchen = small_kitchen(holding: holding), cooked = List<Potful>()
+  for i, (crowd, drive) in sites {
+    kitchen.change_headcount(Site.all[i], crowd - kitchen.camps[i].headcount)
+    kitchen.change_road(Site.all[i], drive * tick)
+  }
+
+  wait_until(edit kitchen, first_lit)
+  while kitchen.now < at(9, 0) {
+    for id in 0..cauldron_count {
+      (pause, recipe, portions) = batches[id] else continue
+      if kitchen.now == first_lit + pause * tick { kitchen.start(id, recipe, portions) }
+      if kitchen.now == first_lit + pause * tick + recipe.cook {
+        in_time = kitchen.camps.filter(
+          camp => camp.travel <= holding and kitchen.now + camp.travel < at(9, 0)
+        )
+        cooked.push(Potful { portions, sites: in_time.map(camp => Int(camp.site)) })
+        kitchen.send(id) catch _ {}
+      }
+    }
+
+    kitchen.advance()
+  }
+
+  best = evenest(sites.map(it => Int(it.0)), cooked)
+
+  // Rounding can give one large site the odd portions of all four others.
+  for i, tally in kitchen.tallies { expect (F64(tally.fed) - best[i]).abs() < 4.0 }
+  expect (F64(kitchen.served) - best.sum()).abs() < 0.01
+}
