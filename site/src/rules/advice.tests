@@ -1,7 +1,10 @@
+import ./camp { Site }
+import ./cauldron { BatchSize }
 import ./clock { at, day_ends }
 import ./drill { quiet_drill }
 import ./fixtures { small_kitchen, two_soups, wait_until }
 import ./food { Holding }
+import ./recipes { Recipe }
 import ./scenarios { Scenario }
 
 fn advised_day(scenario: Scenario, holding: Holding) -> Drill {
@@ -79,14 +82,14 @@ fn forecast(kitchen: Kitchen) -> List<Size> {
 }
 
 // Who eats at this sitting if there's no news, just the batches that are now advised are cooked,
-// and each is sent when it's due.
+// and each is sent when it's due. Sending comes before cooking, as it does in the advice.
 fn fed_as_planned(kitchen: Kitchen) -> List<Size> {
   sitting = current_sitting(kitchen.now) else panic("the day is over")
   var drill = quiet_drill(kitchen)
   to_cook = advise(drill).filter(it => it.job is :start(_) | :light(_))
   for now in kitchen.now..sitting.closes by tick {
-    for advice in to_cook.filter(it => it.at == now) { drill.play(advice.move()) }
     for advice in due_now(drill).filter(it => it.job == :send) { drill.play(advice.move()) }
+    for advice in to_cook.filter(it => it.at == now) { drill.play(advice.move()) }
     drill.advance_to(now + tick)
   }
 
@@ -157,5 +160,77 @@ test "a cauldron is due to be thrown out just if that feeds more, with all else 
       expect jobs.has(emptying)
         == (gap_after(kitchen, others + [emptying]) < gap_after(kitchen, others))
     }
+  }
+}
+
+type Crowd = Int where 1 <= it <= 400
+type Drive = Int where 1 <= it <= 8
+type Pause = Int where 0 <= it <= 4
+type Rush = [(Pause, Recipe, BatchSize, Bool); 6]
+
+// The kitchens of a lunch that's cooked late, so that one batch won't get as far as the next. Some
+// food is left waiting, and some beans unlit.
+fn kitchens_in_a_rush(sites: [(Crowd, Drive); 5], rush: Rush) -> List<Kitchen> {
+  stock = small_kitchen(scarce: [(:water, 2_000_000)]).stock
+  var kitchen = Kitchen(at(1, 0), 60, stock, [0, 0, 0, 0, 0])
+  for i, (crowd, drive) in sites {
+    kitchen.change_headcount(Site.all[i], crowd)
+    kitchen.change_road(Site.all[i], drive * tick)
+  }
+
+  for id in 0..cauldron_count {
+    if rush[id].1 == :beans { kitchen.start(id, :beans, rush[id].2) }
+  }
+
+  var kitchens = List<Kitchen>()
+  wait_until(edit kitchen, at(11, 50))
+  for id in 0..cauldron_count {
+    (pause, recipe, portions, is_prompt) = rush[id]
+    wait_until(edit kitchen, kitchen.now + (pause + 1) * tick)
+    if kitchen.now >= at(14, 0) { break }
+    kitchens.push(kitchen)
+    if recipe == :beans { kitchen.light(id) } else { kitchen.start(id, recipe, portions) }
+    kitchens.push(kitchen)
+    if is_prompt { send_all_due(edit kitchen) }
+  }
+
+  kitchens
+}
+
+fn send_all_due(edit kitchen: Kitchen) {
+  for advice in due_now(quiet_drill(kitchen)).filter(it => it.job == :send) {
+    kitchen.send(advice.cauldron)
+  }
+}
+
+test "each site eats just what's forecast, even in a rush" (
+  sites: [(Crowd, Drive); 5],
+  rush: Rush,
+) {
+  set_time_limit(10m)
+  for kitchen in kitchens_in_a_rush(sites, rush) {
+    expect forecast(kitchen) == fed_as_planned(kitchen)
+  }
+}
+
+test "each proposed portion feeds one more person, even in a rush" (
+  sites: [(Crowd, Drive); 5],
+  rush: Rush,
+) {
+  set_time_limit(10m)
+  for kitchen in kitchens_in_a_rush(sites, rush) {
+    plan = Plan(kitchen, [])
+    expect Outlook(kitchen).covers[0].gap() - plan.covers[0].gap()
+      == plan.proposals.filter(it => it.sitting == :lunch).sum(it => it.portions)
+  }
+}
+
+test "a batch that's only being considered isn't taken for one that's on the burner" {
+  rush: Rush = [
+    (3, :canned_beans, 20, false), (3, :beans, 1, false), (0, :canned_beans, 2, false),
+    (4, :tarhana, 1, false), (0, :tarhana, 1, false), (0, :bulgur, 1, false),
+  ]
+  for kitchen in kitchens_in_a_rush([(1, 1), (1, 1), (1, 1), (44, 2), (26, 6)], rush) {
+    expect forecast(kitchen) == fed_as_planned(kitchen)
   }
 }

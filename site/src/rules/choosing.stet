@@ -1,6 +1,6 @@
 // The planner's judgment: which batch would help most next, and when to substitute. These are rules
 // of thumb. The planner cuts whatever they choose down to what's on hand.
-import ./cauldron { cauldron_size }
+import ./cauldron { CauldronId, cauldron_size }
 import ./clock { Minute }
 import ./food { Food }
 import ./kitchen { Kitchen }
@@ -20,8 +20,15 @@ pub data Substitution { usual: Recipe, objection: Objection }
 // `cover` is a position in a Draft's covers, where 0 is the current sitting.
 pub data Batch { recipe: Recipe, portions: Size, cover: Size }
 
-// A plan partway through. Its stock and covers allow for the batches that have been chosen so far.
-pub data Draft { kitchen: read Kitchen, deliveries: [Delivery], stock: Stock, covers: [Cover] }
+// A plan partway through, with `cauldron` the next to fill. Its stock and covers allow for the
+// batches that have been chosen so far.
+pub data Draft {
+  kitchen: read Kitchen,
+  cauldron: CauldronId,
+  deliveries: [Delivery],
+  stock: Stock,
+  covers: [Cover],
+}
 
 // The current sitting comes first. Beans are put to soak only in a cauldron that it can spare.
 pub fn Draft.next_batch(self) -> (Batch, Substitution?)? {
@@ -59,9 +66,9 @@ fn Draft.batch_to_soak(self) -> Batch? {
   none
 }
 
-// A batch for the current sitting, sized so that a few equal ones would feed all that it can reach.
+// A batch for the current sitting, sized so that a few equal ones would feed all that it can help.
 fn Draft.sized(self, recipe: Recipe) -> Batch {
-  wanted = @reach(recipe, 0)
+  wanted = @covers[0].gain(@kitchen, @cauldron, @food(recipe, cauldron_size, 0))
   even = wanted.ceil_div(max(1, wanted.ceil_div(cauldron_size)))
 
   // The last of a supply goes into one cauldron, and doesn't leave a few portions for another.

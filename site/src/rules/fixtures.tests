@@ -30,3 +30,14 @@ pub fn two_soups(older: (CauldronId, BatchSize), newer: (CauldronId, BatchSize))
   wait_until(edit kitchen, at(7, 30))
   kitchen
 }
+
+// It's 08:10, with lentil soup ready in cauldron 0 for all five sites, and tarhana on the burner in
+// cauldron 1.
+pub fn with_tarhana_on(portions: BatchSize, since: Minute) -> Kitchen {
+  var kitchen = small_kitchen()
+  kitchen.start(0, :lentil, portions)
+  wait_until(edit kitchen, since)
+  kitchen.start(1, :tarhana, portions)
+  wait_until(edit kitchen, at(8, 10))
+  kitchen
+}

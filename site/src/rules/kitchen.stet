@@ -1,4 +1,6 @@
 // The kitchen and its tent sites at one moment, and all that the coordinator can do to them.
+import ./allowance { Allowance, Shipment, share_on_top, sites_in }
+import ./allowance_proof { counting_leaves_room, is_counted, is_on_top, leaves_room }
 import ./camp { Camp, Site, can_be_eaten, cooked_at, is_rerouted, provided_for, servable }
 import ./cauldron { BatchSize, Cauldron, CauldronId, cauldron_count, may_become }
 import ./clock { Minute, Sitting, current_sitting, tick }
@@ -209,8 +211,10 @@ pub fn Kitchen.needs_for(self, food: Food) -> List<Need> {
 pub fn Kitchen.shares_of(self, food: Food) -> List<Size> {
   claim result.size == @camps.size and result.sum() <= food.portions
 
-  // So all that `share` claims is true of the kitchen's shares.
-  claim result == share(food.portions, @needs_for(food))
+  // If there's nothing to allow for, all that `share` claims is true of the kitchen's shares.
+  claim if every camp in @camps { not can_wait(self, camp, food) } {
+    result == share(food.portions, @needs_for(food))
+  }
 
   // No site gets food that would be past its time when the van got there.
   claim every i, camp in @camps {
@@ -225,11 +229,12 @@ pub fn Kitchen.shares_of(self, food: Food) -> List<Size> {
     every i, camp in @camps { result[i] == could_use(self, camp, food) }
   }
 
-  // No site that could use it is passed over for a better fed one, give or take a portion each.
+  // No site that could use it is passed over for a better fed one, give or take a portion each,
+  // unless it can wait for what's on the burner.
   claim if current_sitting(@now) is some(sitting) {
     every i, camp in @camps {
       every j, other in @camps {
-        if result[i] > 0 and could_use(self, other, food) > 0 {
+        if result[i] > 0 and could_use(self, other, food) > 0 and not can_wait(self, other, food) {
           (provided_for(camp, sitting, @holding) + result[i] - 1) * other.headcount
             < (provided_for(other, sitting, @holding) + result[j] + 1) * camp.headcount
         }
@@ -237,7 +242,75 @@ pub fn Kitchen.shares_of(self, food: Food) -> List<Size> {
     }
   }
 
-  share(food.portions, @needs_for(food))
+  // While a site that can't wait is left short, no portion goes where it would leave food that's on
+  // the burner with nobody to eat it.
+  claim every i, camp in @camps {
+    if result[i] < could_use(self, camp, food) and not can_wait(self, camp, food) {
+      every cauldron in @cauldrons {
+        if cauldron is :filled(later) and is_allowed_for(self, later, food) {
+          leaves_room(result, @needs_for(food), sites_reached(self, later), later.portions)
+        }
+      }
+    }
+  }
+
+  needs = @needs_for(food)
+  allowed = @allowance_for(food).needs
+  shares = share_on_top(food.portions, needs, allowed)
+  prove every cauldron in @cauldrons {
+    if cauldron is :filled(later)
+        and is_allowed_for(self, later, food)
+        and (every i, need in allowed { need.has + shares[i] <= need.headcount }) {
+      leaves_room(shares, needs, sites_reached(self, later), later.portions)
+    }
+  } by {
+    if cauldron is :filled(later) {
+      counting_leaves_room(shares, needs, allowed, sites_reached(self, later), later.portions)
+    }
+  }
+
+  shares
+}
+
+fn Kitchen.allowance_for(self, food: Food) -> Allowance {
+  claim is_on_top(result.needs, @needs_for(food))
+  claim every i, camp in @camps {
+    can_wait(self, camp, food) or result.needs[i] == @needs_for(food)[i]
+  }
+
+  claim every cauldron in @cauldrons {
+    if cauldron is :filled(later) and is_allowed_for(self, later, food) {
+      is_counted(result.needs, @needs_for(food), sites_reached(self, later), later.portions)
+    }
+  }
+
+  needs = @needs_for(food)
+  sitting = current_sitting(@now) else return Allowance { needs, cauldrons: [] }
+  var on_burner = List<Shipment>()
+  for cauldron in 0..cauldron_count {
+    if @cauldrons[cauldron] is :filled(later) and @now < later.ready_at {
+      on_burner.push(Shipment { cauldron, food: later, reaches: @reach_of(later, sitting) })
+    }
+  }
+
+  Allowance(needs, @reach_of(food, sitting), on_burner)
+}
+
+// Whether each site could be served this food at a sitting, if it left as soon as it could, on the
+// present roads.
+pub fn Kitchen.reach_of(self, food: Food, sitting: Sitting) -> List<Bool> {
+  claim result.size == @camps.size
+  claim every i, camp in @camps {
+    result[i]
+      == can_be_eaten(food.ready_at, max(@now, food.ready_at) + camp.travel, sitting, @holding)
+  }
+
+  claim if sitting == current_sitting(@now) {
+    identical(result, sites_reached(self, food))
+      and sites_in(result) == @camps.count(camp => will_reach(self, food, camp))
+  }
+
+  @camps.map(camp => camp.load_of(food, max(@now, food.ready_at)).is_in_time(sitting, @holding))
 }
 
 // How many people at a site have nothing coming, and could eat this food if it left now.
@@ -248,6 +321,31 @@ spec fn could_use(kitchen: Kitchen, camp: Camp, food: Food) -> Int {
   }
 
   camp.headcount - provided_for(camp, sitting, kitchen.holding)
+}
+
+// Whether a batch on the burner will reach this site, and fewer sites in all than this food does.
+spec fn can_wait(kitchen: Kitchen, camp: Camp, food: Food) -> Bool {
+  any cauldron in kitchen.cauldrons {
+    cauldron is :filled(later)
+      and is_allowed_for(kitchen, later, food)
+      and will_reach(kitchen, later, camp)
+  }
+}
+
+spec fn is_allowed_for(kitchen: Kitchen, later: Food, food: Food) -> Bool {
+  kitchen.now < later.ready_at
+    and kitchen.camps.count(camp => will_reach(kitchen, later, camp))
+      < kitchen.camps.count(camp => will_reach(kitchen, food, camp))
+}
+
+spec fn sites_reached(kitchen: Kitchen, food: Food) -> [Bool] {
+  kitchen.camps.map(camp => will_reach(kitchen, food, camp))
+}
+
+spec fn will_reach(kitchen: Kitchen, food: Food, camp: Camp) -> Bool {
+  sitting = current_sitting(kitchen.now) else return false
+  arrives_at = max(kitchen.now, food.ready_at) + camp.travel
+  can_be_eaten(food.ready_at, arrives_at, sitting, kitchen.holding)
 }
 
 spec fn is_wanted(kitchen: Kitchen, food: Food) -> Bool {

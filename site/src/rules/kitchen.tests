@@ -1,5 +1,5 @@
 import ./clock { at }
-import ./fixtures { small_kitchen, two_soups, wait_until }
+import ./fixtures { small_kitchen, two_soups, wait_until, with_tarhana_on }
 
 test "a short batch is cooked, shared by headcount, and served when the sitting opens" {
   var kitchen = small_kitchen()
@@ -83,6 +83,39 @@ test "newer food waits only for older food that can feed someone, and won't keep
   expect kitchen.send(1) fails Refusal.older_first(0)
   kitchen.advance()
   expect kitchen.send(1) succeeds
+}
+
+// Returns what left for each site.
+fn send(edit kitchen: Kitchen, id: CauldronId) -> List<Int> {
+  before = kitchen.camps.map(camp => camp.unserved())
+  kitchen.send(id)
+  List.filled_by(before.size, i => kitchen.camps[i].unserved() - before[i])
+}
+
+test "everyone eats if the near sites can wait for what's on the burner" {
+  var kitchen = with_tarhana_on(250, at(8, 10))
+  expect send(edit kitchen, 0) == [33, 17, 100, 50, 50]
+  wait_until(edit kitchen, at(8, 40))
+  expect send(edit kitchen, 1) == [167, 83, 0, 0, 0]
+  wait_until(edit kitchen, at(9, 0))
+  expect kitchen.served == 500
+}
+
+test "food isn't kept back for the sake of what's on the burner" {
+  var kitchen = with_tarhana_on(300, at(8, 10))
+  expect send(edit kitchen, 0) == [67, 33, 100, 50, 50] and kitchen.cauldrons[0] == :empty
+  wait_until(edit kitchen, at(8, 40))
+  expect send(edit kitchen, 1) == [133, 67, 0, 0, 0] and kitchen.cauldrons[1].portions() == 100
+}
+
+test "a batch on the burner is allowed for only at the sites that it will reach" {
+  var kitchen = with_tarhana_on(250, at(8, 0))
+  expect send(edit kitchen, 0) == [88, 44, 45, 23, 50]
+}
+
+test "a batch on the burner that will reach just as far isn't allowed for" {
+  var kitchen = with_tarhana_on(250, at(7, 50))
+  expect send(edit kitchen, 0) == [100, 50, 50, 25, 25]
 }
 
 test "no food is sent that would arrive just as the sitting closes" {

@@ -1,10 +1,11 @@
 // Looks ahead: who will be fed by what's already cooking, and how many meals remain possible.
-import ./cauldron { Cauldron, cauldron_count }
+import ./allowance { Allowance, Shipment, share_on_top, sites_in, with_shares, within }
+import ./cauldron { Cauldron, CauldronId, cauldron_count }
 import ./clock { Minute, Sitting, current_sitting, day_ends, sittings_left, tick }
 import ./food { Food }
 import ./kitchen { Kitchen }
 import ./recipes { Recipe, Supply }
-import ./sharing { Need, people, provided, share }
+import ./sharing { Need, people, provided }
 import ./stock { Capacity, Stock }
 
 // A delivery that hasn't come yet. It's late if it's `due` after it was `promised`.
@@ -27,42 +28,60 @@ pub type Cover {
   pub readonly needs: List<Need>,
   pub readonly foods: List<Food>,
   sent: List<Need>,
-  to_send: List<Food> = [],
+  to_send: List<Shipment> = [],
 }
 
 fn Cover.new(sitting: Sitting, sent: [Need], foods: [Food]) -> Cover {
   Cover { sitting, needs: sent, foods, sent }
 }
 
-pub fn Cover.gap(self) -> Int { people(@needs) - provided(@needs) }
+pub fn Cover.gap(self) -> Int { gap_in(@needs) }
 
-// The needs of the sites that this food would reach in time, if it left as soon as it could.
-fn Cover.needs_for(self, kitchen: Kitchen, food: Food) -> List<Need> {
-  List.filled_by(@needs.size, i => {
-    load = kitchen.camps[i].load_of(food, max(kitchen.now, food.ready_at))
-    if load.is_in_time(@sitting, kitchen.holding) {
-      @needs[i]
-    } else {
-      Need { headcount: 0, has: 0 }
-    }
-  })
-}
+fn gap_in(needs: [Need]) -> Int { people(needs) - provided(needs) }
 
 // How many of the people who have nothing coming this food would reach in time.
 pub fn Cover.reach(self, kitchen: Kitchen, food: Food) -> Int {
-  needs = @needs_for(kitchen, food)
-  people(needs) - provided(needs)
+  gap_in(within(@needs, kitchen.reach_of(food, @sitting)))
 }
 
-// Shares the food out as the kitchen would, in the order that it's ready. So a quick batch changes
-// the shares of a slower one that was added before it.
-pub fn Cover.add(edit self, kitchen: Kitchen, food: Food) {
-  @foods.push(food)
-  @to_send.push(food)
-  @needs = @sent
-  for next in @to_send.sorted_by(it => it.ready_at) {
-    for i, portions in share(next.portions, @needs_for(kitchen, next)) { @needs[i].has += portions }
+// How many more people would eat if there were no end of this food. Some may be beyond its reach,
+// and be fed from a cauldron that allows for it.
+pub fn Cover.gain(self, kitchen: Kitchen, cauldron: CauldronId, food: Food) -> Int {
+  reaches = kitchen.reach_of(food, @sitting)
+  if sites_in(reaches) == 0 or @to_send.all(it => sites_in(it.reaches) <= sites_in(reaches)) {
+    return @reach(kitchen, food)
   }
+
+  plenty = Shipment { cauldron, food: Food { ..food, portions: people(@needs) }, reaches }
+  @gap() - gap_in(after_sending(kitchen, @sent, @to_send + [plenty]))
+}
+
+// A batch can change the shares of those that were added before it.
+pub fn Cover.add(edit self, kitchen: Kitchen, cauldron: CauldronId, food: Food) {
+  @foods.push(food)
+  @to_send.push(Shipment { cauldron, food, reaches: kitchen.reach_of(food, @sitting) })
+  @needs = after_sending(kitchen, @sent, @to_send)
+}
+
+// Shares the food out as the kitchen would, at the times and in the order that the advice gives.
+fn after_sending(kitchen: Kitchen, sent: [Need], to_send: [Shipment]) -> List<Need> {
+  var needs: List<Need> = copy sent
+  for next in to_send.sorted_by(it => (it.food.ready_at, it.cauldron)) {
+    leaves_at = max(kitchen.now, next.food.ready_at)
+    on_burner = to_send.filter(it => is_on_burner(kitchen, it, leaves_at))
+    in_reach = within(needs, next.reaches)
+    allowed = Allowance(in_reach, next.reaches, on_burner).needs
+    needs = with_shares(needs, share_on_top(next.food.portions, in_reach, allowed))
+  }
+
+  needs
+}
+
+// Of the jobs that are due together, sending comes first. So a batch that's still to be lit isn't
+// on the burner for food that leaves in the same minute.
+fn is_on_burner(kitchen: Kitchen, batch: Shipment, time: Minute) -> Bool {
+  is_lit = kitchen.cauldrons[batch.cauldron] is :filled(_)
+  (is_lit or batch.food.ready_at - batch.food.recipe.cook < time) and time < batch.food.ready_at
 }
 
 // When to light the burner. Food is best ready an hour before the sitting, which leaves time for
@@ -98,7 +117,7 @@ pub fn Outlook.new(kitchen: Kitchen) -> Outlook {
   var outlook = Outlook { covers: [], purposes: List<Sitting?>.filled(cauldron_count, none) }
   for sitting in sittings_left(kitchen.now) {
     var cover = already_sent(kitchen, sitting)
-    var foods = List<(Int, Food)>()
+    var foods = List<(CauldronId, Food)>()
     for id, cauldron in kitchen.cauldrons {
       if outlook.purposes[id] is none {
         foods.push((id, food_from(kitchen, cauldron, sitting) else continue))
@@ -106,8 +125,8 @@ pub fn Outlook.new(kitchen: Kitchen) -> Outlook {
     }
 
     for (id, food) in foods.sorted_by(it => it.1.ready_at) {
-      if cover.reach(kitchen, food) == 0 { continue }
-      cover.add(kitchen, food)
+      if cover.gain(kitchen, id, food) == 0 { continue }
+      cover.add(kitchen, id, food)
       outlook.purposes[id] = sitting
     }
 

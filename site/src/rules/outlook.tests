@@ -1,6 +1,6 @@
 import ./cauldron { CauldronId }
 import ./clock { at }
-import ./fixtures { small_kitchen, two_soups, wait_until }
+import ./fixtures { small_kitchen, two_soups, wait_until, with_tarhana_on }
 
 test "each cauldron counts for the first sitting that can use it" {
   var kitchen = small_kitchen()
@@ -68,4 +68,8 @@ test "the forecast doesn't count food that will spoil on the road" {
   kitchen.send(0)
   kitchen.change_road(:village, 65)
   expect Outlook(kitchen).covers[0].needs.map(need => need.has) == [100, 50, 50, 25, 0]
+}
+
+test "the meals under way allow for what's on the burner" {
+  expect Meals(with_tarhana_on(250, at(8, 10)), []).started == 500
 }

@@ -42,7 +42,7 @@ pub fn Plan.new(kitchen: Kitchen, deliveries: [Delivery]) -> Plan {
     }
 
     if kitchen.cauldrons[cauldron] != :empty { continue }
-    draft = Draft { kitchen, deliveries, stock, covers }
+    draft = Draft { kitchen, cauldron, deliveries, stock, covers }
     (batch, substitution) = draft.next_batch() else break
     recipe = batch.recipe
     portions = BatchSize.of(min(batch.portions, stock.most_of(recipe)))
@@ -53,7 +53,7 @@ pub fn Plan.new(kitchen: Kitchen, deliveries: [Delivery]) -> Plan {
 
     proposals.push(Proposal { cauldron, recipe, portions, sitting, start_at, substitution })
     stock = stock.after(recipe, portions)
-    covers[batch.cover].add(kitchen, food)
+    covers[batch.cover].add(kitchen, cauldron, food)
   }
 
   Plan { proposals, covers, spare: stock }

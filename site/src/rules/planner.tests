@@ -1,6 +1,6 @@
 import ./choosing { Objection }
 import ./clock { at }
-import ./fixtures { small_kitchen, wait_until }
+import ./fixtures { small_kitchen, wait_until, with_tarhana_on }
 
 fn batches(plan: Plan) -> Text {
   plan.proposals.map(it => "{it.portions} {it.recipe.name}").join(", ")
@@ -76,4 +76,30 @@ test "the plan feeds as many at the next sitting as the stock allows" (amounts: 
 test "the last of a supply isn't split between two cauldrons" {
   plan = Plan(small_kitchen(scarce: [(:lentils, 13_000), (:dry_beans, 0)]), [])
   expect batches(plan) == "260 lentil, 240 tarhana"
+}
+
+test "nothing more is proposed if what's on the burner makes up the near sites" {
+  var kitchen = with_tarhana_on(250, at(8, 10))
+  expect Plan(kitchen, []).proposals.all(it => it.sitting != :breakfast)
+  kitchen.send(0)
+  expect Plan(kitchen, []).proposals.all(it => it.sitting != :breakfast)
+}
+
+test "a batch for the near sites is sized for all that it frees for the far ones" {
+  // The lentil soup is ready at 08:15 for all five sites, and tarhana would be in time for two.
+  var kitchen = small_kitchen(scarce: [(:canned_beans, 0), (:dry_beans, 0)])
+  wait_until(edit kitchen, at(7, 25))
+  kitchen.start(0, :lentil, 250)
+  wait_until(edit kitchen, at(8, 10))
+  plan = Plan(kitchen, [])
+  expect batches(plan) == "250 tarhana" and plan.covers[0].gap() == 0
+}
+
+test "food that's due to be sent doesn't allow for a proposal" {
+  var kitchen = small_kitchen(scarce: [(:canned_beans, 0), (:dry_beans, 0)])
+  kitchen.start(0, :lentil, 250)
+  wait_until(edit kitchen, at(8, 10))
+  plan = Plan(kitchen, [])
+  expect batches(plan) == "150 tarhana"
+  expect plan.covers[0].needs.map(need => need.has) == [200, 100, 50, 25, 25]
 }

@@ -26,6 +26,12 @@ pub view Help(children: view(), on.close) {
         "far has to go before newer food."
       </p>
       <p>
+        <strong>"Shares allow for food on the burner. "</strong>
+        "If a batch that's cooking will reach only the nearer sites, the far ones get more of what's "
+        "sent now. Nothing is reserved, so the near sites fall behind if that batch is never sent. "
+        "Proposals and soaking beans aren't counted."
+      </p>
+      <p>
         <strong>"Proposals use only what's on hand. "</strong>
         "A batch takes all its supplies when it starts, or goes in to soak. The proposals do trust a "
         "delivery's latest time when they decide how much to save. You needn't."
