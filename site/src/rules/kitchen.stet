@@ -272,6 +272,12 @@ pub fn Kitchen.shares_of(self, food: Food) -> List<Size> {
   shares
 }
 
+// The cauldrons on the burner that this food's shares rely on, if they change those at all.
+pub fn Kitchen.relied_on_by(self, food: Food) -> List<CauldronId> {
+  if @shares_of(food) == share(food.portions, @needs_for(food)) { return [] }
+  @allowance_for(food).cauldrons.sorted()
+}
+
 fn Kitchen.allowance_for(self, food: Food) -> Allowance {
   claim is_on_top(result.needs, @needs_for(food))
   claim every i, camp in @camps {

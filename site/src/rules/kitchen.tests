@@ -92,6 +92,10 @@ fn send(edit kitchen: Kitchen, id: CauldronId) -> List<Int> {
   List.filled_by(before.size, i => kitchen.camps[i].unserved() - before[i])
 }
 
+fn relied_on(kitchen: Kitchen, id: CauldronId) -> List<CauldronId> {
+  kitchen.relied_on_by(kitchen.cauldrons[id].ready_food(kitchen.now) else panic("it's ready"))
+}
+
 test "everyone eats if the near sites can wait for what's on the burner" {
   var kitchen = with_tarhana_on(250, at(8, 10))
   expect send(edit kitchen, 0) == [33, 17, 100, 50, 50]
@@ -115,7 +119,29 @@ test "a batch on the burner is allowed for only at the sites that it will reach"
 
 test "a batch on the burner that will reach just as far isn't allowed for" {
   var kitchen = with_tarhana_on(250, at(7, 50))
+  expect relied_on(kitchen, 0).is_empty()
   expect send(edit kitchen, 0) == [100, 50, 50, 25, 25]
+}
+
+test "a batch isn't said to be relied on if the shares would be the same without it" {
+  var kitchen = with_tarhana_on(250, at(8, 10))
+  expect relied_on(kitchen, 0) == [1]
+
+  // The soup that's ready is now enough for everyone.
+  kitchen.change_headcount(:stadium, -170)
+  kitchen.change_headcount(:school, -80)
+  expect relied_on(kitchen, 0).is_empty()
+}
+
+test "the batch with the shortest reach is counted first" {
+  // The tarhana in cauldron 2 will reach two sites, and the canned beans in cauldron 1 three.
+  var kitchen = small_kitchen()
+  kitchen.start(0, :lentil, 100)
+  wait_until(edit kitchen, at(8, 10))
+  kitchen.start(1, :canned_beans, 100)
+  kitchen.start(2, :tarhana, 300)
+  expect relied_on(kitchen, 0) == [1, 2]
+  expect send(edit kitchen, 0) == [0, 0, 0, 50, 50]
 }
 
 test "no food is sent that would arrive just as the sitting closes" {

@@ -30,6 +30,7 @@ pub view SendDialog(id: CauldronId, food: Food, on.close) {
   live table = data_table.table(@rows, row => row.site, columns)
   live total = @rows.sum(row => row.gets)
   live older = session.kitchen.to_send_before(food)
+  live relied_on = session.kitchen.relied_on_by(food)
 
   fn send() {
     session.play(:send(id))
@@ -45,6 +46,7 @@ pub view SendDialog(id: CauldronId, food: Food, on.close) {
         "It's divided by headcount, counting what each site has had for this sitting."
       </p>
       <data_table.Table table={@table} label="Shares" cards={false}/>
+      if not @relied_on.is_empty() { <p class="reliance">{reliance(@relied_on)}</p> }
       if @older is some(older) {
         <p class="alert warning">
           "Cauldron {older + 1} is older, and won't keep as far. It has to go first, so that this "
@@ -82,6 +84,12 @@ fn rows_for(kitchen: Kitchen, food: Food) -> List<Row> {
 fn arrival(load: Load, sitting: Sitting, holding: Holding) -> Text {
   if load.is_in_time(sitting, holding) { return words.time(load.arrives_at) }
   if load.arrives_at >= sitting.closes { "After {sitting.name}" } else { "Wouldn't keep" }
+}
+
+fn reliance(cauldrons: [CauldronId]) -> Text {
+  names = cauldrons.map(id => "cauldron {id + 1}").join(" and ")
+  unsent = if cauldrons.size == 1 { "it's" } else { "those are" }
+  "These shares rely on {names}, which won't reach as far. The near sites fall behind if {unsent} never sent."
 }
 
 fn outcome(sent: Int, portions: Int) -> Text {

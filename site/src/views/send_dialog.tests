@@ -75,17 +75,42 @@ test "newer food can't be sent ahead of food that won't keep as far" {
 }
 
 test "the far sites get more of a cauldron if the next one won't reach them" {
+  set_time_limit(120s)
   tab = open_tab("/")
   cook(tab, 1, "Lentil soup", 300)
+  skip_to(tab, "07:30")
   run_to(tab, "08:10")
   cook(tab, 2, "Tarhana soup", 300)
   tab.click("Send cauldron 1")
   expect column(tab, "dialog", 4) == "40 | 25 | 104 | 77 | 54"
+  expect tab.texts(css(".reliance")) == [
+    "These shares rely on cauldron 2, which won't reach as far. The near sites fall behind if it's never sent.",
+  ]
   tab.click("Send 300 portions")
   run_to(tab, "08:40")
   tab.click("Send cauldron 2")
-  expect column(tab, "dialog", 4) == "187 | 113 | 0 | 0 | 0"
+  expect column(tab, "dialog", 4) == "187 | 113 | 0 | 0 | 0" and tab.count(css(".reliance")) == 0
   tab.click("Send 300 portions")
   skip_to(tab, "20:00")
   expect column(tab, "#debrief", 2) == "227 of 358 | 138 of 218 | 104 of 164 | 77 of 121 | 54 of 85"
+}
+
+test "every cauldron that the shares rely on is named, but no proposal" {
+  set_time_limit(120s)
+  tab = open_tab("/")
+  cook(tab, 1, "Lentil soup", 300)
+  skip_to(tab, "07:30")
+  run_to(tab, "08:10")
+  tab.click("Send cauldron 1")
+  expect column(tab, "dialog", 4) == "114 | 69 | 52 | 38 | 27" and tab.count(css(".reliance")) == 0
+  tab.click("Cancel")
+
+  // The rice won't be ready in time for any site.
+  cook(tab, 2, "Canned beans", 100)
+  cook(tab, 3, "Rice pilaf", 100)
+  cook(tab, 4, "Tarhana soup", 100)
+  tab.click("Send cauldron 1")
+  expect tab.texts(css(".reliance")) == [
+    "These shares rely on cauldron 2 and cauldron 4, which won't reach as far. The near sites fall behind if those are never sent.",
+  ]
 }
