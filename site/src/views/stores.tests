@@ -1,5 +1,5 @@
 import test_tabs { css, open_tab }
-import ../steps { follow_advice_until, skip_to }
+import ../steps { follow_advice_until, run_to, skip_to }
 
 with test_tabs
 
@@ -43,4 +43,22 @@ test "a leak takes gas from the stores, and the gauge falls with it" {
   expect tab.texts(css(".utility-gas .amount")) == ["19.5 kg"]
   expect tab.attribute(css(".utility-gas .bar > div"), "style") == "width: 57%;"
   expect tab.has_text(css(".detail"), "before the gas runs out")
+}
+
+test "with nothing cooked for dinner, the meals run short as the time does" {
+  set_time_limit(120s)
+  tab = open_tab("/")
+  skip_to(tab, "18:30")
+  run_to(tab, "18:55")
+  expect tab.texts(css(".meals:not(.short) .figure")) == ["3,600 for 1,203 needed today"]
+  expect tab.count(css(".out-of-reach")) == 0
+  run_to(tab, "19:00")
+  expect tab.texts(css(".meals.short .figure")) == ["1,800 for 1,203 needed today"]
+  expect tab.is_visible("85 people can't be reached in time for dinner.")
+  run_to(tab, "19:15")
+  expect tab.texts(css(".meals.short .figure")) == ["1,800 for 1,203 needed today"]
+  expect tab.is_visible("685 people can't be reached in time for dinner.")
+  expect tab.texts(css(".detail")) == [
+    "0 under way, and 1,800 more, which is all that the cauldrons have room for in the time left.",
+  ]
 }
