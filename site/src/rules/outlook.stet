@@ -154,6 +154,8 @@ pub data Meals { needed: Int, started: Int, in_store: Capacity, on_order: Int }
 
 pub fn Meals.possible(self) -> Int { @started + @in_store.portions }
 
+pub fn Meals.is_short(self) -> Bool { @possible() < @needed }
+
 pub fn Meals.new(kitchen: Kitchen, deliveries: [Delivery]) -> Meals {
   covers = Outlook(kitchen).covers
   needed = covers.sum(cover => people(cover.needs)) - kitchen.camps.sum(camp => camp.fed)

@@ -1,6 +1,8 @@
-import ./cauldron { CauldronId }
+import ./camp { Site }
+import ./cauldron { BatchSize, CauldronId }
 import ./clock { at }
 import ./fixtures { small_kitchen, two_soups, wait_until, with_tarhana_on }
+import ./food { Holding }
 
 test "each cauldron counts for the first sitting that can use it" {
   var kitchen = small_kitchen()
@@ -72,4 +74,99 @@ test "the forecast doesn't count food that will spoil on the road" {
 
 test "the meals under way allow for what's on the burner" {
   expect Meals(with_tarhana_on(250, at(8, 10)), []).started == 500
+}
+
+type Drive = Int where 1 <= it <= 16
+type Ticks = Int where 0 <= it <= 24
+
+// A kitchen at `time`, with no end of supplies. Each batch was started so many ticks earlier.
+fn busy_kitchen(
+  time: Minute,
+  holding: Holding,
+  drives: [Drive; 5],
+  batches: [(Ticks, Recipe, BatchSize)?; 6],
+) -> Kitchen {
+  var kitchen = small_kitchen(holding: holding)
+  for supply in Supply.all { kitchen.deliver(supply, 100_000_000) }
+  for i, drive in drives { kitchen.change_road(Site.all[i], drive * tick) }
+  loop {
+    for id in 0..cauldron_count {
+      (ago, recipe, portions) = batches[id] else continue
+      if kitchen.now == time - ago * tick and recipe != :beans {
+        kitchen.start(id, recipe, portions)
+      }
+    }
+
+    if kitchen.now == time { return kitchen }
+    kitchen.advance()
+  }
+}
+
+// Keeps every cauldron full of the quickest dish, and counts what's ready in time to reach a site.
+fn cooked_flat_out(take kitchen: Kitchen) -> Int {
+  var cooked = 0
+  while kitchen.now < day_ends {
+    for id in 0..cauldron_count {
+      kitchen.throw_out(id) catch _ {}
+      kitchen.start(id, :canned_beans, 300) catch _ { continue }
+      if kitchen.camps.any(camp => kitchen.now + 25 + camp.travel < day_ends) { cooked += 300 }
+    }
+
+    kitchen.advance()
+  }
+
+  cooked
+}
+
+test "the stores and the deliveries add just what the cauldrons could cook in time" (
+  ticks_left: Ticks,
+  drives: [Drive; 5],
+  batches: [(Ticks, Recipe, BatchSize)?; 6],
+  oil_for: u16,
+) {
+  var kitchen = busy_kitchen(day_ends - ticks_left * tick, 120, drives, batches)
+  room = cooked_flat_out(kitchen)
+
+  // There's oil for just so many portions, until more comes.
+  kitchen.lose(:oil, kitchen.stock.of(:oil) - oil_for * 10)
+  oil = Delivery { supply: :oil, amount: 100_000, promised: kitchen.now, due: kitchen.now }
+  meals = Meals(kitchen, [oil])
+  expect meals.in_store.portions == min(room, oil_for)
+  expect meals.in_store.portions + meals.on_order == room
+  expect (meals.in_store.limit == :oil) == (oil_for < room)
+}
+
+// Whether anyone at this site would eat at this sitting, if a batch were lit for it at every tick.
+fn could_be_fed(kitchen: Kitchen, site: Site, sitting: Sitting) -> Bool {
+  var trial = Kitchen(kitchen.now, kitchen.holding, kitchen.stock, [0, 0, 0, 0, 0])
+  trial.change_headcount(site, 1)
+  trial.change_road(site, kitchen.camps[Int(site)].travel)
+  while trial.now < sitting.closes {
+    for id in 0..cauldron_count {
+      trial.send(id) catch _ {}
+      trial.throw_out(id) catch _ {}
+    }
+
+    trial.start(trial.now / tick % cauldron_count, :canned_beans, 1)
+    trial.advance()
+  }
+
+  trial.served > 0
+}
+
+test "the meals are short if there's anyone whom no food could reach in time" (
+  sitting: Sitting,
+  ticks_left: Ticks,
+  holding: Holding,
+  drives: [Drive; 5],
+  batches: [(Ticks, Recipe, BatchSize)?; 6],
+) {
+  kitchen = busy_kitchen(sitting.closes - (ticks_left + 1) * tick, holding, drives, batches)
+  var stranded = 0
+  for i, need in Outlook(kitchen).covers[0].needs {
+    if not could_be_fed(kitchen, Site.all[i], sitting) { stranded += need.headcount - need.has }
+  }
+
+  meals = Meals(kitchen, [])
+  expect meals.is_short() == (stranded > 0 or meals.possible() < meals.needed)
 }

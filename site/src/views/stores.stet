@@ -28,7 +28,7 @@ pub view Stores() {
 view MealsLeft() {
   live meals = Meals(session.kitchen, session.drill.deliveries)
 
-  <div class="meals" class.short={@meals.possible() < @meals.needed}>
+  <div class="meals" class.short={@meals.is_short()}>
     <h2>"Meals still possible"</h2>
     <p class="figure">
       <strong>{@meals.possible().with_commas()}</strong>
