@@ -1,10 +1,10 @@
 // Looks ahead: who will be fed by what's already cooking, and how many meals remain possible.
 import ./allowance { Allowance, Shipment, share_on_top, sites_in, with_shares, within }
-import ./cauldron { Cauldron, CauldronId, cauldron_count }
+import ./cauldron { Cauldron, CauldronId, cauldron_count, cauldron_size }
 import ./clock { Minute, Sitting, current_sitting, day_ends, sittings_left, tick }
 import ./food { Food }
 import ./kitchen { Kitchen }
-import ./recipes { Recipe, Supply }
+import ./recipes { Recipe, Supply, quickest_cook }
 import ./sharing { Need, people, provided }
 import ./stock { Capacity, Stock }
 
@@ -149,12 +149,21 @@ fn already_sent(kitchen: Kitchen, sitting: Sitting) -> Cover {
 }
 
 // Portions for the rest of today: those that people need, those that have been started and will
-// reach someone, and those that the stores could still make, now and after the deliveries.
-pub data Meals { needed: Int, started: Int, in_store: Capacity, on_order: Int }
+// reach someone, and the most that the stores could still add, now and after the deliveries.
+// `out_of_reach` counts the people whom neither those started nor any new batch can feed at the
+// current sitting.
+pub data Meals {
+  needed: Int,
+  started: Int,
+  in_store: Capacity,
+  on_order: Int,
+  is_room_the_limit: Bool = false,
+  out_of_reach: Int = 0,
+}
 
 pub fn Meals.possible(self) -> Int { @started + @in_store.portions }
 
-pub fn Meals.is_short(self) -> Bool { @possible() < @needed }
+pub fn Meals.is_short(self) -> Bool { @possible() < @needed or @out_of_reach > 0 }
 
 pub fn Meals.new(kitchen: Kitchen, deliveries: [Delivery]) -> Meals {
   covers = Outlook(kitchen).covers
@@ -162,13 +171,34 @@ pub fn Meals.new(kitchen: Kitchen, deliveries: [Delivery]) -> Meals {
   nearest = kitchen.camps.map(camp => camp.travel).min() else panic("a kitchen has sites")
 
   // The last meal is served a tick before the day ends.
-  minutes = day_ends - tick - nearest - kitchen.now
-  in_store = kitchen.stock.capacity(minutes: minutes)
+  last_van = day_ends - tick - nearest
+  minutes = last_van - kitchen.now
+  room = kitchen.cauldrons.sum(cauldron => room_in(cauldron, kitchen.now, last_van))
+  by_supplies = kitchen.stock.capacity(minutes: minutes)
+  is_room_the_limit = room <= by_supplies.portions
+  in_store = if is_room_the_limit { Capacity { portions: room } } else { by_supplies }
   delivered = stock_by(kitchen.stock, deliveries, day_ends).capacity(minutes: minutes)
   Meals {
     needed,
     started: needed - covers.sum(cover => cover.gap()),
     in_store,
-    on_order: delivered.portions - in_store.portions,
+    on_order: min(delivered.portions, room) - in_store.portions,
+    is_room_the_limit,
+    out_of_reach: covers.first().map(cover => out_of_reach(kitchen, cover)) else 0,
   }
+}
+
+// How many portions of the quickest dish a cauldron could have ready by `time`. Whatever is in it
+// could be thrown out, unless it's on the burner.
+fn room_in(cauldron: Cauldron, now: Minute, time: Minute) -> Int {
+  free_at = if cauldron is :filled(food) { max(now, food.ready_at) } else { now }
+  max(time - free_at, 0) / quickest_cook * cauldron_size
+}
+
+fn out_of_reach(kitchen: Kitchen, cover: Cover) -> Int {
+  is_too_far = kitchen.camps.map(
+    camp => kitchen.now + quickest_cook + camp.travel >= cover.sitting.closes
+      or camp.travel > kitchen.holding
+  )
+  gap_in(within(cover.needs, is_too_far))
 }

@@ -1,6 +1,7 @@
 import ./camp { Site }
 import ./cauldron { BatchSize, CauldronId }
 import ./clock { at }
+import ./drill { Drill }
 import ./fixtures { small_kitchen, two_soups, wait_until, with_tarhana_on }
 import ./food { Holding }
 
@@ -76,6 +77,25 @@ test "the meals under way allow for what's on the burner" {
   expect Meals(with_tarhana_on(250, at(8, 10)), []).started == 500
 }
 
+test "a site is out of reach once the quickest dish would get there as the sitting closes" {
+  // The drive to Tepeköy now takes 70 minutes.
+  var drill = Drill(:late_tanker, 120)
+  drill.advance_to(at(12, 20))
+  expect Meals(drill.kitchen, drill.deliveries).out_of_reach == 0
+  drill.advance_to(at(12, 25))
+  meals = Meals(drill.kitchen, drill.deliveries)
+  expect meals.out_of_reach == 85 and meals.is_short() and meals.possible() > meals.needed
+}
+
+test "a cauldron on the burner has room only once its food is ready" {
+  var drill = Drill(:late_tanker, 120)
+  drill.advance_to(at(18, 50))
+  drill.play(:start(0, :lentil, 300))
+  drill.advance_to(at(19, 0))
+  meals = Meals(drill.kitchen, drill.deliveries)
+  expect meals.started == 300 and meals.in_store == Capacity { portions: 1500, limit: none }
+}
+
 type Drive = Int where 1 <= it <= 16
 type Ticks = Int where 0 <= it <= 24
 
@@ -134,6 +154,7 @@ test "the stores and the deliveries add just what the cauldrons could cook in ti
   expect meals.in_store.portions == min(room, oil_for)
   expect meals.in_store.portions + meals.on_order == room
   expect (meals.in_store.limit == :oil) == (oil_for < room)
+  expect meals.is_room_the_limit == (oil_for >= room)
 }
 
 // Whether anyone at this site would eat at this sitting, if a batch were lit for it at every tick.
@@ -168,5 +189,6 @@ test "the meals are short if there's anyone whom no food could reach in time" (
   }
 
   meals = Meals(kitchen, [])
+  expect meals.out_of_reach == stranded
   expect meals.is_short() == (stranded > 0 or meals.possible() < meals.needed)
 }

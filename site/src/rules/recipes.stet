@@ -26,6 +26,11 @@ pub table Recipe | staple: Supply | grams: Int | water: Int | gas: Int | soak: I
 
 pub const oil_per_portion = 10
 
+// No batch is ready in fewer minutes than this.
+pub const quickest_cook = Recipe.canned_beans.cook
+
+claim every recipe: Recipe { quickest_cook <= recipe.cook }
+
 // How much of a supply one portion takes.
 pub fn Recipe.takes(self, supply: Supply) -> Int {
   match supply {

@@ -38,8 +38,9 @@ pub view Help(children: view(), on.close) {
       </p>
       <p>
         <strong>"Meals still possible "</strong>
-        "is the food that's under way and will reach someone, plus the most that the stores could "
-        "make of dishes that can still be served today. It doesn't allow for a wait for a cauldron."
+        "is an upper limit: the food that's under way and will reach someone, plus the most that the "
+        "stores could make, if the cauldrons have room for it in the time left. Whatever its figure, "
+        "it shows as short if some people can't be reached in time for this sitting."
       </p>
       children()
       <p class="muted">

@@ -3,7 +3,8 @@ section { justify-content: space-between }
 .meals.short { --bar: var(--bad) }
 .figure, .detail, small, .pantry dt { color: var(--muted-foreground) }
 .figure strong { color: var(--bar); font-size: 2.3rem; font-weight: 700; line-height: 1.05 }
-.detail, small { font-size: 0.8rem; line-height: 1.35 }
+.out-of-reach { color: var(--bad); font-weight: 600 }
+.detail, .out-of-reach, small { font-size: 0.8rem; line-height: 1.35 }
 
 dl { display: grid; grid-template-columns: 1fr; padding-top: 10px; border-top: 1px solid var(--line) }
 dt, dd { margin: 0 }

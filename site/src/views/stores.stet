@@ -1,5 +1,6 @@
 // How many meals remain possible, and the supplies that they'd be made from.
 import icons { Icon }
+import ../rules/clock { current_sitting }
 import ../rules/outlook { Delivery, Meals }
 import ../rules/recipes { Supply }
 import ../rules/words
@@ -35,6 +36,11 @@ view MealsLeft() {
       " for {@meals.needed.with_commas()} needed today"
     </p>
     <Bar part={@meals.possible()} whole={@meals.needed}/>
+    if @meals.out_of_reach > 0 and current_sitting(session.now) is some(sitting) {
+      <p class="out-of-reach">
+        "{words.people(@meals.out_of_reach)} can't be reached in time for {sitting.name}."
+      </p>
+    }
     <p class="detail">{breakdown(@meals)}</p>
   </div>
 }
@@ -42,7 +48,12 @@ view MealsLeft() {
 fn breakdown(meals: Meals) -> Text {
   var text =
     "{meals.started.with_commas()} under way, and {meals.in_store.portions.with_commas()} more"
-  if meals.in_store.portions > 0 { text += " by the thriftiest recipes" }
+  if meals.is_room_the_limit {
+    text += ", which is all that the cauldrons have room for in the time left"
+  } else if meals.in_store.portions > 0 {
+    text += " by the thriftiest recipes"
+  }
+
   if meals.in_store.limit is some(supply) {
     text += " before the {words.supply_name(supply)} runs out"
   }

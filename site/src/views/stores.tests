@@ -62,3 +62,12 @@ test "with nothing cooked for dinner, the meals run short as the time does" {
     "0 under way, and 1,800 more, which is all that the cauldrons have room for in the time left.",
   ]
 }
+
+test "a site that's farther than food will keep is out of reach for the coming sitting" {
+  tab = open_tab("/")
+  skip_to(tab, "11:45")
+  expect tab.count(css(".out-of-reach")) == 0
+  tab.type("Holding time", "1 h")
+  expect tab.texts(css(".meals.short .out-of-reach"))
+    == ["85 people can't be reached in time for lunch."]
+}
