@@ -52,6 +52,11 @@ pub fn advise(drill: Drill) -> List<Advice> {
     if it.job is :start(_) { drill.kitchen.cauldrons[it.cauldron] == :empty }
   }
 
+  // Soaking beans can be thrown out, but that's never advised.
+  claim every it in result {
+    if it.job == :throw_out { drill.kitchen.cauldrons[it.cauldron] is :filled(_) }
+  }
+
   plan = Plan(drill.kitchen, drill.deliveries)
   to_start =
     plan.proposals.map(it => Advice { cauldron: it.cauldron, job: :start(it), at: it.start_at })
@@ -85,10 +90,12 @@ fn for_beans(kitchen: Kitchen) -> List<Advice> {
 fn for_cooked_food(drill: Drill) -> List<Advice> {
   claim sends_oldest_first(result, drill.kitchen.cauldrons)
   claim every it in result { it.at == drill.kitchen.now and it.job is :send | :throw_out }
+  claim every it in result { drill.kitchen.cauldrons[it.cauldron] is :filled(_) }
 
   at = drill.kitchen.now
   var ready = List<(Minute, CauldronId)>()
   for cauldron in 0..cauldron_count {
+    invariant every it in ready { drill.kitchen.cauldrons[it.1] is :filled(_) }
     invariant every it in ready { it.0 == ready_at(drill.kitchen.cauldrons[it.1]) }
 
     food = drill.kitchen.cauldrons[cauldron].ready_food(at) else continue
@@ -98,6 +105,9 @@ fn for_cooked_food(drill: Drill) -> List<Advice> {
   var trial = copy drill.kitchen, all = List<Advice>(), leftovers = List<CauldronId>()
   queue = ready.sorted()
   for i, (_, cauldron) in queue {
+    invariant every it in leftovers { drill.kitchen.cauldrons[it] is :filled(_) }
+    invariant every it in all { drill.kitchen.cauldrons[it.cauldron] is :filled(_) }
+
     // Nothing that has been advised is newer than what's still in the queue.
     invariant every it in all {
       every j in i..queue.size { ready_at(drill.kitchen.cauldrons[it.cauldron]) <= queue[j].0 }
@@ -122,6 +132,8 @@ fn in_the_way(
   deliveries: [Delivery],
   leftovers: [CauldronId],
 ) -> List<CauldronId> {
+  claim every cauldron in result { leftovers.has(cauldron) }
+
   var trial = copy kitchen, to_empty = List<CauldronId>()
   for cauldron in leftovers {
     before = going_without(trial, deliveries)

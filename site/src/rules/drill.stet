@@ -45,7 +45,10 @@ pub fn Drill.play(edit self, move: Move) {
     :start(id, recipe, portions) => @kitchen.start(id, recipe, portions)
     :light(id) => @kitchen.light(id)
     :send(id) => @kitchen.send(id)
-    :throw_out(id) => @kitchen.throw_out(id)
+    :throw_out(id) => {
+      @kitchen.throw_out(id)
+      @end_spell(id)
+    }
     :hold(holding) => {
       wasted = @kitchen.wasted
       @kitchen.set_holding(holding)
@@ -69,6 +72,13 @@ fn Drill.record_spell(edit self, cauldron: CauldronId) {
     }
     :empty => panic("a batch has just been started or lit here")
   })
+}
+
+// Throwing out beans cuts their soak short.
+fn Drill.end_spell(edit self, cauldron: CauldronId) {
+  for edit spell in @spells {
+    if spell.cauldron == cauldron { spell.to = min(spell.to, @kitchen.now) }
+  }
 }
 
 pub fn Drill.advance_to(edit self, time: Minute) {

@@ -91,7 +91,7 @@ pub type Kitchen {
   }
 
   // Nor are beans, however long they wait to be lit.
-  claim every pub method except [light] {
+  claim every pub method except [light, throw_out] {
     every id, cauldron in old @cauldrons {
       if cauldron is :soaking(_, _) { @cauldrons[id] == cauldron }
     }
@@ -102,8 +102,17 @@ pub type Kitchen {
     every id, cauldron in old @cauldrons { @cauldrons[id].portions() <= cauldron.portions() }
   }
 
-  // What's on hand changes only by a batch, a delivery or a loss.
-  claim every method except [start, deliver, lose] { @stock == old @stock }
+  // What's on hand changes only by a batch, a delivery, a loss or throwing out beans.
+  claim every method except [start, deliver, lose, throw_out] { @stock == old @stock }
+
+  // Only a delivery adds to what's on hand and in soaking batches, taken together. So no batch ever
+  // gives back more than it took.
+  claim every pub method except [deliver] {
+    every supply: Supply {
+      @stock.of(supply) + @cauldrons.sum(it => set_aside(it, supply))
+        <= old @stock.of(supply) + (old @cauldrons).sum(it => set_aside(it, supply))
+    }
+  }
 
   // A cauldron is free as soon as its last portion has gone.
   claim every cauldron in @cauldrons {
@@ -486,16 +495,40 @@ pub fn Kitchen.send(edit self, id: CauldronId) {
 
 spec fn portions_in(camp: Camp) -> Int { camp.loads.sum(load => load.food.portions) }
 
-// Frees a cauldron by throwing out the cooked food that's in it.
+// Frees a cauldron by throwing out its cooked food, or its soaking beans. The gas and oil that were
+// set aside for those go back to the stores.
 pub fn Kitchen.throw_out(edit self, id: CauldronId) {
-  claim succeeds == (old @cauldrons[id] is :filled(food) and food.ready_at <= @now)
+  claim succeeds == match old @cauldrons[id] {
+    :empty => false
+    :soaking(_, _) => true
+    :filled(food) => food.ready_at <= @now
+  }
+
+  claim if fails { identical(self, old self) }
   claim every other, cauldron in old @cauldrons {
     @cauldrons[other] == if succeeds and other == id { :empty } else { cauldron }
   }
 
-  food = @cauldrons[id].ready_food(@now) else fail Refusal.not_ready
-  @wasted += food.portions
+  claim if succeeds { @wasted == old @wasted + old @cauldrons[id].portions() }
+  claim every supply: Supply {
+    returned = if supply is :gas | :oil { set_aside(old @cauldrons[id], supply) } else { 0 }
+    @stock.of(supply) == old @stock.of(supply) + returned
+  }
+
+  if @cauldrons[id] is :soaking(portions, _) {
+    @stock.add(:gas, Recipe.beans.takes(:gas) * portions)
+    @stock.add(:oil, Recipe.beans.takes(:oil) * portions)
+  } else if @cauldrons[id].ready_food(@now) is none {
+    fail Refusal.not_ready
+  }
+
+  @wasted += @cauldrons[id].portions()
   @cauldrons[id] = :empty
+}
+
+// How much of a supply a batch of beans took, if they haven't been lit.
+spec fn set_aside(cauldron: Cauldron, supply: Supply) -> Int {
+  if cauldron is :soaking(portions, _) { Recipe.beans.takes(supply) * portions } else { 0 }
 }
 
 // A shorter holding time applies at once to the food that's already cooked.

@@ -180,6 +180,28 @@ test "beans can't be lit until they've soaked for eight hours" {
     == :filled(Food { recipe: :beans, portions: 100, ready_at: at(15, 30) })
 }
 
+test "beans can be thrown out until they're lit, and give back just their gas and oil" {
+  var kitchen = small_kitchen()
+  kitchen.start(0, :beans, 100)
+  wait_until(edit kitchen, each(at(6, 0), at(10, 0), at(14, 0), at(17, 0)))
+  kitchen.throw_out(0)
+  expect kitchen.cauldrons[0] == :empty and kitchen.wasted == 100
+  expect Supply.all.map(it => 1_000_000 - kitchen.stock.of(it))
+    == [70_000, 0, 0, 0, 0, 8000, 0, 0, 0]
+  expect kitchen.throw_out(0) fails Refusal.not_ready
+}
+
+test "beans that have been lit can't be thrown out until they're cooked, and give nothing back" {
+  var kitchen = small_kitchen()
+  kitchen.start(0, :beans, 100)
+  wait_until(edit kitchen, at(14, 0))
+  kitchen.light(0)
+  expect kitchen.throw_out(0) fails Refusal.not_ready
+  wait_until(edit kitchen, at(15, 30))
+  kitchen.throw_out(0)
+  expect kitchen.stock.of(:gas) == 998_500 and kitchen.stock.of(:oil) == 999_000
+}
+
 type Ticks = Int where 1 <= it <= 16
 
 type Step =

@@ -112,9 +112,7 @@ fn busy_kitchen(
   loop {
     for id in 0..cauldron_count {
       (ago, recipe, portions) = batches[id] else continue
-      if kitchen.now == time - ago * tick and recipe != :beans {
-        kitchen.start(id, recipe, portions)
-      }
+      if kitchen.now == time - ago * tick { kitchen.start(id, recipe, portions) }
     }
 
     if kitchen.now == time { return kitchen }

@@ -178,6 +178,13 @@ view Soaking(id: CauldronId, portions: Int, until: Minute, advice: Advice?) {
     >
       "Light"
     </button>
+    <button
+      class="ghost"
+      aria-label="Throw out cauldron {id + 1}"
+      on.click={session.play(:throw_out(id))}
+    >
+      "Throw out"
+    </button>
   </footer>
 }
 

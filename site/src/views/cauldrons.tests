@@ -1,7 +1,7 @@
-import test_tabs { open_tab }
+import test_tabs { BrowserTab, css, open_tab }
 import ../rules/clock { Sitting }
 import ../rules/words
-import ../steps { card, follow_advice_until, skip_to }
+import ../steps { card, cook, follow_advice_until, skip_to }
 
 with test_tabs
 
@@ -36,4 +36,24 @@ test "a card warns just when its Start or Light would spoil the food before its 
       tab.click("Undo")
     }
   }
+}
+
+// The water, gas, oil and dry beans.
+fn amounts(tab: BrowserTab) -> List<Text> {
+  pantry = tab.texts(css(".pantry dd"))
+  tab.texts(css(".amount")) + [pantry[0], pantry[3]]
+}
+
+test "soaking beans can be thrown out, which a reload keeps and Undo takes back" {
+  tab = open_tab("/")
+  tab.click("Throw out cauldron 6")
+  expect amounts(tab) == ["800 L", "40 kg", "60 L", "51 kg"]
+  tab.reload()
+  expect amounts(tab) == ["800 L", "40 kg", "60 L", "51 kg"]
+  cook(tab, 6, "Tarhana soup", 100)
+  expect card(tab, 6) == "Cooking | Tarhana soup | 100 portions | Ready at 06:30"
+  expect not tab.is_visible("Throw out cauldron 6")
+  for _ in 0..2 { tab.click("Undo") }
+  expect card(tab, 6).starts_with("Soaking | Bean stew | 300 portions | Soaked at 09:00")
+  expect amounts(tab) == ["800 L", "35.5 kg", "57 L", "51 kg"]
 }

@@ -1,5 +1,5 @@
 import test_tabs { css, open_tab, role }
-import ../steps { clock, column, follow_advice_until }
+import ../steps { clock, column, follow_advice_until, skip_to }
 
 with test_tabs
 
@@ -80,4 +80,12 @@ test "an unscripted day is the same after a reload" {
   before = tab.texts(css(".name, .report p"))
   tab.reload()
   expect tab.texts(css(".name, .report p")) == before
+}
+
+test "beans that are thrown out count as never eaten" {
+  tab = open_tab("/")
+  tab.click("Throw out cauldron 6")
+  skip_to(tab, "20:00")
+  tab.reload()
+  expect tab.texts(css(".yours")) == ["0", "3,230", "300"]
 }

@@ -1,5 +1,5 @@
 import test_tabs { css, open_tab, role, wait }
-import ../steps { follow_advice_until }
+import ../steps { follow_advice_until, skip_to }
 
 with test_tabs
 
@@ -29,4 +29,16 @@ test "the keyboard can find out when a batch was cooked" {
   tab.press("tab")
   wait(1s)
   expect tab.texts(role(:tooltip)) == ["Lentil soup, cooking, 06:00 to 06:50"]
+}
+
+test "a soak ends when its beans are thrown out, if it hadn't already" {
+  (time, ends) = each(("06:35", "06:35"), ("09:50", "09:00"))
+  tab = open_tab("/")
+  tab.click("Soak cauldron 4")
+  skip_to(tab, time)
+  tab.click("Throw out cauldron 6")
+  expect tab.attribute(css("#lane-6 .stage-soaking"), "aria-label")
+    == "Bean stew, soaking, 01:00 to {ends}"
+  expect tab.attribute(css("#lane-4 .stage-soaking"), "aria-label")
+    == "Bean stew, soaking, 06:00 to 14:00"
 }
