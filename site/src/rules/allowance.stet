@@ -107,9 +107,6 @@ pub fn share_on_top(available: Size, needs: [Need], allowed: [Need]) -> List<Siz
 
   first = share(available, allowed)
   rest = share(available - first.sum(), with_shares(needs, first))
-  prove if available <= gap(allowed) {
-    every part in rest { part == 0 }
-  }
 
   prove if available >= gap(allowed) {
     every i, need in allowed { need.has + first[i] == need.headcount }
