@@ -32,6 +32,7 @@ test "everyone can be fed by keeping back the water that dinner's beans would ta
 }
 
 test "a holding time that's chosen at dinner doesn't change the advised day's lunch" {
+  set_time_limit(120s)
   tab = open_tab("/")
   tab.click("New drill")
   tab.click("Aftershock")

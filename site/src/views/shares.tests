@@ -1,5 +1,5 @@
 import test_tabs { css, open_tab }
-import ../steps { card, column, cook, cook_two_soups, follow_advice_until, skip_to }
+import ../steps { card, column, cook, cook_two_soups, follow_advice_until, run_to, skip_to }
 
 with test_tabs
 
@@ -49,4 +49,19 @@ test "food that will spoil on the road isn't shown anywhere as a site's share" {
   expect tab.count(css("#site-village .coming")) == 0
   tab.click("Send cauldron 3")
   expect column(tab, "dialog", 3) == "227 | 138 | 104 | 77 | 0"
+}
+
+test "doing all that's due sends before it cooks, as the forecast expects" {
+  set_time_limit(120s)
+  tab = open_tab("/")
+  cook(tab, 1, "Lentil soup", 300)
+  skip_to(tab, "07:30")
+  run_to(tab, "08:10")
+
+  // What's proposed will be in time for only the nearest three sites.
+  expect column(tab, "#shares", 4) == "358 | 218 | 164 | 38 | 27"
+  tab.click("Do all that's due")
+  expect column(tab, "#shares", 3) == "114 | 69 | 52 | 38 | 27"
+  follow_advice_until(tab, "08:45")
+  expect column(tab, "#shares", 3) == "358 | 218 | 164 | 38 | 27"
 }
