@@ -10,7 +10,7 @@ test "the day opens with soup proposed for breakfast, and beans to soak for dinn
   expect card(tab, 4) == "Proposed | Bean stew | 300 portions for dinner | Must soak for 8 h first"
   expect card(tab, 5) == "Empty | It isn't needed for breakfast."
   expect card(tab, 6)
-    == "Soaking | Bean stew | 300 portions | Soaked at 09:00 | Light at 10:00 for lunch"
+    == "Soaking | Bean stew | 300 portions | Soaking until 09:00 | Light at 10:00 for lunch"
   expect tab.is_disabled("Light cauldron 6")
 }
 

@@ -163,7 +163,7 @@ view Soaking(id: CauldronId, portions: Int, until: Minute, advice: Advice?) {
     <h3>{words.recipe_name(:beans)}</h3>
     <p>{words.portions(portions)}</p>
     <Bar part={Recipe.beans.soak - left} whole={Recipe.beans.soak}/>
-    if left > 0 { <p>"Soaked at {words.time(until)}"</p> }
+    if left > 0 { <p>"Soaking until {words.time(until)}"</p> }
     if advice is some(next) and next.job is :light(sitting) {
       <p>"Light at {words.time(next.at)} for {sitting.name}"</p>
       if left <= 0 { <SpoilWarning recipe={:beans} sitting={sitting}/> }

@@ -54,6 +54,6 @@ test "soaking beans can be thrown out, which a reload keeps and Undo takes back"
   expect card(tab, 6) == "Cooking | Tarhana soup | 100 portions | Ready at 06:30"
   expect not tab.is_visible("Throw out cauldron 6")
   for _ in 0..2 { tab.click("Undo") }
-  expect card(tab, 6).starts_with("Soaking | Bean stew | 300 portions | Soaked at 09:00")
+  expect card(tab, 6).starts_with("Soaking | Bean stew | 300 portions | Soaking until 09:00")
   expect amounts(tab) == ["800 L", "35.5 kg", "57 L", "51 kg"]
 }
