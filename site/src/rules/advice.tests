@@ -1,11 +1,10 @@
-import ./camp { Site }
 import ./cauldron { BatchSize }
 import ./clock { at, day_ends }
 import ./drill { quiet_drill }
 import ./fixtures { small_kitchen, two_soups, wait_until }
 import ./food { Holding }
 import ./recipes { Recipe }
-import ./scenarios { Scenario }
+import ./scenarios { Scenario, valley }
 
 fn advised_day(scenario: Scenario, holding: Holding) -> Drill {
   var drill = Drill(scenario, holding)
@@ -172,10 +171,10 @@ type Rush = [(Pause, Recipe, BatchSize, Bool); 6]
 // food is left waiting, and some beans unlit.
 fn kitchens_in_a_rush(sites: [(Crowd, Drive); 5], rush: Rush) -> List<Kitchen> {
   stock = small_kitchen(scarce: [(:water, 2_000_000)]).stock
-  var kitchen = Kitchen(at(1, 0), 60, stock, [0, 0, 0, 0, 0])
+  var kitchen = Kitchen(at(1, 0), 60, stock, valley([0, 0, 0, 0, 0]))
   for i, (crowd, drive) in sites {
-    kitchen.change_headcount(Site.all[i], crowd)
-    kitchen.change_road(Site.all[i], drive * tick)
+    kitchen.change_headcount(i, crowd)
+    kitchen.change_road(i, drive * tick)
   }
 
   for id in 0..cauldron_count {

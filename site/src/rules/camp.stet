@@ -3,14 +3,13 @@ import ./clock { Minute, Sitting }
 import ./food { Food, Holding }
 import ./sharing { Need }
 
-// `travel` is the drive from the kitchen in minutes, when the road is clear.
-pub table Site | label: Str  | travel: Size {
-  stadium      | "Stadyum"   | 10
-  school       | "Okul"      | 15
-  market       | "Pazar"     | 20
-  grove        | "Zeytinlik" | 25
-  village      | "Tepeköy"   | 35
-}
+pub const max_sites = 5
+
+// A site's place in its drill's list.
+pub type SiteId = Int where 0 <= it < max_sites
+
+// A site as the day begins. `drive` is from the kitchen, in minutes.
+pub data Site { name: Text, people: Int, drive: Int }
 
 // Food that has been sent to a site.
 pub data Load { food: Food, sent_at: Minute, arrives_at: Minute }
@@ -35,11 +34,7 @@ spec fn is_servable(ready_at: Int, arrives_at: Int, now: Int, holding: Int) -> B
 }
 
 // `fed` counts the people here who have eaten at the current sitting.
-pub data Camp { site: Site, headcount: Size, travel: Size, fed: Size = 0, loads: List<Load> = [] }
-
-pub fn Camp.new(site: Site, headcount: Size) -> Camp {
-  Camp { site, headcount, travel: site.travel }
-}
+pub data Camp { site: SiteId, headcount: Size, travel: Size, fed: Size = 0, loads: List<Load> = [] }
 
 pub fn Camp.waiting(self) -> Size { max(@headcount - @fed, 0) }
 

@@ -1,9 +1,11 @@
+fn camp_of(headcount: Size) -> Camp { Camp { site: 0, headcount, travel: 15 } }
+
 fn soup(portions: Size, ready_at: Minute, arrives_at: Minute) -> Load {
   Load { food: Food { recipe: :lentil, portions, ready_at }, sent_at: ready_at, arrives_at }
 }
 
 test "food is served up to the last minute of its holding time, and no later" {
-  var camp = Camp(:school, 100)
+  var camp = camp_of(100)
   camp.receive(soup(70, 400, 415))
   expect camp.serve(414, 60) == 0
   expect camp.serve(461, 60) == 0
@@ -12,7 +14,7 @@ test "food is served up to the last minute of its holding time, and no later" {
 }
 
 test "the oldest food is served first, whenever it was sent" {
-  var camp = Camp(:school, 100)
+  var camp = camp_of(100)
   camp.receive(soup(80, 420, 435))
   camp.receive(soup(80, 400, 440))
   expect camp.serve(450, 60) == 100
@@ -21,7 +23,7 @@ test "the oldest food is served first, whenever it was sent" {
 }
 
 test "people who come after others have eaten and left are still owed a meal" {
-  var camp = Camp { ..Camp(:school, 100), fed: 100 }
+  var camp = Camp { ..camp_of(100), fed: 100 }
   camp.change_headcount(-30)
   camp.change_headcount(20)
   expect camp.waiting() == 20
@@ -30,14 +32,14 @@ test "people who come after others have eaten and left are still owed a meal" {
 }
 
 test "a blocked road delays only the vans that haven't arrived" {
-  var camp = Camp { ..Camp(:school, 100), loads: [soup(1, 400, 415), soup(1, 410, 425)] }
+  var camp = Camp { ..camp_of(100), loads: [soup(1, 400, 415), soup(1, 410, 425)] }
   camp.change_road(45, 415)
   expect camp.loads.map(load => load.arrives_at) == [415, 455]
 }
 
 // Breakfast is served from minute 450 until just before 540.
 fn has_for_breakfast(loads: List<Load>, holding: Holding, fed: Size = 0) -> Int {
-  Camp { ..Camp(:school, 100), fed, loads }.need(:breakfast, holding).has
+  Camp { ..camp_of(100), fed, loads }.need(:breakfast, holding).has
 }
 
 test "food that will spoil on the road isn't counted as a site's share" {

@@ -1,4 +1,5 @@
 // A kitchen going through a scenario, with a record of what was heard and what was cooked.
+import ./camp { Site }
 import ./cauldron { BatchSize, CauldronId }
 import ./clock { Minute, Sitting, at, day_ends, day_starts }
 import ./food { Holding }
@@ -20,6 +21,7 @@ pub type Move =
 pub data Spell { cauldron: CauldronId, recipe: Recipe, is_soak: Bool, from: Minute, to: Minute }
 
 pub type Drill {
+  pub readonly sites: List<Site>,
   pub readonly kitchen: Kitchen,
   pub readonly deliveries: List<Delivery>,
   pub readonly reports: List<Report> = [],
@@ -29,8 +31,13 @@ pub type Drill {
 
 pub fn Drill.new(scenario: Scenario, holding: Holding) -> Drill {
   script = scenario.script()
-  kitchen = Kitchen(at(1, 0), holding, script.stock, script.headcounts)
-  var drill = Drill { kitchen, deliveries: script.deliveries, cues: script.cues }
+  kitchen = Kitchen(at(1, 0), holding, script.stock, script.sites)
+  var drill = Drill {
+    sites: script.sites,
+    kitchen,
+    deliveries: script.deliveries,
+    cues: script.cues,
+  }
 
   // The night shift has put beans to soak for lunch.
   drill.play(:start(5, :beans, 300)) catch _ { panic("every scenario has enough for these") }
@@ -102,7 +109,7 @@ fn Drill.advance(edit self) {
 }
 
 fn Drill.follow(edit self, cue: Cue) {
-  @reports.push(radio.announce(cue, @kitchen))
+  @reports.push(radio.announce(cue, @sites, @kitchen))
   match cue.event {
     :headcount(site, change) => @kitchen.change_headcount(site, change)
     :road(site, travel) => @kitchen.change_road(site, travel)

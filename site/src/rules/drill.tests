@@ -1,7 +1,10 @@
 import ./clock { tick }
 
 // A drill in which nothing goes wrong.
-pub fn quiet_drill(take kitchen: Kitchen) -> Drill { Drill { kitchen, deliveries: [], cues: [] } }
+pub fn quiet_drill(take kitchen: Kitchen) -> Drill {
+  sites = kitchen.camps.map(camp => Site { name: "", people: camp.headcount, drive: camp.travel })
+  Drill { sites, kitchen, deliveries: [], cues: [] }
+}
 
 test "the tanker comes at its delayed time, and only once" {
   var drill = Drill(:late_tanker, 120)

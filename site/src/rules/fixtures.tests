@@ -4,6 +4,7 @@ import ./clock { Minute, at }
 import ./food { Holding }
 import ./kitchen { Kitchen }
 import ./recipes { Supply }
+import ./scenarios { valley }
 import ./stock { Stock }
 
 // A kitchen at 06:00 with 500 people to feed, and 1,000 liters or kilos of all that isn't `scarce`.
@@ -13,7 +14,7 @@ pub fn small_kitchen(scarce: [(Supply, Size)] = [], holding: Holding = 120) -> K
     stock.add(supply, scarce.first_where(it => it.0 == supply).map(it => it.1) else 1_000_000)
   }
 
-  Kitchen(at(6, 0), holding, stock, [200, 100, 100, 50, 50])
+  Kitchen(at(6, 0), holding, stock, valley([200, 100, 100, 50, 50]))
 }
 
 pub fn wait_until(edit kitchen: Kitchen, time: Minute) {

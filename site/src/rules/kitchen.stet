@@ -1,7 +1,7 @@
 // The kitchen and its tent sites at one moment, and all that the coordinator can do to them.
 import ./allowance { Allowance, Shipment, share_on_top, sites_in }
 import ./allowance_proof { counting_leaves_room, is_counted, is_on_top, leaves_room }
-import ./camp { Camp, Site, can_be_eaten, cooked_at, is_rerouted, provided_for, servable }
+import ./camp { Camp, Site, SiteId, can_be_eaten, cooked_at, is_rerouted, provided_for, servable }
 import ./cauldron { BatchSize, Cauldron, CauldronId, cauldron_count, may_become }
 import ./clock { Minute, Sitting, current_sitting, tick }
 import ./food { Food, Holding }
@@ -18,7 +18,7 @@ pub type Refusal =
   | older_first(CauldronId)
 
 // How one site did at a sitting that has closed.
-pub data Tally { sitting: Sitting, site: Site, fed: Size, missed: Size }
+pub data Tally { sitting: Sitting, site: SiteId, fed: Size, missed: Size }
 
 // `started`, `served` and `wasted` count portions since the day began.
 pub type Kitchen {
@@ -119,13 +119,20 @@ pub type Kitchen {
     if cauldron is :filled(food) { food.portions > 0 }
   }
 
-// There's a headcount for each Site, in the order of its table.
-pub fn Kitchen.new(now: Minute, holding: Holding, stock: Stock, headcounts: [Size; 5]) -> Kitchen {
+pub fn Kitchen.new(now: Minute, holding: Holding, stock: Stock, sites: [Site]) -> Kitchen {
   claim result.now == now and result.holding == holding and result.stock == stock
-  claim result.camps.size == headcounts.size
-  claim every i, camp in result.camps { Int(camp.site) == i and camp.headcount == headcounts[i] }
+  claim result.camps.size == sites.size
+  claim every i, camp in result.camps {
+    camp.site == i and camp.headcount == sites[i].people and camp.travel == sites[i].drive
+  }
 
-  Kitchen { now, holding, stock, camps: Site.all.map(site => Camp(site, headcounts[Int(site)])) }
+  camps = List.filled_by(sites.size, site => Camp {
+    site,
+    headcount: sites[site].people,
+    travel: sites[site].drive,
+  })
+
+  Kitchen { now, holding, stock, camps }
 }
 
 // Puts a batch on the burner, or in to soak. Beans have their gas and cooking water set aside now
@@ -630,22 +637,22 @@ pub fn Kitchen.lose(edit self, supply: Supply, amount: Size) {
 
 // Newcomers don't wait for the next tick, by which the spare food that's counted as theirs may have
 // spoiled, or the sitting closed.
-pub fn Kitchen.change_headcount(edit self, site: Site, change: Int) {
+pub fn Kitchen.change_headcount(edit self, site: SiteId, change: Int) {
   spec is_open = current_sitting(old @now) is some(current) and current.opens <= old @now
   claim every i, camp in old @camps {
-    headcount = if i == Int(site) { max(camp.headcount + change, 0) } else { camp.headcount }
+    headcount = if i == site { max(camp.headcount + change, 0) } else { camp.headcount }
     eating = if is_open { can_feed(camp, headcount, @now, @holding) } else { 0 }
     @camps[i].headcount == headcount and @camps[i].fed == min(camp.fed + eating, headcount)
   }
 
-  @camps[Int(site)].change_headcount(change)
+  @camps[site].change_headcount(change)
   if current_sitting(@now) is some(sitting) and sitting.is_open(@now) { @serve() }
 }
 
-pub fn Kitchen.change_road(edit self, site: Site, travel: Size) {
+pub fn Kitchen.change_road(edit self, site: SiteId, travel: Size) {
   claim every i, camp in old @camps {
-    if i == Int(site) { is_rerouted(camp, @camps[i], travel, @now) } else { @camps[i] == camp }
+    if i == site { is_rerouted(camp, @camps[i], travel, @now) } else { @camps[i] == camp }
   }
 
-  @camps[Int(site)].change_road(travel, @now)
+  @camps[site].change_road(travel, @now)
 }

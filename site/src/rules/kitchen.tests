@@ -1,5 +1,6 @@
 import ./clock { at }
 import ./fixtures { small_kitchen, two_soups, wait_until, with_tarhana_on }
+import ./scenarios { school, stadium, village }
 
 test "a short batch is cooked, shared by headcount, and served when the sitting opens" {
   var kitchen = small_kitchen()
@@ -41,7 +42,7 @@ test "food that spoils in a van that's held up is never served" {
   kitchen.start(0, :lentil, 250)
   wait_until(edit kitchen, at(6, 50))
   kitchen.send(0)
-  kitchen.change_road(:village, 65)
+  kitchen.change_road(village, 65)
   wait_until(edit kitchen, at(9, 0))
   expect kitchen.served == 225 and kitchen.wasted == 25
 }
@@ -55,7 +56,7 @@ test "a site whose food will spoil on the road is made up from the next batch" {
   kitchen.send(0)
 
   // Tepeköy's 25 portions are good until 07:50, and will now get there at 07:55.
-  kitchen.change_road(:village, 45)
+  kitchen.change_road(village, 45)
   wait_until(edit kitchen, at(7, 20))
   kitchen.send(1)
   wait_until(edit kitchen, at(9, 0))
@@ -128,8 +129,8 @@ test "a batch isn't said to be relied on if the shares would be the same without
   expect relied_on(kitchen, 0) == [1]
 
   // The soup that's ready is now enough for everyone.
-  kitchen.change_headcount(:stadium, -170)
-  kitchen.change_headcount(:school, -80)
+  kitchen.change_headcount(stadium, -170)
+  kitchen.change_headcount(school, -80)
   expect relied_on(kitchen, 0).is_empty()
 }
 
@@ -161,9 +162,9 @@ test "newcomers eat a site's spare food at once, since it's counted as theirs" {
   for id in 0..2 { kitchen.start(id, :lentil, 250) }
   wait_until(edit kitchen, at(6, 50))
   for id in 0..2 { kitchen.send(id) }
-  kitchen.change_headcount(:school, -30)
+  kitchen.change_headcount(school, -30)
   wait_until(edit kitchen, time)
-  kitchen.change_headcount(:school, 30)
+  kitchen.change_headcount(school, 30)
   expect kitchen.camps[1].need(:breakfast, holding).has == 100
   wait_until(edit kitchen, at(9, 0))
   expect kitchen.tallies[1].fed == 100 and kitchen.wasted == 0
@@ -210,8 +211,8 @@ type Step =
   | send_all
   | throw_out(CauldronId)
   | hold(Holding)
-  | people(Site, i8)
-  | road(Site, u8)
+  | people(SiteId, i8)
+  | road(SiteId, u8)
 
 fn try_step(edit kitchen: Kitchen, step: Step) {
   match step {
@@ -241,7 +242,7 @@ test "every portion is in a cauldron, out for serving, served or thrown out" (
 }
 
 // What can change while food is on its way. In a drill, a drive is a whole number of ticks.
-type Upset = send(CauldronId) | hold(Holding) | people(Site, i8) | road(Site, Ticks)
+type Upset = send(CauldronId) | hold(Holding) | people(SiteId, i8) | road(SiteId, Ticks)
 type Pause = Int where 0 <= it <= 4
 
 test "a site is counted as having just what it goes on to eat, if nothing else changes" (
@@ -335,8 +336,8 @@ test "batches that cook together feed the sites as evenly as their reach allows"
   first_lit = each(at(7, 30), at(7, 45), at(8, 0))
   var kitchen = small_kitchen(holding: holding), cooked = List<Potful>()
   for i, (crowd, drive) in sites {
-    kitchen.change_headcount(Site.all[i], crowd - kitchen.camps[i].headcount)
-    kitchen.change_road(Site.all[i], drive * tick)
+    kitchen.change_headcount(i, crowd - kitchen.camps[i].headcount)
+    kitchen.change_road(i, drive * tick)
   }
 
   wait_until(edit kitchen, first_lit)

@@ -1,9 +1,10 @@
-import ./camp { Site }
+import ./camp { SiteId }
 import ./cauldron { BatchSize, CauldronId }
 import ./clock { at }
 import ./drill { Drill }
 import ./fixtures { small_kitchen, two_soups, wait_until, with_tarhana_on }
 import ./food { Holding }
+import ./scenarios { valley, village }
 
 test "each cauldron counts for the first sitting that can use it" {
   var kitchen = small_kitchen()
@@ -69,7 +70,7 @@ test "the forecast doesn't count food that will spoil on the road" {
   kitchen.start(0, :lentil, 250)
   wait_until(edit kitchen, at(6, 50))
   kitchen.send(0)
-  kitchen.change_road(:village, 65)
+  kitchen.change_road(village, 65)
   expect Outlook(kitchen).covers[0].needs.map(need => need.has) == [100, 50, 50, 25, 0]
 }
 
@@ -108,7 +109,7 @@ fn busy_kitchen(
 ) -> Kitchen {
   var kitchen = small_kitchen(holding: holding)
   for supply in Supply.all { kitchen.deliver(supply, 100_000_000) }
-  for i, drive in drives { kitchen.change_road(Site.all[i], drive * tick) }
+  for i, drive in drives { kitchen.change_road(i, drive * tick) }
   loop {
     for id in 0..cauldron_count {
       (ago, recipe, portions) = batches[id] else continue
@@ -156,10 +157,10 @@ test "the stores and the deliveries add just what the cauldrons could cook in ti
 }
 
 // Whether anyone at this site would eat at this sitting, if a batch were lit for it at every tick.
-fn could_be_fed(kitchen: Kitchen, site: Site, sitting: Sitting) -> Bool {
-  var trial = Kitchen(kitchen.now, kitchen.holding, kitchen.stock, [0, 0, 0, 0, 0])
+fn could_be_fed(kitchen: Kitchen, site: SiteId, sitting: Sitting) -> Bool {
+  var trial = Kitchen(kitchen.now, kitchen.holding, kitchen.stock, valley([0, 0, 0, 0, 0]))
   trial.change_headcount(site, 1)
-  trial.change_road(site, kitchen.camps[Int(site)].travel)
+  trial.change_road(site, kitchen.camps[site].travel)
   while trial.now < sitting.closes {
     for id in 0..cauldron_count {
       trial.send(id) catch _ {}
@@ -183,7 +184,7 @@ test "the meals are short if there's anyone whom no food could reach in time" (
   kitchen = busy_kitchen(sitting.closes - (ticks_left + 1) * tick, holding, drives, batches)
   var stranded = 0
   for i, need in Outlook(kitchen).covers[0].needs {
-    if not could_be_fed(kitchen, Site.all[i], sitting) { stranded += need.headcount - need.has }
+    if not could_be_fed(kitchen, i, sitting) { stranded += need.headcount - need.has }
   }
 
   meals = Meals(kitchen, [])

@@ -1,4 +1,5 @@
 // What the coordinator is told as the day goes on.
+import ./camp { Site }
 import ./clock { Minute, Sitting, tick }
 import ./kitchen { Kitchen }
 import ./outlook { Delivery }
@@ -12,13 +13,14 @@ pub type Tone = news | good | bad
 pub data Report { at: Minute, tone: Tone, text: Text }
 
 // The kitchen is as it was just before the event.
-pub fn announce(cue: Cue, kitchen: Kitchen) -> Report {
+pub fn announce(cue: Cue, sites: [Site], kitchen: Kitchen) -> Report {
   (tone, figures): (Tone, Text) = match cue.event {
-    :headcount(site, change) if change < 0 => (:news, "{site.label} has {-change} fewer to feed.")
-    :headcount(site, change) => (:news, "{site.label} has {change} more to feed.")
+    :headcount(site, change) if change < 0 =>
+      (:news, "{sites[site].name} has {-change} fewer to feed.")
+    :headcount(site, change) => (:news, "{sites[site].name} has {change} more to feed.")
     :road(site, travel) => (
-      if travel > kitchen.camps[Int(site)].travel { :bad } else { :good },
-      "{site.label} is now {words.span(travel)} away.",
+      if travel > kitchen.camps[site].travel { :bad } else { :good },
+      "{sites[site].name} is now {words.span(travel)} away.",
     )
     :delay(supply, until) =>
       (:bad, "The {words.supply_name(supply)} is now due at {words.time(until)}.")

@@ -1,6 +1,6 @@
 // The days that can be rehearsed: what each begins with, and what goes wrong.
 import random
-import ./camp { Site }
+import ./camp { Site, SiteId }
 import ./clock { Minute, at, tick }
 import ./outlook { Delivery }
 import ./recipes { Supply }
@@ -9,15 +9,34 @@ import ./stock { Stock }
 pub type Scenario = late_tanker | gas_leak | aftershock | unscripted(seed: u16)
 
 pub type Event =
-  | headcount(Site, change: Int)
-  | road(Site, travel: Size)
+  | headcount(SiteId, change: Int)
+  | road(SiteId, travel: Size)
   | delay(Supply, until: Minute)
   | loss(Supply, amount: Size)
 
 // The cause is what's said over the radio, before the figures.
 pub data Cue { at: Minute, event: Event, cause: Text }
 
-pub data Script { headcounts: [Size; 5], stock: Stock, deliveries: List<Delivery>, cues: List<Cue> }
+pub data Script { sites: List<Site>, stock: Stock, deliveries: List<Delivery>, cues: List<Cue> }
+
+// The invented valley that the built-in drills are set in, with the drive to each site.
+const valley_sites: [(Str, Int); 5] = [
+  ("Stadyum", 10), ("Okul", 15), ("Pazar", 20), ("Zeytinlik", 25), ("Tepeköy", 35),
+]
+
+pub const stadium = 0
+pub const school = 1
+pub const market = 2
+pub const grove = 3
+pub const village = 4
+
+pub fn valley(headcounts: [Size; 5]) -> List<Site> {
+  List.filled_by(5, i => Site {
+    name: valley_sites[i].0,
+    people: headcounts[i],
+    drive: valley_sites[i].1,
+  })
+}
 
 pub fn Scenario.script(self) -> Script {
   match self {
@@ -44,33 +63,33 @@ pub table briefing(scenario: Scenario) -> Str {
 
 fn late_tanker() -> Script {
   Script {
-    headcounts: [312, 218, 164, 121, 85],
+    sites: valley([312, 218, 164, 121, 85]),
     stock: stores(1010, 40),
     deliveries: [delivery(:water, 1000, at(10, 0))],
     cues: [
-      cue(at(6, 35), :headcount(:stadium, 46), "A night bus has come in."),
+      cue(at(6, 35), :headcount(stadium, 46), "A night bus has come in."),
       cue(at(8, 45), :delay(:water, at(11, 30)), "The tanker is queuing at the pumping station."),
-      cue(at(9, 50), :headcount(:market, 135), "A cracked block of flats has been cleared."),
+      cue(at(9, 50), :headcount(market, 135), "A cracked block of flats has been cleared."),
       cue(at(10, 40), :delay(:water, at(15, 30)), "The bridge is closed to heavy vehicles."),
-      cue(at(11, 45), :road(:village, 70), "Rocks have fallen on the hill road."),
-      cue(at(14, 45), :road(:village, 35), "The hill road has been cleared."),
-      cue(at(15, 50), :headcount(:grove, 180), "Families have walked down from the farms."),
-      cue(at(17, 15), :headcount(:school, -58), "A coach has taken families to Mersin."),
+      cue(at(11, 45), :road(village, 70), "Rocks have fallen on the hill road."),
+      cue(at(14, 45), :road(village, 35), "The hill road has been cleared."),
+      cue(at(15, 50), :headcount(grove, 180), "Families have walked down from the farms."),
+      cue(at(17, 15), :headcount(school, -58), "A coach has taken families to Mersin."),
     ],
   }
 }
 
 fn gas_leak() -> Script {
   Script {
-    headcounts: [287, 240, 193, 142, 108],
+    sites: valley([287, 240, 193, 142, 108]),
     stock: stores(1400, 34),
     deliveries: [delivery(:water, 800, at(11, 0)), delivery(:gas, 24, at(15, 0))],
     cues: [
       cue(at(7, 10), :loss(:gas, 10_000), "A cylinder's valve has been leaking all night."),
       cue(at(9, 30), :delay(:water, at(13, 30)), "The tanker has a flat tire."),
-      cue(at(10, 20), :headcount(:school, 94), "A second row of tents has opened."),
+      cue(at(10, 20), :headcount(school, 94), "A second row of tents has opened."),
       cue(at(14, 20), :delay(:gas, at(18, 40)), "The gas truck was sent to the hospital first."),
-      cue(at(16, 10), :headcount(:stadium, 77), "A rescue team is staying for dinner."),
+      cue(at(16, 10), :headcount(stadium, 77), "A rescue team is staying for dinner."),
     ],
   }
 }
@@ -79,19 +98,19 @@ fn aftershock() -> Script {
   var stock = stores(1900, 60)
   stock.add(:bulgur, 60_000)
   Script {
-    headcounts: [365, 254, 231, 172, 128],
+    sites: valley([365, 254, 231, 172, 128]),
     stock,
     deliveries: [delivery(:water, 1200, at(12, 0))],
     cues: [
-      cue(at(9, 40), :headcount(:stadium, 420), "An aftershock has driven people out of doors."),
-      cue(at(10, 10), :road(:grove, 55), "Rubble is blocking the ring road."),
+      cue(at(9, 40), :headcount(stadium, 420), "An aftershock has driven people out of doors."),
+      cue(at(10, 10), :road(grove, 55), "Rubble is blocking the ring road."),
       cue(at(10, 30), :delay(:water, at(16, 0)), "The tanker has to go around."),
-      cue(at(11, 15), :headcount(:market, 310), "The old quarter has been evacuated."),
-      cue(at(11, 40), :road(:village, 130), "A landslide has taken the hill road."),
-      cue(at(15, 0), :road(:village, 50), "A bulldozer has opened one lane."),
-      cue(at(15, 40), :headcount(:grove, 205), "Nobody wants to sleep indoors tonight."),
-      cue(at(17, 45), :headcount(:school, -140), "The tents by the school wall are being moved."),
-      cue(at(17, 45), :headcount(:stadium, 140), "The families from the school have come."),
+      cue(at(11, 15), :headcount(market, 310), "The old quarter has been evacuated."),
+      cue(at(11, 40), :road(village, 130), "A landslide has taken the hill road."),
+      cue(at(15, 0), :road(village, 50), "A bulldozer has opened one lane."),
+      cue(at(15, 40), :headcount(grove, 205), "Nobody wants to sleep indoors tonight."),
+      cue(at(17, 45), :headcount(school, -140), "The tents by the school wall are being moved."),
+      cue(at(17, 45), :headcount(stadium, 140), "The families from the school have come."),
     ],
   }
 }
@@ -101,7 +120,7 @@ fn unscripted(seed: u16) -> Script {
   var headcounts: [Size; 5] = [250, 180, 130, 90, 60]
   for edit headcount in headcounts { headcount += rng.below(100) }
 
-  blocked = Site.all[rng.below(5)]
+  blocked = rng.below(5)
   var cues: List<Cue> = [
     cue(
       at(7, 0) + tick * rng.below(30),
@@ -110,7 +129,7 @@ fn unscripted(seed: u16) -> Script {
     ),
     cue(
       at(7, 0) + tick * rng.below(120),
-      :road(blocked, blocked.travel + 15 + tick * rng.below(8)),
+      :road(blocked, valley_sites[blocked].1 + 15 + tick * rng.below(8)),
       "A road is down to one lane.",
     ),
     cue(
@@ -119,7 +138,7 @@ fn unscripted(seed: u16) -> Script {
       "Rain has got into the store tent.",
     ),
   ]
-  for site in Site.all {
+  for site in 0..5 {
     time = at(6, 30) + tick * rng.below(140)
     cues.push(
       if rng.below(4) == 0 {
@@ -131,7 +150,7 @@ fn unscripted(seed: u16) -> Script {
   }
 
   stock = stores(950 + 10 * rng.below(40), 28 + rng.below(12))
-  Script { headcounts, stock, deliveries: [delivery(:water, 1000, at(10, 0))], cues }
+  Script { sites: valley(headcounts), stock, deliveries: [delivery(:water, 1000, at(10, 0))], cues }
 }
 
 // This and `delivery` take liters and kilos.

@@ -1,7 +1,7 @@
 // How the day went, beside how it would have gone by following the page's advice.
 import fields
 import extra/data_table
-import ../rules/camp { Site }
+import ../rules/camp { Site, SiteId }
 import ../rules/clock { Sitting }
 import ../rules/kitchen { Kitchen }
 import ../session
@@ -20,7 +20,7 @@ const columns = [
 pub view Debrief(on.new_drill) {
   live kitchen = session.kitchen
   live advised = session.rehearsal.as_advised().kitchen
-  live table = data_table.table(rows_for(@kitchen), row => row.site, columns)
+  live table = data_table.table(rows_for(session.drill.sites, @kitchen), row => row.site, columns)
 
   <section id="debrief" class="panel" aria-label="Debrief">
     <h2 tabindex="-1" autofocus>
@@ -63,9 +63,9 @@ fn missed(kitchen: Kitchen) -> Int { kitchen.tallies.sum(tally => tally.missed) 
 // This counts what's left over at the end, as well as what was thrown out.
 fn uneaten(kitchen: Kitchen) -> Int { kitchen.started - kitchen.served }
 
-fn rows_for(kitchen: Kitchen) -> List<Row> {
-  Site.all.map(site => Row {
-    site: site.label,
+fn rows_for(sites: [Site], kitchen: Kitchen) -> List<Row> {
+  List.filled_by(sites.size, site => Row {
+    site: sites[site].name,
     breakfast: fed_at(kitchen, site, :breakfast),
     lunch: fed_at(kitchen, site, :lunch),
     dinner: fed_at(kitchen, site, :dinner),
@@ -73,7 +73,7 @@ fn rows_for(kitchen: Kitchen) -> List<Row> {
   })
 }
 
-fn fed_at(kitchen: Kitchen, site: Site, sitting: Sitting) -> Text {
+fn fed_at(kitchen: Kitchen, site: SiteId, sitting: Sitting) -> Text {
   tally = kitchen.tallies.first_where(it => it.site == site and it.sitting == sitting)
     else panic("every sitting has closed")
   if tally.missed == 0 { "all {tally.fed}" } else { "{tally.fed} of {tally.fed + tally.missed}" }

@@ -70,7 +70,7 @@ test "choosing another drill warns of what's lost, and keeps the holding time" {
   tab.click("New drill")
   tab.click(role(:button, "Aftershock"))
   expect clock(tab) == "06:00" and tab.value("Holding time") == "180"
-  expect tab.texts(css("#site-stadium .name")) == ["Stadyum · 365"]
+  expect tab.texts(css("#site-1 .name")) == ["Stadyum · 365"]
 }
 
 test "an unscripted day is the same after a reload" {

@@ -2,7 +2,7 @@
 import fields
 import extra/data_table
 import widgets/dialog
-import ../rules/camp { Load }
+import ../rules/camp { Load, Site }
 import ../rules/cauldron { CauldronId }
 import ../rules/clock { Sitting, current_sitting }
 import ../rules/food { Food, Holding }
@@ -26,7 +26,7 @@ const columns = [
 ]
 
 pub view SendDialog(id: CauldronId, food: Food, on.close) {
-  live rows = rows_for(session.kitchen, food)
+  live rows = rows_for(session.drill.sites, session.kitchen, food)
   live table = data_table.table(@rows, row => row.site, columns)
   live total = @rows.sum(row => row.gets)
   live older = session.kitchen.to_send_before(food)
@@ -65,13 +65,13 @@ pub view SendDialog(id: CauldronId, food: Food, on.close) {
   </dialog.Dialog>
 }
 
-fn rows_for(kitchen: Kitchen, food: Food) -> List<Row> {
+fn rows_for(sites: [Site], kitchen: Kitchen, food: Food) -> List<Row> {
   sitting = current_sitting(kitchen.now) else return []
   shares = kitchen.shares_of(food)
   List.filled_by(shares.size, i => {
     camp = kitchen.camps[i]
     Row {
-      site: camp.site.label,
+      site: sites[i].name,
       people: camp.headcount,
       has: camp.need(sitting, kitchen.holding).has,
       gets: shares[i],

@@ -1,6 +1,7 @@
 // How the current sitting will be divided among the sites, if the proposals are followed.
 import fields
 import extra/data_table
+import ../rules/camp { Site }
 import ../rules/kitchen { Kitchen }
 import ../rules/outlook { Cover }
 import ../rules/sharing { people, provided }
@@ -21,7 +22,11 @@ const columns = [
 ]
 
 pub view Shares(cover: Cover) {
-  live table = data_table.table(rows_for(session.kitchen, cover), row => row.site, columns)
+  live table = data_table.table(
+    rows_for(session.drill.sites, session.kitchen, cover),
+    row => row.site,
+    columns,
+  )
 
   <section id="shares" class="panel" aria-label="Fair shares">
     <h2>"Fair shares for {cover.sitting.name}"</h2>
@@ -43,11 +48,11 @@ pub view Shares(cover: Cover) {
   </section>
 }
 
-fn rows_for(kitchen: Kitchen, cover: Cover) -> List<Row> {
+fn rows_for(sites: [Site], kitchen: Kitchen, cover: Cover) -> List<Row> {
   List.filled_by(cover.needs.size, i => {
     (camp, need) = (kitchen.camps[i], cover.needs[i])
     Row {
-      site: camp.site.label,
+      site: sites[i].name,
       people: need.headcount,
       sent: camp.need(cover.sitting, kitchen.holding).has,
       share: need.has,

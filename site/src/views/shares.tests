@@ -41,12 +41,12 @@ test "food that will spoil on the road isn't shown anywhere as a site's share" {
   }
 
   expect column(tab, "#shares", 3) == "227 | 138 | 104 | 77 | 54"
-  expect tab.count(css("#site-village .coming")) == 1
+  expect tab.count(css("#site-5 .coming")) == 1
 
   // The soup is now good until 08:00, and gets to Tepeköy at 08:05.
   tab.type("Holding time", "1 h 30 min")
   expect column(tab, "#shares", 3) == "227 | 138 | 104 | 77 | 0"
-  expect tab.count(css("#site-village .coming")) == 0
+  expect tab.count(css("#site-5 .coming")) == 0
   tab.click("Send cauldron 3")
   expect column(tab, "dialog", 3) == "227 | 138 | 104 | 77 | 0"
 }

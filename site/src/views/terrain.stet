@@ -1,5 +1,5 @@
 // The made-up valley that the map is drawn on, and where its roads run.
-import ../rules/camp { Site }
+import ../rules/camp { SiteId, max_sites }
 import ../rules/recipes { Supply }
 
 pub type Point = (F64, F64)
@@ -9,13 +9,15 @@ pub const kitchen_at: Point = (235.0, 232.0)
 // A road curves from the kitchen toward `bend`, and on to `end`.
 pub data Road { bend: Point, end: Point }
 
-pub table road_to(site: Site) -> Road {
-  :stadium => Road { bend: (275.0, 150.0), end: (205.0, 100.0) }
-  :school  => Road { bend: (270.0, 345.0), end: (425.0, 348.0) }
-  :market  => Road { bend: (410.0, 205.0), end: (440.0, 105.0) }
-  :grove   => Road { bend: (520.0, 215.0), end: (650.0, 345.0) }
-  :village => Road { bend: (660.0, 240.0), end: (695.0, 105.0) }
-}
+const site_roads: [Road; max_sites] = [
+  Road { bend: (275.0, 150.0), end: (205.0, 100.0) },
+  Road { bend: (270.0, 345.0), end: (425.0, 348.0) },
+  Road { bend: (410.0, 205.0), end: (440.0, 105.0) },
+  Road { bend: (520.0, 215.0), end: (650.0, 345.0) },
+  Road { bend: (660.0, 240.0), end: (695.0, 105.0) },
+]
+
+pub fn road_to(site: SiteId) -> Road { site_roads[site] }
 
 pub fn road_for(supply: Supply) -> Road {
   if supply == :water {

@@ -21,7 +21,10 @@ pub view Valley() {
         <RoadLine road={road_for(:water)}/>
         <RoadLine road={road_for(:gas)}/>
         for camp in session.kitchen.camps key camp.site {
-          <RoadLine road={road_to(camp.site)} is_slow={camp.travel > camp.site.travel}/>
+          <RoadLine
+            road={road_to(camp.site)}
+            is_slow={camp.travel > session.drill.sites[camp.site].drive}
+          />
         }
         <KitchenTent/>
         for delivery in session.drill.deliveries key delivery.supply {
@@ -51,7 +54,7 @@ view TentSite(camp: Camp, sitting: Sitting) {
   is_open = sitting.is_open(session.now)
   count = camp.headcount.ceil_div(people_per_tent)
 
-  <g id="site-{camp.site.name}" transform="translate({x} {y})">
+  <g id="site-{camp.site + 1}" transform="translate({x} {y})">
     for tent in reverse 0..count {
       // A tent takes its color from its last person, so that a few who are left out still show.
       last = min((tent + 1) * people_per_tent, camp.headcount)
@@ -69,7 +72,7 @@ view TentSite(camp: Camp, sitting: Sitting) {
       </g>
     }
     <rect class="sign" x="-86" y="-3" width="172" height="42" rx="9"/>
-    <text class="name" y="15">"{camp.site.label} · {camp.headcount}"</text>
+    <text class="name" y="15">"{session.drill.sites[camp.site].name} · {camp.headcount}"</text>
     <text class="state" y="31">{state(camp, sitting, session.now, session.kitchen.holding)}</text>
   </g>
 }

@@ -10,15 +10,14 @@ test "the map follows one cauldron from the vans to the tents" {
   tab.click("Send cauldron 1")
   tab.click("Send 300 portions")
   expect tab.texts(css(".van text")) == ["114", "69", "52", "38", "27"]
-  expect tab.texts(css("#site-stadium text")) == ["Stadyum · 358", "114 coming"]
-  expect tab.count(css("#site-stadium .tent")) == 12
-    and tab.count(css("#site-stadium .coming")) == 3
+  expect tab.texts(css("#site-1 text")) == ["Stadyum · 358", "114 coming"]
+  expect tab.count(css("#site-1 .tent")) == 12 and tab.count(css("#site-1 .coming")) == 3
   expect tab.count(css(".tent.hungry")) == 0
 
   skip_to(tab, "08:45")
   expect tab.count(css(".van")) == 0
-  expect tab.texts(css("#site-stadium .state")) == ["244 waiting"]
-  expect tab.count(css("#site-stadium .fed")) == 3 and tab.count(css("#site-stadium .hungry")) == 9
+  expect tab.texts(css("#site-1 .state")) == ["244 waiting"]
+  expect tab.count(css("#site-1 .fed")) == 3 and tab.count(css("#site-1 .hungry")) == 9
 }
 
 test "cauldrons that leave together share a van, and delays show on the roads" {
@@ -32,7 +31,7 @@ test "cauldrons that leave together share a van, and delays show on the roads" {
 
   skip_to(tab, "11:45")
   expect tab.texts(css(".truck.late text")) == ["Water 15:30"] and tab.count(css(".road.slow")) == 1
-  expect tab.texts(css("#site-village .state")) == ["1 h 10 min away"]
+  expect tab.texts(css("#site-5 .state")) == ["1 h 10 min away"]
 }
 
 test "food that will spoil on a blocked road isn't shown as coming" {
@@ -40,8 +39,8 @@ test "food that will spoil on a blocked road isn't shown as coming" {
   tab.click("New drill")
   tab.click("Aftershock")
   follow_advice_until(tab, "11:40")
-  expect tab.texts(css("#site-village .state")) == ["89 won't make it"]
+  expect tab.texts(css("#site-5 .state")) == ["89 won't make it"]
   follow_advice_until(tab, "13:35")
   expect tab.is_visible("Thrown out: 89 portions past the holding time.")
-  expect tab.texts(css("#site-village .state")) == ["128 waiting"] and tab.count(css(".van")) == 0
+  expect tab.texts(css("#site-5 .state")) == ["128 waiting"] and tab.count(css(".van")) == 0
 }
