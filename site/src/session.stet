@@ -18,6 +18,7 @@ pub var stops_for_news = true
 
 pub live rehearsal = @saved.value
 pub live scenario = @rehearsal.scenario
+pub live script = @scenario.script()
 pub live drill = @rehearsal.replay()
 pub live kitchen = @drill.kitchen
 pub live now = @kitchen.now

@@ -7,7 +7,8 @@ import ./kitchen { Kitchen }
 import ./outlook { Delivery }
 import ./radio { Report }
 import ./recipes { Recipe }
-import ./scenarios { Cue, Scenario }
+import ./scenarios { Scenario }
+import ./script { Cue, Script, per_unit }
 
 // Something that the coordinator does.
 pub type Move =
@@ -20,6 +21,7 @@ pub type Move =
 // A time that a cauldron spends soaking or cooking.
 pub data Spell { cauldron: CauldronId, recipe: Recipe, is_soak: Bool, from: Minute, to: Minute }
 
+// The deliveries are those still awaited. The cues are private, so nothing else can see one coming.
 pub type Drill {
   pub readonly sites: List<Site>,
   pub readonly kitchen: Kitchen,
@@ -30,17 +32,31 @@ pub type Drill {
 }
 
 pub fn Drill.new(scenario: Scenario, holding: Holding) -> Drill {
-  script = scenario.script()
-  kitchen = Kitchen(at(1, 0), holding, script.stock, script.sites)
-  var drill = Drill {
-    sites: script.sites,
-    kitchen,
-    deliveries: script.deliveries,
-    cues: script.cues,
-  }
+  begin(scenario.script(), holding)
+}
+
+fn begin(script: Script, holding: Holding) -> Drill {
+  kitchen = Kitchen(at(1, 0), holding, script.stock(), script.sites)
+  deliveries = List.filled_by(script.deliveries.size, id => {
+    order = script.deliveries[id]
+    Delivery {
+      id,
+      supply: order.supply,
+      amount: order.amount * per_unit,
+      promised: order.at,
+      due: order.at,
+    }
+  })
+
+  var drill = Drill { sites: script.sites, kitchen, deliveries, cues: script.events }
 
   // The night shift has put beans to soak for lunch.
-  drill.play(:start(5, :beans, 300)) catch _ { panic("every scenario has enough for these") }
+  if script.beans > 0 {
+    drill.play(:start(5, :beans, script.beans)) catch _ {
+      panic("every scenario has enough for these")
+    }
+  }
+
   drill.advance_to(day_starts)
   drill
 }
@@ -109,14 +125,15 @@ fn Drill.advance(edit self) {
 }
 
 fn Drill.follow(edit self, cue: Cue) {
-  @reports.push(radio.announce(cue, @sites, @kitchen))
+  @reports.push(radio.announce(cue, @sites, @deliveries, @kitchen))
   match cue.event {
     :headcount(site, change) => @kitchen.change_headcount(site, change)
     :road(site, travel) => @kitchen.change_road(site, travel)
-    :loss(supply, amount) => @kitchen.lose(supply, amount)
-    :delay(supply, until) => for edit delivery in @deliveries {
-      if delivery.supply == supply { delivery.due = until }
+    :loss(supply, amount) => @kitchen.lose(supply, amount * per_unit)
+    :delay(id, until) => for edit delivery in @deliveries {
+      if delivery.id == id { delivery.due = until }
     }
+    :cancel(id) => @deliveries.retain(it => it.id != id)
   }
 }
 

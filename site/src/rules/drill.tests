@@ -1,4 +1,5 @@
 import ./clock { tick }
+import ./fixtures { cue, hatay, hatay_with }
 
 // A drill in which nothing goes wrong.
 pub fn quiet_drill(take kitchen: Kitchen) -> Drill {
@@ -39,8 +40,8 @@ test "food gets one warning before it's thrown out, whatever the holding time" (
 test "every cue of every scenario is heard" (scenario: Scenario) {
   var drill = Drill(scenario, 120)
   drill.advance_to(day_ends)
-  for cue in scenario.script().cues {
-    expect drill.reports.any(report => report.at == cue.at and report.text.starts_with(cue.cause))
+  for cue in scenario.script().events {
+    expect drill.reports.any(report => report.at == cue.at and report.text.starts_with(cue.message))
   }
 
   expect drill.deliveries.is_empty()
@@ -53,4 +54,50 @@ test "every drive takes a whole number of ticks" (scenario: Scenario) {
     expect drill.kitchen.camps.all(camp => camp.travel > 0 and camp.travel % tick == 0)
     drill.advance()
   }
+}
+
+// What leaves for each site, of 150 portions of soup that are started at 06:00 and sent at 06:50.
+fn soup_shares(script: Script) -> List<Int> {
+  var drill = begin(script, 120)
+  drill.play(:start(0, :lentil, 150))
+  drill.advance_to(at(6, 50))
+  drill.play(:send(0))
+  drill.kitchen.camps.map(camp => camp.unserved())
+}
+
+test "a tie goes to the site that's listed first, and an empty or distant site gets nothing" {
+  expect soup_shares(hatay()) == [75, 38, 37]
+  expect soup_shares(Script { ..hatay(), events: hatay().events[1..] }) == [100, 50, 0]
+  expect soup_shares(hatay_with([cue(at(6, 45), :road(0, 125))])) == [0, 75, 75]
+  expect soup_shares(hatay_with([cue(at(6, 45), :road(0, 120))])) == [75, 38, 37]
+}
+
+fn heard_at(drill: Drill, time: Minute) -> List<Text> {
+  drill.reports.filter(it => it.at == time).map(it => it.text)
+}
+
+test "a delay or a cancellation is of one delivery, and the radio says which" {
+  var drill = begin(hatay(), 120)
+  drill.advance_to(at(9, 0))
+  expect drill.deliveries.map(it => it.due) == [at(12, 0), at(11, 0), at(19, 25)]
+  expect heard_at(drill, at(9, 0))[0] == "The 10:00 delivery of 100 L of water is now due at 12:00."
+  drill.advance_to(at(11, 55))
+  expect heard_at(drill, at(10, 30)) == ["The 11:00 delivery of 200 L of water is cancelled."]
+  expect drill.kitchen.stock.of(:water) == 150_000
+  drill.advance_to(at(12, 0))
+  expect drill.kitchen.stock.of(:water) == 250_000
+}
+
+test "a loss takes just what's there before that minute's deliveries" {
+  var drill = begin(hatay_with([cue(at(12, 0), :loss(:water, 200))]), 120)
+  drill.advance_to(at(12, 0))
+  expect heard_at(drill, at(12, 0)) == ["We've lost 150 L of water.", "100 L of water has arrived."]
+  expect drill.kitchen.stock.of(:water) == 100_000
+}
+
+test "events at one time happen in the order listed" {
+  var drill =
+    begin(hatay_with([cue(at(8, 0), :headcount(2, 100)), cue(at(8, 0), :headcount(2, -150))]), 120)
+  drill.advance_to(at(8, 0))
+  expect drill.kitchen.camps[2].headcount == 50
 }

@@ -1,10 +1,12 @@
 // What the tests of the rules have in common.
+import ./camp { Site }
 import ./cauldron { BatchSize, CauldronId }
 import ./clock { Minute, at }
 import ./food { Holding }
 import ./kitchen { Kitchen }
 import ./recipes { Supply }
 import ./scenarios { valley }
+import ./script { Cue, Event, Order, Script }
 import ./stock { Stock }
 
 // A kitchen at 06:00 with 500 people to feed, and 1,000 liters or kilos of all that isn't `scarce`.
@@ -42,3 +44,33 @@ pub fn with_tarhana_on(portions: BatchSize, since: Minute) -> Kitchen {
   wait_until(edit kitchen, at(8, 10))
   kitchen
 }
+
+pub fn cue(time: Minute, event: Event) -> Cue { Cue { at: time, event, message: "" } }
+
+// A trainer's drill, with an empty site, and two deliveries of one supply.
+pub fn hatay() -> Script {
+  stores: [(Supply, Int)] = [(:water, 150), (:gas, 10), (:oil, 10), (:lentils, 20)]
+  Script {
+    title: "Hatay",
+    briefing: "",
+    sites: [
+      Site { name: "Liman", people: 200, drive: 40 },
+      Site { name: "Çarşı", people: 100, drive: 10 },
+      Site { name: "Köprü", people: 0, drive: 20 },
+    ],
+    stores: Map.of(stores, it => it),
+    beans: 0,
+    deliveries: [
+      Order { supply: :water, amount: 100, at: at(10, 0) },
+      Order { supply: :water, amount: 200, at: at(11, 0) },
+      Order { supply: :canned_beans, amount: 20, at: at(19, 25) },
+    ],
+    events: [
+      cue(at(6, 30), :headcount(2, 100)),
+      cue(at(9, 0), :delay(0, at(12, 0))),
+      cue(at(10, 30), :cancel(1)),
+    ],
+  }
+}
+
+pub fn hatay_with(more: [Cue]) -> Script { Script { ..hatay(), events: hatay().events + more } }

@@ -8,8 +8,9 @@ import ./recipes { Recipe, Supply, quickest_cook }
 import ./sharing { Need, people, provided }
 import ./stock { Capacity, Stock }
 
-// A delivery that hasn't come yet. It's late if it's `due` after it was `promised`.
-pub data Delivery { supply: Supply, amount: Size, promised: Minute, due: Minute }
+// A delivery that hasn't come yet. It's late if it's `due` after it was `promised`. Its id is
+// its place in the drill's script.
+pub data Delivery { key id: Int, supply: Supply, amount: Size, promised: Minute, due: Minute }
 
 // The stock that there would be at `time`, if the deliveries came when they're due.
 pub fn stock_by(stock: Stock, deliveries: [Delivery], time: Minute) -> Stock {

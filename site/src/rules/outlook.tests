@@ -19,7 +19,7 @@ test "the meals that remain possible leave out food that nobody will eat" {
   var kitchen = small_kitchen(scarce: [(:water, 330_000), (:canned_beans, 20_000)])
   kitchen.start(0, :lentil, 300)
   kitchen.start(1, :lentil, 300)
-  tanker = Delivery { supply: :water, amount: 50_000, promised: at(10, 0), due: at(10, 0) }
+  tanker = Delivery { id: 0, supply: :water, amount: 50_000, promised: at(10, 0), due: at(10, 0) }
 
   // The last 30 liters make 100 portions of canned beans, and 100 of bulgur.
   in_store = Capacity { portions: 200, limit: :water }
@@ -148,7 +148,7 @@ test "the stores and the deliveries add just what the cauldrons could cook in ti
 
   // There's oil for just so many portions, until more comes.
   kitchen.lose(:oil, kitchen.stock.of(:oil) - oil_for * 10)
-  oil = Delivery { supply: :oil, amount: 100_000, promised: kitchen.now, due: kitchen.now }
+  oil = Delivery { id: 0, supply: :oil, amount: 100_000, promised: kitchen.now, due: kitchen.now }
   meals = Meals(kitchen, [oil])
   expect meals.in_store.portions == min(room, oil_for)
   expect meals.in_store.portions + meals.on_order == room

@@ -54,7 +54,7 @@ test "a quicker recipe stands in when the usual one would miss the farthest site
 
 test "water is saved for lunch only if the tanker would come too late for it" {
   kitchen = small_kitchen(scarce: [(:water, 250_000), (:canned_beans, 0)])
-  tanker = Delivery { supply: :water, amount: 900_000, promised: at(10, 0), due: at(10, 0) }
+  tanker = Delivery { id: 0, supply: :water, amount: 900_000, promised: at(10, 0), due: at(10, 0) }
   expect batches(Plan(kitchen, [tanker])) == "250 lentil, 250 lentil"
 
   plan = Plan(kitchen, [Delivery { ..tanker, due: at(15, 0) }])
@@ -63,7 +63,7 @@ test "water is saved for lunch only if the tanker would come too late for it" {
 }
 
 test "nothing is proposed from water that's still on the road" {
-  tanker = Delivery { supply: :water, amount: 900_000, promised: at(6, 5), due: at(6, 5) }
+  tanker = Delivery { id: 0, supply: :water, amount: 900_000, promised: at(6, 5), due: at(6, 5) }
   expect Plan(small_kitchen(scarce: [(:water, 99)]), [tanker]).proposals.is_empty()
 }
 

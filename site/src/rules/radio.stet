@@ -3,7 +3,7 @@ import ./camp { Site }
 import ./clock { Minute, Sitting, tick }
 import ./kitchen { Kitchen }
 import ./outlook { Delivery }
-import ./scenarios { Cue }
+import ./script { Cue, per_unit }
 import ./words
 
 // Food is near its limit when it has this many minutes left.
@@ -12,8 +12,8 @@ pub const near_limit = 30
 pub type Tone = news | good | bad
 pub data Report { at: Minute, tone: Tone, text: Text }
 
-// The kitchen is as it was just before the event.
-pub fn announce(cue: Cue, sites: [Site], kitchen: Kitchen) -> Report {
+// The kitchen and the deliveries are as they were just before the event.
+pub fn announce(cue: Cue, sites: [Site], awaited: [Delivery], kitchen: Kitchen) -> Report {
   (tone, figures): (Tone, Text) = match cue.event {
     :headcount(site, change) if change < 0 =>
       (:news, "{sites[site].name} has {-change} fewer to feed.")
@@ -22,15 +22,36 @@ pub fn announce(cue: Cue, sites: [Site], kitchen: Kitchen) -> Report {
       if travel > kitchen.camps[site].travel { :bad } else { :good },
       "{sites[site].name} is now {words.span(travel)} away.",
     )
-    :delay(supply, until) =>
-      (:bad, "The {words.supply_name(supply)} is now due at {words.time(until)}.")
+    :delay(id, until) =>
+      (:bad, "The {shortest_name(awaited, id)} is now due at {words.time(until)}.")
+    :cancel(id) => (:bad, "The {full_name(find(awaited, id))} is cancelled.")
     :loss(supply, amount) => {
-      lost = words.amount(supply, min(amount, kitchen.stock.of(supply)))
+      lost = words.amount(supply, min(amount * per_unit, kitchen.stock.of(supply)))
       (:bad, "We've lost {lost} of {words.supply_name(supply)}.")
     }
   }
 
-  Report { at: cue.at, tone, text: "{cue.cause} {figures}" }
+  text = if cue.message.is_empty() { figures } else { "{cue.message} {figures}" }
+  Report { at: cue.at, tone, text }
+}
+
+fn find(awaited: [Delivery], id: Int) -> Delivery {
+  awaited.first_where(it => it.id == id) else panic("an event is about a delivery that's awaited")
+}
+
+fn full_name(delivery: Delivery) -> Text {
+  amount = words.amount(delivery.supply, delivery.amount)
+  "{words.time(delivery.due)} delivery of {amount} of {words.supply_name(delivery.supply)}"
+}
+
+// "The water" will do if only one tanker is awaited.
+fn shortest_name(awaited: [Delivery], id: Int) -> Text {
+  delivery = find(awaited, id)
+  if delivery.supply is :water | :gas and awaited.count(it => it.supply == delivery.supply) == 1 {
+    return words.supply_name(delivery.supply)
+  }
+
+  full_name(delivery)
 }
 
 pub fn delivered(at: Minute, delivery: Delivery) -> Report {

@@ -1,23 +1,11 @@
 // The days that can be rehearsed: what each begins with, and what goes wrong.
 import random
-import ./camp { Site, SiteId }
+import ./camp { Site }
 import ./clock { Minute, at, tick }
-import ./outlook { Delivery }
 import ./recipes { Supply }
-import ./stock { Stock }
+import ./script { Cue, Event, Order, Script }
 
 pub type Scenario = late_tanker | gas_leak | aftershock | unscripted(seed: u16)
-
-pub type Event =
-  | headcount(SiteId, change: Int)
-  | road(SiteId, travel: Size)
-  | delay(Supply, until: Minute)
-  | loss(Supply, amount: Size)
-
-// The cause is what's said over the radio, before the figures.
-pub data Cue { at: Minute, event: Event, cause: Text }
-
-pub data Script { sites: List<Site>, stock: Stock, deliveries: List<Delivery>, cues: List<Cue> }
 
 // The invented valley that the built-in drills are set in, with the drive to each site.
 const valley_sites: [(Str, Int); 5] = [
@@ -29,6 +17,10 @@ pub const school = 1
 pub const market = 2
 pub const grove = 3
 pub const village = 4
+
+// The places of their deliveries.
+const tanker = 0
+const gas_truck = 1
 
 pub fn valley(headcounts: [Size; 5]) -> List<Site> {
   List.filled_by(5, i => Site {
@@ -47,30 +39,19 @@ pub fn Scenario.script(self) -> Script {
   }
 }
 
-pub table title(scenario: Scenario) -> Str {
-  :late_tanker   => "The late tanker"
-  :gas_leak      => "A leak in the gas store"
-  :aftershock    => "Aftershock"
-  :unscripted(_) => "An unscripted day"
-}
-
-pub table briefing(scenario: Scenario) -> Str {
-  :late_tanker   => "There are 900 people to feed. The water will last if the tanker keeps its word."
-  :gas_leak      => "Water is the least of your worries. Beans burn three times the gas that bulgur does."
-  :aftershock    => "The stores are full, but the sites will outgrow six cauldrons, and roads will close."
-  :unscripted(_) => "The headcounts, the delay and the mishaps are drawn afresh each time."
-}
-
 fn late_tanker() -> Script {
   Script {
+    title: "The late tanker",
+    briefing: "There are 900 people to feed. The water will last if the tanker keeps its word.",
     sites: valley([312, 218, 164, 121, 85]),
-    stock: stores(1010, 40),
+    stores: stores(1010, 40),
+    beans: 300,
     deliveries: [delivery(:water, 1000, at(10, 0))],
-    cues: [
+    events: [
       cue(at(6, 35), :headcount(stadium, 46), "A night bus has come in."),
-      cue(at(8, 45), :delay(:water, at(11, 30)), "The tanker is queuing at the pumping station."),
+      cue(at(8, 45), :delay(tanker, at(11, 30)), "The tanker is queuing at the pumping station."),
       cue(at(9, 50), :headcount(market, 135), "A cracked block of flats has been cleared."),
-      cue(at(10, 40), :delay(:water, at(15, 30)), "The bridge is closed to heavy vehicles."),
+      cue(at(10, 40), :delay(tanker, at(15, 30)), "The bridge is closed to heavy vehicles."),
       cue(at(11, 45), :road(village, 70), "Rocks have fallen on the hill road."),
       cue(at(14, 45), :road(village, 35), "The hill road has been cleared."),
       cue(at(15, 50), :headcount(grove, 180), "Families have walked down from the farms."),
@@ -81,30 +62,40 @@ fn late_tanker() -> Script {
 
 fn gas_leak() -> Script {
   Script {
+    title: "A leak in the gas store",
+    briefing: "Water is the least of your worries. Beans burn three times the gas that bulgur does.",
     sites: valley([287, 240, 193, 142, 108]),
-    stock: stores(1400, 34),
+    stores: stores(1400, 34),
+    beans: 300,
     deliveries: [delivery(:water, 800, at(11, 0)), delivery(:gas, 24, at(15, 0))],
-    cues: [
-      cue(at(7, 10), :loss(:gas, 10_000), "A cylinder's valve has been leaking all night."),
-      cue(at(9, 30), :delay(:water, at(13, 30)), "The tanker has a flat tire."),
+    events: [
+      cue(at(7, 10), :loss(:gas, 10), "A cylinder's valve has been leaking all night."),
+      cue(at(9, 30), :delay(tanker, at(13, 30)), "The tanker has a flat tire."),
       cue(at(10, 20), :headcount(school, 94), "A second row of tents has opened."),
-      cue(at(14, 20), :delay(:gas, at(18, 40)), "The gas truck was sent to the hospital first."),
+      cue(
+        at(14, 20),
+        :delay(gas_truck, at(18, 40)),
+        "The gas truck was sent to the hospital first.",
+      ),
       cue(at(16, 10), :headcount(stadium, 77), "A rescue team is staying for dinner."),
     ],
   }
 }
 
 fn aftershock() -> Script {
-  var stock = stores(1900, 60)
-  stock.add(:bulgur, 60_000)
+  var full = stores(1900, 60)
+  full[:bulgur] = 160
   Script {
+    title: "Aftershock",
+    briefing: "The stores are full, but the sites will outgrow six cauldrons, and roads will close.",
     sites: valley([365, 254, 231, 172, 128]),
-    stock,
+    stores: full,
+    beans: 300,
     deliveries: [delivery(:water, 1200, at(12, 0))],
-    cues: [
+    events: [
       cue(at(9, 40), :headcount(stadium, 420), "An aftershock has driven people out of doors."),
       cue(at(10, 10), :road(grove, 55), "Rubble is blocking the ring road."),
-      cue(at(10, 30), :delay(:water, at(16, 0)), "The tanker has to go around."),
+      cue(at(10, 30), :delay(tanker, at(16, 0)), "The tanker has to go around."),
       cue(at(11, 15), :headcount(market, 310), "The old quarter has been evacuated."),
       cue(at(11, 40), :road(village, 130), "A landslide has taken the hill road."),
       cue(at(15, 0), :road(village, 50), "A bulldozer has opened one lane."),
@@ -124,7 +115,7 @@ fn unscripted(seed: u16) -> Script {
   var cues: List<Cue> = [
     cue(
       at(7, 0) + tick * rng.below(30),
-      :delay(:water, at(11, 0) + tick * rng.below(84)),
+      :delay(tanker, at(11, 0) + tick * rng.below(84)),
       "The tanker is held up.",
     ),
     cue(
@@ -134,7 +125,7 @@ fn unscripted(seed: u16) -> Script {
     ),
     cue(
       at(7, 0) + tick * rng.below(100),
-      :loss(:rice, 1000 * (20 + rng.below(40))),
+      :loss(:rice, 20 + rng.below(40)),
       "Rain has got into the store tent.",
     ),
   ]
@@ -149,23 +140,27 @@ fn unscripted(seed: u16) -> Script {
     )
   }
 
-  stock = stores(950 + 10 * rng.below(40), 28 + rng.below(12))
-  Script { sites: valley(headcounts), stock, deliveries: [delivery(:water, 1000, at(10, 0))], cues }
+  Script {
+    title: "An unscripted day",
+    briefing: "The headcounts, the delay and the mishaps are drawn afresh each time.",
+    sites: valley(headcounts),
+    stores: stores(950 + 10 * rng.below(40), 28 + rng.below(12)),
+    beans: 300,
+    deliveries: [delivery(:water, 1000, at(10, 0))],
+    events: cues,
+  }
 }
 
-// This and `delivery` take liters and kilos.
-fn stores(water: Size, gas: Size) -> Stock {
-  amounts: [(Supply, Size)] = [
+fn stores(water: Int, gas: Int) -> Map<Supply, Int> {
+  amounts: [(Supply, Int)] = [
     (:water, water), (:gas, gas), (:oil, 60), (:lentils, 80), (:tarhana, 30), (:dry_beans, 75),
     (:canned_beans, 40), (:rice, 90), (:bulgur, 100),
   ]
-  var stock = Stock()
-  for (supply, amount) in amounts { stock.add(supply, amount * 1000) }
-  stock
+  Map.of(amounts, it => it)
 }
 
-fn delivery(supply: Supply, amount: Size, due: Minute) -> Delivery {
-  Delivery { supply, amount: amount * 1000, promised: due, due }
+fn delivery(supply: Supply, amount: Int, time: Minute) -> Order {
+  Order { supply, amount, at: time }
 }
 
-fn cue(time: Minute, event: Event, cause: Str) -> Cue { Cue { at: time, event, cause } }
+fn cue(time: Minute, event: Event, message: Str) -> Cue { Cue { at: time, event, message } }

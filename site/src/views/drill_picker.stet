@@ -19,13 +19,10 @@ pub view DrillPicker(on.close) {
         <p class="alert warning">"The drill that's under way will be lost."</p>
       }
       for i, scenario in @choices key i {
-        <button
-          class="plain scenario"
-          aria-label={scenarios.title(scenario)}
-          on.click={begin(scenario)}
-        >
-          <strong>{scenarios.title(scenario)}</strong>
-          <span class="muted">{scenarios.briefing(scenario)}</span>
+        script = scenario.script()
+        <button class="plain scenario" aria-label={script.title} on.click={begin(scenario)}>
+          <strong>{script.title}</strong>
+          <span class="muted">{script.briefing}</span>
         </button>
       }
       <button autofocus on.click={on.close()}>"Cancel"</button>

@@ -1,5 +1,4 @@
 // What has been heard today, newest first.
-import ../rules/scenarios
 import ../rules/words
 import ../session
 
@@ -15,9 +14,10 @@ pub view RadioLog() {
       }
       <div class="report tone-news" class.fresh={session.drill.reports.is_empty()}>
         <strong>"Briefing"</strong>
-        <p>{scenarios.briefing(session.scenario)}</p>
+        if not session.script.briefing.is_empty() { <p>{session.script.briefing}</p> }
         <p>
-          "Everyone needs one portion at breakfast, lunch and dinner. The night shift has put beans to soak."
+          "Everyone needs one portion at breakfast, lunch and dinner."
+          if session.script.beans > 0 { " The night shift has put beans to soak." }
         </p>
         <p>
           "Start the batches proposed below, or choose your own. Then run the clock, and send the food out when it's ready."

@@ -24,7 +24,7 @@ pub view Timeline() {
         </div>
       }
       for id in 0..cauldron_count { <Lane id={id}/> }
-      for delivery in session.drill.deliveries key delivery.supply {
+      for delivery in session.drill.deliveries {
         <div class="marker delivery" style.left="{percent(delivery.due)}%">
           <span>{delivery.supply.label}</span>
         </div>

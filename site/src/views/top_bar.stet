@@ -2,7 +2,6 @@
 import icons { Icon }
 import ../rules/clock { Minute, current_sitting }
 import ../rules/food { Holding }
-import ../rules/scenarios
 import ../rules/words
 import ../session
 
@@ -14,7 +13,7 @@ pub view TopBar(on.new_drill, on.help) {
       <img src="/icon.svg" alt="" width="36" height="36"/>
       <div>
         <h1>"Relief Kitchen"</h1>
-        <small>{scenarios.title(session.scenario)}</small>
+        <small>{session.script.title}</small>
       </div>
     </div>
     <DrillClock/>

@@ -27,7 +27,7 @@ pub view Valley() {
           />
         }
         <KitchenTent/>
-        for delivery in session.drill.deliveries key delivery.supply {
+        for delivery in session.drill.deliveries {
           <Truck delivery={delivery}/>
         }
         for camp in session.kitchen.camps key camp.site {
