@@ -1,5 +1,6 @@
 import test_tabs { css, open_tab, wait }
-import ./steps { card, clock, follow_advice_until, skip_to }
+import ./rules/fixtures { hatay }
+import ./steps { card, clock, column, follow_advice_until, open_drill, skip_to }
 
 with test_tabs
 
@@ -139,4 +140,41 @@ test "food that's thrown out frees its cauldron, and goes to no site" {
   expect card(tab, 1).starts_with("Proposed")
   skip_to(tab, "07:30")
   expect tab.is_visible("Breakfast has begun, with 946 people still waiting.")
+}
+
+test "a rehearsal that was saved before drills could be written still opens" {
+  tab = open_tab("/")
+  turns = `[{"at":360,"move":{"start":[0,"lentil",300]}},{"at":410,"move":{"send":0}}]`
+  tab.store(:local, "rehearsal", `{"scenario":"late_tanker","holding":120,"turns":` + turns + `,"now":410}`)
+  tab.reload()
+  expect clock(tab) == "06:50" and column(tab, "#shares", 3) == "114 | 69 | 52 | 38 | 27"
+  tab.store(:local, "rehearsal", `{"scenario":{"unscripted":77},"holding":90,"turns":[],"now":400}`)
+  tab.reload()
+  expect clock(tab) == "06:40" and tab.is_visible("An unscripted day")
+}
+
+test "a written drill opens with its own sites, and with no beans if it has none" {
+  tab = open_drill(hatay())
+  expect tab.texts(css(".title small")) == ["Hatay"]
+  expect tab.texts(css(".name")) == ["Liman · 200", "Çarşı · 100", "Köprü · 0"]
+  expect column(tab, "#shares", 1) == "Liman | Çarşı | Köprü"
+  expect tab.texts(css("article .badge")).all(it => it == "Empty" or it == "Proposed")
+  expect not tab.has_text(css(".reports"), "night shift")
+  expect tab.texts(css(".figure")) == ["300 for 900 needed today"]
+  skip_to(tab, "06:30")
+  expect tab.texts(css(".figure")) == ["300 for 1,200 needed today"]
+  expect tab.texts(css(".report.fresh p")) == ["Köprü has 100 more to feed."]
+  expect open_tab("/", browser: "other").has_text(css(".reports"), "dinner. The night shift has put")
+}
+
+test "a rehearsal whose drill has been edited to break the rules isn't played" {
+  (from, to) = each((`"drive":40`, `"drive":12`), (`"at":540`, `"at":605`))
+  tab = open_drill(hatay())
+  saved = tab.stored(:local, "rehearsal") else panic("it has just been stored")
+  tab.store(:local, "rehearsal", saved.replace(from, to))
+
+  // A tab that's open keeps the last drill that it could read.
+  expect tab.texts(css("#site-1 .state")) == ["40 min away"]
+  tab.reload()
+  expect tab.texts(css(".title small")) == ["The late tanker"]
 }

@@ -1,5 +1,16 @@
 // What the page tests have in common.
-import test_tabs { BrowserTab, css, role, wait }
+import json
+import test_tabs { BrowserTab, css, open_tab, role, wait }
+import ./rules/clock { Minute, day_starts }
+import ./rules/rehearsal { Rehearsal }
+import ./rules/script { Script }
+
+// A tab that finds a rehearsal of this drill in the browser's storage, with no moves.
+pub fn open_drill(script: Script, now: Minute = day_starts) -> BrowserTab {
+  tab = open_tab("/")
+  tab.store(:local, "rehearsal", json.encode(Rehearsal { scenario: :written(script), now }))
+  tab
+}
 
 pub fn clock(tab: BrowserTab) -> Text { tab.texts(css(".clock time")).join("") }
 

@@ -1,7 +1,7 @@
 import ./cauldron { BatchSize }
 import ./clock { at, day_ends }
 import ./drill { quiet_drill }
-import ./fixtures { small_kitchen, two_soups, wait_until }
+import ./fixtures { BuiltIn, small_kitchen, two_soups, wait_until }
 import ./food { Holding }
 import ./recipes { Recipe }
 import ./scenarios { Scenario, valley }
@@ -34,9 +34,9 @@ test "six cauldrons are used twice over when the crowd outgrows them" {
   expect missed(advised_day(:aftershock, 120)) == [0, 128, 0]
 }
 
-test "the kitchen never refuses what's advised" (scenario: Scenario, holding: Holding) {
+test "the kitchen never refuses what's advised" (day: BuiltIn, holding: Holding) {
   set_time_limit(10m)
-  expect advised_day(scenario, holding).kitchen.served > 2000
+  expect advised_day(day.scenario(), holding).kitchen.served > 2000
 }
 
 test "leftovers are thrown out only to feed more people" {
@@ -124,12 +124,9 @@ pub fn kitchens_along(scenario: Scenario, deeds: Deeds) -> List<Kitchen> {
   kitchens
 }
 
-test "each site eats just what's forecast, if the plan is followed" (
-  scenario: Scenario,
-  deeds: Deeds,
-) {
+test "each site eats just what's forecast, if the plan is followed" (day: BuiltIn, deeds: Deeds) {
   set_time_limit(10m)
-  for kitchen in kitchens_along(scenario, deeds) {
+  for kitchen in kitchens_along(day.scenario(), deeds) {
     expect forecast(kitchen) == fed_as_planned(kitchen)
   }
 }
@@ -142,11 +139,11 @@ fn gap_after(kitchen: Kitchen, jobs: [Advice]) -> Int {
 }
 
 test "a cauldron is due to be thrown out just if that feeds more, with all else that's due" (
-  scenario: Scenario,
+  day: BuiltIn,
   deeds: Deeds,
 ) {
   set_time_limit(10m)
-  for kitchen in kitchens_along(scenario, deeds) {
+  for kitchen in kitchens_along(day.scenario(), deeds) {
     jobs = due_now(quiet_drill(kitchen)).filter(it => it.job is :send | :throw_out)
     for cauldron in 0..cauldron_count {
       sending = Advice { cauldron, job: :send, at: kitchen.now }

@@ -8,7 +8,7 @@ import ./outlook { Delivery }
 import ./radio { Report }
 import ./recipes { Recipe }
 import ./scenarios { Scenario }
-import ./script { Cue, Script, per_unit }
+import ./script { Cue, per_unit }
 
 // Something that the coordinator does.
 pub type Move =
@@ -32,10 +32,7 @@ pub type Drill {
 }
 
 pub fn Drill.new(scenario: Scenario, holding: Holding) -> Drill {
-  begin(scenario.script(), holding)
-}
-
-fn begin(script: Script, holding: Holding) -> Drill {
+  script = scenario.script()
   kitchen = Kitchen(at(1, 0), holding, script.stock(), script.sites)
   deliveries = List.filled_by(script.deliveries.size, id => {
     order = script.deliveries[id]
@@ -52,9 +49,7 @@ fn begin(script: Script, holding: Holding) -> Drill {
 
   // The night shift has put beans to soak for lunch.
   if script.beans > 0 {
-    drill.play(:start(5, :beans, script.beans)) catch _ {
-      panic("every scenario has enough for these")
-    }
+    drill.play(:start(5, :beans, script.beans)) catch _ { panic("a Day's stores cover these") }
   }
 
   drill.advance_to(day_starts)

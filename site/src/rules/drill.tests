@@ -1,5 +1,6 @@
 import ./clock { tick }
-import ./fixtures { cue, hatay, hatay_with }
+import ./fixtures { BuiltIn, cue, hatay, hatay_with }
+import ./script { Script }
 
 // A drill in which nothing goes wrong.
 pub fn quiet_drill(take kitchen: Kitchen) -> Drill {
@@ -37,10 +38,10 @@ test "food gets one warning before it's thrown out, whatever the holding time" (
   expect drill.reports.count(it => it.text.ends_with("still in the kitchen.")) == 1
 }
 
-test "every cue of every scenario is heard" (scenario: Scenario) {
-  var drill = Drill(scenario, 120)
+test "every cue of every scenario is heard" (day: BuiltIn) {
+  var drill = Drill(day.scenario(), 120)
   drill.advance_to(day_ends)
-  for cue in scenario.script().events {
+  for cue in day.scenario().script().events {
     expect drill.reports.any(report => report.at == cue.at and report.text.starts_with(cue.message))
   }
 
@@ -48,8 +49,8 @@ test "every cue of every scenario is heard" (scenario: Scenario) {
 }
 
 // Food is served as the clock ticks, so a van that came between ticks could be counted in vain.
-test "every drive takes a whole number of ticks" (scenario: Scenario) {
-  var drill = Drill(scenario, 120)
+test "every drive takes a whole number of ticks" (day: BuiltIn) {
+  var drill = Drill(day.scenario(), 120)
   while not drill.is_over() {
     expect drill.kitchen.camps.all(camp => camp.travel > 0 and camp.travel % tick == 0)
     drill.advance()
@@ -58,7 +59,7 @@ test "every drive takes a whole number of ticks" (scenario: Scenario) {
 
 // What leaves for each site, of 150 portions of soup that are started at 06:00 and sent at 06:50.
 fn soup_shares(script: Script) -> List<Int> {
-  var drill = begin(script, 120)
+  var drill = Drill(:written(script), 120)
   drill.play(:start(0, :lentil, 150))
   drill.advance_to(at(6, 50))
   drill.play(:send(0))
@@ -77,7 +78,7 @@ fn heard_at(drill: Drill, time: Minute) -> List<Text> {
 }
 
 test "a delay or a cancellation is of one delivery, and the radio says which" {
-  var drill = begin(hatay(), 120)
+  var drill = Drill(:written(hatay()), 120)
   drill.advance_to(at(9, 0))
   expect drill.deliveries.map(it => it.due) == [at(12, 0), at(11, 0), at(19, 25)]
   expect heard_at(drill, at(9, 0))[0] == "The 10:00 delivery of 100 L of water is now due at 12:00."
@@ -89,15 +90,17 @@ test "a delay or a cancellation is of one delivery, and the radio says which" {
 }
 
 test "a loss takes just what's there before that minute's deliveries" {
-  var drill = begin(hatay_with([cue(at(12, 0), :loss(:water, 200))]), 120)
+  var drill = Drill(:written(hatay_with([cue(at(12, 0), :loss(:water, 200))])), 120)
   drill.advance_to(at(12, 0))
   expect heard_at(drill, at(12, 0)) == ["We've lost 150 L of water.", "100 L of water has arrived."]
   expect drill.kitchen.stock.of(:water) == 100_000
 }
 
 test "events at one time happen in the order listed" {
-  var drill =
-    begin(hatay_with([cue(at(8, 0), :headcount(2, 100)), cue(at(8, 0), :headcount(2, -150))]), 120)
+  var drill = Drill(
+    :written(hatay_with([cue(at(8, 0), :headcount(2, 100)), cue(at(8, 0), :headcount(2, -150))])),
+    120,
+  )
   drill.advance_to(at(8, 0))
   expect drill.kitchen.camps[2].headcount == 50
 }

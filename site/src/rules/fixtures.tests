@@ -5,9 +5,21 @@ import ./clock { Minute, at }
 import ./food { Holding }
 import ./kitchen { Kitchen }
 import ./recipes { Supply }
-import ./scenarios { valley }
+import ./scenarios { Scenario, valley }
 import ./script { Cue, Event, Order, Script }
 import ./stock { Stock }
+
+// A Scenario can't be generated, since no script that's drawn at random keeps the rules.
+pub type BuiltIn = late_tanker | gas_leak | aftershock | unscripted(u16)
+
+pub fn BuiltIn.scenario(self) -> Scenario {
+  match self {
+    :late_tanker => :late_tanker
+    :gas_leak => :gas_leak
+    :aftershock => :aftershock
+    :unscripted(seed) => :unscripted(seed)
+  }
+}
 
 // A kitchen at 06:00 with 500 people to feed, and 1,000 liters or kilos of all that isn't `scarce`.
 pub fn small_kitchen(scarce: [(Supply, Size)] = [], holding: Holding = 120) -> Kitchen {

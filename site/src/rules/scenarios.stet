@@ -4,8 +4,10 @@ import ./camp { Site }
 import ./clock { Minute, at, tick }
 import ./recipes { Supply }
 import ./script { Cue, Event, Order, Script }
+import ./vetting { Day }
 
-pub type Scenario = late_tanker | gas_leak | aftershock | unscripted(seed: u16)
+// A trainer's drill is held whole, so a rehearsal of it doesn't depend on the one that's saved.
+pub type Scenario = late_tanker | gas_leak | aftershock | unscripted(seed: u16) | written(Day)
 
 // The invented valley that the built-in drills are set in, with the drive to each site.
 const valley_sites: [(Str, Int); 5] = [
@@ -30,12 +32,13 @@ pub fn valley(headcounts: [Size; 5]) -> List<Site> {
   })
 }
 
-pub fn Scenario.script(self) -> Script {
+pub fn Scenario.script(self) -> Day {
   match self {
     :late_tanker => late_tanker()
     :gas_leak => gas_leak()
     :aftershock => aftershock()
     :unscripted(seed) => unscripted(seed)
+    :written(day) => day
   }
 }
 
