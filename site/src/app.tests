@@ -145,7 +145,11 @@ test "food that's thrown out frees its cauldron, and goes to no site" {
 test "a rehearsal that was saved before drills could be written still opens" {
   tab = open_tab("/")
   turns = `[{"at":360,"move":{"start":[0,"lentil",300]}},{"at":410,"move":{"send":0}}]`
-  tab.store(:local, "rehearsal", `{"scenario":"late_tanker","holding":120,"turns":` + turns + `,"now":410}`)
+  tab.store(
+    :local,
+    "rehearsal",
+    `{"scenario":"late_tanker","holding":120,"turns":` + turns + `,"now":410}`,
+  )
   tab.reload()
   expect clock(tab) == "06:50" and column(tab, "#shares", 3) == "114 | 69 | 52 | 38 | 27"
   tab.store(:local, "rehearsal", `{"scenario":{"unscripted":77},"holding":90,"turns":[],"now":400}`)
@@ -164,7 +168,8 @@ test "a written drill opens with its own sites, and with no beans if it has none
   skip_to(tab, "06:30")
   expect tab.texts(css(".figure")) == ["300 for 1,200 needed today"]
   expect tab.texts(css(".report.fresh p")) == ["Köprü has 100 more to feed."]
-  expect open_tab("/", browser: "other").has_text(css(".reports"), "dinner. The night shift has put")
+  expect open_tab("/", browser: "other")
+    .has_text(css(".reports"), "dinner. The night shift has put")
 }
 
 test "a rehearsal whose drill has been edited to break the rules isn't played" {

@@ -5,6 +5,8 @@ import ./fixtures { BuiltIn, small_kitchen, two_soups, wait_until }
 import ./food { Holding }
 import ./recipes { Recipe }
 import ./scenarios { Scenario, valley }
+import ./script { Script }
+import ./sketches { Sketch, When }
 
 fn advised_day(scenario: Scenario, holding: Holding) -> Drill {
   var drill = Drill(scenario, holding)
@@ -229,4 +231,47 @@ test "a batch that's only being considered isn't taken for one that's on the bur
   for kitchen in kitchens_in_a_rush([(1, 1), (1, 1), (1, 1), (44, 2), (26, 6)], rush) {
     expect forecast(kitchen) == fed_as_planned(kitchen)
   }
+}
+
+test "any written drill can be played as advised, and each meal is then served or missed" (
+  sketch: Sketch,
+  holding: Holding,
+) {
+  set_time_limit(10m)
+  day = sketch.day()
+  drill = advised_day(:written(day), holding)
+  expect drill.kitchen.tallies.size == 3 * day.sites.size and drill.deliveries.is_empty()
+  for tally in drill.kitchen.tallies {
+    changes = day.events
+      .filter(it => it.at < tally.sitting.closes)
+      .sum(it => if it.event is :headcount(site, change) and site == tally.site {
+        change
+      } else {
+        0
+      })
+
+    expect tally.fed + tally.missed == day.sites[tally.site].people + changes
+  }
+}
+
+test "each site of a written drill eats just what's forecast" (sketch: Sketch, deeds: Deeds) {
+  set_time_limit(10m)
+  if kitchens_along(:written(sketch.day()), deeds).last() is some(kitchen) {
+    expect forecast(kitchen) == fed_as_planned(kitchen)
+  }
+}
+
+test "nothing that can be seen of a drill depends on the events still to come" (
+  sketch: Sketch,
+  when: When,
+) {
+  set_time_limit(10m)
+  (day, now) = (sketch.day(), sketches.time(when))
+  var whole = Drill(:written(day), 120)
+  var so_far = Drill(:written(Script { ..day, events: day.events.filter(it => it.at <= now) }), 120)
+  follow_advice(edit whole, now)
+  follow_advice(edit so_far, now)
+  expect whole.kitchen == so_far.kitchen and whole.deliveries == so_far.deliveries
+  expect whole.reports == so_far.reports and whole.spells == so_far.spells
+  expect advise(whole) == advise(so_far)
 }

@@ -1,6 +1,7 @@
 import ./clock { tick }
 import ./fixtures { BuiltIn, cue, hatay, hatay_with }
 import ./script { Script }
+import ./sketches { Sketch }
 
 // A drill in which nothing goes wrong.
 pub fn quiet_drill(take kitchen: Kitchen) -> Drill {
@@ -103,4 +104,28 @@ test "events at one time happen in the order listed" {
   )
   drill.advance_to(at(8, 0))
   expect drill.kitchen.camps[2].headcount == 50
+}
+
+test "a written drill's sites stay within their limits, and its deliveries come as last announced" (
+  sketch: Sketch,
+) {
+  day = sketch.day()
+  var drill = Drill(:written(day), 120)
+  while not drill.is_over() {
+    drill.advance()
+    expect drill.kitchen.camps.all(
+      it => it.headcount <= 2000 and 5 <= it.travel <= 180 and it.travel % 5 == 0
+    )
+    past = day.events.filter(it => it.at <= drill.kitchen.now).sorted_by(it => it.at)
+    for id, order in day.deliveries {
+      var due: Minute? = order.at
+      for cue in past {
+        if cue.event is :delay(delayed, until) and delayed == id { due = until }
+        if cue.event == :cancel(id) { due = none }
+      }
+
+      awaited = if due is some(time) and time > drill.kitchen.now { due } else { none }
+      expect drill.deliveries.first_where(it => it.id == id)?.due == awaited
+    }
+  }
 }

@@ -1,0 +1,78 @@
+// Drills for the tests to draw at random, from the whole of what a trainer may write.
+import ./camp { Site, SiteId }
+import ./clock { day_starts, tick }
+import ./fixtures { cue }
+import ./recipes { Supply }
+import ./script { Event, Order, Script }
+import ./vetting { Day }
+
+type People = Int where 0 <= it <= 2000
+type Drive = Int where 1 <= it <= 36
+type Stored = Int where 0 <= it <= 10_000
+type Amount = Int where 1 <= it <= 10_000
+type Beans = Int where 0 <= it <= 300
+type Place = Int where 0 <= it < 10
+
+// A time, in ticks since the day began.
+pub type When = Int where 1 <= it <= 167
+
+type Mishap =
+  | come(SiteId, People)
+  | leave(SiteId, People)
+  | road(SiteId, Drive)
+  | loss(Supply, Amount)
+  | delay(Place, When)
+  | cancel(Place)
+
+// Drawn stores are mostly too small to cook from, so `is_stocked` adds to them.
+pub data Sketch {
+  first_site: (People, Drive),
+  other_sites: [(People, Drive)?; 4],
+  stores: [Stored; 9],
+  is_stocked: Bool,
+  beans: Beans,
+  deliveries: [(Supply, Amount, When)?; 10],
+  mishaps: [(When, Mishap)?; 30],
+}
+
+// Leaves out the beans, and each mishap, if they would break a rule.
+pub fn Sketch.day(self) -> Day {
+  sites = [@first_site] + @other_sites.filter_map(it => it)
+  extra = if @is_stocked { 500 } else { 0 }
+  var day: Day = Script {
+    title: "Drawn",
+    briefing: "",
+    sites: List.filled_by(sites.size, i => Site {
+      name: "Site {i}",
+      people: sites[i].0,
+      drive: sites[i].1 * tick,
+    }),
+    stores: Map.of(Supply.all, it => (it, min(@stores[Int(it)] + extra, 10_000))),
+    beans: 0,
+    deliveries: @deliveries
+      .filter_map(it => it)
+      .map(it => Order { supply: it.0, amount: it.1, at: time(it.2) }),
+    events: [],
+  }
+
+  if Day.of(Script { ..day, beans: @beans }) is some(next) { day = next }
+  for (when, mishap) in @mishaps.filter_map(it => it) {
+    events = day.events + [cue(time(when), event(mishap))]
+    if Day.of(Script { ..day, events }) is some(next) { day = next }
+  }
+
+  day
+}
+
+pub fn time(when: When) -> Int { day_starts + when * tick }
+
+fn event(mishap: Mishap) -> Event {
+  match mishap {
+    :come(site, people) => :headcount(site, people)
+    :leave(site, people) => :headcount(site, -people)
+    :road(site, drive) => :road(site, drive * tick)
+    :loss(supply, amount) => :loss(supply, amount)
+    :delay(delivery, until) => :delay(delivery, time(until))
+    :cancel(delivery) => :cancel(delivery)
+  }
+}
