@@ -22,6 +22,7 @@ pub live script = @scenario.script()
 pub live drill = @rehearsal.replay()
 pub live kitchen = @drill.kitchen
 pub live now = @kitchen.now
+pub live awaited = @drill.deliveries.sorted_by(it => it.due)
 pub live plan = Plan(@kitchen, @drill.deliveries)
 pub live advice = advise(@drill)
 pub live due = @advice.filter(it => it.at <= @now)

@@ -1,6 +1,6 @@
 // What the page tests have in common.
 import json
-import test_tabs { BrowserTab, css, open_tab, role, wait }
+import test_tabs { BoundingBox, BrowserTab, css, open_tab, role, wait }
 import ./rules/clock { Minute, day_starts }
 import ./rules/rehearsal { Rehearsal }
 import ./rules/script { Script }
@@ -65,4 +65,13 @@ pub fn cook_two_soups(tab: BrowserTab) {
   skip_to(tab, "06:35")
   cook(tab, 1, "Lentil soup", 100)
   skip_to(tab, "07:30")
+}
+
+pub fn are_apart(boxes: [BoundingBox]) -> Bool {
+  boxes.all(box => boxes.count(other => other.overlaps(box)) == 1)
+}
+
+pub fn is_inside(box: BoundingBox, frame: BoundingBox) -> Bool {
+  frame.x <= box.x and box.x + box.width <= frame.x + frame.width
+    and frame.y <= box.y and box.y + box.height <= frame.y + frame.height
 }

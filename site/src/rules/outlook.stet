@@ -178,7 +178,8 @@ pub fn Meals.new(kitchen: Kitchen, deliveries: [Delivery]) -> Meals {
   by_supplies = kitchen.stock.capacity(minutes: minutes)
   is_room_the_limit = room <= by_supplies.portions
   in_store = if is_room_the_limit { Capacity { portions: room } } else { by_supplies }
-  delivered = stock_by(kitchen.stock, deliveries, day_ends).capacity(minutes: minutes)
+  delivered =
+    stock_by(kitchen.stock, deliveries, last_van - quickest_cook).capacity(minutes: minutes)
   Meals {
     needed,
     started: needed - covers.sum(cover => cover.gap()),

@@ -2,9 +2,10 @@ import ./camp { SiteId }
 import ./cauldron { BatchSize, CauldronId }
 import ./clock { at }
 import ./drill { Drill }
-import ./fixtures { small_kitchen, two_soups, wait_until, with_tarhana_on }
+import ./fixtures { cue, hatay, small_kitchen, two_soups, wait_until, with_tarhana_on }
 import ./food { Holding }
 import ./scenarios { valley, village }
+import ./script { Script }
 
 test "each cauldron counts for the first sitting that can use it" {
   var kitchen = small_kitchen()
@@ -190,4 +191,21 @@ test "the meals are short if there's anyone whom no food could reach in time" (
   meals = Meals(kitchen, [])
   expect meals.out_of_reach == stranded
   expect meals.is_short() == (stranded > 0 or meals.possible() < meals.needed)
+}
+
+fn on_order(script: Script, now: Minute = at(6, 0)) -> Int {
+  var drill = Drill(:written(script), 120)
+  drill.advance_to(now)
+  Meals(drill.kitchen, drill.deliveries).on_order
+}
+
+test "a delivery counts only if a batch started on its arrival could reach the nearest site" {
+  var script = hatay()
+  expect on_order(script) == 100
+  script.deliveries[2].at = at(19, 20)
+  expect on_order(script) == 200
+
+  // The nearest site is now five minutes farther.
+  script.events.push(cue(at(7, 0), :road(1, 15)))
+  expect on_order(script, now: at(6, 55)) == 200 and on_order(script, now: at(7, 0)) == 100
 }

@@ -23,6 +23,13 @@ pub view Stores() {
         </div>
       }
     </dl>
+    <div class="awaited">
+      for delivery in session.awaited.filter(it => it.supply is not :water | :gas) {
+        <small class.late={delivery.due > delivery.promised}>
+          "{delivery.supply.label}: {expected(delivery)}"
+        </small>
+      }
+    </div>
   </section>
 }
 
@@ -74,7 +81,7 @@ view Utility(supply: Supply, children: view()) {
     <dd class="amount">{words.amount(supply, @amount)}</dd>
     <dd class="level">
       <Bar part={@amount} whole={@at_dawn}/>
-      for i, delivery in session.drill.deliveries.filter(it => it.supply == supply) key i {
+      for delivery in session.awaited.filter(it => it.supply == supply) {
         <small class.late={delivery.due > delivery.promised}>{expected(delivery)}</small>
       }
     </dd>

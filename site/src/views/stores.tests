@@ -1,5 +1,6 @@
 import test_tabs { css, open_tab }
-import ../steps { follow_advice_until, run_to, skip_to }
+import ../rules/fixtures { hatay }
+import ../steps { follow_advice_until, open_drill, run_to, skip_to }
 
 with test_tabs
 
@@ -70,4 +71,21 @@ test "a site that's farther than food will keep is out of reach for the coming s
   tab.type("Holding time", "1 h")
   expect tab.texts(css(".meals.short .out-of-reach"))
     == ["85 people can't be reached in time for lunch."]
+}
+
+test "each awaited delivery is in the stores and on the timeline, as last announced" {
+  tab = open_drill(hatay(), now: 8 * 60 + 55)
+  beans = "Canned beans: 20 kg due at 19:25"
+  listed = css(".level small, .awaited small")
+  expect tab.texts(listed) == ["100 L due at 10:00", "200 L due at 11:00", beans]
+  expect tab.texts(css(".delivery")) == ["Water 10:00", "Water 11:00", "Canned beans 19:25"]
+  expect tab.has_text(css(".detail"), "Deliveries would add 100.")
+  skip_to(tab, "09:00")
+  expect tab.texts(listed) == ["200 L due at 11:00", "100 L due at 12:00, 2 h late", beans]
+  skip_to(tab, "10:30")
+  expect tab.texts(listed) == ["100 L due at 12:00, 2 h late", beans]
+  expect tab.texts(css(".delivery")) == ["Water 12:00", "Canned beans 19:25"]
+  expect tab.texts(css(".utility-water .amount")) == ["150 L"]
+  skip_to(tab, "12:00")
+  expect tab.texts(listed) == [beans] and tab.texts(css(".utility-water .amount")) == ["250 L"]
 }

@@ -4,7 +4,6 @@
   flex: 1;
   grid-template-rows: repeat(6, minmax(28px, 1fr)) 20px;
   margin: 0 8px 0 22px;
-  padding-top: 40px;
   font-size: 0.8rem;
 }
 
@@ -29,7 +28,19 @@ b { margin-left: -20px; font: 700 1rem var(--font-heading) }
 
 .marker { position: absolute; inset-block: 22px 20px; pointer-events: none; transition: left 0.4s linear }
 .now { border-left: 2px solid var(--foreground) }
-.delivery { padding-left: 4px; border-left: 2px dotted var(--water); color: var(--water); font-weight: 600 }
+.delivery { border-left: 2px dotted var(--water); color: var(--water); font-weight: 600 }
+
+.delivery span {
+  position: absolute;
+  z-index: 1;
+  padding-inline: 4px;
+  border-radius: 4px;
+  background: var(--panel);
+  line-height: 17px;
+  white-space: nowrap;
+}
+
+.afternoon span { right: 2px }
 .hours { display: flex; align-items: end; justify-content: space-between; margin-inline: -1ch }
 .hours, .legend { color: var(--muted-foreground) }
 .legend, .legend span { display: flex; flex-wrap: wrap; align-items: center; gap: 2px 16px; font-size: 0.8rem }

@@ -3,6 +3,7 @@ import ../rules/advice { Advice }
 import ../rules/cauldron { cauldron_count }
 import ../rules/clock { Minute, Sitting, day_ends, day_starts }
 import ../rules/drill { Drill, Spell }
+import ../rules/outlook { Delivery }
 import ../rules/recipes { Recipe }
 import ../rules/words
 import ../session
@@ -13,7 +14,7 @@ data Block { stage: Stage, recipe: Recipe, from: Minute, to: Minute }
 pub view Timeline() {
   <section class="panel" aria-label="The day">
     <h2>"The day"</h2>
-    <div class="chart">
+    <div class="chart" style.padding-top="{row_top(max(session.awaited.size, 1))}px">
       for sitting in Sitting.all {
         <div
           class="sitting"
@@ -24,11 +25,7 @@ pub view Timeline() {
         </div>
       }
       for id in 0..cauldron_count { <Lane id={id}/> }
-      for delivery in session.drill.deliveries {
-        <div class="marker delivery" style.left="{percent(delivery.due)}%">
-          <span>{delivery.supply.label}</span>
-        </div>
-      }
+      for row, delivery in session.awaited { <Arrival delivery={delivery} row={row}/> }
       <div class="marker now" style.left="{percent(session.now)}%"></div>
       <div class="hours" aria-hidden="true">
         for minute in day_starts..=day_ends by 120 { <span>{(minute / 60).zero_pad(2)}</span> }
@@ -40,6 +37,20 @@ pub view Timeline() {
       }
     </p>
   </section>
+}
+
+// Each delivery has a row above the lanes, so that their labels never meet.
+fn row_top(row: Int) -> Int { 22 + 18 * row }
+
+view Arrival(delivery: Delivery, row: Int) {
+  <div
+    class="marker delivery"
+    class.afternoon={percent(delivery.due) > 50.0}
+    style.left="{percent(delivery.due)}%"
+    style.top="{row_top(row)}px"
+  >
+    <span>"{delivery.supply.label} {words.time(delivery.due)}"</span>
+  </div>
 }
 
 view Lane(id: Int) {

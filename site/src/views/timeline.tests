@@ -1,5 +1,6 @@
 import test_tabs { css, open_tab, role, wait }
-import ../steps { follow_advice_until, skip_to }
+import ../rules/fixtures { largest }
+import ../steps { are_apart, follow_advice_until, is_inside, open_drill, skip_to }
 
 with test_tabs
 
@@ -16,7 +17,7 @@ test "a batch is drawn where it's proposed, and then with its cooking and holdin
   expect tab.attribute(holding, "style")?.contains("right: 50%") == true
 
   // The tanker is now due at 15:30, which is 9.5 hours into 14.
-  expect tab.attribute(css(".delivery"), "style")?.starts_with("left: 67.8") == true
+  expect tab.attribute(css(".delivery"), "style")?.contains("left: 67.8") == true
   expect tab.count(css("#lane-1 .stage-cooking")) == 2
   expect tab.attribute(css("#lane-6 .stage-cooking"), "aria-label")
     == "Bean stew, cooking, 10:00 to 11:30"
@@ -41,4 +42,15 @@ test "a soak ends when its beans are thrown out, if it hadn't already" {
     == "Bean stew, soaking, 01:00 to {ends}"
   expect tab.attribute(css("#lane-4 .stage-soaking"), "aria-label")
     == "Bean stew, soaking, 06:00 to 14:00"
+}
+
+test "the labels of ten deliveries are apart, and inside the chart" {
+  set_time_limit(120s)
+  tab = open_drill(largest())
+  for width in [360, 1280] {
+    tab.resize(width, 800)
+    labels = tab.bounding_boxes(css(".delivery span"))
+    expect labels.size == 10 and are_apart(labels + tab.bounding_boxes(css(".block")))
+    expect labels.all(it => is_inside(it, tab.bounding_box(css(".chart"))))
+  }
 }
