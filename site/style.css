@@ -44,6 +44,9 @@ dialog.roomy { width: min(42rem, 100vw - 16px); max-width: none }
 td.key-figure { color: var(--primary-text); font-weight: 700 }
 tbody tr { --row-background: transparent }
 
+/* A site's long name wraps, so that it doesn't push the figures out of sight. */
+tbody tr > :first-child { min-width: 5.6em; white-space: normal; overflow-wrap: anywhere }
+
 @media (prefers-reduced-motion: reduce) {
   * { animation: none !important; transition: none !important }
 }

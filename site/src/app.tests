@@ -1,6 +1,6 @@
 import test_tabs { css, open_tab, wait }
-import ./rules/fixtures { hatay }
-import ./steps { card, clock, column, follow_advice_until, open_drill, skip_to }
+import ./rules/fixtures { hatay, largest }
+import ./steps { card, clock, column, follow_advice_until, is_inside, open_drill, skip_to }
 
 with test_tabs
 
@@ -182,4 +182,15 @@ test "a rehearsal whose drill has been edited to break the rules isn't played" {
   expect tab.texts(css("#site-1 .state")) == ["40 min away"]
   tab.reload()
   expect tab.texts(css(".title small")) == ["The late tanker"]
+}
+
+test "the longest names and messages push nothing out of sight on a phone" {
+  set_time_limit(120s)
+  tab = open_drill(largest())
+  tab.resize(360, 740)
+  follow_advice_until(tab, "06:50")
+  for part in ["html", ".reports", ".pantry"] { expect not tab.overflows_horizontally(css(part)) }
+  expect is_inside(tab.bounding_box(css("#shares table")), tab.bounding_box(css("#shares")))
+  tab.click("Send cauldron 1")
+  expect tab.bounding_box(css("dialog table")).width < tab.bounding_box(css("dialog")).width
 }

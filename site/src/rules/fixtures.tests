@@ -91,18 +91,31 @@ pub fn hatay_with(more: [Cue]) -> Script { Script { ..hatay(), events: hatay().e
 pub fn largest() -> Script {
   names = ["W".repeat(16), "M".repeat(16), "Kahramanmaraş 12", "Büyük Dalyan Köy", "難".repeat(16)]
   supplies: [Supply] = [
-    :water, :water, :water, :canned_beans, :canned_beans, :gas, :oil, :lentils, :dry_beans, :canned_beans,
+    :water, :water, :water, :canned_beans, :canned_beans, :gas, :oil, :lentils, :dry_beans,
+    :canned_beans,
   ]
   Script {
     title: "W".repeat(40),
     briefing: "W".repeat(300),
-    sites: List.filled_by(5, i => Site { name: names[i], people: 2000, drive: [180, 5, 90, 60, 120][i] }),
+    sites: List.filled_by(5, i => Site {
+      name: names[i],
+      people: 2000,
+      drive: [180, 5, 90, 60, 120][i],
+    }),
     stores: Map.of(Supply.all, it => (it, 10_000)),
     beans: 300,
-    deliveries: List.filled_by(10, i => Order { supply: supplies[i], amount: 10_000, at: if i < 5 { at(12, 55) } else { at(19, 55) } }),
+    deliveries: List.filled_by(10, i => Order {
+      supply: supplies[i],
+      amount: 10_000,
+      at: if i < 5 { at(12, 55) } else { at(19, 55) },
+    }),
     events: List.filled_by(30, i => Cue {
       at: at(6, 5) + 25 * i,
-      event: if i < 2 { :delay(3 + i, at(19, 55)) } else { :headcount(i / 2 % 5, if i % 2 == 0 { -1 } else { 1 }) },
+      event: if i < 2 {
+        :delay(3 + i, at(19, 55))
+      } else {
+        :headcount(i / 2 % 5, if i % 2 == 0 { -1 } else { 1 })
+      },
       message: "W".repeat(120),
     }),
   }

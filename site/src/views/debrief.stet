@@ -76,5 +76,6 @@ fn rows_for(sites: [Site], kitchen: Kitchen) -> List<Row> {
 fn fed_at(kitchen: Kitchen, site: SiteId, sitting: Sitting) -> Text {
   tally = kitchen.tallies.first_where(it => it.site == site and it.sitting == sitting)
     else panic("every sitting has closed")
+  if tally.fed + tally.missed == 0 { return "nobody there" }
   if tally.missed == 0 { "all {tally.fed}" } else { "{tally.fed} of {tally.fed + tally.missed}" }
 }

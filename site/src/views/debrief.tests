@@ -1,5 +1,6 @@
 import test_tabs { css, open_tab, role }
-import ../steps { clock, column, follow_advice_until, skip_to }
+import ../rules/fixtures { hatay }
+import ../steps { clock, column, follow_advice_until, open_drill, skip_to }
 
 with test_tabs
 
@@ -89,4 +90,13 @@ test "beans that are thrown out count as never eaten" {
   skip_to(tab, "20:00")
   tab.reload()
   expect tab.texts(css(".yours")) == ["0", "3,230", "300"]
+}
+
+test "the debrief has just the drill's own sites, and says when one was empty" {
+  var script = hatay()
+  script.events[0].at = 10 * 60
+  tab = open_drill(script, now: 20 * 60)
+  expect column(tab, "#debrief", 1) == "Liman | Çarşı | Köprü"
+  expect column(tab, "#debrief", 2) == "0 of 200 | 0 of 100 | nobody there"
+  expect column(tab, "#debrief", 5) == "600 | 300 | 200"
 }

@@ -10,7 +10,7 @@ pub view Help(children: view(), on.close) {
       <p>
         "You run an "
         <i lang="tr">"aşevi"</i>
-        ", a relief kitchen, for a day. Everyone at five tent "
+        ", a relief kitchen, for a day. Everyone at the tent "
         "sites needs one portion at each of three sittings, and a cauldron makes up to {cauldron_size}. "
         "Start batches, light the beans once they've soaked, and send out what's ready."
       </p>

@@ -7,6 +7,7 @@
   color: var(--muted-foreground);
   font-size: 0.86rem;
   line-height: 1.4;
+  overflow-wrap: anywhere;
 }
 
 .tone-news { --tone: var(--water) }

@@ -18,6 +18,7 @@ dt, dd { margin: 0 }
 .late, .out dd { color: var(--bad) }
 
 .pantry { grid-template-columns: 1fr 1.1fr; gap: 1px 14px; font-size: 0.8rem; white-space: nowrap }
-.pantry > div { display: flex; flex-wrap: wrap; justify-content: space-between; gap: 4px }
+.pantry > div { display: flex; flex-wrap: wrap; align-content: start; gap: 0 4px }
+.pantry dd { margin-left: auto }
 .awaited { display: grid; gap: 3px }
 .awaited:empty { display: none }

@@ -18,6 +18,7 @@ label { gap: 8px; margin-right: 12px; font-weight: 400; white-space: nowrap }
 select { width: auto }
 h1 { font-size: 1.25rem; line-height: 1.1 }
 small { display: block; color: #cdbba5; font-size: 0.78rem }
+.title small { max-width: 18rem; overflow-wrap: anywhere }
 time { display: block; font-size: 1.75rem; font-weight: 700; line-height: 1 }
 .clock > div { min-width: 7.5rem }
 .run { min-width: 5.8rem }

@@ -1,5 +1,6 @@
-import test_tabs { css, open_tab }
-import ../steps { follow_advice_until, skip_to }
+import test_tabs { css, open_tab, role }
+import ../rules/fixtures { hatay, largest }
+import ../steps { are_apart, follow_advice_until, is_inside, open_drill, skip_to }
 
 with test_tabs
 
@@ -10,7 +11,7 @@ test "the map follows one cauldron from the vans to the tents" {
   tab.click("Send cauldron 1")
   tab.click("Send 300 portions")
   expect tab.texts(css(".van text")) == ["114", "69", "52", "38", "27"]
-  expect tab.texts(css("#site-1 text")) == ["Stadyum · 358", "114 coming"]
+  expect tab.texts(css("#site-1 p")) == ["Stadyum · 358", "114 coming"]
   expect tab.count(css("#site-1 .tent")) == 12 and tab.count(css("#site-1 .coming")) == 3
   expect tab.count(css(".tent.hungry")) == 0
 
@@ -30,7 +31,7 @@ test "cauldrons that leave together share a van, and delays show on the roads" {
   expect tab.count(css(".road.slow, .truck.late")) == 0
 
   skip_to(tab, "11:45")
-  expect tab.texts(css(".truck.late text")) == ["Water 15:30"] and tab.count(css(".road.slow")) == 1
+  expect tab.texts(css(".truck.late p")) == ["Water 15:30"] and tab.count(css(".road.slow")) == 1
   expect tab.texts(css("#site-5 .state")) == ["1 h 10 min away"]
 }
 
@@ -43,4 +44,35 @@ test "food that will spoil on a blocked road isn't shown as coming" {
   follow_advice_until(tab, "13:35")
   expect tab.is_visible("Thrown out: 89 portions past the holding time.")
   expect tab.texts(css("#site-5 .state")) == ["128 waiting"] and tab.count(css(".van")) == 0
+}
+
+test "the map has just the drill's own sites, with the nearest placed nearest" {
+  tab = open_drill(hatay())
+  expect tab.is_visible(role(:img, "Map of the kitchen and its 3 tent sites"))
+    and tab.count(css(".road")) == 5
+  expect tab.attribute(css("#site-2"), "transform") == "translate(205 90)"
+  expect tab.count(css("#site-1 .tent")) == 7 and tab.count(css("#site-3 .tent")) == 0
+  expect tab.texts(css(".truck p")) == ["Water 10:00", "Canned beans 19:25"]
+}
+
+test "a site with nobody at it isn't said to be fed" {
+  var script = hatay()
+  script.events.clear()
+  tab = open_drill(script, now: 7 * 60 + 30)
+  expect tab.texts(css("#site-2 .state, #site-3 .state")) == ["100 waiting", "20 min away"]
+}
+
+test "every site's sign and tents are on the map at once, and apart, even on a phone" {
+  set_time_limit(120s)
+  tab = open_drill(largest())
+  for (width, legend) in [(360, "A tent is 130 people:"), (1280, "A tent is 70 people:")] {
+    tab.resize(width, 740)
+    map = tab.bounding_box(css("figure"))
+    signs = tab.bounding_boxes(css(".sign"))
+    tents = tab.bounding_boxes(css(".tent"))
+    expect signs.size == 7 and are_apart(signs) and tab.is_visible(legend)
+    expect (signs + tents).all(it => is_inside(it, map)) and map.height < 660.0
+    expect tents.all(tent => signs.all(sign => not sign.overlaps(tent)))
+    expect not tab.overflows_horizontally(css("html"))
+  }
 }
