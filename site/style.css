@@ -40,6 +40,7 @@ h2 { outline: none; font: 700 1.25rem var(--font-heading) }
 .food-bulgur { --food: #c08a3e; --bits: #7c4a16 }
 .food-soaking { --food: #8cc3e3; --bits: #fffaf0 }
 
+dialog.confirm { overflow-wrap: anywhere }
 dialog.roomy { width: min(42rem, 100vw - 16px); max-width: none }
 td.key-figure { color: var(--primary-text); font-weight: 700 }
 tbody tr { --row-background: transparent }

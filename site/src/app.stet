@@ -1,3 +1,4 @@
+import widgets/dialog
 import widgets/shortcuts { Command }
 import widgets/toasts
 import widgets/tooltips
@@ -63,6 +64,7 @@ view Page() {
       some(:help) => <Help on.close={@overlay = none}><shortcuts.Sheet commands={commands}/></Help>
       none => {}
     }
+    <dialog.ConfirmDialog/>
     <toasts.ToastList/>
     <tooltips.Tooltips/>
   </div>

@@ -1,7 +1,8 @@
 // What the page tests have in common.
 import json
-import test_tabs { BoundingBox, BrowserTab, css, open_tab, role, wait }
+import test_tabs { BoundingBox, BrowserTab, becomes_true, css, open_tab, role, wait }
 import ./rules/clock { Minute, day_starts }
+import ./rules/drill_file
 import ./rules/rehearsal { Rehearsal }
 import ./rules/script { Script }
 
@@ -76,4 +77,29 @@ pub fn is_inside(box: BoundingBox, frame: BoundingBox) -> Bool {
     and box.x + box.width <= frame.x + frame.width
     and frame.y <= box.y
     and box.y + box.height <= frame.y + frame.height
+}
+
+// The list of drills has to be open.
+pub fn open_file(tab: BrowserTab, name: Str, bytes: [u8]) {
+  tab.add_file(name, "application/octet-stream", bytes)
+  tab.type(css("input[type=file]"), name)
+  expect becomes_true(5s, () => tab.count(css("[role=alert].alert")) == 1)
+}
+
+// A tab with its list of drills open, and this one saved.
+pub fn with_saved(script: Script) -> BrowserTab {
+  tab = open_tab("/")
+  tab.click("New drill")
+  open_file(tab, "drill.json", drill_file.write(script))
+  tab
+}
+
+pub fn saved_titles(tab: BrowserTab) -> List<Text> { tab.texts(css(".saved strong")) }
+
+// Starts 150 portions of soup at 06:00, and sends them at 06:50.
+pub fn send_soup(tab: BrowserTab) {
+  cook(tab, 1, "Lentil soup", 150)
+  skip_to(tab, "06:50")
+  tab.click("Send cauldron 1")
+  tab.click("Send 150 portions")
 }

@@ -1,5 +1,6 @@
 // A drill's whole day, as it's written: what it begins with, and what goes wrong. Amounts are in
 // whole liters or kilos.
+import json { Json }
 import ./camp { Site }
 import ./clock { Minute }
 import ./recipes { Supply }
@@ -32,6 +33,9 @@ pub data Script {
   deliveries: List<Order>,
   events: List<Cue>,
 }
+
+// This is what a drill's file holds, too.
+pub Script is Json { is_saved = true }
 
 // The stores have none of a supply that they don't list.
 pub fn Script.stored(self, supply: Supply) -> Int { @stores.get(supply) else 0 }

@@ -1,4 +1,4 @@
-.stack { --gap: 10px }
+.stack { --gap: 10px; outline: none; overflow-wrap: anywhere }
 
 .scenario {
   display: grid;
@@ -13,3 +13,4 @@
 }
 
 .scenario:hover { border-color: var(--primary) }
+.tools { display: flex; justify-content: end; margin-top: 2px }
