@@ -41,6 +41,7 @@ h2 { outline: none; font: 700 1.25rem var(--font-heading) }
 .food-soaking { --food: #8cc3e3; --bits: #fffaf0 }
 
 dialog.confirm { overflow-wrap: anywhere }
+dialog.editor { width: min(58rem, 100vw - 16px); max-width: none; padding-bottom: 0; background: var(--panel) }
 dialog.roomy { width: min(42rem, 100vw - 16px); max-width: none }
 td.key-figure { color: var(--primary-text); font-weight: 700 }
 tbody tr { --row-background: transparent }

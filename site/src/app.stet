@@ -2,9 +2,11 @@ import widgets/dialog
 import widgets/shortcuts { Command }
 import widgets/toasts
 import widgets/tooltips
+import ./library { Saved }
 import ./session
 import ./views/cauldrons { Cauldrons }
 import ./views/debrief { Debrief }
+import ./views/drill_editor { DrillEditor }
 import ./views/drill_picker { DrillPicker }
 import ./views/help { Help }
 import ./views/radio_log { RadioLog }
@@ -15,7 +17,7 @@ import ./views/top_bar { TopBar }
 import ./views/valley { Valley }
 
 type Shortcut = run_or_pause | skip_ahead | do_all_due | undo | help
-type Overlay = picker | help
+type Overlay = picker | editor(Saved) | help
 
 const commands: List<Command<Shortcut>> = [
   Command { id: :run_or_pause, label: "Run or pause", keys: "p" },
@@ -60,7 +62,15 @@ view Page() {
       </div>
     </main>
     match @overlay {
-      some(:picker) => <DrillPicker on.close={@overlay = none}/>
+      some(:picker) => <DrillPicker
+        on.write={@overlay = :editor(value)}
+        on.close={@overlay = none}
+      />
+      some(:editor(saved)) => <DrillEditor
+        id={saved.id}
+        day={saved.day}
+        on.close={@overlay = :picker}
+      />
       some(:help) => <Help on.close={@overlay = none}><shortcuts.Sheet commands={commands}/></Help>
       none => {}
     }

@@ -135,6 +135,9 @@ pub fn Kitchen.new(now: Minute, holding: Holding, stock: Stock, sites: [Site]) -
   Kitchen { now, holding, stock, camps }
 }
 
+// The meals that were missed at the sittings that have closed.
+pub fn Kitchen.missed(self) -> Int { @tallies.sum(tally => tally.missed) }
+
 // Puts a batch on the burner, or in to soak. Beans have their gas and cooking water set aside now
 // too, so that they can't be left soaked with nothing to cook them.
 pub fn Kitchen.start(edit self, id: CauldronId, recipe: Recipe, portions: BatchSize) {

@@ -24,18 +24,18 @@ pub view Debrief(on.new_drill) {
 
   <section id="debrief" class="panel" aria-label="Debrief">
     <h2 tabindex="-1" autofocus>
-      if missed(@kitchen) == 0 {
+      if @kitchen.missed() == 0 {
         "Everyone ate. " <i lang="tr">"Elinize sağlık!"</i>
       } else {
-        "{missed(@kitchen).with_noun("meal was", "meals were")} missed today."
+        "{@kitchen.missed().with_noun("meal was", "meals were")} missed today."
       }
     </h2>
     <dl>
       <Result label="Meals served" yours={@kitchen.served} advised={@advised.served}/>
-      <Result label="Meals missed" yours={missed(@kitchen)} advised={missed(@advised)}/>
+      <Result label="Meals missed" yours={@kitchen.missed()} advised={@advised.missed()}/>
       <Result label="Portions never eaten" yours={uneaten(@kitchen)} advised={uneaten(@advised)}/>
     </dl>
-    if missed(@kitchen) >= missed(@advised) > 0 {
+    if @kitchen.missed() >= @advised.missed() > 0 {
       <p class="muted">
         "The proposals can't see trouble coming. Now that you can, try to do better."
       </p>
@@ -57,8 +57,6 @@ view Result(label: Str, yours: Int, advised: Int) {
     <dd class="advised muted">"{advised.with_commas()} by following every proposal"</dd>
   </div>
 }
-
-fn missed(kitchen: Kitchen) -> Int { kitchen.tallies.sum(tally => tally.missed) }
 
 // This counts what's left over at the end, as well as what was thrown out.
 fn uneaten(kitchen: Kitchen) -> Int { kitchen.started - kitchen.served }

@@ -8,7 +8,7 @@ import ../session
 
 data Notice { text: Text, is_refusal: Bool = false }
 
-pub view DrillPicker(on.close) {
+pub view DrillPicker(on.write: Saved, on.close) {
   var seed = u16.wrap(Random.below(65_536))
   var notice: Notice? = none
   live choices: List<Scenario> = [:late_tanker, :gas_leak, :aftershock, :unscripted(@seed)]
@@ -44,7 +44,7 @@ pub view DrillPicker(on.close) {
         for saved in library.drills {
           <div class="saved">
             <Choice scenario={:written(saved.day)} on.choose={begin(:written(saved.day))}/>
-            <Tools saved={saved}/>
+            <Tools saved={saved} on.change={on.write(saved)}/>
           </div>
         }
         for id in library.unreadable {
@@ -72,6 +72,9 @@ pub view DrillPicker(on.close) {
         </p>
       }
       <div class="row">
+        <button on.click={on.write(Saved { id: library.new_id(), day: session.script })}>
+          <Icon name={icons.pencil}/>"Write a drill"
+        </button>
         <uploads.FileButton multiple={false} on.files={for file in value { open(file) }}>
           <Icon name={icons.folder_open}/>"Open a file"
         </uploads.FileButton>
@@ -90,10 +93,13 @@ view Choice(scenario: Scenario, on.choose) {
   </button>
 }
 
-view Tools(saved: Saved) {
+view Tools(saved: Saved, on.change) {
   title = saved.day.title
 
   <div class="tools">
+    <button class="ghost small" aria-label="Edit {title}" on.click={on.change()}>
+      <Icon name={icons.pencil}/>"Edit"
+    </button>
     <button
       class="ghost small"
       aria-label="Download {title}"
