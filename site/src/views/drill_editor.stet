@@ -10,7 +10,7 @@ import ../rules/words
 import ../session
 import ./editor_rows { Deliveries, Events, Field, Sites, element_of }
 
-type Verdict = refused(Fault) | tried(missed: Int, holding: Holding)
+type Verdict = refused(Fault) | trying | tried(missed: Int, holding: Holding)
 
 // The form begins as `day`, and is saved under `id`.
 pub view DrillEditor(id: Str, day: Day, on.close) {
@@ -30,10 +30,16 @@ pub view DrillEditor(id: Str, day: Day, on.close) {
     }
   }
 
-  fn try_it() {
-    holding = session.kitchen.holding
-    advised = Rehearsal { scenario: :written(approved() else return), holding }.as_advised()
-    @judged = (@form, :tried(advised.kitchen.missed(), holding))
+  action try_it() {
+    skip if running
+
+    (tried, holding) = (copy @form, session.kitchen.holding)
+    rehearsal = Rehearsal { scenario: :written(approved() else return), holding }
+
+    // The largest drills take a few seconds to play, so the page is given time to say so first.
+    @judged = (tried, :trying)
+    await sleep(50ms)
+    @judged = (tried, :tried(rehearsal.as_advised().kitchen.missed(), holding))
   }
 
   fn save() {
@@ -99,6 +105,7 @@ pub view DrillEditor(id: Str, day: Day, on.close) {
         <div class="verdict" role="status">
           match @verdict {
             some(:refused(fault)) => <p class="alert danger">{fault.text()}</p>
+            some(:trying) => <p class="alert">"Playing the day…"</p>
             some(:tried(missed, holding)) => <p class="alert">
               "{missed.with_noun("meal", "meals")} would be missed by following every proposal, "
               "with a holding time of {words.span(holding)}."

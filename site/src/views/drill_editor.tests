@@ -1,4 +1,4 @@
-import test_tabs { BrowserTab, becomes_true, css, open_tab, role }
+import test_tabs { BrowserTab, becomes_true, css, open_tab, role, wait }
 import ../rules/drill_file
 import ../rules/fixtures { hatay, largest }
 import ../rules/script { Script }
@@ -22,6 +22,12 @@ fn add_event(tab: BrowserTab, fields: [(Str, Str)]) {
 fn rows(tab: BrowserTab, kind: Str) -> Int { tab.count(css("[id^=entry-{kind}-]")) }
 
 fn verdict(tab: BrowserTab) -> Text { tab.texts(css(".verdict p")).join("") }
+
+fn try_it(tab: BrowserTab) {
+  tab.click("Try it")
+  expect verdict(tab) == "Playing the day…"
+  wait(1s)
+}
 
 fn answer(tab: BrowserTab, label: Str) { tab.click(css("dialog.confirm button", text: label)) }
 
@@ -55,7 +61,7 @@ test "the form begins as the whole of the current day, and saved unchanged plays
   expect tab.value("Water (L)") == "1010" and tab.value("Night shift's beans (portions)") == "300"
   expect tab.value(field("site-1", "people")) == "312"
     and tab.value(field("delivery-1", "time")) == "10:00"
-  tab.click("Try it")
+  try_it(tab)
   expect verdict(tab)
     == "96 meals would be missed by following every proposal, with a holding time of 2 h."
   tab.click("Save")
@@ -72,7 +78,7 @@ test "Try it goes by the present holding time, and its answer goes when the form
   tab.type("Holding time", holding)
   tab.click("New drill")
   tab.click("Write a drill")
-  tab.click("Try it")
+  try_it(tab)
   expect verdict(tab).starts_with("{missed} meals") and verdict(tab).ends_with("of {holding}.")
   tab.type("Water (L)", "300")
   expect verdict(tab) == ""
@@ -253,4 +259,13 @@ test "the largest form fits a phone, with its buttons in sight and no room for m
   expect not tab.overflows_horizontally(css("dialog"))
   expect is_inside(tab.bounding_box("Save"), tab.bounding_box(css("dialog")))
   expect ["a site", "a delivery", "an event"].all(it => tab.is_disabled("Add {it}"))
+}
+
+test "the largest drill can be tried" {
+  set_time_limit(120s)
+  tab = with_saved(largest())
+  tab.click("Edit {largest().title}")
+  try_it(tab)
+  missed = Rehearsal { scenario: :written(largest()) }.as_advised().kitchen.missed()
+  expect verdict(tab).starts_with("{missed.with_commas()} meals would be missed")
 }
