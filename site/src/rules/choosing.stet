@@ -58,7 +58,9 @@ fn Draft.batch_to_soak(self) -> Batch? {
     if not dishes.has(:stew) or portions_of(cover, :stew) > 0 { continue }
     portions = min(cauldron_size, cover.gap() / dishes.size)
     ready_at = @food(:beans, portions, i).ready_at
-    is_in_time = @kitchen.camps.all(camp => ready_at + camp.travel <= cover.sitting.opens)
+    is_in_time = @kitchen.camps.all(
+      camp => camp.headcount == 0 or ready_at + camp.travel <= cover.sitting.opens
+    )
     batch = Batch { recipe: :beans, portions, cover: i }
     if is_in_time and @objection_to(batch) is none { return batch }
   }

@@ -90,8 +90,16 @@ fn is_on_burner(kitchen: Kitchen, batch: Shipment, time: Minute) -> Bool {
 pub fn time_to_cook(kitchen: Kitchen, recipe: Recipe, sitting: Sitting) -> Minute {
   claim if kitchen.now % tick == 0 { result % tick == 0 }
 
-  lead = min(60, kitchen.holding - 15) / tick * tick
-  max(kitchen.now, sitting.opens - lead - recipe.cook)
+  var lead = min(60, kitchen.holding - 15)
+
+  // A drive of two and a half hours or more needs a longer lead, to be there before the close.
+  for camp in kitchen.camps {
+    if camp.headcount > 0 and camp.travel <= kitchen.holding {
+      lead = max(lead, camp.travel + tick - (sitting.closes - sitting.opens))
+    }
+  }
+
+  max(kitchen.now, sitting.opens - lead / tick * tick - recipe.cook)
 }
 
 // Whether a batch that went on the burner now would be past its time when the sitting opens.
