@@ -113,11 +113,18 @@ pub fn Form.add_event(edit self) {
 }
 
 pub fn Form.remove_site(edit self, id: Int) {
+  // Its own events go with it, and no others.
+  claim @events
+    == (old @events).filter(it => not (it.site == id and it.kind is :arrive | :leave | :road))
+
   @sites.retain(it => it.id != id)
   @events.retain(it => not it.is_about_site(id))
 }
 
 pub fn Form.remove_delivery(edit self, id: Int) {
+  claim @events
+    == (old @events).filter(it => not (it.delivery == id and it.kind is :delay | :cancel))
+
   @deliveries.retain(it => it.id != id)
   @events.retain(it => not it.is_about_delivery(id))
 }

@@ -4,7 +4,11 @@ import ./camp { Site, max_sites }
 import ./cauldron { cauldron_size }
 import ./clock { Minute, day_ends, day_starts, tick }
 import ./recipes { Recipe, Supply }
-import ./script { Cue, Event, Script, per_unit }
+import ./script { Cue, Order, Script, per_unit }
+import ./vetting_spec {
+  are_sites, are_stores, come_before, happens_before, is_cancelled, is_event, are_deliveries,
+  is_in_turn, is_put_off_to, keeps_the_rules,
+}
 import ./words
 
 pub const max_deliveries = 10
@@ -50,38 +54,36 @@ pub fn Fault.text(self) -> Text { "{@entry.label()}: {@why}." }
 
 // Fails with the first Fault that it finds.
 pub fn approve(take script: Script) -> Day {
+  claim succeeds == keeps_the_rules(script)
+  claim if succeeds { identical(result, script) }
+
   vet(script)
   script
 }
 
 fn is_sound(script: Script) -> Bool {
+  claim result == keeps_the_rules(script)
+
   vet(script) catch _ { return false }
   true
 }
 
 fn vet(script: Script) {
+  claim succeeds == keeps_the_rules(script)
+
   vet_text(:title, "it", script.title, 40, is_needed: true)
   vet_text(:briefing, "it", script.briefing, 300)
   vet_sites(script.sites)
   vet_stores(script)
-  vet_range(:deliveries, "their number", script.deliveries.size, 0, max_deliveries)
-  for i, order in script.deliveries {
-    vet_range(:delivery(i), "the amount", order.amount, 1, max_amount)
-    vet_time(:delivery(i), "the time", order.at)
-  }
-
+  vet_deliveries(script.deliveries)
   vet_range(:events, "their number", script.events.size, 0, max_events)
   for i, cue in script.events { vet_event(script, :event(i), cue) }
-
-  // Going by the clock blames the event that first goes wrong, and not one that follows from it.
-  for time in day_starts..day_ends {
-    for i, cue in script.events {
-      if cue.at == time { vet_turn(script, i) }
-    }
-  }
+  vet_turns(script)
 }
 
 fn vet_sites(sites: [Site]) {
+  claim succeeds == are_sites(sites)
+
   vet_range(:sites, "their number", sites.size, 1, max_sites)
   for i, site in sites {
     vet_text(:site(i), "the name", site.name, 16, is_needed: true)
@@ -95,6 +97,8 @@ fn vet_sites(sites: [Site]) {
 }
 
 fn vet_stores(script: Script) {
+  claim succeeds == are_stores(script)
+
   for supply in Supply.all {
     vet_range(:store(supply), "the amount", script.stored(supply), 0, max_amount)
   }
@@ -112,8 +116,20 @@ fn vet_stores(script: Script) {
   }
 }
 
+fn vet_deliveries(deliveries: [Order]) {
+  claim succeeds == are_deliveries(deliveries)
+
+  vet_range(:deliveries, "their number", deliveries.size, 0, max_deliveries)
+  for i, order in deliveries {
+    vet_range(:delivery(i), "the amount", order.amount, 1, max_amount)
+    vet_time(:delivery(i), "the time", order.at)
+  }
+}
+
 // What can be told from an event by itself.
 fn vet_event(script: Script, entry: Entry, cue: Cue) {
+  claim succeeds == is_event(script, cue)
+
   vet_time(entry, "the time", cue.at)
   vet_text(entry, "the radio message", cue.message, 120)
   match cue.event {
@@ -136,14 +152,31 @@ fn vet_event(script: Script, entry: Entry, cue: Cue) {
   }
 }
 
+// Going by the clock blames the event that first goes wrong, and not one that follows from it.
+fn vet_turns(script: Script) {
+  proved require every cue in script.events { is_event(script, cue) }
+  claim succeeds == every i in 0..script.events.size { is_in_turn(script, i) }
+
+  for time in day_starts..day_ends {
+    invariant every i, cue in script.events { cue.at >= time or is_in_turn(script, i) }
+
+    for i, cue in script.events {
+      invariant every j in 0..i { script.events[j].at != time or is_in_turn(script, j) }
+
+      if cue.at == time { vet_turn(script, i) }
+    }
+  }
+}
+
 // Whether an event can follow those that happen before it.
 fn vet_turn(script: Script, i: Size) {
+  proved require i < script.events.size and every cue in script.events { is_event(script, cue) }
+  claim succeeds == is_in_turn(script, i)
+
   (entry, cue) = (Entry.event(i), script.events[i])
-  earlier = script.events[..i].filter(it => it.at <= cue.at)
-    + script.events[i + 1..].filter(it => it.at < cue.at)
   match cue.event {
     :headcount(site, change) => {
-      people = script.sites[site].people + earlier.sum(it => change_at(it.event, site)) + change
+      people = script.sites[site].people + newcomers(script.events, i, site) + change
       if people < 0 or people > max_people {
         outcome = "{script.sites[site].name} would have {people.with_commas()} people at {words.time(cue.at)}"
         fail Fault {
@@ -154,14 +187,8 @@ fn vet_turn(script: Script, i: Size) {
     }
     :delay(delivery, _) | :cancel(delivery) => {
       name = "delivery {delivery + 1}"
-      if earlier.any(it => it.event == :cancel(delivery)) {
-        fail Fault { entry, why: "{name} has been cancelled by {words.time(cue.at)}" }
-      }
-
-      var due = script.deliveries[delivery].at
-      for other in earlier {
-        if other.event is :delay(id, until) and id == delivery { due = max(due, until) }
-      }
+      due = due_before(script, i, delivery)
+        else fail Fault { entry, why: "{name} has been cancelled by {words.time(cue.at)}" }
 
       if due < cue.at {
         fail Fault { entry, why: "{name} has already arrived, at {words.time(due)}" }
@@ -175,8 +202,46 @@ fn vet_turn(script: Script, i: Size) {
   }
 }
 
-fn change_at(event: Event, site: Int) -> Int {
-  if event is :headcount(id, change) and id == site { change } else { 0 }
+// How many more people a site has than at dawn, just before the event at `i`.
+fn newcomers(events: [Cue], i: Size, site: Int) -> Int {
+  proved require i < events.size
+  claim result == come_before(events, i, site, events.size)
+
+  var count = 0
+  for j, cue in events {
+    invariant count == come_before(events, i, site, j)
+
+    if (cue.at, j) < (events[i].at, i) and cue.event is :headcount(id, change) and id == site {
+      count += change
+    }
+  }
+
+  count
+}
+
+// When a delivery is due, just before the event at `i`, or none if it has been cancelled.
+fn due_before(script: Script, i: Size, delivery: Int) -> Minute? {
+  proved require i < script.events.size and 0 <= delivery < script.deliveries.size
+  claim (result is none) == is_cancelled(script, i, delivery)
+  claim if result is some(due) {
+    every time: Int { is_put_off_to(script, i, delivery, time) == (due >= time) }
+  }
+
+  var due = script.deliveries[delivery].at
+  for j, cue in script.events {
+    invariant due >= script.deliveries[delivery].at and is_put_off_to(script, i, delivery, due)
+    invariant every k in 0..j {
+      if happens_before(script.events, k, i) and script.events[k].event is :delay(id, until) {
+        id != delivery or until <= due
+      }
+    }
+
+    if (cue.at, j) >= (script.events[i].at, i) { continue }
+    if cue.event == :cancel(delivery) { return none }
+    if cue.event is :delay(id, until) and id == delivery { due = max(due, until) }
+  }
+
+  due
 }
 
 fn vet_text(entry: Entry, what: Str, text: Str, most: Int, is_needed: Bool = false) {

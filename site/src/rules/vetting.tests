@@ -1,7 +1,7 @@
 import ./clock { at }
 import ./fixtures { cue, hatay, hatay_with }
 import ./scenarios { Scenario }
-import ./script { Order }
+import ./script { Event }
 
 fn verdict(script: Script) -> Text {
   vet(script) catch fault { return fault.text() }
