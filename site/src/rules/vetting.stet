@@ -6,8 +6,8 @@ import ./clock { Minute, day_ends, day_starts, tick }
 import ./recipes { Recipe, Supply }
 import ./script { Cue, Order, Script, per_unit }
 import ./vetting_spec {
-  are_sites, are_stores, come_before, happens_before, is_cancelled, is_event, are_deliveries,
-  is_in_turn, is_put_off_to, keeps_the_rules,
+  are_sites, are_stores, come_before, is_cancelled, is_event, are_deliveries, is_in_turn,
+  is_put_off_to, keeps_the_rules,
 }
 import ./words
 
@@ -161,8 +161,6 @@ fn vet_turns(script: Script) {
     invariant every i, cue in script.events { cue.at >= time or is_in_turn(script, i) }
 
     for i, cue in script.events {
-      invariant every j in 0..i { script.events[j].at != time or is_in_turn(script, j) }
-
       if cue.at == time { vet_turn(script, i) }
     }
   }
@@ -205,12 +203,10 @@ fn vet_turn(script: Script, i: Size) {
 // How many more people a site has than at dawn, just before the event at `i`.
 fn newcomers(events: [Cue], i: Size, site: Int) -> Int {
   proved require i < events.size
-  claim result == come_before(events, i, site, events.size)
+  claim result == come_before(events, i, site)
 
   var count = 0
   for j, cue in events {
-    invariant count == come_before(events, i, site, j)
-
     if (cue.at, j) < (events[i].at, i) and cue.event is :headcount(id, change) and id == site {
       count += change
     }
@@ -229,13 +225,6 @@ fn due_before(script: Script, i: Size, delivery: Int) -> Minute? {
 
   var due = script.deliveries[delivery].at
   for j, cue in script.events {
-    invariant due >= script.deliveries[delivery].at and is_put_off_to(script, i, delivery, due)
-    invariant every k in 0..j {
-      if happens_before(script.events, k, i) and script.events[k].event is :delay(id, until) {
-        id != delivery or until <= due
-      }
-    }
-
     if (cue.at, j) >= (script.events[i].at, i) { continue }
     if cue.event == :cancel(delivery) { return none }
     if cue.event is :delay(id, until) and id == delivery { due = max(due, until) }

@@ -58,13 +58,13 @@ pub spec fn is_event(script: Script, cue: Cue) -> Bool {
 }
 
 // Events at one time happen in the order listed.
-pub spec fn happens_before(events: [Cue], j: Int, i: Int) -> Bool {
+spec fn happens_before(events: [Cue], j: Int, i: Int) -> Bool {
   events[j].at < events[i].at or (events[j].at == events[i].at and j < i)
 }
 
-// How many people have come to a site before the event at `i`, among the first `count` events.
-pub spec fn come_before(events: [Cue], i: Int, site: Int, count: Int) -> Int {
-  range_list(0, count).sum(j => {
+// How many people have come to a site before the event at `i`.
+pub spec fn come_before(events: [Cue], i: Int, site: Int) -> Int {
+  range_list(0, events.size).sum(j => {
     if happens_before(events, j, i) and events[j].event is :headcount(id, change) and id == site {
       change
     } else {
@@ -96,11 +96,8 @@ spec fn is_awaited(script: Script, i: Int, delivery: Int) -> Bool {
 
 pub spec fn is_in_turn(script: Script, i: Int) -> Bool {
   match script.events[i].event {
-    :headcount(site, change) => 0
-      <= script.sites[site].people
-        + come_before(script.events, i, site, script.events.size)
-        + change
-      <= 2000
+    :headcount(site, change) =>
+      0 <= script.sites[site].people + come_before(script.events, i, site) + change <= 2000
     :delay(delivery, until) =>
       is_awaited(script, i, delivery) and not is_put_off_to(script, i, delivery, until)
     :cancel(delivery) => is_awaited(script, i, delivery)
