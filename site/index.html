@@ -4,7 +4,7 @@
   <meta charset="utf-8">
   <meta name="viewport" content="width=device-width, initial-scale=1">
   <title>Relief Kitchen</title>
-  <meta name="description" content="Rehearse feeding five tent sites from six cauldrons after an earthquake.">
+  <meta name="description" content="Rehearse feeding up to five tent sites from six cauldrons after an earthquake.">
   <link rel="icon" href="/icon.svg">
   %SCRIPTS%
   %STYLES%

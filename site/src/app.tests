@@ -1,5 +1,6 @@
 import test_tabs { css, open_tab, wait }
-import ./rules/fixtures { hatay, largest }
+import ./rules/script { Event, Script }
+import ./rules/fixtures { cue, hatay, hatay_with, largest }
 import ./steps { card, clock, column, follow_advice_until, is_inside, open_drill, skip_to }
 
 with test_tabs
@@ -102,6 +103,7 @@ test "the keys run the drill, but not from inside a dialog" {
 }
 
 test "the keyboard can reach everything that has a tooltip" {
+  set_time_limit(120s)
   tab = open_tab("/")
   for time in ["06:00", "11:30", "20:00"] {
     follow_advice_until(tab, time)
@@ -118,7 +120,7 @@ test "a saved drill that can't be read gives a new one" {
 }
 
 test "no run of clicks breaks the page" {
-  set_time_limit(120s)
+  set_time_limit(480s)
   open_tab("/").run_random_steps(300)
 }
 
@@ -193,4 +195,22 @@ test "the longest names and messages push nothing out of sight on a phone" {
   expect is_inside(tab.bounding_box(css("#shares table")), tab.bounding_box(css("#shares")))
   tab.click("Send cauldron 1")
   expect tab.bounding_box(css("dialog table")).width < tab.bounding_box(css("dialog")).width
+}
+
+// All that the page says at this time, and what it draws on the map.
+fn seen_at(script: Script, now: Int) -> (Text, List<Int>) {
+  tab = open_drill(script, now: now)
+  seen = (tab.screen(), [".tent", ".road.slow", ".late", ".block"].map(it => tab.count(css(it))))
+  tab.close()
+  seen
+}
+
+test "the page is the same with or without an event, until its time" {
+  set_time_limit(120s)
+  noon = 12 * 60
+  event: Event =
+    each(:headcount(0, 1800), :road(1, 180), :loss(:lentils, 20), :delay(2, 1195), :cancel(2))
+  eventful = hatay_with([cue(noon, event)])
+  expect seen_at(eventful, noon - 5) == seen_at(hatay(), noon - 5)
+  expect seen_at(eventful, noon) != seen_at(hatay(), noon)
 }

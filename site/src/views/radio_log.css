@@ -15,4 +15,5 @@
 .tone-bad { --tone: var(--bad) }
 .fresh { background: color-mix(in srgb, var(--tone) 11%, transparent); color: var(--foreground) }
 time, strong { color: var(--tone); font-weight: 700 }
+p { white-space: pre-line }
 p + p { margin-top: 8px }

@@ -1,6 +1,6 @@
 import test_tabs { css, open_tab, role }
 import ../rules/fixtures { hatay, largest }
-import ../steps { are_apart, follow_advice_until, is_inside, open_drill, skip_to }
+import ../steps { are_apart, cook, run_to, follow_advice_until, is_inside, open_drill, skip_to }
 
 with test_tabs
 
@@ -75,4 +75,21 @@ test "every site's sign and tents are on the map at once, and apart, even on a p
     expect tents.all(tent => signs.all(sign => not sign.overlaps(tent)))
     expect not tab.overflows_horizontally(css("html"))
   }
+}
+
+test "vans that leave minutes apart on a long drive are drawn as one" {
+  var script = hatay()
+  script.sites = [Site { name: "Liman", people: 200, drive: 100 }]
+  script.events.clear()
+  tab = open_drill(script)
+  cook(tab, 1, "Lentil soup", 50)
+  run_to(tab, "06:05")
+  cook(tab, 2, "Lentil soup", 70)
+  for (time, number, portions) in [("06:50", 1, 50), ("06:55", 2, 70)] {
+    skip_to(tab, time)
+    tab.click("Send cauldron {number}")
+    tab.click("Send {portions} portions")
+  }
+
+  expect tab.texts(css(".van text")) == ["120"]
 }
