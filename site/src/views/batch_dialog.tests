@@ -21,7 +21,7 @@ test "a batch of one's own shows what it takes and what it gains" {
   expect tab.texts(css(".effects p"))
     == ["This would feed 150 more at dinner.", "Meals still possible: 3,375 now, 3,262 afterward."]
   tab.click("Put to soak")
-  expect card(tab, 5).starts_with("Soaking | Bean stew | 150 portions | Soaked at 14:00")
+  expect card(tab, 5).starts_with("Soaking | Bean stew | 150 portions | Soaking until 14:00")
 }
 
 test "a batch that isn't a whole number of portions that fit can't be started" {
