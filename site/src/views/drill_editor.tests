@@ -269,3 +269,8 @@ test "the largest drill can be tried" {
   missed = Rehearsal { scenario: :written(largest()) }.as_advised().kitchen.missed()
   expect verdict(tab).starts_with("{missed.with_commas()} meals would be missed")
 }
+
+test "no run of clicks breaks the form" {
+  set_time_limit(480s)
+  editing_hatay().run_random_steps(100)
+}
