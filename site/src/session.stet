@@ -81,5 +81,6 @@ fn explain(refusal: Refusal) -> Text {
     :not_ready => "There's no cooked food in that cauldron."
     :nobody_to_feed => "That food can't reach anyone who needs it in time."
     :older_first(id) => "Cauldron {id + 1} is older, and has to go first."
+    :cannot_pour => "Food can be poured only into the same dish, cooked, with room for all of it."
   }
 }

@@ -133,6 +133,27 @@ test "each site eats just what's forecast, if the plan is followed" (day: BuiltI
   }
 }
 
+type HalfBatch = Int where 1 <= it <= 150
+
+test "each site eats just what's forecast, after two batches are poured together" (
+  batches: [(Pause, HalfBatch); 4],
+  later: Pause,
+) {
+  set_time_limit(10m)
+  var kitchen = small_kitchen(holding: 90)
+  for id in 0..4 {
+    wait_until(edit kitchen, kitchen.now + batches[id].0 * tick)
+    kitchen.start(id, :tarhana, batches[id].1)
+  }
+
+  // The first two are then cooked and still good, and the others may be on the burner.
+  while kitchen.cauldrons[1].ready_food(kitchen.now) is none { kitchen.advance() }
+  wait_until(edit kitchen, kitchen.now + 3 * later * tick)
+  (from, into): (CauldronId, CauldronId) = each((0, 1), (1, 0))
+  kitchen.pour(from, into)
+  expect forecast(kitchen) == fed_as_planned(kitchen)
+}
+
 // How many would go without at this sitting after these jobs, and the proposals that follow.
 fn gap_after(kitchen: Kitchen, jobs: [Advice]) -> Int {
   var drill = quiet_drill(kitchen)

@@ -17,6 +17,7 @@ pub type Move =
   | send(CauldronId)
   | throw_out(CauldronId)
   | hold(Holding)
+  | pour(from: CauldronId, into: CauldronId)
 
 // A time that a cauldron spends soaking or cooking.
 pub data Spell { cauldron: CauldronId, recipe: Recipe, is_soak: Bool, from: Minute, to: Minute }
@@ -63,6 +64,7 @@ pub fn Drill.play(edit self, move: Move) {
     :start(id, recipe, portions) => @kitchen.start(id, recipe, portions)
     :light(id) => @kitchen.light(id)
     :send(id) => @kitchen.send(id)
+    :pour(from, into) => @kitchen.pour(from, into)
     :throw_out(id) => {
       @kitchen.throw_out(id)
       @end_spell(id)

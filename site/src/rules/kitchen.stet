@@ -2,7 +2,7 @@
 import ./allowance { Allowance, Shipment, share_on_top, sites_in }
 import ./allowance_proof { counting_leaves_room, is_counted, is_on_top, leaves_room }
 import ./camp { Camp, Site, SiteId, can_be_eaten, cooked_at, is_rerouted, provided_for, servable }
-import ./cauldron { BatchSize, Cauldron, CauldronId, cauldron_count, may_become }
+import ./cauldron { BatchSize, Cauldron, CauldronId, cauldron_count, cauldron_size, may_become }
 import ./clock { Minute, Sitting, current_sitting, tick }
 import ./food { Food, Holding }
 import ./recipes { Recipe, Supply }
@@ -16,6 +16,7 @@ pub type Refusal =
   | not_ready
   | nobody_to_feed
   | older_first(CauldronId)
+  | cannot_pour
 
 // How one site did at a sitting that has closed.
 pub data Tally { sitting: Sitting, site: SiteId, fed: Size, missed: Size }
@@ -539,6 +540,23 @@ pub fn Kitchen.throw_out(edit self, id: CauldronId) {
 // How much of a supply a batch of beans took, if they haven't been lit.
 spec fn set_aside(cauldron: Cauldron, supply: Supply) -> Int {
   if cauldron is :soaking(portions, _) { Recipe.beans.takes(supply) * portions } else { 0 }
+}
+
+// The batch that `into` would hold if `from` were poured into it, or none if it can't be. Once
+// they're mixed, the older food can't be told from the newer, so all of it is as old as the older.
+pub fn Kitchen.after_pouring(self, from: CauldronId, into: CauldronId) -> Food? {
+  poured = try @cauldrons[from].ready_food(@now)
+  held = try @cauldrons[into].ready_food(@now)
+  portions = poured.portions + held.portions
+  if from == into or poured.recipe != held.recipe or portions > cauldron_size { return none }
+  Food { recipe: held.recipe, portions, ready_at: min(poured.ready_at, held.ready_at) }
+}
+
+// Frees a cauldron by tipping its cooked food into another of the same dish.
+pub fn Kitchen.pour(edit self, from: CauldronId, into: CauldronId) {
+  mixed = @after_pouring(from, into) else fail Refusal.cannot_pour
+  @cauldrons[from] = :empty
+  @cauldrons[into] = :filled(mixed)
 }
 
 // A shorter holding time applies at once to the food that's already cooked.

@@ -203,12 +203,75 @@ test "beans that have been lit can't be thrown out until they're cooked, and giv
   expect kitchen.stock.of(:gas) == 998_500 and kitchen.stock.of(:oil) == 999_000
 }
 
+test "pouring empties one cauldron into another, and changes nothing else" {
+  var kitchen = small_kitchen()
+  for id in 0..3 { kitchen.start(id, :lentil, [100, 150, 50][id]) }
+  wait_until(edit kitchen, at(6, 50))
+  var expected = copy kitchen
+  expected.cauldrons[0] = :empty
+  expected.cauldrons[1] = :filled(Food { recipe: :lentil, portions: 250, ready_at: at(6, 50) })
+  kitchen.pour(0, 1)
+  expect kitchen == expected
+}
+
+// Every pour that the kitchen accepts, as (from, into).
+fn pours(kitchen: Kitchen) -> List<(Int, Int)> {
+  var accepted = List<(Int, Int)>()
+  for from in 0..cauldron_count {
+    for into in 0..cauldron_count {
+      var trial = copy kitchen
+      trial.pour(from, into) catch _ { continue }
+      accepted.push((from, into))
+    }
+  }
+
+  accepted
+}
+
+test "food is poured only into another cauldron of the same dish, with room for all of it" {
+  var kitchen = small_kitchen()
+  for id in 0..3 { kitchen.start(id, :lentil, [150, 150, 151][id]) }
+  kitchen.start(3, :bulgur, 10)
+  kitchen.start(4, :tarhana, 10)
+  wait_until(edit kitchen, at(6, 50))
+  expect pours(kitchen) == [(0, 1), (1, 0)]
+}
+
+test "beans are poured, or poured into, only once they're cooked, and never with canned ones" {
+  var kitchen = small_kitchen()
+  for id in 0..3 { kitchen.start(id, :beans, 50) }
+  wait_until(edit kitchen, at(14, 0))
+  kitchen.light(0)
+  kitchen.advance()
+  kitchen.light(1)
+  kitchen.start(3, :canned_beans, 50)
+  wait_until(edit kitchen, at(15, 30))
+  expect pours(kitchen).is_empty()
+  kitchen.advance()
+  expect pours(kitchen) == [(0, 1), (1, 0)]
+}
+
+test "two batches that are poured together keep only as long as the older, either way round" {
+  (from, into): (CauldronId, CauldronId) = each((0, 1), (1, 0))
+  var kitchen = two_soups((0, 150), (1, 50))
+  kitchen.pour(from, into)
+  var unsent = copy kitchen
+
+  // By itself, the newer soup would have kept as far as all five sites, and until 08:30.
+  expect send(edit kitchen, into) == [100, 50, 50, 0, 0]
+  wait_until(edit unsent, at(7, 50))
+  expect unsent.wasted == 0
+  unsent.advance()
+  expect unsent.wasted == 200
+}
+
 type Ticks = Int where 1 <= it <= 16
 
 type Step =
   | start(CauldronId, Recipe, BatchSize)
   | light(CauldronId)
   | send_all
+  | pour_all(into: CauldronId)
   | throw_out(CauldronId)
   | hold(Holding)
   | people(SiteId, i8)
@@ -220,6 +283,9 @@ fn try_step(edit kitchen: Kitchen, step: Step) {
     :light(id) => kitchen.light(id)
     :send_all => for id in 0..cauldron_count {
       kitchen.send(id) catch _ {}
+    }
+    :pour_all(into) => for from in 0..cauldron_count {
+      kitchen.pour(from, into) catch _ {}
     }
     :throw_out(id) => kitchen.throw_out(id)
     :hold(holding) => kitchen.set_holding(holding)

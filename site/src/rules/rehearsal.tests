@@ -19,3 +19,11 @@ test "a saved move that breaks the rules has no effect" {
   kitchen = Rehearsal { turns, now: at(9, 0) }.replay().kitchen
   expect kitchen.served == 0 and kitchen.wasted == 100
 }
+
+test "a saved pour that breaks the rules has no effect" {
+  starts = List.filled_by(3, id => Turn { at: at(6, 0), move: :start(id, :lentil, 100 + 50 * id) })
+  (time, move): (Minute, Move) =
+    each((at(6, 45), :pour(0, 1)), (at(6, 50), :pour(0, 0)), (at(6, 50), :pour(1, 2)))
+  expect Rehearsal { turns: starts + [Turn { at: time, move }], now: at(7, 0) }.replay()
+    == Rehearsal { turns: starts, now: at(7, 0) }.replay()
+}
