@@ -97,6 +97,7 @@ test "the keys run the drill, but not from inside a dialog" {
   expect clock(tab) == "06:35" and card(tab, 4).starts_with("Soaking")
   tab.press("?")
   expect tab.is_visible("Skip to the next news or job")
+  expect tab.has_text(css("dialog"), "Pour into… frees a cauldron")
   tab.press("s")
   tab.click("Close")
   expect clock(tab) == "06:35"

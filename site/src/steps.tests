@@ -58,6 +58,11 @@ pub fn cook(tab: BrowserTab, number: Int, recipe: Str, portions: Int) {
   tab.click("Start cooking")
 }
 
+pub fn pour(tab: BrowserTab, from: Int, into: Int) {
+  tab.click("Pour into… from cauldron {from}")
+  tab.click(css("dialog .choice strong", text: "Cauldron {into}"))
+}
+
 // Stops at 07:30, when the soup in cauldron 2 will keep as far as the nearest three sites, and the
 // newer soup in cauldron 1 to all five.
 pub fn cook_two_soups(tab: BrowserTab) {

@@ -21,6 +21,9 @@ pub type Refusal =
 // How one site did at a sitting that has closed.
 pub data Tally { sitting: Sitting, site: SiteId, fed: Size, missed: Size }
 
+// A cauldron that another can be poured into, and the one batch that it would then hold.
+pub data Pour { key into: CauldronId, mixed: Food }
+
 // `started`, `served` and `wasted` count portions since the day began.
 pub type Kitchen {
   pub readonly now: Minute,
@@ -544,12 +547,21 @@ spec fn set_aside(cauldron: Cauldron, supply: Supply) -> Int {
 
 // The batch that `into` would hold if `from` were poured into it, or none if it can't be. Once
 // they're mixed, the older food can't be told from the newer, so all of it is as old as the older.
-pub fn Kitchen.after_pouring(self, from: CauldronId, into: CauldronId) -> Food? {
+fn Kitchen.after_pouring(self, from: CauldronId, into: CauldronId) -> Food? {
   poured = try @cauldrons[from].ready_food(@now)
   held = try @cauldrons[into].ready_food(@now)
   portions = poured.portions + held.portions
   if from == into or poured.recipe != held.recipe or portions > cauldron_size { return none }
   Food { recipe: held.recipe, portions, ready_at: min(poured.ready_at, held.ready_at) }
+}
+
+pub fn Kitchen.pours_from(self, from: CauldronId) -> List<Pour> {
+  var pours = List<Pour>()
+  for into in 0..cauldron_count {
+    if @after_pouring(from, into) is some(mixed) { pours.push(Pour { into, mixed }) }
+  }
+
+  pours
 }
 
 // Frees a cauldron by tipping its cooked food into another of the same dish.

@@ -19,6 +19,7 @@ h3 { font-size: 1.08rem }
 
 footer { display: flex; flex-wrap: wrap; gap: 4px }
 footer button { flex: 1; padding-inline: 6px; white-space: nowrap }
+footer .pour { flex-basis: 100% }
 .due .advised { border-color: var(--primary); color: var(--primary-text); font-weight: 700 }
 
 @media (max-width: 1060px) { .cauldrons { grid-template-columns: repeat(3, 1fr) } }

@@ -14,6 +14,7 @@ import ../session
 import ./bar { Bar }
 import ./batch_dialog { BatchDialog }
 import ./pot { Pot }
+import ./pour_dialog { PourDialog }
 import ./send_dialog { SendDialog }
 
 pub view Cauldrons() {
@@ -200,10 +201,17 @@ view Cooking(food: Food) {
 
 view Ready(id: CauldronId, food: Food, is_in_the_way: Bool) {
   var is_sharing = false
+  var is_pouring = false
+  live pours = session.kitchen.pours_from(id)
 
   fn share() {
     session.pause()
     @is_sharing = true
+  }
+
+  fn pour() {
+    session.pause()
+    @is_pouring = true
   }
 
   holding = session.kitchen.holding
@@ -223,6 +231,11 @@ view Ready(id: CauldronId, food: Food, is_in_the_way: Bool) {
     if is_in_the_way { <p class="substitution">"This cauldron is needed"</p> }
   </div>
   <footer>
+    if not @pours.is_empty() {
+      <button class="pour" aria-label="Pour into… from cauldron {id + 1}" on.click={pour()}>
+        "Pour into…"
+      </button>
+    }
     <button
       class.advised={not is_in_the_way}
       aria-label="Send cauldron {id + 1}"
@@ -240,5 +253,8 @@ view Ready(id: CauldronId, food: Food, is_in_the_way: Bool) {
   </footer>
   if @is_sharing {
     <SendDialog id={id} food={food} on.close={@is_sharing = false}/>
+  }
+  if @is_pouring {
+    <PourDialog id={id} food={food} pours={@pours} on.close={@is_pouring = false}/>
   }
 }

@@ -32,6 +32,12 @@ pub view Help(children: view(), on.close) {
         "Proposals and soaking beans aren't counted."
       </p>
       <p>
+        <strong>"Pour into… "</strong>
+        "frees a cauldron by tipping all of its cooked food into another of the same dish, if the two "
+        "come to no more than {cauldron_size} portions. They become one batch, which keeps only as "
+        "long as the older would have. Pouring takes no time, and is never proposed."
+      </p>
+      <p>
         <strong>"Proposals use only what's on hand. "</strong>
         "A batch takes all its supplies when it starts, or goes in to soak. The proposals do trust a "
         "delivery's latest time when they decide how much to save. You needn't. Throwing out "
