@@ -1,5 +1,5 @@
 import test_tabs { css, open_tab }
-import ../steps { card, column, cook, cook_two_soups, follow_advice_until, run_to, skip_to }
+import ../steps { card, column, cook, cook_two_soups, follow_advice_until, pour, run_to, skip_to }
 
 with test_tabs
 
@@ -29,6 +29,19 @@ test "doing all that's due sends the oldest food first, which keeps the shares e
 
   // The exact shares of 250 are 94.6, 57.6, 43.3, 32.0 and 22.5.
   expect column(tab, "#shares", 3) == "95 | 58 | 43 | 32 | 22"
+}
+
+test "the forecast follows a pour that leaves the newer soup too old for the far sites" {
+  tab = open_tab("/")
+  cook_two_soups(tab)
+  pour(tab, 2, 1)
+  forecast = column(tab, "#shares", 4)
+  tab.click("Do all that's due")
+
+  // The exact shares of 250 among the nearest three are 120.9, 73.6 and 55.4.
+  expect column(tab, "#shares", 3) == "121 | 74 | 55 | 0 | 0"
+  follow_advice_until(tab, "08:45")
+  expect column(tab, "#shares", 3) == forecast
 }
 
 test "food that will spoil on the road isn't shown anywhere as a site's share" {

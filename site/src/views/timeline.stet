@@ -82,8 +82,10 @@ fn describe(block: Block) -> Text {
 fn blocks(drill: Drill, advice: [Advice], id: Int) -> List<Block> {
   var all = drill.spells.filter(it => it.cauldron == id).map(begun)
   if drill.kitchen.cauldrons[id] is :filled(food) {
+    // Older food that's poured in moves only the end, so that holding never overlaps cooking.
+    cooking = all.last() else panic("a cauldron is filled only by cooking in it")
     to = food.good_until(drill.kitchen.holding)
-    all.push(Block { stage: :holding, recipe: food.recipe, from: food.ready_at, to })
+    all.push(Block { stage: :holding, recipe: food.recipe, from: cooking.to, to })
   }
 
   all + advice.filter(it => it.cauldron == id).filter_map(proposed)

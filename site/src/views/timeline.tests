@@ -1,6 +1,8 @@
 import test_tabs { css, open_tab, role, wait }
 import ../rules/fixtures { largest }
-import ../steps { are_apart, follow_advice_until, is_inside, open_drill, skip_to }
+import ../steps {
+  are_apart, cook_two_soups, follow_advice_until, is_inside, open_drill, pour, skip_to,
+}
 
 with test_tabs
 
@@ -42,6 +44,16 @@ test "a soak ends when its beans are thrown out, if it hadn't already" {
     == "Bean stew, soaking, 01:00 to {ends}"
   expect tab.attribute(css("#lane-4 .stage-soaking"), "aria-label")
     == "Bean stew, soaking, 06:00 to 14:00"
+}
+
+test "after a pour, just the second cauldron is holding, and only as long as the older food" {
+  (from, into, cooked_at) = each((1, 2, "06:50"), (2, 1, "07:25"))
+  tab = open_tab("/")
+  cook_two_soups(tab)
+  pour(tab, from, into)
+  expect tab.attribute(css("#lane-{into} .stage-holding"), "aria-label")
+    == "Lentil soup, holding, {cooked_at} to 07:50"
+  expect ["cooking", "holding"].map(it => tab.count(css("#lane-{from} .stage-{it}"))) == [1, 0]
 }
 
 test "the labels of ten deliveries are apart, and inside the chart" {
