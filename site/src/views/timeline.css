@@ -24,7 +24,7 @@ b { margin-left: -20px; font: 700 1rem var(--font-heading) }
 .stage-soaking { background: repeating-linear-gradient(120deg, #8cc3e3 0 5px, #8cc3e388 5px 10px) }
 .stage-cooking { border: 1px solid #0004; background: var(--food) }
 .stage-holding { height: 5px; background: var(--good) }
-.stage-proposed { border: 1.5px dashed var(--primary); background: color-mix(in srgb, var(--food) 22%, transparent) }
+.stage-proposed { border: 1.5px dashed var(--primary); background: color-mix(in srgb, var(--food, transparent) 22%, transparent) }
 
 .marker { position: absolute; inset-block: 22px 20px; pointer-events: none; transition: left 0.4s linear }
 .now { border-left: 2px solid var(--foreground) }

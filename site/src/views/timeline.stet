@@ -31,9 +31,15 @@ pub view Timeline() {
         for minute in day_starts..=day_ends by 120 { <span>{(minute / 60).zero_pad(2)}</span> }
       </div>
     </div>
-    <p class="legend food-lentil">
-      for stage in Stage.all {
+    <p class="legend">
+      for stage in Stage.all.filter(it => it != :cooking) {
         <span><i class="stage-{stage.name}"></i>{stage.name}</span>
+      }
+    </p>
+    <p class="legend">
+      <span>"cooking:"</span>
+      for recipe in Recipe.all {
+        <span><i class="stage-cooking food-{recipe.name}"></i>{words.recipe_name(recipe)}</span>
       }
     </p>
   </section>

@@ -1,7 +1,7 @@
 import test_tabs { css, open_tab, role, wait }
 import ../rules/fixtures { largest }
 import ../steps {
-  are_apart, cook_two_soups, follow_advice_until, is_inside, open_drill, pour, skip_to,
+  are_apart, cook, cook_two_soups, follow_advice_until, is_inside, open_drill, pour, skip_to,
 }
 
 with test_tabs
@@ -54,6 +54,24 @@ test "after a pour, just the second cauldron is holding, and only as long as the
   expect tab.attribute(css("#lane-{into} .stage-holding"), "aria-label")
     == "Lentil soup, holding, {cooked_at} to 07:50"
   expect ["cooking", "holding"].map(it => tab.count(css("#lane-{from} .stage-{it}"))) == [1, 0]
+}
+
+test "the key has each dish in the color of its cooking bar" {
+  set_time_limit(120s)
+  tab = open_tab("/")
+  dishes = [
+    "Lentil soup", "Tarhana soup", "Canned beans", "Rice pilaf", "Bulgur pilaf", "Bean stew",
+  ]
+  for i, dish in dishes[..5] { cook(tab, i + 1, dish, 10) }
+  skip_to(tab, "09:00")
+  tab.click("Light cauldron 6")
+  expect tab.count(css(".legend .stage-cooking")) == 6
+
+  // A class such as food-lentil is all that sets a color, for a bar or a swatch.
+  for i, recipe in ["lentil", "tarhana", "canned_beans", "rice", "bulgur", "beans"] {
+    expect tab.count(css("#lane-{i + 1} .stage-cooking.food-{recipe}")) == 1
+    expect tab.texts(css(".legend span:has(.stage-cooking.food-{recipe})")) == [dishes[i]]
+  }
 }
 
 test "the labels of ten deliveries are apart, and inside the chart" {
