@@ -1,7 +1,10 @@
-import test_tabs { css, open_tab, wait }
+import test_tabs { BrowserTab, css, open_tab, wait }
+import ./rules/camp { Site }
 import ./rules/script { Event, Script }
 import ./rules/fixtures { cue, hatay, hatay_with, largest }
-import ./steps { card, clock, column, follow_advice_until, is_inside, open_drill, skip_to }
+import ./steps {
+  card, clock, column, cook, follow_advice_until, is_inside, open_drill, run_to, skip_to,
+}
 
 with test_tabs
 
@@ -196,6 +199,57 @@ test "the longest names and messages push nothing out of sight on a phone" {
   expect is_inside(tab.bounding_box(css("#shares table")), tab.bounding_box(css("#shares")))
   tab.click("Send cauldron 1")
   expect tab.bounding_box(css("dialog table")).width < tab.bounding_box(css("dialog")).width
+}
+
+// Sends 1,200 portions at 06:50 to a site of 2,000. The other site is empty, and has a number for
+// its name.
+fn with_a_crowd() -> BrowserTab {
+  sites: List<Site> = [
+    Site { name: "Liman", people: 2000, drive: 30 },
+    Site { name: "1923", people: 0, drive: 10 },
+  ]
+  tab = open_drill(Script { ..largest(), sites, beans: 0, deliveries: [], events: [] })
+  for number in 1..=5 { cook(tab, number, "Lentil soup", 300) }
+  skip_to(tab, "06:50")
+  for number in 1..=4 {
+    tab.click("Send cauldron {number}")
+    tab.click("Send 300 portions")
+  }
+
+  tab
+}
+
+test "the map and the tables write thousands with a comma, but leave a site's name alone" {
+  set_time_limit(120s)
+  tab = with_a_crowd()
+  expect tab.texts(css(".sign .name")) == ["Liman · 2,000", "1923 · 0"]
+  expect tab.texts(css("#site-1 .state")) == ["1,200 coming"]
+  expect tab.texts(css(".van text")) == ["1,200"]
+  expect [1, 2, 3, 4].map(it => column(tab, "#shares", it))
+    == ["Liman | 1923", "2,000 | 0", "1,200 | 0", "2,000 | 0"]
+  tab.click("Send cauldron 5")
+  expect [1, 2, 3].map(it => column(tab, "dialog", it))
+    == ["Liman | 1923", "2,000 | 0", "1,200 | 0"]
+  tab.click("Cancel")
+
+  run_to(tab, "07:20")
+  expect tab.texts(css("#site-1 .state")) == ["1,200 delivered"]
+  skip_to(tab, "12:30")
+  expect tab.texts(css("#site-1 .state")) == ["2,000 waiting"]
+  skip_to(tab, "20:00")
+  expect [1, 2, 5].map(it => column(tab, "#debrief", it))
+    == ["Liman | 1923", "1,200 of 2,000 | nobody there", "4,800 | 0"]
+}
+
+test "a column with commas is still sorted by its numbers" {
+  var script = hatay()
+  script.sites[0].people = 1500
+  tab = open_drill(script)
+  tab.click("People")
+  expect column(tab, "#shares", 2) == "0 | 100 | 1,500"
+
+  // The exact shares of 300 are 18.75 and 281.25, and the odd portion goes to the larger site.
+  expect column(tab, "#shares", 5) == "0 | 82 | 1,218"
 }
 
 // All that the page says at this time, and what it draws on the map.

@@ -40,7 +40,15 @@ pub view Debrief(on.new_drill) {
         "The proposals can't see trouble coming. Now that you can, try to do better."
       </p>
     }
-    <data_table.Table table={@table} label="People fed"/>
+    <data_table.Table table={@table} label="People fed">
+      view cell(row, field) {
+        if field == "missed" {
+          "{row.missed.with_commas()}"
+        } else {
+          "{@table.cell_text(row, field)}"
+        }
+      }
+    </data_table.Table>
     <div class="row">
       <button class="primary" on.click={session.begin(session.scenario)}>
         "Rehearse this day again"
@@ -75,5 +83,6 @@ fn fed_at(kitchen: Kitchen, site: SiteId, sitting: Sitting) -> Text {
   tally = kitchen.tallies.first_where(it => it.site == site and it.sitting == sitting)
     else panic("every sitting has closed")
   if tally.fed + tally.missed == 0 { return "nobody there" }
-  if tally.missed == 0 { "all {tally.fed}" } else { "{tally.fed} of {tally.fed + tally.missed}" }
+  everyone = (tally.fed + tally.missed).with_commas()
+  if tally.missed == 0 { "all {everyone}" } else { "{tally.fed.with_commas()} of {everyone}" }
 }

@@ -13,7 +13,7 @@ import ../session
 // How many portions an insulated container takes.
 const container_size = 50
 
-data Row { site: Text, people: Int, has: Int, gets: Int, containers: Int, arrival: Text }
+data Row { site: Text, people: Text, has: Text, gets: Int, containers: Int, arrival: Text }
 pub Row is fields.Fields
 
 const columns = [
@@ -72,8 +72,8 @@ fn rows_for(sites: [Site], kitchen: Kitchen, food: Food) -> List<Row> {
     camp = kitchen.camps[i]
     Row {
       site: sites[i].name,
-      people: camp.headcount,
-      has: camp.need(sitting, kitchen.holding).has,
+      people: camp.headcount.with_commas(),
+      has: camp.need(sitting, kitchen.holding).has.with_commas(),
       gets: shares[i],
       containers: shares[i].ceil_div(container_size),
       arrival: arrival(camp.load_of(food, kitchen.now), sitting, kitchen.holding),

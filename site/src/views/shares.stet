@@ -36,12 +36,15 @@ pub view Shares(cover: Cover) {
     </p>
     <data_table.Table table={@table} label="Shares by site" cards={false}>
       view cell(row, field) {
-        if field == "percent" {
-          <div class="covered" class.short={row.short > 0}>
+        match field {
+          "people" => "{row.people.with_commas()}"
+          "sent" => "{row.sent.with_commas()}"
+          "share" => "{row.share.with_commas()}"
+          "short" => "{row.short.with_commas()}"
+          "percent" => <div class="covered" class.short={row.short > 0}>
             <Bar part={row.percent} whole={100}/>"{row.percent}%"
           </div>
-        } else {
-          "{@table.cell_text(row, field)}"
+          else => "{@table.cell_text(row, field)}"
         }
       }
     </data_table.Table>

@@ -101,7 +101,9 @@ view TentSite(name: Str, camp: Camp, at: Point) {
     // A sign is HTML, so that a long name can wrap.
     <foreignObject x={-@layout.sign_width / 2} y="-3" width={@layout.sign_width} height="74">
       <div class="sign">
-        <p class="name" class.long={name.char_count() > 10}>"{name} · {camp.headcount}"</p>
+        <p class="name" class.long={name.char_count() > 10}>
+          "{name} · {camp.headcount.with_commas()}"
+        </p>
         <p class="state">{state(camp, sitting, session.now, session.kitchen.holding)}</p>
       </div>
     </foreignObject>
@@ -116,15 +118,17 @@ fn state(camp: Camp, sitting: Sitting, now: Minute, holding: Holding) -> Text {
   lost = camp.unserved() - here - on_road
   var parts = List<Text>()
   if is_open and camp.headcount > 0 {
-    parts.push(if camp.waiting() == 0 { "All fed" } else { "{camp.waiting()} waiting" })
+    parts.push(
+      if camp.waiting() == 0 { "All fed" } else { "{camp.waiting().with_commas()} waiting" }
+    )
   }
 
   if here > 0 {
-    parts.push(if is_open { "{here} spare" } else { "{here} delivered" })
+    parts.push("{here.with_commas()} {if is_open { "spare" } else { "delivered" }}")
   }
 
-  if on_road > 0 { parts.push("{on_road} coming") }
-  if lost > 0 and parts.size < 2 { parts.push("{lost} won't make it") }
+  if on_road > 0 { parts.push("{on_road.with_commas()} coming") }
+  if lost > 0 and parts.size < 2 { parts.push("{lost.with_commas()} won't make it") }
   if parts.is_empty() { "{words.span(camp.travel)} away" } else { parts.join(", ") }
 }
 
@@ -157,7 +161,7 @@ view Vehicle(van: Van) {
     <rect class="box" x="-19" y="-16" width="32" height="19" rx="3"/>
     <circle cx="-10" cy="5" r="3.5"/>
     <circle cx="16" cy="5" r="3.5"/>
-    <text x="-3" y="-2.5">"{load.food.portions}"</text>
+    <text x="-3" y="-2.5">{load.food.portions.with_commas()}</text>
   </g>
 }
 
