@@ -12,6 +12,9 @@ pub type Job = start(Proposal) | light(Sitting) | send | throw_out
 pub data Advice { key cauldron: CauldronId, job: Job, at: Minute }
 
 pub fn Advice.move(self) -> Move {
+  // Pouring is left to the coordinator.
+  claim result is not :pour(_, _)
+
   match @job {
     :start(proposal) => :start(@cauldron, proposal.recipe, proposal.portions)
     :light(_) => :light(@cauldron)

@@ -27,7 +27,8 @@ pub fn Cauldron.is_spoiled(self, now: Minute, holding: Holding) -> Bool {
   self is :filled(food) and not food.is_good(now, holding)
 }
 
-// All that one step may do to a cauldron. Food is dated as it goes on the burner, and never again.
+// All that one step may do to a cauldron, unless it's a pour. Food is dated as it goes on the
+// burner, and never again.
 pub spec fn may_become(before: Cauldron, after: Cauldron, now: Int) -> Bool {
   match (before, after) {
     (_, :empty) => true

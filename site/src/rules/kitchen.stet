@@ -45,8 +45,8 @@ pub type Kitchen {
   }
 
   // Those ages are true ones. Food is dated as it's cooked, and no step changes that date, in a
-  // cauldron or after it has left.
-  claim every method {
+  // cauldron or after it has left. Only `pour` does, and it claims that no food gets younger.
+  claim every method except [pour] {
     every id in 0..cauldron_count { may_become(old @cauldrons[id], @cauldrons[id], @now) }
   }
   claim every method except [send] {
@@ -86,7 +86,7 @@ pub type Kitchen {
   claim every camp in @camps { camp.fed <= camp.headcount }
 
   // A cauldron's good food is thrown out only when the coordinator asks for that.
-  claim every pub method except [send, throw_out] {
+  claim every pub method except [send, throw_out, pour] {
     every id, cauldron in old @cauldrons {
       if cauldron is :filled(food) and @now - food.ready_at <= @holding {
         @cauldrons[id] == cauldron
@@ -101,10 +101,13 @@ pub type Kitchen {
     }
   }
 
-  // A cauldron gains portions only by a batch, which has to take their supplies.
-  claim every pub method except [start] {
+  // A cauldron gains portions only by a batch, which has to take their supplies, or from another.
+  claim every pub method except [start, pour] {
     every id, cauldron in old @cauldrons { @cauldrons[id].portions() <= cauldron.portions() }
   }
+
+  // No cauldron ever overflows.
+  claim every cauldron in @cauldrons { cauldron.portions() <= 300 }
 
   // What's on hand changes only by a batch, a delivery, a loss or throwing out beans.
   claim every method except [start, deliver, lose, throw_out] { @stock == old @stock }
@@ -555,7 +558,14 @@ fn Kitchen.after_pouring(self, from: CauldronId, into: CauldronId) -> Food? {
   Food { recipe: held.recipe, portions, ready_at: min(poured.ready_at, held.ready_at) }
 }
 
+// Every cauldron that can take this one's food, in order.
 pub fn Kitchen.pours_from(self, from: CauldronId) -> List<Pour> {
+  claim every into in 0..cauldron_count {
+    can_pour(self, from, into) == any it in result { it.into == into }
+  }
+
+  claim every it in result { is_mix_of(it.mixed, @cauldrons[from], @cauldrons[it.into]) }
+
   var pours = List<Pour>()
   for into in 0..cauldron_count {
     if @after_pouring(from, into) is some(mixed) { pours.push(Pour { into, mixed }) }
@@ -566,9 +576,62 @@ pub fn Kitchen.pours_from(self, from: CauldronId) -> List<Pour> {
 
 // Frees a cauldron by tipping its cooked food into another of the same dish.
 pub fn Kitchen.pour(edit self, from: CauldronId, into: CauldronId) {
+  claim succeeds == can_pour(old self, from, into)
+  claim if fails { identical(self, old self) }
+  claim if succeeds {
+    @cauldrons[from] == :empty
+      and @cauldrons[into] is :filled(mixed)
+      and is_mix_of(mixed, old @cauldrons[from], old @cauldrons[into])
+  }
+
+  // The clock, the stores, the sites, the counts and the other cauldrons are left alone.
+  claim identical(self, Kitchen { ..old self, cauldrons: @cauldrons })
+  claim every id, cauldron in old @cauldrons {
+    id == from or id == into or @cauldrons[id] == cauldron
+  }
+
+  // No portion is lost, made or passed off as another dish.
+  claim every dish: Recipe {
+    @cauldrons.sum(it => portions_of(it, dish)) == (old @cauldrons).sum(it => portions_of(it, dish))
+  }
+
+  // Wherever a portion ends up, it can't be served any later than it could have been.
+  claim every id, cauldron in old @cauldrons {
+    if cauldron is :filled(was) {
+      now_in = if succeeds and id == from { into } else { id }
+      @cauldrons[now_in] is :filled(food) and food.ready_at <= was.ready_at
+    }
+  }
+
   mixed = @after_pouring(from, into) else fail Refusal.cannot_pour
   @cauldrons[from] = :empty
   @cauldrons[into] = :filled(mixed)
+}
+
+spec fn can_pour(kitchen: Kitchen, from: CauldronId, into: CauldronId) -> Bool {
+  from != into
+    and kitchen.cauldrons[from] is :filled(poured)
+    and kitchen.cauldrons[into] is :filled(held)
+    and poured.recipe == held.recipe
+    and max(poured.ready_at, held.ready_at) <= kitchen.now
+    and poured.portions + held.portions <= 300
+}
+
+spec fn is_mix_of(mixed: Food, first: Cauldron, second: Cauldron) -> Bool {
+  first is :filled(one)
+    and second is :filled(other)
+    and mixed.recipe == one.recipe
+    and mixed.recipe == other.recipe
+    and mixed.portions == one.portions + other.portions
+    and mixed.ready_at == min(one.ready_at, other.ready_at)
+}
+
+spec fn portions_of(cauldron: Cauldron, dish: Recipe) -> Int {
+  match cauldron {
+    :empty => 0
+    :soaking(portions, _) => if dish == :beans { portions } else { 0 }
+    :filled(food) => if dish == food.recipe { food.portions } else { 0 }
+  }
 }
 
 // A shorter holding time applies at once to the food that's already cooked.
