@@ -502,6 +502,8 @@ pub fn Kitchen.send(edit self, id: CauldronId) {
   if @to_send_before(food) is some(older) { fail Refusal.older_first(older) }
 
   for i, portions in shares {
+    invariant @camps.sum(portions_in) == (old @camps).sum(portions_in) + shares[..i].sum()
+
     if portions > 0 {
       @camps[i].receive(@camps[i].load_of(Food { ..food, portions }, @now))
     }
