@@ -20,7 +20,7 @@ Below, a written drill has no deliveries, events or night shift's beans, and non
 
 **2. The cards say "There's nothing left to cook" when there is.** Write a drill with one site of 400, 80 minutes away, 1,000 L of water, 50 kg of gas, 50 L of oil and 100 kg of dry beans, and open it.
 
-- Right: the cards don't say that. Putting two batches of 200 to soak at 06:00 feeds all 400 at dinner, and by late morning it's too late to do so.
+- Right: the cards don't say that. Putting two batches of 200 to soak at 06:00 feeds all 400 at dinner, and soon after 09:00 it's too late to do so.
 - Seen: all six cards say it at 06:00, under a panel that says "1,250 more by the thriftiest recipes". Following the page serves nobody all day. With 600 people 10 minutes away, cauldron 1 proposes 200 beans, and cauldron 2 still says it, with 84 kg to spare.
 
 **3. Turkish site names that differ only in case are accepted.** In **Write a drill**, name two sites Çarşı and ÇARŞI, or İskele and iskele, and save.
