@@ -40,3 +40,39 @@ README.md names or allows the first six.
 6. **Should a save warn that another tab has changed the drill?** The later save wins, and the other tab's edits go without a word.
 7. **Should a van be held up by a road that's no slower than when it left?** A van leaves at 11:30 on a drive of 100 minutes. The drive falls to 30 at 11:40, and rises to 90 at 11:50. The van is then an hour later than it was first due, and its food spoils on the road.
 8. **Should removing an event be harder to do by accident?** A double click on its bin removes the next event too. Nothing asks, and the only way back is to discard the whole edit.
+
+## 2027-01-08, at 3353656
+
+A second look at the same code, so the bugs and questions above aren't repeated. Written drills are given in the same way.
+
+**Tried.** Mostly whether what the page says about the future comes true. The panel, the forecast and the figures behind **Choose…** were compared with how the day then went, through 3,000 drawn drills, and at 40,000 moments, many after late or hand-picked starts. Nothing panicked, and without news the forecast never promised more than was served. Also files that are doubled, nested or have repeated keys or huge numbers, and names that look like HTML. In Chromium: moving sites that events name, Escape in the form and in mid-move, double clicks and taps on **Discard**, dark mode, and a whole day with five sites of 2,000. I found no break of a proved rule.
+
+### Bugs, worst first
+
+**1. The panel says that people "can't be reached in time" who then eat.** In "The late tanker", start nothing until 07:35. Then start 200 rice pilaf, and run the clock to 08:00.
+
+- Right: no such warning. The rice can reach Tepeköy, and following every proposal from there ends in "Breakfast is over. Everyone ate." README.md gives the warning only if the food under way won't feed those people. It tells a coordinator who's running late to give up on them.
+- Seen: the panel is red, with "**67 people can't be reached in time for breakfast**", while Fair shares says that there's food for 946 of 946. The warning goes once **Do all that's due** is pressed.
+- In "A leak in the gas store", with just 300 tarhana started at 07:45, it says 173 people at 08:10, and all 970 eat.
+
+**2. Choose… says that 10 portions "would feed 300 more at lunch".** Write a drill with one site of 310, 10 minutes away, 1,000 L of water, 50 kg of gas, 50 L of oil, 24 kg of dry beans, 28 kg of rice, and 300 portions of the night shift's beans. Start nothing until 09:45, and then start 300 rice pilaf. In cauldron 2, choose 10 rice pilaf.
+
+- Right: it feeds nobody more at lunch, since the rice and the beans already cover all 310. What it does is free the beans for dinner.
+- Seen: "**This would feed 300 more at lunch.** Meals still possible: 321 now, 611 afterward."
+- Those figures are also a third case of the last review's bug 1, with gas to spare and no food kept between sittings. The upper limit is 321, and starting that batch and following every proposal serves 611.
+
+**3. The debrief's table leaves out people who ate and then left.** Write a drill with one site of 300, 10 minutes away, 1,000 L of water, 50 kg of gas, 50 L of oil and 50 kg of lentils, where 100 people leave at 08:30. Follow every proposal.
+
+- Right: 300 were fed at breakfast, at 07:30, and the table of people fed adds up to the 700 under "Meals served".
+- Seen: "all 200" at each sitting, which makes **600 beside 700**. If all 300 leave, breakfast says "**nobody there**", beside 300 meals served.
+- The two totals also differed on four of the nine unscripted days that I tried, by 13 to 26 meals.
+
+### For the owner to decide
+
+README.md allows the first two.
+
+1. **Should the panel be green when nothing in the stores can be cooked in time?** It judges reach by a 25-minute batch, even with no canned beans. Take bug 3's stores, and one site of 300 that's 20 minutes away, and wait until 07:50. The panel is green, with 1,000 for 900 needed and no warning, though all 300 will miss breakfast. The cards and Fair shares do show it.
+2. **Should people who leave hungry count as a missed meal?** With empty stores, 300 people wait from 07:30 and leave at 08:55. The debrief says "Everyone ate", with 0 served and 0 missed.
+3. **Should the page ask before a reload loses a drill that's being written?** **Cancel** and Escape ask, but a reload drops the whole form without a word.
+
+The last review's question 8 may need no answer. With a double click sent to Chromium as a mouse sends it, the bin removed just one event.
