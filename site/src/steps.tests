@@ -6,11 +6,16 @@ import ./rules/drill_file
 import ./rules/rehearsal { Rehearsal }
 import ./rules/script { Script }
 
-// A tab that finds a rehearsal of this drill in the browser's storage, with no moves.
-pub fn open_drill(script: Script, now: Minute = day_starts) -> BrowserTab {
+// A tab that finds this rehearsal in the browser's storage.
+pub fn open_rehearsal(rehearsal: Rehearsal) -> BrowserTab {
   tab = open_tab("/")
-  tab.store(:local, "rehearsal", json.encode(Rehearsal { scenario: :written(script), now }))
+  tab.store(:local, "rehearsal", json.encode(rehearsal))
   tab
+}
+
+// A rehearsal of this drill, with no moves.
+pub fn open_drill(script: Script, now: Minute = day_starts) -> BrowserTab {
+  open_rehearsal(Rehearsal { scenario: :written(script), now })
 }
 
 pub fn clock(tab: BrowserTab) -> Text { tab.texts(css(".clock time")).join("") }

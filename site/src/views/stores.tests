@@ -1,6 +1,8 @@
 import test_tabs { css, open_tab }
+import ../rules/clock { at }
 import ../rules/fixtures { hatay }
-import ../steps { follow_advice_until, open_drill, run_to, skip_to }
+import ../rules/rehearsal { Rehearsal, Turn }
+import ../steps { follow_advice_until, open_drill, open_rehearsal, run_to, skip_to }
 
 with test_tabs
 
@@ -71,6 +73,30 @@ test "a site that's farther than food will keep is out of reach for the coming s
   tab.type("Holding time", "1 h")
   expect tab.texts(css(".meals.short .out-of-reach"))
     == ["85 people can't be reached in time for lunch."]
+}
+
+test "people aren't out of reach if the food under way could all go to them" {
+  (portions, warnings, outcome): (Int, List<Text>, Str) = each(
+    (200, [], "Everyone ate."),
+    (50, ["35 people can't be reached in time for breakfast."], "35 people went without."),
+    (0, ["85 people can't be reached in time for breakfast."], "85 people went without."),
+  )
+  var turns = List<Turn>()
+  if portions > 0 {
+    turns.push(Turn { at: at(7, 35), move: :start(0, :rice, portions) })
+  }
+
+  tab = open_rehearsal(Rehearsal { turns, now: at(8, 0) })
+  expect tab.texts(css(".out-of-reach")) == warnings
+  expect tab.count(css(".meals.short")) == warnings.size
+  follow_advice_until(tab, "09:00")
+  expect tab.is_visible("Breakfast is over. {outcome}")
+}
+
+test "one batch that's on the burner can make up several far sites" {
+  turns: List<Turn> = [Turn { at: at(7, 45), move: :start(0, :tarhana, 300) }]
+  tab = open_rehearsal(Rehearsal { scenario: :gas_leak, turns, now: at(8, 10) })
+  expect tab.count(css(".out-of-reach")) == 0
 }
 
 test "each awaited delivery is in the stores and on the timeline, as last announced" {
