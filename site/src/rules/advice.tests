@@ -115,15 +115,32 @@ pub fn kitchens_along(scenario: Scenario, deeds: Deeds) -> List<Kitchen> {
   for (wait, deed) in deeds {
     drill.advance_to(drill.kitchen.now + wait * tick)
     if drill.is_over() { break }
-    match deed {
-      :own(move) => drill.play(move) catch _ {}
-      :as_advised => if due_now(drill).first() is some(advice) { drill.play(advice.move()) }
-    }
-
+    carry_out(edit drill, deed)
     kitchens.push(drill.kitchen)
   }
 
   kitchens
+}
+
+// The same coordinator goes on from here, but keeps the holding time. Returns the drill as it is
+// after each deed.
+pub fn play_on(edit drill: Drill, deeds: Deeds, longest_wait: Wait = 24) -> List<Drill> {
+  var steps = List<Drill>()
+  for (wait, deed) in deeds {
+    drill.advance_to(drill.kitchen.now + wait % (longest_wait + 1) * tick)
+    if drill.is_over() { break }
+    if deed is not :own(:hold(_)) { carry_out(edit drill, deed) }
+    steps.push(drill)
+  }
+
+  steps
+}
+
+fn carry_out(edit drill: Drill, deed: Deed) {
+  match deed {
+    :own(move) => drill.play(move) catch _ {}
+    :as_advised => if due_now(drill).first() is some(advice) { drill.play(advice.move()) }
+  }
 }
 
 test "each site eats just what's forecast, if the plan is followed" (day: BuiltIn, deeds: Deeds) {

@@ -1,7 +1,8 @@
+import ./advice { Deeds, follow_advice, play_on }
 import ./camp { SiteId }
 import ./cauldron { BatchSize, CauldronId }
 import ./clock { at }
-import ./drill { Drill }
+import ./drill { Drill, quiet_drill }
 import ./fixtures { cue, hatay, small_kitchen, two_soups, wait_until, with_tarhana_on }
 import ./food { Holding }
 import ./scenarios { valley, village }
@@ -191,6 +192,29 @@ test "the meals are short if there's anyone whom no food could reach in time" (
   meals = Meals(kitchen, [])
   expect meals.out_of_reach == stranded
   expect meals.is_short() == (stranded > 0 or meals.possible() < meals.needed)
+}
+
+test "however a sitting goes on, at least as many go without as are said to be out of reach" (
+  sitting: Sitting,
+  ticks_left: Ticks,
+  holding: Holding,
+  drives: [Drive; 5],
+  batches: [(Ticks, Recipe, BatchSize)?; 6],
+  deeds: Deeds,
+) {
+  set_time_limit(10m)
+  kitchen = busy_kitchen(sitting.closes - (ticks_left + 1) * tick, holding, drives, batches)
+  var drill = quiet_drill(kitchen)
+  var said = Meals(kitchen, []).out_of_reach
+  if each(true, false) {
+    for step in play_on(edit drill, deeds, longest_wait: 1)
+        .filter(it => it.kitchen.now < sitting.closes) {
+      said = max(said, Meals(step.kitchen, []).out_of_reach)
+    }
+  }
+
+  follow_advice(edit drill, sitting.closes)
+  expect drill.kitchen.tallies.filter(it => it.sitting == sitting).sum(it => it.missed) >= said
 }
 
 fn on_order(script: Script, now: Minute = at(6, 0)) -> Int {
