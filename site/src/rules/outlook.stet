@@ -1,5 +1,6 @@
 // Looks ahead: who will be fed by what's already cooking, and how many meals remain possible.
 import ./allowance { Allowance, Shipment, share_on_top, sites_in, with_shares, within }
+import ./best_case { most_fed }
 import ./cauldron { Cauldron, CauldronId, cauldron_count, cauldron_size }
 import ./clock { Minute, Sitting, current_sitting, day_ends, sittings_left, tick }
 import ./food { Food }
@@ -159,8 +160,8 @@ fn already_sent(kitchen: Kitchen, sitting: Sitting) -> Cover {
 
 // Portions for the rest of today: those that people need, those that have been started and will
 // reach someone, and the most that the stores could still add, now and after the deliveries.
-// `out_of_reach` counts the people whom neither those started nor any new batch can feed at the
-// current sitting.
+// `out_of_reach` counts the people whom no new batch can reach at the current sitting, and who'd go
+// without even if all that's under way went to them.
 pub data Meals {
   needed: Int,
   started: Int,
@@ -194,7 +195,7 @@ pub fn Meals.new(kitchen: Kitchen, deliveries: [Delivery]) -> Meals {
     in_store,
     on_order: min(delivered.portions, room) - in_store.portions,
     is_room_the_limit,
-    out_of_reach: covers.first().map(cover => out_of_reach(kitchen, cover)) else 0,
+    out_of_reach: out_of_reach(kitchen),
   }
 }
 
@@ -205,10 +206,18 @@ fn room_in(cauldron: Cauldron, now: Minute, time: Minute) -> Int {
   max(time - free_at, 0) / quickest_cook * cauldron_size
 }
 
-fn out_of_reach(kitchen: Kitchen, cover: Cover) -> Int {
+fn out_of_reach(kitchen: Kitchen) -> Int {
+  sitting = current_sitting(kitchen.now) else return 0
   is_too_far = kitchen.camps.map(
-    camp => kitchen.now + quickest_cook + camp.travel >= cover.sitting.closes
+    camp => kitchen.now + quickest_cook + camp.travel >= sitting.closes
       or camp.travel > kitchen.holding
   )
-  gap_in(within(cover.needs, is_too_far))
+  far = within(already_sent(kitchen, sitting).needs, is_too_far)
+  var batches = List<Shipment>()
+  for id, cauldron in kitchen.cauldrons {
+    food = food_from(kitchen, cauldron, sitting) else continue
+    batches.push(Shipment { cauldron: id, food, reaches: kitchen.reach_of(food, sitting) })
+  }
+
+  gap_in(far) - most_fed(far, batches)
 }

@@ -184,11 +184,23 @@ test "the meals are short if there's anyone whom no food could reach in time" (
   batches: [(Ticks, Recipe, BatchSize)?; 6],
 ) {
   kitchen = busy_kitchen(sitting.closes - (ticks_left + 1) * tick, holding, drives, batches)
-  var stranded = 0
-  for i, need in Outlook(kitchen).covers[0].needs {
-    if not could_be_fed(kitchen, i, sitting) { stranded += need.headcount - need.has }
+  far = kitchen.camps.filter(camp => not could_be_fed(kitchen, camp.site, sitting))
+  var hungry = far.sorted_by(camp => -camp.travel).map(camp => (camp.travel, Int(camp.headcount)))
+
+  // Each batch goes to the farthest people that it can, which leaves those that others reach best.
+  for cauldron in kitchen.cauldrons {
+    :filled(food) = cauldron else continue
+    var left = Int(food.portions)
+    for edit site in hungry {
+      served_at = max(max(kitchen.now, food.ready_at) + site.0, sitting.opens)
+      if served_at >= sitting.closes or served_at > food.ready_at + holding { continue }
+      portions = min(left, site.1)
+      site.1 -= portions
+      left -= portions
+    }
   }
 
+  stranded = hungry.sum(site => site.1)
   meals = Meals(kitchen, [])
   expect meals.out_of_reach == stranded
   expect meals.is_short() == (stranded > 0 or meals.possible() < meals.needed)
