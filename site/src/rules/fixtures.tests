@@ -87,6 +87,23 @@ pub fn hatay() -> Script {
 
 pub fn hatay_with(more: [Cue]) -> Script { Script { ..hatay(), events: hatay().events + more } }
 
+// A drill with one site, plenty of water, gas and oil unless `stores` says otherwise, and no news.
+pub fn one_site(people: Int, drive: Int, stores: [(Supply, Int)], beans: Int = 0) -> Script {
+  var script = Script {
+    title: "One site",
+    briefing: "",
+    sites: [Site { name: "Liman", people, drive }],
+    stores: Map(),
+    beans,
+    deliveries: [],
+    events: [],
+  }
+
+  basics: [(Supply, Int)] = [(:water, 1000), (:gas, 50), (:oil, 50)]
+  for (supply, amount) in basics + stores { script.stores[supply] = amount }
+  script
+}
+
 // A drill with the most of everything, and the widest names.
 pub fn largest() -> Script {
   names = ["W".repeat(16), "M".repeat(16), "Kahramanmaraş 12", "Büyük Dalyan Köy", "難".repeat(16)]

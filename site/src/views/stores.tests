@@ -1,8 +1,8 @@
-import test_tabs { css, open_tab }
+import test_tabs { BrowserTab, css, open_tab }
 import ../rules/clock { at }
-import ../rules/fixtures { hatay }
+import ../rules/fixtures { hatay, one_site }
 import ../rules/rehearsal { Rehearsal, Turn }
-import ../steps { follow_advice_until, open_drill, open_rehearsal, run_to, skip_to }
+import ../steps { cook, follow_advice_until, open_drill, open_rehearsal, run_to, skip_to }
 
 with test_tabs
 
@@ -97,6 +97,47 @@ test "one batch that's on the burner can make up several far sites" {
   turns: List<Turn> = [Turn { at: at(7, 45), move: :start(0, :tarhana, 300) }]
   tab = open_rehearsal(Rehearsal { scenario: :gas_leak, turns, now: at(8, 10) })
   expect tab.count(css(".out-of-reach")) == 0
+}
+
+fn possible(tab: BrowserTab) -> Text { tab.texts(css(".figure strong")).join("") }
+
+fn served_as_advised(tab: BrowserTab) -> Text {
+  follow_advice_until(tab, "20:00")
+  tab.texts(css(".yours"))[0]
+}
+
+test "the meals still possible count the gas that soaking beans would give back, and say so" {
+  tab = open_drill(one_site(900, 10, [(:gas, 5), (:dry_beans, 24), (:bulgur, 200)], beans: 300))
+  expect possible(tab) == "1,000"
+  expect tab.texts(css(".detail")) == [
+    "0 under way, and 1,000 more by the thriftiest recipes before the gas runs out. That needs the beans in cauldron 6 thrown out.",
+  ]
+  tab.click("Throw out cauldron 6")
+  expect possible(tab) == "1,000" and not tab.has_text(css(".detail"), "thrown out")
+  expect served_as_advised(tab) == "1,000"
+}
+
+test "after the leak, the meals still possible are no fewer than with the beans thrown out" {
+  tab = open_rehearsal(Rehearsal { scenario: :gas_leak })
+  follow_advice_until(tab, "07:10")
+  expect possible(tab) == "3,470"
+  tab.click("Throw out cauldron 6")
+  expect possible(tab) == "3,470"
+}
+
+test "food that keeps for two sittings counts at both" {
+  (holding, meals) = each(("4 h", "300"), ("2 h", "150"))
+  tab = open_drill(one_site(150, 10, [(:bulgur, 24)]), now: at(8, 5))
+  tab.type("Holding time", holding)
+  cook(tab, 1, "Bulgur pilaf", 300)
+  expect possible(tab) == meals
+  expect served_as_advised(tab) == meals
+}
+
+test "soaked beans count at the sitting where they'd feed most" {
+  tab = open_drill(one_site(310, 10, [(:dry_beans, 24), (:rice, 28)], beans: 300), now: at(9, 45))
+  cook(tab, 1, "Rice pilaf", 300)
+  expect possible(tab) == "611" and not tab.has_text(css(".detail"), "thrown out")
 }
 
 test "each awaited delivery is in the stores and on the timeline, as last announced" {
