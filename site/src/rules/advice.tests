@@ -105,7 +105,7 @@ test "the forecast allows for a proposal that will be ready before what's alread
   expect forecast(kitchen) == fed_as_planned(kitchen)
 }
 
-type Wait = Int where 0 <= it <= 24
+pub type Wait = Int where 0 <= it <= 24
 type Deed = own(Move) | as_advised
 pub type Deeds = [(Wait, Deed); 24]
 

@@ -1,4 +1,4 @@
-import ./advice { Deeds, follow_advice, play_on }
+import ./advice { Deeds, Wait, follow_advice, play_on }
 import ./camp { SiteId }
 import ./cauldron { BatchSize, CauldronId }
 import ./clock { at }
@@ -7,6 +7,7 @@ import ./fixtures { cue, hatay, small_kitchen, two_soups, wait_until, with_tarha
 import ./food { Holding }
 import ./scenarios { valley, village }
 import ./script { Script }
+import ./sketches { Sketch }
 
 test "each cauldron counts for the first sitting that can use it" {
   var kitchen = small_kitchen()
@@ -227,6 +228,31 @@ test "however a sitting goes on, at least as many go without as are said to be o
 
   follow_advice(edit drill, sitting.closes)
   expect drill.kitchen.tallies.filter(it => it.sitting == sitting).sum(it => it.missed) >= said
+}
+
+// All that the panel says could have been served by the end of the day.
+fn upper_limit(drill: Drill) -> Int {
+  meals = Meals(drill.kitchen, drill.deliveries)
+  drill.kitchen.served + meals.possible() + meals.on_order
+}
+
+test "however the day goes on, nothing adds to the meals still possible, and no more are served" (
+  sketch: Sketch,
+  holding: Holding,
+  deeds: Deeds,
+  longest_wait: Wait,
+) {
+  set_time_limit(10m)
+
+  // A batch that's started at 08:05 can keep for both breakfast and lunch.
+  quiet_from = each(at(6, 0), at(8, 0), at(8, 45))
+  var drill = Drill(:written(sketch.lean_day(quiet_from)), holding)
+  drill.advance_to(min(quiet_from, at(8, 0)))
+  steps = [copy drill] + play_on(edit drill, deeds, longest_wait: longest_wait)
+  follow_advice(edit drill, day_ends)
+  limits =
+    steps.filter(it => it.kitchen.now >= quiet_from).map(upper_limit) + [drill.kitchen.served]
+  expect limits == limits.sorted().reversed()
 }
 
 fn on_order(script: Script, now: Minute = at(6, 0)) -> Int {

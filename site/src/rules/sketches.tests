@@ -2,7 +2,7 @@
 import ./camp { Site, SiteId }
 import ./clock { day_starts, tick }
 import ./fixtures { cue }
-import ./recipes { Supply }
+import ./recipes { Recipe, Supply }
 import ./script { Event, Order, Script }
 import ./vetting { Day }
 
@@ -62,6 +62,37 @@ pub fn Sketch.day(self) -> Day {
   }
 
   day
+}
+
+// A day with smaller sites, and stores that will run out. It has no news after `time`, though its
+// deliveries still come.
+pub fn Sketch.lean_day(self, time: Int) -> Day {
+  var lean = self
+  lean.is_stocked = false
+  lean.first_site.0 %= 900
+  for edit site in lean.other_sites { site = site.map(it => (it.0 % 400, it.1)) }
+  for supply in Supply.all {
+    lean.stores[Int(supply)] = supply_for_beans(supply) + @stores[Int(supply)] % plenty_of(supply)
+  }
+
+  for i, edit delivery in lean.deliveries {
+    delivery = if i < 3 {
+      delivery.map(it => (it.0, 1 + it.1 % plenty_of(it.0), it.2))
+    } else {
+      none
+    }
+  }
+
+  day = lean.day()
+  Script { ..day, events: day.events.filter(it => it.at <= time) }
+}
+
+// Enough for the night shift, in whole liters or kilos.
+fn supply_for_beans(supply: Supply) -> Int { (Recipe.beans.takes(supply) * 300).ceil_div(1000) }
+
+table plenty_of(supply: Supply) -> Int {
+  :water => 1500
+  else   => 50
 }
 
 pub fn time(when: When) -> Int { day_starts + when * tick }
