@@ -1,5 +1,5 @@
 // A tent site: its people, and the food that's there or on the way.
-import ./clock { Minute, Sitting }
+import ./clock { Minute, Sitting, tick }
 import ./food { Food, Holding }
 import ./sharing { Need }
 
@@ -110,6 +110,14 @@ pub spec fn servable(load: Load, now: Int, holding: Int) -> Int {
   } else {
     0
   }
+}
+
+// The site as it will be once this sitting has closed, if nothing more is sent. Sending more leaves
+// the same food over, since a site is never sent more than its people can eat.
+pub fn Camp.after(self, sitting: Sitting, now: Minute, holding: Holding) -> Camp {
+  var camp = self
+  for time in max(now + tick, sitting.opens)..sitting.closes by tick { _ = camp.serve(time, holding) }
+  Camp { ..camp, fed: 0 }
 }
 
 // Loads are kept oldest first, which is the order they're served in.

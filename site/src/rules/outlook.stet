@@ -1,6 +1,7 @@
 // Looks ahead: who will be fed by what's already cooking, and how many meals remain possible.
 import ./allowance { Allowance, Shipment, share_on_top, sites_in, with_shares, within }
 import ./best_case { most_fed }
+import ./camp { Camp }
 import ./cauldron { Cauldron, CauldronId, cauldron_count, cauldron_size }
 import ./clock { Minute, Sitting, current_sitting, day_ends, sittings_left, tick }
 import ./food { Food }
@@ -147,19 +148,31 @@ pub fn Outlook.new(kitchen: Kitchen) -> Outlook {
 }
 
 fn already_sent(kitchen: Kitchen, sitting: Sitting) -> Cover {
-  if sitting != current_sitting(kitchen.now) {
-    return Cover(sitting, kitchen.camps.map(camp => Need { headcount: camp.headcount, has: 0 }), [])
-  }
-
+  camps = kitchen.camps.map(camp => camp_at(kitchen, camp, sitting))
   Cover(
     sitting,
-    kitchen.camps.map(camp => camp.need(sitting, kitchen.holding)),
-    kitchen.camps.flat_map(camp => camp.loads.map(load => load.food)),
+    camps.map(camp => camp.need(sitting, kitchen.holding)),
+    camps.flat_map(camp => camp.loads.map(load => load.food)),
   )
 }
 
-// Portions for the rest of today: those that people need, those that have been started and will
-// reach someone, and the most that the stores could still add, now and after the deliveries.
+// At a later sitting, a site has just the food that will be left over and still good.
+fn camp_at(kitchen: Kitchen, camp: Camp, sitting: Sitting) -> Camp {
+  current = current_sitting(kitchen.now) else return camp
+  if sitting == current { return camp }
+  var later = if camp.loads.any(load => load.is_in_time(sitting, kitchen.holding)) {
+    camp.after(current, kitchen.now, kitchen.holding)
+  } else {
+    Camp { ..camp, fed: 0 }
+  }
+
+  later.loads.retain(load => load.is_in_time(sitting, kitchen.holding))
+  later
+}
+
+// Portions for the rest of today: those that people need, the most that could be eaten of those
+// that have been started, and the most that the stores could still add, now and after the
+// deliveries. The figures take it that the beans in `to_throw_out` are thrown out.
 // `out_of_reach` counts the people whom no new batch can reach at the current sitting, and who'd go
 // without even if all that's under way went to them.
 pub data Meals {
@@ -169,15 +182,35 @@ pub data Meals {
   on_order: Int,
   is_room_the_limit: Bool = false,
   out_of_reach: Int = 0,
+  to_throw_out: List<CauldronId> = [],
 }
 
 pub fn Meals.possible(self) -> Int { @started + @in_store.portions }
 
 pub fn Meals.is_short(self) -> Bool { @possible() < @needed or @out_of_reach > 0 }
 
+// Soaking beans hold gas and oil that could make more of a thriftier dish, so this tries throwing
+// out each set of them. What's best once the deliveries have come may be another set.
 pub fn Meals.new(kitchen: Kitchen, deliveries: [Delivery]) -> Meals {
-  covers = Outlook(kitchen).covers
-  needed = covers.sum(cover => people(cover.needs)) - kitchen.camps.sum(camp => camp.fed)
+  var sets: List<List<CauldronId>> = [[]]
+  for id, cauldron in kitchen.cauldrons {
+    if cauldron is :soaking(_, _) { sets += sets.map(set => set + [id]) }
+  }
+
+  ways = sets.map(set => meals_without(kitchen, deliveries, set))
+  best = ways.min_by(it => (-it.possible(), it.to_throw_out.size)) else panic("one set is empty")
+  delivered = ways.map(it => it.possible() + it.on_order).max() else panic("one set is empty")
+  Meals { ..best, on_order: delivered - best.possible(), out_of_reach: out_of_reach(kitchen) }
+}
+
+fn meals_without(take kitchen: Kitchen, deliveries: [Delivery], beans: [CauldronId]) -> Meals {
+  for id in beans {
+    kitchen.throw_out(id) catch _ { panic("soaking beans can always be thrown out") }
+  }
+
+  // There's a need for each site at each sitting that's left.
+  needs = sittings_left(kitchen.now).flat_map(sitting => already_sent(kitchen, sitting).needs)
+  eaten = kitchen.camps.sum(camp => camp.fed)
   nearest = kitchen.camps.map(camp => camp.travel).min() else panic("a kitchen has sites")
 
   // The last meal is served a tick before the day ends.
@@ -190,13 +223,34 @@ pub fn Meals.new(kitchen: Kitchen, deliveries: [Delivery]) -> Meals {
   delivered =
     stock_by(kitchen.stock, deliveries, last_van - quickest_cook).capacity(minutes: minutes)
   Meals {
-    needed,
-    started: needed - covers.sum(cover => cover.gap()),
+    needed: people(needs) - eaten,
+    started: provided(needs) - eaten + most_from_cauldrons(kitchen, needs, 0, []),
     in_store,
     on_order: min(delivered.portions, room) - in_store.portions,
     is_room_the_limit,
-    out_of_reach: out_of_reach(kitchen),
+    to_throw_out: beans,
   }
+}
+
+// The most of the day's needs that these batches could meet, with the cauldrons from `id` on.
+// Cooked food counts at every sitting that it would keep for. Beans are lit for just one, and
+// wouldn't keep for another.
+fn most_from_cauldrons(kitchen: Kitchen, needs: [Need], id: Int, batches: [Shipment]) -> Int {
+  if id == cauldron_count { return most_fed(needs, batches) }
+  sittings = sittings_left(kitchen.now)
+  var choices = List<Shipment>()
+  for sitting in sittings {
+    food = food_from(kitchen, kitchen.cauldrons[id], sitting) else continue
+    if sites_in(kitchen.reach_of(food, sitting)) == 0 or choices.any(it => it.food == food) {
+      continue
+    }
+
+    reaches = sittings.flat_map(it => kitchen.reach_of(food, it))
+    choices.push(Shipment { cauldron: id, food, reaches })
+  }
+
+  choices.map(it => most_from_cauldrons(kitchen, needs, id + 1, batches + [copy it])).max()
+    else most_from_cauldrons(kitchen, needs, id + 1, batches)
 }
 
 // How many portions of the quickest dish a cauldron could have ready by `time`. Whatever is in it

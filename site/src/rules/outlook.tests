@@ -3,7 +3,7 @@ import ./camp { SiteId }
 import ./cauldron { BatchSize, CauldronId }
 import ./clock { at }
 import ./drill { Drill, quiet_drill }
-import ./fixtures { cue, hatay, small_kitchen, two_soups, wait_until, with_tarhana_on }
+import ./fixtures { cue, hatay, one_site, small_kitchen, two_soups, wait_until, with_tarhana_on }
 import ./food { Holding }
 import ./scenarios { valley, village }
 import ./script { Script }
@@ -153,10 +153,15 @@ test "the stores and the deliveries add just what the cauldrons could cook in ti
   kitchen.lose(:oil, kitchen.stock.of(:oil) - oil_for * 10)
   oil = Delivery { id: 0, supply: :oil, amount: 100_000, promised: kitchen.now, due: kitchen.now }
   meals = Meals(kitchen, [oil])
-  expect meals.in_store.portions == min(room, oil_for)
+
+  // Beans that are still soaking are too late to be eaten, and would give their oil back.
+  most =
+    oil_for + kitchen.cauldrons.sum(it => if it is :soaking(portions, _) { portions } else { 0 })
+  expect meals.in_store.portions == min(room, most)
   expect meals.in_store.portions + meals.on_order == room
-  expect (meals.in_store.limit == :oil) == (oil_for < room)
-  expect meals.is_room_the_limit == (oil_for >= room)
+  expect (meals.in_store.limit == :oil) == (most < room)
+  expect meals.is_room_the_limit == (most >= room)
+  expect meals.to_throw_out.is_empty() == (min(room, most) == min(room, oil_for))
 }
 
 // Whether anyone at this site would eat at this sitting, if a batch were lit for it at every tick.
@@ -253,6 +258,71 @@ test "however the day goes on, nothing adds to the meals still possible, and no 
   limits =
     steps.filter(it => it.kitchen.now >= quiet_from).map(upper_limit) + [drill.kitchen.served]
   expect limits == limits.sorted().reversed()
+}
+
+test "one batch of beans counts at lunch or at dinner, but not at both" {
+  drill = Drill(:written(one_site(100, 10, [(:dry_beans, 24)], beans: 300)), each(60, 240))
+  expect Meals(drill.kitchen, []).possible() == 100
+}
+
+test "a site's spare food counts at the next sitting, if it will keep" {
+  (holding, meals): (Holding, Int) = each((240, 300), (180, 200))
+  var script = one_site(300, 10, [(:bulgur, 24)])
+  script.events.push(cue(at(8, 40), :headcount(0, -100)))
+  var drill = Drill(:written(script), holding)
+  drill.advance_to(at(8, 5))
+  drill.play(:start(0, :bulgur, 300))
+  follow_advice(edit drill, at(8, 40))
+  expect Meals(drill.kitchen, []).possible() == meals
+  follow_advice(edit drill, day_ends)
+  expect drill.kitchen.served == meals
+}
+
+// Plays the day out with nothing new started, and any beans lit at this time.
+fn served_if_lit_at(take kitchen: Kitchen, time: Minute) -> Int {
+  before = kitchen.served
+  while kitchen.now < day_ends {
+    if kitchen.now == time {
+      kitchen.light(5) catch _ {}
+    }
+
+    var oldest_first = List.filled_by(cauldron_count, id => id)
+    oldest_first.sort_by(id => kitchen.cauldrons[id].ready_food(kitchen.now)?.ready_at else 0)
+    for id in oldest_first {
+      kitchen.send(id) catch _ {}
+    }
+
+    kitchen.advance()
+  }
+
+  kitchen.served - before
+}
+
+type Crowd = Int where 0 <= it <= 700
+
+// With one site there are no shares to get in the way, so the upper limit can be met.
+test "all that's counted as under way to a lone site could be eaten there" (
+  people: Crowd,
+  drive: Drive,
+  holding: Holding,
+  beans: BatchSize,
+  batches: [(Ticks, BatchSize); 4],
+) {
+  set_time_limit(10m)
+  script = one_site(people, drive * tick, [(:dry_beans, 24), (:bulgur, 100)], beans: beans)
+  var drill = Drill(:written(script), holding)
+  drill.advance_to(at(7, 30))
+  for id, (pause, portions) in batches {
+    drill.advance_to(drill.kitchen.now + pause / 2 * tick)
+    drill.play(:start(id, :bulgur, portions))
+  }
+
+  var most = 0
+  for time in max(drill.kitchen.now, at(9, 0))..day_ends by 30 {
+    most = max(most, served_if_lit_at(drill.kitchen, time))
+  }
+
+  expect Meals(drill.kitchen, []).started == most
 }
 
 fn on_order(script: Script, now: Minute = at(6, 0)) -> Int {

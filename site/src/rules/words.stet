@@ -1,4 +1,5 @@
 // How times, amounts and recipes are written for people.
+import ./cauldron { CauldronId }
 import ./clock { Minute }
 import ./recipes { Recipe, Supply }
 
@@ -27,6 +28,8 @@ pub fn supply_name(supply: Supply) -> Text { supply.label.lower_ascii() }
 pub fn portions(count: Int) -> Text { count.with_noun("portion", "portions") }
 
 pub fn people(count: Int) -> Text { count.with_noun("person", "people") }
+
+pub fn cauldrons(ids: [CauldronId]) -> Text { ids.map(id => "cauldron {id + 1}").join(" and ") }
 
 pub table recipe_name(recipe: Recipe) -> Str {
   :lentil       => "Lentil soup"

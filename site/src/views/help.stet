@@ -45,9 +45,10 @@ pub view Help(children: view(), on.close) {
       </p>
       <p>
         <strong>"Meals still possible "</strong>
-        "is an upper limit: the food that's under way and will reach someone, plus the most that the "
-        "stores could make, if the cauldrons have room for it in the time left. Whatever its figure, "
-        "it shows as short if some people can't be reached in time for this sitting."
+        "is an upper limit: the food under way that someone could eat in time, plus the most that "
+        "the stores could make, if the cauldrons have room for it in the time left. It says so if it "
+        "counts on throwing out soaking beans for their gas and oil. Whatever its figure, it shows "
+        "as short if some people can't be reached in time for this sitting."
       </p>
       children()
       <p class="muted">

@@ -87,7 +87,7 @@ fn arrival(load: Load, sitting: Sitting, holding: Holding) -> Text {
 }
 
 fn reliance(cauldrons: [CauldronId]) -> Text {
-  names = cauldrons.map(id => "cauldron {id + 1}").join(" and ")
+  names = words.cauldrons(cauldrons)
   unsent = if cauldrons.size == 1 { "it's" } else { "those are" }
   "These shares rely on {names}, which won't reach as far. The near sites fall behind if {unsent} never sent."
 }

@@ -65,6 +65,10 @@ fn breakdown(meals: Meals) -> Text {
     text += " before the {words.supply_name(supply)} runs out"
   }
 
+  if not meals.to_throw_out.is_empty() {
+    text += ". That needs the beans in {words.cauldrons(meals.to_throw_out)} thrown out"
+  }
+
   if meals.on_order > 0 {
     text += ". Deliveries would add {meals.on_order.with_commas()}"
   }

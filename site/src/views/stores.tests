@@ -45,7 +45,11 @@ test "a leak takes gas from the stores, and the gauge falls with it" {
   // Of 34 kilos, the night shift's beans took 4.5.
   expect tab.texts(css(".utility-gas .amount")) == ["19.5 kg"]
   expect tab.attribute(css(".utility-gas .bar > div"), "style") == "width: 57%;"
-  expect tab.has_text(css(".detail"), "before the gas runs out")
+
+  // With those back, 1,190 liters make 200 + 1,250 + 1,200 + 1,000 + 320 portions, on 22.6 kilos.
+  expect tab.texts(css(".detail")) == [
+    "0 under way, and 3,970 more by the thriftiest recipes before the water runs out. That needs the beans in cauldron 6 thrown out. Deliveries would add 1,808.",
+  ]
 }
 
 test "with nothing cooked for dinner, the meals run short as the time does" {
