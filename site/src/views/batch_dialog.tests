@@ -1,5 +1,6 @@
-import test_tabs { css, open_tab, role, wait }
-import ../steps { card, clock, follow_advice_until }
+import test_tabs { BrowserTab, css, open_tab, role, wait }
+import ../rules/fixtures { one_site }
+import ../steps { card, clock, follow_advice_until, open_drill }
 
 with test_tabs
 
@@ -22,6 +23,40 @@ test "a batch of one's own shows what it takes and what it gains" {
     == ["This would feed 150 more at dinner.", "Meals still possible: 3,375 now, 3,262 afterward."]
   tab.click("Put to soak")
   expect card(tab, 5).starts_with("Soaking | Bean stew | 150 portions | Soaking until 14:00")
+}
+
+fn effects_of(tab: BrowserTab, number: Int, recipe: Str, portions: Int) -> List<Text> {
+  tab.click("Choose for cauldron {number}")
+  tab.click(role(:radio, recipe))
+  tab.type("Portions", "{portions}")
+  tab.texts(css(".effects p"))
+}
+
+test "a batch that frees the beans for dinner isn't said to feed more at lunch" {
+  tab = open_drill(one_site(310, 10, [(:dry_beans, 24), (:rice, 28)], beans: 300), now: 9 * 60 + 45)
+  expect effects_of(tab, 1, "Rice pilaf", 300)[0]
+    == "This would feed 10 more at lunch, with 290 to spare."
+  tab.click("Start cooking")
+  expect effects_of(tab, 2, "Rice pilaf", 10) == [
+    "This would make no difference to how many eat lunch. It would free other food to feed 300 more at dinner.",
+    "Meals still possible: 611 now, 611 afterward.",
+  ]
+}
+
+test "what a batch feeds is told apart from what it frees" {
+  tab = open_drill(one_site(250, 10, [(:dry_beans, 24), (:rice, 28)], beans: 200), now: 9 * 60 + 45)
+  expect effects_of(tab, 1, "Rice pilaf", 300)[0]
+    == "This would feed 50 more at lunch. It would free other food to feed 200 more at dinner."
+}
+
+test "a batch that would keep for two sittings has a number for each" {
+  tab = open_drill(one_site(140, 10, [(:bulgur, 48)]), now: 8 * 60 + 5)
+  tab.type("Holding time", "4 h")
+  expect effects_of(tab, 1, "Bulgur pilaf", 300)[0]
+    == "This would feed 140 more at breakfast and 140 more at lunch, with 20 to spare."
+  tab.click("Start cooking")
+  expect effects_of(tab, 2, "Bulgur pilaf", 300)[0]
+    == "As things stand, this would feed nobody more within its holding time."
 }
 
 test "a batch that isn't a whole number of portions that fit can't be started" {
