@@ -170,6 +170,15 @@ fn camp_at(kitchen: Kitchen, camp: Camp, sitting: Sitting) -> Camp {
   later
 }
 
+// How many more would eat at a sitting, for a batch's being started.
+pub data Gain { sitting: Sitting, more: Int }
+
+pub fn gains_from(id: CauldronId, before: Kitchen, after: Kitchen) -> List<Gain> {
+  more = Meals(after, []).started - Meals(before, []).started
+  sitting = Outlook(after).purposes[id] else return []
+  if more > 0 { [Gain { sitting, more }] } else { [] }
+}
+
 // Portions for the rest of today: those that people need, the most that could be eaten of those
 // that have been started, and the most that the stores could still add, now and after the
 // deliveries. The figures take it that the beans in `to_throw_out` are thrown out.

@@ -1,5 +1,5 @@
-import ./advice { Deeds, Wait, follow_advice, play_on }
-import ./camp { SiteId }
+import ./advice { Deeds, Wait, due_now, follow_advice, play_on }
+import ./camp { Site, SiteId }
 import ./cauldron { BatchSize, CauldronId }
 import ./clock { at }
 import ./drill { Drill, quiet_drill }
@@ -323,6 +323,61 @@ test "all that's counted as under way to a lone site could be eaten there" (
   }
 
   expect Meals(drill.kitchen, []).started == most
+}
+
+// How many eat at each sitting, if what's under way is lit and sent as advised, and nothing else is
+// cooked.
+fn fed_without_more(kitchen: Kitchen) -> List<Int> {
+  var drill = quiet_drill(kitchen)
+  while not drill.is_over() {
+    if drill.kitchen.cauldrons.any(it => it != :empty) {
+      for advice in due_now(drill).filter(it => it.job is :send | :light(_)) {
+        drill.play(advice.move())
+      }
+    }
+
+    drill.advance_to(drill.kitchen.now + tick)
+  }
+
+  Sitting.all.map(
+    sitting => drill.kitchen.tallies.filter(it => it.sitting == sitting).sum(it => it.fed)
+  )
+}
+
+table Start     | time: Minute {
+  dawn          | at(6, 0)
+  in_breakfast  | at(7, 45)
+  before_lunch  | at(9, 30)
+  in_lunch      | at(12, 15)
+  before_dinner | at(16, 30)
+}
+
+type Pause = Int where 0 <= it <= 6
+
+test "a batch's number for each sitting is how many more then eat at it" (
+  sites: [(Crowd, Drive)?; 3],
+  holding: Holding,
+  beans: BatchSize,
+  batches: [(Pause, Recipe, BatchSize); 4],
+  start: Start,
+) {
+  set_time_limit(10m)
+  var script = one_site(100, 10, Supply.all.map(it => (it, 2000)), beans: beans)
+  for (people, drive) in sites.filter_map(it => it) {
+    script.sites.push(Site { name: "{script.sites.size}", people: people / 2, drive: drive * tick })
+  }
+
+  var drill = Drill(:written(script), holding)
+  drill.advance_to(start.time)
+  for id, (pause, recipe, portions) in batches {
+    drill.advance_to(drill.kitchen.now + pause * tick)
+    before = copy drill.kitchen
+    drill.play(:start(id, recipe, portions))
+    (without, with_it) = (fed_without_more(before), fed_without_more(drill.kitchen))
+    gains = gains_from(id, before, drill.kitchen)
+    expect Sitting.all.map(sitting => gains.filter(it => it.sitting == sitting).sum(it => it.more))
+      == List.filled_by(3, i => with_it[i] - without[i])
+  }
 }
 
 fn on_order(script: Script, now: Minute = at(6, 0)) -> Int {

@@ -2,7 +2,7 @@
 import widgets/dialog
 import ../rules/cauldron { BatchSize, CauldronId, cauldron_size }
 import ../rules/kitchen { Kitchen }
-import ../rules/outlook { Meals, Outlook }
+import ../rules/outlook { Meals, gains_from }
 import ../rules/planner { Proposal }
 import ../rules/recipes { Recipe, Supply }
 import ../rules/words
@@ -110,12 +110,11 @@ view Needs(recipe: Recipe, portions: Int) {
 view Effects(id: CauldronId, portions: Int, after: Kitchen) {
   meals_now = Meals(session.kitchen, session.drill.deliveries)
   meals_after = Meals(after, session.drill.deliveries)
-  useful = meals_after.started - meals_now.started
 
-  if useful > 0 and Outlook(after).purposes[id] is some(sitting) {
+  if gains_from(id, session.kitchen, after).first() is some(gain) {
     <p>
-      "This would feed {useful} more at {sitting.name}"
-      if useful < portions { ", with {portions - useful} to spare" }
+      "This would feed {gain.more} more at {gain.sitting.name}"
+      if gain.more < portions { ", with {portions - gain.more} to spare" }
       "."
     </p>
   } else {
