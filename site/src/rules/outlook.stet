@@ -24,12 +24,16 @@ pub fn stock_by(stock: Stock, deliveries: [Delivery], time: Minute) -> Stock {
   later
 }
 
+type Taken = [Int; cauldron_count]
+
 // How far one sitting is provided for at each site. `sent` counts only the food that has left, and
-// `needs` counts what's still `to_send` as well. `foods` has both kinds.
+// `needs` counts what's still `to_send` as well. `foods` has both kinds. `taken` is how many
+// portions would be sent from each cauldron.
 pub type Cover {
   pub readonly sitting: Sitting,
   pub readonly needs: List<Need>,
   pub readonly foods: List<Food>,
+  taken: Taken = [0; cauldron_count],
   sent: List<Need>,
   to_send: List<Shipment> = [],
 }
@@ -56,28 +60,32 @@ pub fn Cover.gain(self, kitchen: Kitchen, cauldron: CauldronId, food: Food) -> I
   }
 
   plenty = Shipment { cauldron, food: Food { ..food, portions: people(@needs) }, reaches }
-  @gap() - gap_in(after_sending(kitchen, @sent, @to_send + [plenty]))
+  @gap() - gap_in(after_sending(kitchen, @sent, @to_send + [plenty]).0)
 }
 
 // A batch can change the shares of those that were added before it.
 pub fn Cover.add(edit self, kitchen: Kitchen, cauldron: CauldronId, food: Food) {
   @foods.push(food)
   @to_send.push(Shipment { cauldron, food, reaches: kitchen.reach_of(food, @sitting) })
-  @needs = after_sending(kitchen, @sent, @to_send)
+  (needs, taken) = after_sending(kitchen, @sent, @to_send)
+  @needs = needs
+  @taken = taken
 }
 
 // Shares the food out as the kitchen would, at the times and in the order that the advice gives.
-fn after_sending(kitchen: Kitchen, sent: [Need], to_send: [Shipment]) -> List<Need> {
-  var needs: List<Need> = copy sent
+fn after_sending(kitchen: Kitchen, sent: [Need], to_send: [Shipment]) -> (List<Need>, Taken) {
+  var needs: List<Need> = copy sent, taken: Taken = [0; cauldron_count]
   for next in to_send.sorted_by(it => (it.food.ready_at, it.cauldron)) {
     leaves_at = max(kitchen.now, next.food.ready_at)
     on_burner = to_send.filter(it => is_on_burner(kitchen, it, leaves_at))
     in_reach = within(needs, next.reaches)
     allowed = Allowance(in_reach, next.reaches, on_burner).needs
-    needs = with_shares(needs, share_on_top(next.food.portions, in_reach, allowed))
+    shares = share_on_top(next.food.portions, in_reach, allowed)
+    needs = with_shares(needs, shares)
+    taken[next.cauldron] += shares.sum()
   }
 
-  needs
+  (needs, taken)
 }
 
 // Of the jobs that are due together, sending comes first. So a batch that's still to be lit isn't
@@ -121,7 +129,7 @@ fn food_from(kitchen: Kitchen, cauldron: Cauldron, sitting: Sitting) -> Food? {
 }
 
 // There's a cover for each sitting that's left. A cauldron's purpose is the first sitting that can
-// use what's in it.
+// use what's in it, and what's left of it then goes to the next, if it will keep.
 pub data Outlook { covers: List<Cover>, purposes: List<Sitting?> }
 
 pub fn Outlook.new(kitchen: Kitchen) -> Outlook {
@@ -130,15 +138,15 @@ pub fn Outlook.new(kitchen: Kitchen) -> Outlook {
     var cover = already_sent(kitchen, sitting)
     var foods = List<(CauldronId, Food)>()
     for id, cauldron in kitchen.cauldrons {
-      if outlook.purposes[id] is none {
-        foods.push((id, food_from(kitchen, cauldron, sitting) else continue))
-      }
+      food = food_from(kitchen, cauldron, outlook.purposes[id] else sitting) else continue
+      portions = food.portions - outlook.covers.sum(earlier => earlier.taken[id])
+      if portions > 0 { foods.push((id, Food { ..food, portions })) }
     }
 
     for (id, food) in foods.sorted_by(it => it.1.ready_at) {
       if cover.gain(kitchen, id, food) == 0 { continue }
       cover.add(kitchen, id, food)
-      outlook.purposes[id] = sitting
+      if outlook.purposes[id] is none { outlook.purposes[id] = sitting }
     }
 
     outlook.covers.push(cover)
@@ -170,13 +178,18 @@ fn camp_at(kitchen: Kitchen, camp: Camp, sitting: Sitting) -> Camp {
   later
 }
 
-// How many more would eat at a sitting, for a batch's being started.
-pub data Gain { sitting: Sitting, more: Int }
+// How many more would eat at a sitting once a batch is started. If the batch isn't served there,
+// that comes of what it does to other food.
+pub data Gain { sitting: Sitting, more: Int, is_served: Bool }
 
+// There's a gain for each sitting that's left.
 pub fn gains_from(id: CauldronId, before: Kitchen, after: Kitchen) -> List<Gain> {
-  more = Meals(after, []).started - Meals(before, []).started
-  sitting = Outlook(after).purposes[id] else return []
-  if more > 0 { [Gain { sitting, more }] } else { [] }
+  (without, with_it) = (Outlook(before).covers, Outlook(after).covers)
+  List.filled_by(with_it.size, i => Gain {
+    sitting: with_it[i].sitting,
+    more: without[i].gap() - with_it[i].gap(),
+    is_served: with_it[i].taken[id] > 0,
+  })
 }
 
 // Portions for the rest of today: those that people need, the most that could be eaten of those

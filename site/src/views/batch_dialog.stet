@@ -2,7 +2,7 @@
 import widgets/dialog
 import ../rules/cauldron { BatchSize, CauldronId, cauldron_size }
 import ../rules/kitchen { Kitchen }
-import ../rules/outlook { Meals, gains_from }
+import ../rules/outlook { Gain, Meals, gains_from }
 import ../rules/planner { Proposal }
 import ../rules/recipes { Recipe, Supply }
 import ../rules/words
@@ -110,13 +110,10 @@ view Needs(recipe: Recipe, portions: Int) {
 view Effects(id: CauldronId, portions: Int, after: Kitchen) {
   meals_now = Meals(session.kitchen, session.drill.deliveries)
   meals_after = Meals(after, session.drill.deliveries)
+  gains = gains_from(id, session.kitchen, after)
 
-  if gains_from(id, session.kitchen, after).first() is some(gain) {
-    <p>
-      "This would feed {gain.more} more at {gain.sitting.name}"
-      if gain.more < portions { ", with {portions - gain.more} to spare" }
-      "."
-    </p>
+  if gains.any(it => it.more > 0) {
+    <p>{describe(gains, portions)}</p>
   } else {
     <p class="short">"As things stand, this would feed nobody more within its holding time."</p>
   }
@@ -124,4 +121,28 @@ view Effects(id: CauldronId, portions: Int, after: Kitchen) {
     "Meals still possible: {meals_now.possible().with_commas()} now, "
     <strong>"{meals_after.possible().with_commas()} afterward"</strong>"."
   </p>
+}
+
+fn describe(gains: [Gain], portions: Int) -> Text {
+  own = gains.filter(it => it.is_served and it.more > 0)
+  freed = gains.filter(it => not it.is_served and it.more > 0)
+  spare = portions - gains.sum(it => it.more)
+  var sentences = List<Text>()
+  if not own.is_empty() {
+    sentences.push(
+      "This would feed {listed(own)}{if spare > 0 { ", with {spare} to spare" } else { "" }}."
+    )
+  } else if gains.first_where(it => it.is_served) is some(first) {
+    sentences.push("This wouldn't add to the number who eat {first.sitting.name}.")
+  }
+
+  if not freed.is_empty() {
+    sentences.push("It would free other food to feed {listed(freed)}.")
+  }
+
+  sentences.join(" ")
+}
+
+fn listed(gains: [Gain]) -> Text {
+  gains.map(it => "{it.more.with_commas()} more at {it.sitting.name}").join(" and ")
 }

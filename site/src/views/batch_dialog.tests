@@ -38,7 +38,7 @@ test "a batch that frees the beans for dinner isn't said to feed more at lunch" 
     == "This would feed 10 more at lunch, with 290 to spare."
   tab.click("Start cooking")
   expect effects_of(tab, 2, "Rice pilaf", 10) == [
-    "This would make no difference to how many eat lunch. It would free other food to feed 300 more at dinner.",
+    "This wouldn't add to the number who eat lunch. It would free other food to feed 300 more at dinner.",
     "Meals still possible: 611 now, 611 afterward.",
   ]
 }
@@ -46,7 +46,7 @@ test "a batch that frees the beans for dinner isn't said to feed more at lunch" 
 test "what a batch feeds is told apart from what it frees" {
   tab = open_drill(one_site(250, 10, [(:dry_beans, 24), (:rice, 28)], beans: 200), now: 9 * 60 + 45)
   expect effects_of(tab, 1, "Rice pilaf", 300)[0]
-    == "This would feed 50 more at lunch. It would free other food to feed 200 more at dinner."
+    == "This would feed 50 more at lunch, with 50 to spare. It would free other food to feed 200 more at dinner."
 }
 
 test "a batch that would keep for two sittings has a number for each" {
