@@ -1,5 +1,5 @@
 import test_tabs { css, open_tab, role }
-import ../rules/fixtures { hatay }
+import ../rules/fixtures { cue, hatay, one_site }
 import ../steps { clock, column, follow_advice_until, open_drill, skip_to }
 
 with test_tabs
@@ -99,4 +99,27 @@ test "the debrief has just the drill's own sites, and says when one was empty" {
   expect column(tab, "#debrief", 1) == "Liman | Çarşı | Köprü"
   expect column(tab, "#debrief", 2) == "0 of 200 | 0 of 100 | nobody there"
   expect column(tab, "#debrief", 5) == "600 | 300 | 200"
+}
+
+test "the table counts those who ate and then left, and adds up to the meals served and missed" {
+  (leaving, coming, row, totals): (Int, Int, Str, List<Text>) = each(
+    (100, 0, "all 300 | all 200 | all 200 | 0", ["700", "0"]),
+    (300, 0, "all 300 | nobody there | nobody there | 0", ["300", "0"]),
+    (100, 50, "300 of 350 | all 250 | all 250 | 50", ["800", "50"]),
+  )
+  var script = one_site(300, 10, [(:lentils, 50)])
+  script.events.push(cue(8 * 60 + 30, :headcount(0, -leaving)))
+  if coming > 0 { script.events.push(cue(8 * 60 + 50, :headcount(0, coming))) }
+  tab = open_drill(script)
+  follow_advice_until(tab, "20:00")
+  expect [2, 3, 4, 5].map(it => column(tab, "#debrief", it)).join(" | ") == row
+  expect tab.texts(css(".yours"))[..2] == totals
+}
+
+test "someone who leaves hungry isn't a missed meal" {
+  var script = one_site(300, 10, [(:lentils, 5)])
+  script.events.push(cue(8 * 60 + 30, :headcount(0, -250)))
+  tab = open_drill(script)
+  follow_advice_until(tab, "20:00")
+  expect column(tab, "#debrief", 2) == "all 100" and column(tab, "#debrief", 5) == "100"
 }
