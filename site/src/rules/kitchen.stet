@@ -77,6 +77,9 @@ pub type Kitchen {
   claim @started
     == @cauldrons.sum(cauldron => cauldron.portions()) + @camps.sum(portions_in) + @served + @wasted
 
+  // Every meal that's served is in a tally, or is counted at its site until the sitting closes.
+  claim @served == @tallies.sum(tally => tally.fed) + @camps.sum(camp => camp.fed)
+
   // Nobody is counted as fed, or as having come or gone, but by the two steps that say how.
   claim every pub method except [advance, change_headcount] {
     @served == old @served and every i, camp in old @camps {
