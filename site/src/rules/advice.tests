@@ -279,16 +279,18 @@ test "any written drill can be played as advised, and each meal is then served o
   day = sketch.day()
   drill = advised_day(:written(day), holding)
   expect drill.kitchen.tallies.size == 3 * day.sites.size and drill.deliveries.is_empty()
+  expect drill.kitchen.tallies.sum(it => it.fed) == drill.kitchen.served
   for tally in drill.kitchen.tallies {
-    changes = day.events
-      .filter(it => it.at < tally.sitting.closes)
-      .sum(it => if it.event is :headcount(site, change) and site == tally.site {
-        change
-      } else {
-        0
-      })
+    var at_close = day.sites[tally.site].people, left_while_open = 0
+    for cue in day.events.filter(it => it.at < tally.sitting.closes) {
+      if cue.event is :headcount(site, change) and site == tally.site {
+        at_close += change
+        if change < 0 and tally.sitting.is_open(cue.at) { left_while_open -= change }
+      }
+    }
 
-    expect tally.fed + tally.missed == day.sites[tally.site].people + changes
+    // Those who left are counted just if they had eaten.
+    expect 0 <= tally.fed + tally.missed - at_close <= left_while_open and tally.missed <= at_close
   }
 }
 

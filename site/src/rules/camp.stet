@@ -33,8 +33,19 @@ spec fn is_servable(ready_at: Int, arrives_at: Int, now: Int, holding: Int) -> B
   arrives_at <= now and now - ready_at <= holding
 }
 
-// `fed` counts the people here who have eaten at the current sitting.
-pub data Camp { site: SiteId, headcount: Size, travel: Size, fed: Size = 0, loads: List<Load> = [] }
+// `fed` counts the people here who have eaten at the current sitting, and `fed_and_gone` those who
+// ate at it and have left.
+pub data Camp {
+  site: SiteId,
+  headcount: Size,
+  travel: Size,
+  fed: Size = 0,
+  fed_and_gone: Size = 0,
+  loads: List<Load> = [],
+}
+
+// How many meals have been served here at the current sitting.
+pub fn Camp.served(self) -> Int { @fed + @fed_and_gone }
 
 pub fn Camp.waiting(self) -> Size { max(@headcount - @fed, 0) }
 
@@ -76,7 +87,7 @@ pub fn Camp.load_of(self, food: Food, time: Minute) -> Load {
 pub fn Camp.serve(edit self, now: Minute, holding: Holding) -> Int {
   // Everyone who can be fed is, and each of them takes one portion.
   claim result == min(old @waiting(), (old @loads).sum(load => servable(load, now, holding)))
-  claim @fed == old @fed + result
+  claim @fed == old @fed + result and @fed_and_gone == old @fed_and_gone
   claim @loads.sum(load => load.food.portions)
     == (old @loads).sum(load => load.food.portions) - result
 
@@ -112,12 +123,15 @@ pub spec fn servable(load: Load, now: Int, holding: Int) -> Int {
   }
 }
 
-// The site as it will be once this sitting has closed, if nothing more is sent. Sending more leaves
-// the same food over, since a site is never sent more than its people can eat.
-pub fn Camp.after(self, sitting: Sitting, now: Minute, holding: Holding) -> Camp {
-  var camp = self
-  for time in max(now + tick, sitting.opens)..sitting.closes by tick { _ = camp.serve(time, holding) }
-  Camp { ..camp, fed: 0 }
+pub fn Camp.end_sitting(edit self) {
+  @fed = 0
+  @fed_and_gone = 0
+}
+
+// Serves the rest of a sitting, as if nothing more were sent. Sending more would leave the same
+// food over, since a site is never sent more than its people can eat.
+pub fn Camp.serve_out(edit self, sitting: Sitting, now: Minute, holding: Holding) {
+  for time in max(now + tick, sitting.opens)..sitting.closes by tick { _ = @serve(time, holding) }
 }
 
 // Loads are kept oldest first, which is the order they're served in.
@@ -141,6 +155,7 @@ pub fn Camp.clear_out(edit self, now: Minute, holding: Holding) -> Int {
 // People who haven't eaten are counted as the first to leave.
 pub fn Camp.change_headcount(edit self, change: Int) {
   @headcount = max(@headcount + change, 0)
+  @fed_and_gone += max(@fed - @headcount, 0)
   @fed = min(@fed, @headcount)
 }
 

@@ -18,7 +18,7 @@ pub type Refusal =
   | older_first(CauldronId)
   | cannot_pour
 
-// How one site did at a sitting that has closed.
+// How one site did at a sitting that has closed. `fed` counts those who ate and then left too.
 pub data Tally { sitting: Sitting, site: SiteId, fed: Size, missed: Size }
 
 // A cauldron that another can be poured into, and the one batch that it would then hold.
@@ -78,7 +78,7 @@ pub type Kitchen {
     == @cauldrons.sum(cauldron => cauldron.portions()) + @camps.sum(portions_in) + @served + @wasted
 
   // Every meal that's served is in a tally, or is counted at its site until the sitting closes.
-  claim @served == @tallies.sum(tally => tally.fed) + @camps.sum(camp => camp.fed)
+  claim @served == @tallies.sum(tally => tally.fed) + @camps.sum(camp => camp.served())
 
   // Nobody is counted as fed, or as having come or gone, but by the two steps that say how.
   claim every pub method except [advance, change_headcount] {
@@ -664,6 +664,11 @@ pub fn Kitchen.advance(edit self) {
     }
   }
 
+  // As a sitting closes, the tallies come to all that has been served today.
+  claim if current_sitting(old @now) is some(current) and current.closes <= @now {
+    @tallies.sum(tally => tally.fed) == @served
+  }
+
   sitting = current_sitting(@now)
   @set_time_and_holding(@now + tick, @holding)
   if sitting is some(current) {
@@ -710,11 +715,13 @@ fn Kitchen.serve(edit self) {
 
 fn Kitchen.close(edit self, sitting: Sitting) {
   claim @now == old @now and @holding == old @holding
-  claim every i, camp in old @camps { identical(@camps[i], Camp { ..camp, fed: 0 }) }
+  claim every i, camp in old @camps {
+    identical(@camps[i], Camp { ..camp, fed: 0, fed_and_gone: 0 })
+  }
 
   for edit camp in @camps {
-    @tallies.push(Tally { sitting, site: camp.site, fed: camp.fed, missed: camp.waiting() })
-    camp.fed = 0
+    @tallies.push(Tally { sitting, site: camp.site, fed: camp.served(), missed: camp.waiting() })
+    camp.end_sitting()
   }
 }
 

@@ -333,7 +333,7 @@ test "a site is counted as having just what it goes on to eat, if nothing else c
 
     var later = copy kitchen
     wait_until(edit later, at(9, 0))
-    expect kitchen.camps.map(camp => camp.need(:breakfast, kitchen.holding).has)
+    expect kitchen.camps.map(camp => camp.need(:breakfast, kitchen.holding).has + camp.fed_and_gone)
       == later.tallies.map(tally => tally.fed)
   }
 }

@@ -168,12 +168,12 @@ fn already_sent(kitchen: Kitchen, sitting: Sitting) -> Cover {
 fn camp_at(kitchen: Kitchen, camp: Camp, sitting: Sitting) -> Camp {
   current = current_sitting(kitchen.now) else return camp
   if sitting == current { return camp }
-  var later = if camp.loads.any(load => load.is_in_time(sitting, kitchen.holding)) {
-    camp.after(current, kitchen.now, kitchen.holding)
-  } else {
-    Camp { ..camp, fed: 0 }
+  var later = camp
+  if camp.loads.any(load => load.is_in_time(sitting, kitchen.holding)) {
+    later.serve_out(current, kitchen.now, kitchen.holding)
   }
 
+  later.end_sitting()
   later.loads.retain(load => load.is_in_time(sitting, kitchen.holding))
   later
 }
