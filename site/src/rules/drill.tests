@@ -97,6 +97,14 @@ test "a loss takes just what's there before that minute's deliveries" {
   expect drill.kitchen.stock.of(:water) == 100_000
 }
 
+test "the radio writes thousands with a comma" {
+  crowd = [cue(at(8, 0), :headcount(1, 1800)), cue(at(8, 0), :headcount(1, -1200))]
+  var drill = Drill(:written(hatay_with(crowd)), 120)
+  drill.advance_to(at(8, 0))
+  expect heard_at(drill, at(8, 0))
+    == ["Çarşı has 1,800 more to feed.", "Çarşı has 1,200 fewer to feed."]
+}
+
 test "events at one time happen in the order listed" {
   var drill = Drill(
     :written(hatay_with([cue(at(8, 0), :headcount(2, 100)), cue(at(8, 0), :headcount(2, -150))])),
