@@ -16,8 +16,9 @@ pub data Report { at: Minute, tone: Tone, text: Text }
 pub fn announce(cue: Cue, sites: [Site], awaited: [Delivery], kitchen: Kitchen) -> Report {
   (tone, figures): (Tone, Text) = match cue.event {
     :headcount(site, change) if change < 0 =>
-      (:news, "{sites[site].name} has {-change} fewer to feed.")
-    :headcount(site, change) => (:news, "{sites[site].name} has {change} more to feed.")
+      (:news, "{sites[site].name} has {(-change).with_commas()} fewer to feed.")
+    :headcount(site, change) =>
+      (:news, "{sites[site].name} has {change.with_commas()} more to feed.")
     :road(site, travel) => (
       if travel > kitchen.camps[site].travel { :bad } else { :good },
       "{sites[site].name} is now {words.span(travel)} away.",
