@@ -123,6 +123,28 @@ test "a saved drill that can't be read gives a new one" {
   expect clock(tab) == "06:00" and tab.value("Holding time") == "120"
 }
 
+test "a saved holding time that the list doesn't offer is out of range" {
+  tab = open_tab("/")
+  saved = each(
+    `{"holding": 77, "now": 700}`,
+    `{"turns": [{"at": 360, "move": {"hold": 77}}], "now": 700}`,
+  )
+  tab.store(:local, "rehearsal", saved)
+  tab.reload()
+  expect tab.value("Holding time") == "120" and clock(tab) == "06:00"
+}
+
+test "a saved holding time that the list offers is kept" {
+  (first, then) = each((60, 90), (90, 120), (120, 180), (180, 240), (240, 60))
+  tab = open_tab("/")
+  turns = `[{"at": 360, "move": {"hold": ` + "{then}" + `}}]`
+  tab.store(:local, "rehearsal", `{"holding": ` + "{first}" + `, "turns": ` + turns + `}`)
+  tab.reload()
+  expect tab.value("Holding time") == "{then}"
+  tab.click("Undo")
+  expect tab.value("Holding time") == "{first}"
+}
+
 test "no run of clicks breaks the page" {
   set_time_limit(480s)
   open_tab("/").run_random_steps(300)
