@@ -1,9 +1,12 @@
 import test_tabs { BrowserTab, css, open_tab, wait }
 import ./rules/camp { Site }
+import ./rules/food { Holding }
+import ./rules/rehearsal { Rehearsal, Turn }
 import ./rules/script { Event, Script }
 import ./rules/fixtures { cue, hatay, hatay_with, largest }
 import ./steps {
-  card, clock, column, cook, follow_advice_until, is_inside, open_drill, run_to, skip_to,
+  card, clock, column, cook, follow_advice_until, is_inside, open_drill, open_rehearsal, run_to,
+  skip_to,
 }
 
 with test_tabs
@@ -134,15 +137,23 @@ test "a saved holding time that the list doesn't offer is out of range" {
   expect tab.value("Holding time") == "120" and clock(tab) == "06:00"
 }
 
-test "a saved holding time that the list offers is kept" {
-  (first, then) = each((60, 90), (90, 120), (120, 180), (180, 240), (240, 60))
-  tab = open_tab("/")
-  turns = `[{"at": 360, "move": {"hold": ` + "{then}" + `}}]`
-  tab.store(:local, "rehearsal", `{"holding": ` + "{first}" + `, "turns": ` + turns + `}`)
+test "whatever holding times are saved, the list shows the one that's in force" {
+  set_time_limit(120s)
+  offered = [60, 90, 120, 180, 240]
+  minutes = 60 + 30 * each(0..=6)
+  times: (Holding, Holding) = each((minutes, 90), (180, minutes))
+  turns: List<Turn> = [Turn { at: 360, move: :hold(times.1) }]
+  tab = open_rehearsal(Rehearsal { holding: times.0, turns })
   tab.reload()
-  expect tab.value("Holding time") == "{then}"
-  tab.click("Undo")
-  expect tab.value("Holding time") == "{first}"
+  if offered.has(times.0) and offered.has(times.1) {
+    expect tab.value("Holding time") == "{times.1}"
+    tab.click("Undo")
+    expect tab.value("Holding time") == "{times.0}"
+  } else {
+    expect tab.value("Holding time") == "120" and tab.is_disabled("Undo")
+    tab.click("Start cauldron 1")
+    expect tab.value("Holding time") == "120" and card(tab, 1).starts_with("Cooking")
+  }
 }
 
 test "no run of clicks breaks the page" {
