@@ -16,7 +16,7 @@ live saved = storage.slot("rehearsal", Rehearsal {}, on.outside_change: pause())
 pub var is_running = false
 pub var stops_for_news = true
 
-pub live rehearsal = @saved.value
+pub live rehearsal = @saved.value.checked()
 pub live scenario = @rehearsal.scenario
 pub live script = @scenario.script()
 pub live drill = @rehearsal.replay()
@@ -26,7 +26,7 @@ pub live awaited = @drill.deliveries.sorted_by(it => it.due)
 pub live plan = Plan(@kitchen, @drill.deliveries)
 pub live advice = advise(@drill)
 pub live due = @advice.filter(it => it.at <= @now)
-pub live can_undo = not @saved.value.turns.is_empty()
+pub live can_undo = not @rehearsal.turns.is_empty()
 
 task run_clock {
   run while @is_running
@@ -40,7 +40,14 @@ task run_clock {
   }
 }
 
-fn go_to(time: Minute) { @saved.change(it => it.now = time) }
+fn change<E>(step: fn(edit Rehearsal) fails E) fails E {
+  @saved.change(it => {
+    it = it.checked()
+    step(edit it)
+  })
+}
+
+fn go_to(time: Minute) { change(it => it.now = time) }
 
 pub fn pause() { @is_running = false }
 
@@ -54,7 +61,7 @@ pub fn skip_ahead() {
 }
 
 pub fn play(move: Move) {
-  @saved.change(it => it.play(move)) catch refusal { toasts.show(explain(refusal), kind: :warning) }
+  change(it => it.play(move)) catch refusal { toasts.show(explain(refusal), kind: :warning) }
 }
 
 // Does the jobs that are showing, and not any that those give rise to.
@@ -64,7 +71,7 @@ pub fn do_all_due() {
 
 pub fn undo() {
   pause()
-  @saved.change(it => it.undo())
+  change(it => it.undo())
 }
 
 // A new drill keeps the holding time that was chosen last.

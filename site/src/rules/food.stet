@@ -5,6 +5,9 @@ import ./recipes { Recipe }
 // How many minutes food may be kept after it comes off the burner.
 pub type Holding = Int where 60 <= it <= 240
 
+// The coordinator chooses from these.
+pub const holding_times: List<Holding> = [60, 90, 120, 180, 240]
+
 pub data Food { recipe: Recipe, portions: Size, ready_at: Minute }
 
 // The last minute at which it may be sent or served.

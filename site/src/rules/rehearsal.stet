@@ -4,7 +4,7 @@ import json { Json }
 import ./advice { follow_advice }
 import ./clock { Minute, day_ends, day_starts }
 import ./drill { Drill, Move }
-import ./food { Holding }
+import ./food { Holding, holding_times }
 import ./scenarios { Scenario }
 
 pub data Turn { at: Minute, move: Move }
@@ -18,6 +18,18 @@ pub data Rehearsal {
 }
 
 pub Rehearsal is Json
+
+// One that was saved with a holding time that isn't on offer gives way to a new one, as it does if
+// it can't be read. Holding itself can't rule those out, since a saved type can't be narrowed.
+pub fn Rehearsal.checked(self) -> Rehearsal {
+  is_on_offer = holding_times.has(@holding) and @turns.all(turn => if turn.move is :hold(holding) {
+    holding_times.has(holding)
+  } else {
+    true
+  })
+
+  if is_on_offer { self } else { Rehearsal {} }
+}
 
 pub fn Rehearsal.replay(self) -> Drill {
   var drill = Drill(@scenario, @holding)

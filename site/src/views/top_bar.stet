@@ -1,11 +1,9 @@
 // The clock, and the controls that are always in reach.
 import icons { Icon }
 import ../rules/clock { Minute, current_sitting }
-import ../rules/food { Holding }
+import ../rules/food { holding_times }
 import ../rules/words
 import ../session
-
-const holding_times: List<Holding> = [60, 90, 120, 180, 240]
 
 pub view TopBar(on.new_drill, on.help) {
   <header class="top-bar dark">
