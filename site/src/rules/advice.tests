@@ -1,7 +1,7 @@
 import ./cauldron { BatchSize }
 import ./clock { at, day_ends }
 import ./drill { quiet_drill }
-import ./fixtures { BuiltIn, hatay, small_kitchen, two_soups, wait_until }
+import ./fixtures { BuiltIn, hatay, one_site, small_kitchen, two_soups, wait_until }
 import ./food { Holding }
 import ./recipes { Recipe }
 import ./scenarios { Scenario, valley }
@@ -337,4 +337,16 @@ test "a distant site with nobody at it changes no proposal" {
   var far = copy near
   far.sites[2].drive = 180
   expect advised_day(:written(far), 240).spells == advised_day(:written(near), 240).spells
+}
+
+test "beans are soaked for a dinner that the other stores can't cover, near or far" {
+  (people, drive, lentils, outcome): (Int, Int, Int, List<Int>) =
+    each((400, 80, 0, [400, 400, 0]), (400, 80, 20, [0, 400, 0]), (600, 10, 0, [600, 600, 0]))
+  script = one_site(people, drive, [(:dry_beans, 100), (:lentils, lentils)])
+  drill = advised_day(:written(script), 120)
+  expect missed(drill) == outcome and drill.kitchen.served == 3 * people - outcome.sum()
+}
+
+test "following every proposal, the gas leak costs no meal" {
+  expect missed(advised_day(:gas_leak, 120)) == [0, 0, 0]
 }

@@ -1,7 +1,8 @@
 import test_tabs { BrowserTab, css, open_tab }
 import ../rules/clock { Sitting }
+import ../rules/fixtures { one_site }
 import ../rules/words
-import ../steps { card, cook, follow_advice_until, skip_to }
+import ../steps { card, cook, follow_advice_until, open_drill, skip_to }
 
 with test_tabs
 
@@ -56,4 +57,14 @@ test "soaking beans can be thrown out, which a reload keeps and Undo takes back"
   for _ in 0..2 { tab.click("Undo") }
   expect card(tab, 6).starts_with("Soaking | Bean stew | 300 portions | Soaking until 09:00")
   expect amounts(tab) == ["800 L", "35.5 kg", "57 L", "51 kg"]
+}
+
+test "with nothing but dry beans, they're proposed for dinner, and the other cards say what's left" {
+  tab = open_drill(one_site(400, 80, [(:dry_beans, 100)]))
+  expect card(tab, 1) == "Proposed | Bean stew | 300 portions for dinner | Must soak for 8 h first"
+  expect card(tab, 2) == "Proposed | Bean stew | 100 portions for dinner | Must soak for 8 h first"
+  for number in 3..=6 {
+    expect card(tab, number)
+      == "Empty | Only dry beans are left, and they can't be ready for breakfast."
+  }
 }
