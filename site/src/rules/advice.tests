@@ -3,7 +3,7 @@ import ./clock { at, day_ends }
 import ./drill { quiet_drill }
 import ./fixtures { BuiltIn, hatay, one_site, small_kitchen, two_soups, wait_until }
 import ./food { Holding }
-import ./recipes { Recipe }
+import ./recipes { Recipe, Supply }
 import ./scenarios { Scenario, valley }
 import ./script { Script }
 import ./sketches { Sketch, When }
@@ -349,4 +349,50 @@ test "beans are soaked for a dinner that the other stores can't cover, near or f
 
 test "following every proposal, the gas leak costs no meal" {
   expect missed(advised_day(:gas_leak, 120)) == [0, 0, 0]
+}
+
+type Village = Int where 0 <= it <= 900
+type Kilos = Int where 0 <= it <= 150
+type Liters = Int where 0 <= it <= 2000
+type Scale = Int where 1 <= it <= 3
+type Journey = Int where 1 <= it <= 24
+
+// Three cauldrons are enough for any sitting here, which leaves three for beans.
+test "a lone site is fed all that its lentils can make, and then all the dinners that its beans can" (
+  people: Village,
+  drive: Journey,
+  lentils: Kilos,
+  beans: Kilos,
+  water: Liters,
+) {
+  set_time_limit(10m)
+  stores: [(Supply, Int)] = [(:lentils, lentils), (:dry_beans, beans), (:water, water)]
+  soup = min(lentils * 1000 / 50, water * 1000 / 500)
+  stew = min(beans * 1000 / 80, (water * 1000 - soup * 500) / 700)
+  fed = [soup, soup - people, max(soup - 2 * people, 0) + stew].map(it => it.clamp(0, people))
+  expect missed(advised_day(:written(one_site(people, drive * tick, stores)), 120))
+    == fed.map(it => people - it)
+}
+
+test "soaking costs nobody their breakfast or lunch, if there's no news" (
+  sketch: Sketch,
+  holding: Holding,
+  times_over: Scale,
+) {
+  set_time_limit(10m)
+  var with_beans: Script = sketch.lean_day(at(6, 0))
+  for edit site in with_beans.sites { site.people = min(site.people * times_over, 2000) }
+  with_beans.deliveries.retain(it => it.supply != :dry_beans)
+  var without = copy with_beans
+  with_beans.stores[:dry_beans] = 200
+
+  // The night shift uses up whole kilos, so that it leaves none.
+  without.beans -= without.beans % 25
+  with_beans.beans = without.beans
+  without.stores[:dry_beans] = without.beans * 80 / 1000
+  (soaked, unsoaked) = (
+    missed(advised_day(:written(with_beans), holding)),
+    missed(advised_day(:written(without), holding)),
+  )
+  expect soaked[0] <= unsoaked[0] and soaked[0] + soaked[1] <= unsoaked[0] + unsoaked[1]
 }

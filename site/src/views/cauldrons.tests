@@ -1,6 +1,9 @@
 import test_tabs { BrowserTab, css, open_tab }
-import ../rules/clock { Sitting }
+import ../rules/clock { Sitting, day_starts, tick }
+import ../rules/drill { Drill }
 import ../rules/fixtures { one_site }
+import ../rules/recipes { Supply }
+import ../rules/sketches { When }
 import ../rules/words
 import ../steps { card, cook, follow_advice_until, open_drill, skip_to }
 
@@ -67,4 +70,19 @@ test "with nothing but dry beans, they're proposed for dinner, and the other car
     expect card(tab, number)
       == "Empty | Only dry beans are left, and they can't be ready for breakfast."
   }
+}
+
+type Kilos = Int where 0 <= it <= 2
+
+test "a card says that there's nothing left to cook just when the stores have no ingredient" (
+  kilos: [Kilos; 6],
+  has_water: Bool,
+  when: When,
+) {
+  stores = List.filled_by(6, i => (Recipe.all[i].staple, Int(kilos[i])))
+  script = one_site(400, 80, stores + [(Supply.water, if has_water { 1000 } else { 0 })])
+  var drill = Drill(:written(script), 120)
+  drill.advance_to(day_starts + when * tick)
+  expect (why_idle(Plan(drill.kitchen, [])) == "There's nothing left to cook.")
+    == kilos.all(it => it == 0)
 }
