@@ -113,10 +113,21 @@ view Empty(id: CauldronId, proposal: Proposal?) {
 fn why_idle(plan: Plan) -> Text {
   cover = plan.covers.first() else return "The day is over."
   if cover.gap() == 0 { return "It isn't needed for {cover.sitting.name}." }
-  capacity = plan.spare.capacity()
-  if capacity.portions > 0 { return "No new batch could be served in time." }
-  supply = capacity.limit else return "There's nothing left to cook."
-  "There's too little {words.supply_name(supply)} to cook with."
+  if plan.spare.capacity().portions > 0 { return "No new batch could be served in time." }
+  with_beans = plan.spare.capacity(minutes: Recipe.beans.soak + Recipe.beans.cook)
+  if with_beans.portions > 0 {
+    return "Only dry beans are left, and they can't be ready for {cover.sitting.name}."
+  }
+
+  if with_beans.limit is some(supply) {
+    return "There's too little {words.supply_name(supply)} to cook with."
+  }
+
+  if plan.proposals.is_empty() {
+    "There's nothing left to cook."
+  } else {
+    "The proposals take all that's left."
+  }
 }
 
 view Proposed(proposal: Proposal) {
