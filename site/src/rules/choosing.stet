@@ -7,6 +7,7 @@ import ./kitchen { Kitchen }
 import ./menu { Dish, dish_of, menu }
 import ./outlook { Cover, Delivery, stock_by, time_to_cook }
 import ./recipes { Recipe, Supply }
+import ./soaking { batch_to_soak }
 import ./stock { Stock }
 
 // A delivery can be cooked for a sitting if it comes this many minutes before that opens.
@@ -21,38 +22,44 @@ pub data Substitution { usual: Recipe, objection: Objection }
 pub data Batch { recipe: Recipe, portions: Size, cover: Size }
 
 // A plan partway through, with `cauldron` the next to fill. Its stock and covers allow for the
-// batches that have been chosen so far.
+// batches that have been chosen so far, and `due` lists those that are to be started at once. `now`
+// is later than the kitchen's clock only in a dry run.
 pub data Draft {
   kitchen: read Kitchen,
+  now: Minute,
   cauldron: CauldronId,
   deliveries: [Delivery],
   stock: Stock,
   covers: [Cover],
+  due: [(CauldronId, Batch)],
 }
 
-// The current sitting comes first. Beans are put to soak only in a cauldron that it can spare.
+// The current sitting comes first. Beans are put to soak only in a cauldron that can be spared.
 pub fn Draft.next_batch(self) -> (Batch, Substitution?)? {
   if @covers.is_empty() { return none }
   if @batch_to_cook() is some(choice) { return choice }
-  (try @batch_to_soak(), none)
+  (try batch_to_soak(self), none)
 }
 
-fn Draft.batch_to_cook(self) -> (Batch, Substitution?)? {
+pub fn Draft.batch_to_cook(self) -> (Batch, Substitution?)? {
   dish = try scarcest_dish(@covers[0])
   usual = @sized(dish.usual)
   objection = if usual.recipe.soak > 0 { some(Objection.not_soaked) } else { @objection_to(usual) }
   reason = objection else return (usual, none)
 
   // Failing all else, make whatever can still be made, even if it's a part of a batch.
-  quick = Recipe.all.filter(recipe => recipe.soak == 0).map(recipe => @sized(recipe))
+  quick = Recipe.all
+    .filter(recipe => recipe.soak == 0 and @stock.most_of(recipe) > 0)
+    .map(recipe => @sized(recipe))
   preferred = [@sized(dish.stand_in)] + quick.reversed()
   batch = preferred.first_where(it => @objection_to(it) is none)
-    else try quick.first_where(it => it.portions > 0 and @stock.most_of(it.recipe) > 0)
+    else try quick.first_where(it => it.portions > 0)
   if batch.recipe == dish.usual { return (batch, none) }
   (batch, Substitution { usual: dish.usual, objection: reason })
 }
 
-fn Draft.batch_to_soak(self) -> Batch? {
+// The stew that's on a later sitting's menu, if it would be at every site as that opens.
+pub fn Draft.usual_stew(self) -> Batch? {
   for i, cover in @covers {
     dishes = menu(cover.sitting)
     if not dishes.has(:stew) or portions_of(cover, :stew) > 0 { continue }
@@ -93,7 +100,7 @@ fn Draft.squandered(self, batch: Batch, left: Stock) -> Supply? {
   var needed = 0
   for i, cover in @covers {
     needed += cover.gap()
-    cutoff = if i == 0 { @kitchen.now } else { cover.sitting.opens - delivery_margin }
+    cutoff = if i == 0 { @now } else { cover.sitting.opens - delivery_margin }
     before = stock_by(@stock, @deliveries, cutoff).capacity()
     after = stock_by(left, @deliveries, cutoff).capacity()
     made = if i >= batch.cover { batch.portions } else { 0 }
@@ -105,18 +112,18 @@ fn Draft.squandered(self, batch: Batch, left: Stock) -> Supply? {
 
 pub fn Draft.start_of(self, recipe: Recipe, cover: Size) -> Minute {
   if recipe.soak > 0 {
-    @kitchen.now
+    @now
   } else {
-    time_to_cook(@kitchen, recipe, @covers[cover].sitting)
+    max(@now, time_to_cook(@kitchen, recipe, @covers[cover].sitting))
   }
 }
 
 pub fn Draft.food(self, recipe: Recipe, portions: Size, cover: Size) -> Food {
-  lit_at = max(@kitchen.now + recipe.soak, time_to_cook(@kitchen, recipe, @covers[cover].sitting))
+  lit_at = max(@now + recipe.soak, time_to_cook(@kitchen, recipe, @covers[cover].sitting))
   Food { recipe, portions, ready_at: lit_at + recipe.cook }
 }
 
-fn Draft.reach(self, recipe: Recipe, cover: Size) -> Int {
+pub fn Draft.reach(self, recipe: Recipe, cover: Size) -> Int {
   @covers[cover].reach(@kitchen, @food(recipe, cauldron_size, cover))
 }
 

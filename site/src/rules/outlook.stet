@@ -63,19 +63,48 @@ pub fn Cover.gain(self, kitchen: Kitchen, cauldron: CauldronId, food: Food) -> I
   @gap() - gap_in(after_sending(kitchen, @sent, @to_send + [plenty]).0)
 }
 
-// A batch can change the shares of those that were added before it.
+// A batch can change the shares of those that were added before it, unless it leaves after them all
+// and gets as far.
 pub fn Cover.add(edit self, kitchen: Kitchen, cauldron: CauldronId, food: Food) {
+  batch = Shipment { cauldron, food, reaches: kitchen.reach_of(food, @sitting) }
+  is_on_top = @to_send.all(
+    it => (it.food.ready_at, it.cauldron) < (food.ready_at, cauldron)
+      and sites_in(it.reaches) <= sites_in(batch.reaches)
+  )
   @foods.push(food)
-  @to_send.push(Shipment { cauldron, food, reaches: kitchen.reach_of(food, @sitting) })
-  (needs, taken) = after_sending(kitchen, @sent, @to_send)
+  @to_send.push(batch)
+  (needs, taken) = if is_on_top {
+    after_sending(kitchen, @needs, [batch])
+  } else {
+    after_sending(kitchen, @sent, @to_send)
+  }
+
   @needs = needs
-  @taken = taken
+  if is_on_top { @taken[cauldron] = taken[cauldron] } else { @taken = taken }
+}
+
+// Counts the food that's ready by `time` as sent, so that later batches don't share it out again.
+pub fn Cover.send_by(edit self, kitchen: Kitchen, time: Minute) {
+  is_all_ready = @to_send.all(it => it.food.ready_at <= time)
+  @sent = if is_all_ready { @needs } else { after_sending(kitchen, @sent, @to_send, until: time).0 }
+  @to_send.retain(it => it.food.ready_at > time)
+}
+
+// When the food that this counts on from a cauldron will be ready.
+pub fn Cover.ready_at(self, cauldron: CauldronId) -> Minute? {
+  @to_send.first_where(it => it.cauldron == cauldron)?.food.ready_at
 }
 
 // Shares the food out as the kitchen would, at the times and in the order that the advice gives.
-fn after_sending(kitchen: Kitchen, sent: [Need], to_send: [Shipment]) -> (List<Need>, Taken) {
+fn after_sending(
+  kitchen: Kitchen,
+  sent: [Need],
+  to_send: [Shipment],
+  until: Minute = day_ends,
+) -> (List<Need>, Taken) {
   var needs: List<Need> = copy sent, taken: Taken = [0; cauldron_count]
   for next in to_send.sorted_by(it => (it.food.ready_at, it.cauldron)) {
+    if next.food.ready_at > until { break }
     leaves_at = max(kitchen.now, next.food.ready_at)
     on_burner = to_send.filter(it => is_on_burner(kitchen, it, leaves_at))
     in_reach = within(needs, next.reaches)

@@ -1,6 +1,6 @@
 // Decides what to put in each empty cauldron.
 import ./cauldron { BatchSize, CauldronId, cauldron_count }
-import ./choosing { Draft, Substitution }
+import ./choosing { Batch, Draft, Substitution }
 import ./clock { Minute, Sitting }
 import ./kitchen { Kitchen }
 import ./outlook { Cover, Delivery, Outlook }
@@ -35,6 +35,7 @@ pub fn Plan.new(kitchen: Kitchen, deliveries: [Delivery]) -> Plan {
   var stock = copy kitchen.stock
   var covers = Outlook(kitchen).covers
   var proposals = List<Proposal>()
+  var due = List<(CauldronId, Batch)>()
   for cauldron in 0..cauldron_count {
     invariant every supply: Supply {
       proposals.sum(it => it.recipe.takes(supply) * it.portions) + stock.of(supply)
@@ -42,7 +43,7 @@ pub fn Plan.new(kitchen: Kitchen, deliveries: [Delivery]) -> Plan {
     }
 
     if kitchen.cauldrons[cauldron] != :empty { continue }
-    draft = Draft { kitchen, cauldron, deliveries, stock, covers }
+    draft = Draft { kitchen, now: kitchen.now, cauldron, deliveries, stock, covers, due }
     (batch, substitution) = draft.next_batch() else break
     recipe = batch.recipe
     portions = BatchSize.of(min(batch.portions, stock.most_of(recipe)))
@@ -54,6 +55,7 @@ pub fn Plan.new(kitchen: Kitchen, deliveries: [Delivery]) -> Plan {
     proposals.push(Proposal { cauldron, recipe, portions, sitting, start_at, substitution })
     stock = stock.after(recipe, portions)
     covers[batch.cover].add(kitchen, cauldron, food)
+    if start_at == kitchen.now { due.push((cauldron, Batch { ..batch, portions })) }
   }
 
   Plan { proposals, covers, spare: stock }
