@@ -19,7 +19,8 @@ pub data Proposal {
 // The covers say who would be fed if every proposal were followed, and `spare` what would be left.
 pub data Plan { proposals: List<Proposal>, covers: List<Cover>, spare: Stock }
 
-// The deliveries only decide how thrifty to be. Nothing is proposed from them until they've come.
+// The deliveries only decide how thrifty to be, and how much to soak. Nothing is proposed from them
+// until they've come.
 pub fn Plan.new(kitchen: Kitchen, deliveries: [Delivery]) -> Plan {
   // The water, gas and ingredients for all the proposals together are on hand.
   claim every supply: Supply {

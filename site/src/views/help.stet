@@ -40,8 +40,9 @@ pub view Help(children: view(), on.close) {
       <p>
         <strong>"Proposals use only what's on hand. "</strong>
         "A batch takes all its supplies when it starts, or goes in to soak. The proposals do trust a "
-        "delivery's latest time when they decide how much to save. You needn't. Throwing out "
-        "soaking beans gives back their gas and oil, but not the beans or the water."
+        "delivery's latest time when they decide how much to save, and how many beans to soak for "
+        "dinner. You needn't. Throwing out soaking beans gives back their gas and oil, but not the "
+        "beans or the water."
       </p>
       <p>
         <strong>"Meals still possible "</strong>
