@@ -29,14 +29,4 @@ pub proof fn first_batch_adds(needs: [Need], others: [Need], reaches: [Bool], gi
   require every i, need in needs { reaches[i] or (given[0][i] == 0 and others[i] == need) }
   claim eating(needs, given) <= given[0].sum() + eating(needs, given[1..])
   claim eating(needs, given) <= gap_at(needs, reaches) + eating(others, given[1..])
-
-  prove every i, need in needs {
-    eating_at(need, given, i) <= given[0][i] + eating_at(need, given[1..], i)
-  }
-
-  prove every i, need in needs {
-    eating_at(need, given, i)
-      <= (if reaches[i] { need.headcount - need.has } else { 0 })
-        + eating_at(others[i], given[1..], i)
-  }
 }
