@@ -1,5 +1,5 @@
 import test_tabs { BrowserTab, css, open_tab }
-import ../rules/clock { Sitting, day_starts, tick }
+import ../rules/clock { Sitting, at, day_starts, tick }
 import ../rules/drill { Drill }
 import ../rules/fixtures { one_site }
 import ../rules/recipes { Supply }
@@ -70,6 +70,31 @@ test "with nothing but dry beans, they're proposed for dinner, and the other car
     expect card(tab, number)
       == "Empty | Only dry beans are left, and they can't be ready for breakfast."
   }
+}
+
+fn cards(tab: BrowserTab) -> List<Text> { List.filled_by(6, i => card(tab, i + 1)) }
+
+fn empty_cards(count: Int, why: Str) -> List<Text> { List.filled(count, "Empty | {why}") }
+
+test "the cards name the supply that's lacking" {
+  tab = open_drill(one_site(100, 10, [(:lentils, 20), (:oil, 0)]))
+  expect cards(tab) == empty_cards(6, "There's too little oil to cook with.")
+}
+
+test "the cards and the panel both say when it's too late to cook for a sitting" {
+  tab = open_drill(one_site(100, 10, [(:lentils, 20)]), now: at(8, 25))
+  expect cards(tab) == empty_cards(6, "No new batch could be served in time.")
+  expect tab.texts(css(".meals.short .figure")) == ["400 for 300 needed today"]
+  expect tab.is_visible("100 people can't be reached in time for breakfast.")
+}
+
+test "the other cards say that the proposals take all that's left, and then that nothing is" {
+  tab = open_drill(one_site(400, 80, [(:dry_beans, 32)]))
+  expect card(tab, 1) == "Proposed | Bean stew | 300 portions for dinner | Must soak for 8 h first"
+  expect card(tab, 2) == "Proposed | Bean stew | 100 portions for dinner | Must soak for 8 h first"
+  expect cards(tab)[2..] == empty_cards(4, "The proposals take all that's left.")
+  tab.click("Do all that's due")
+  expect cards(tab)[2..] == empty_cards(4, "There's nothing left to cook.")
 }
 
 type Kilos = Int where 0 <= it <= 2

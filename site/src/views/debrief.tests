@@ -1,5 +1,6 @@
 import test_tabs { css, open_tab, role }
 import ../rules/fixtures { cue, hatay, one_site }
+import ../rules/recipes { Supply }
 import ../steps { clock, column, follow_advice_until, open_drill, skip_to }
 
 with test_tabs
@@ -122,4 +123,28 @@ test "someone who leaves hungry isn't a missed meal" {
   tab = open_drill(script)
   follow_advice_until(tab, "20:00")
   expect column(tab, "#debrief", 2) == "all 100" and column(tab, "#debrief", 5) == "100"
+}
+
+test "people who leave as a sitting opens have eaten, and those who come as it closes aren't counted" {
+  (time, change, row, totals): (Int, Int, Str, List<Text>) = each(
+    (7 * 60 + 25, -100, "all 200 | all 200 | all 200", ["600", "0", "100"]),
+    (7 * 60 + 30, -100, "all 300 | all 200 | all 200", ["700", "0", "0"]),
+    (9 * 60, 100, "all 300 | all 400 | 300 of 400", ["1,000", "100", "0"]),
+  )
+  var script = one_site(300, 10, [(:lentils, 50)])
+  script.events.push(cue(time, :headcount(0, change)))
+  tab = open_drill(script)
+  follow_advice_until(tab, "20:00")
+  expect [2, 3, 4].map(it => column(tab, "#debrief", it)).join(" | ") == row
+  expect tab.texts(css(".yours")) == totals
+}
+
+test "a far site is left short with full stores, if a second round of cooking can't reach it" {
+  set_time_limit(120s)
+  var script = one_site(1500, 10, Supply.all.map(it => (it, 10_000)))
+  script.sites.push(Site { name: "Yayla", people: 500, drive: 120 })
+  tab = open_drill(script)
+  follow_advice_until(tab, "20:00")
+  expect column(tab, "#debrief", 2) == "all 1,500 | 428 of 500"
+  expect tab.is_visible("72 meals were missed today.")
 }

@@ -1,4 +1,4 @@
-import test_tabs { BrowserTab, css, open_tab }
+import test_tabs { BrowserTab, css, open_tab, role }
 import ../rules/clock { at }
 import ../rules/fixtures { hatay, one_site }
 import ../rules/rehearsal { Rehearsal, Turn }
@@ -119,6 +119,24 @@ test "the meals still possible count the gas that soaking beans would give back,
   tab.click("Throw out cauldron 6")
   expect possible(tab) == "1,000" and not tab.has_text(css(".detail"), "thrown out")
   expect served_as_advised(tab) == "1,000"
+}
+
+test "the panel names each cauldron whose beans its figure needs thrown out" {
+  tab = open_drill(one_site(900, 10, [(:gas, 9), (:dry_beans, 48), (:bulgur, 200)], beans: 300))
+  tab.click("Choose for cauldron 1")
+  tab.click(role(:radio, "Bean stew"))
+  tab.type("Portions", "300")
+  tab.click("Put to soak")
+  expect possible(tab) == "1,800"
+  expect tab.has_text(
+    css(".detail"),
+    "That needs the beans in cauldron 1 and cauldron 6 thrown out.",
+  )
+  tab.click("Throw out cauldron 1")
+  expect tab.has_text(css(".detail"), "That needs the beans in cauldron 6 thrown out.")
+  tab.click("Throw out cauldron 6")
+  follow_advice_until(tab, "20:00")
+  expect tab.texts(css(".yours")) == ["1,800", "900", "600"]
 }
 
 test "after the leak, the meals still possible are no fewer than with the beans thrown out" {

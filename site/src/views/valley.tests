@@ -1,6 +1,9 @@
 import test_tabs { css, open_tab, role }
-import ../rules/fixtures { hatay, largest }
-import ../steps { are_apart, cook, run_to, follow_advice_until, is_inside, open_drill, skip_to }
+import ../rules/clock { at }
+import ../rules/fixtures { cue, hatay, largest, one_site }
+import ../steps {
+  are_apart, column, cook, run_to, follow_advice_until, is_inside, open_drill, skip_to,
+}
 
 with test_tabs
 
@@ -44,6 +47,24 @@ test "food that will spoil on a blocked road isn't shown as coming" {
   follow_advice_until(tab, "13:35")
   expect tab.is_visible("Thrown out: 89 portions past the holding time.")
   expect tab.texts(css("#site-5 .state")) == ["128 waiting"] and tab.count(css(".van")) == 0
+}
+
+test "a van gains nothing when its road gets quicker, and is held up when it slows again" {
+  var script = one_site(200, 100, [(:lentils, 10)])
+  script.events.push(cue(at(6, 55), :road(0, 30)))
+  quicker = open_drill(script)
+  follow_advice_until(quicker, "20:00")
+  expect column(quicker, "#debrief", 2) == "all 200"
+  quicker.close()
+
+  script.events.push(cue(at(7, 0), :road(0, 90)))
+  tab = open_drill(script)
+  follow_advice_until(tab, "06:55")
+  expect tab.texts(css("#site-1 .state")) == ["200 coming"]
+  follow_advice_until(tab, "07:00")
+  expect tab.texts(css("#site-1 .state")) == ["200 won't make it"]
+  follow_advice_until(tab, "20:00")
+  expect tab.texts(css(".yours"))[0] == "0"
 }
 
 test "the map has just the drill's own sites, with the nearest placed nearest" {
