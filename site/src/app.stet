@@ -50,7 +50,7 @@ view Page() {
   <div on.keydown={if @listener.press(event, commands) is some(shortcut) { obey(shortcut) }}>
     <TopBar on.new_drill={open(:picker)} on.help={open(:help)}/>
     <main>
-      if session.drill.is_over() {
+      if session.playthrough.is_over() {
         <div class="ending"><Debrief on.new_drill={open(:picker)}/><RadioLog/></div>
       } else {
         <div class="overview"><Stores/><Valley/><RadioLog/></div>

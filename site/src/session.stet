@@ -1,9 +1,9 @@
-// The drill that's on the screen, and its clock.
+// The rehearsal that's on the screen, and its clock.
 import storage
 import widgets/toasts
 import ./rules/advice { advise, due_now, next_stop }
 import ./rules/clock { Minute, tick }
-import ./rules/drill { Move }
+import ./rules/playthrough { Move }
 import ./rules/kitchen { Refusal }
 import ./rules/planner { Plan }
 import ./rules/rehearsal { Rehearsal }
@@ -19,12 +19,12 @@ pub var stops_for_news = true
 pub live rehearsal = @saved.value.checked()
 pub live scenario = @rehearsal.scenario
 pub live script = @scenario.script()
-pub live drill = @rehearsal.replay()
-pub live kitchen = @drill.kitchen
+pub live playthrough = @rehearsal.replay()
+pub live kitchen = @playthrough.kitchen
 pub live now = @kitchen.now
-pub live awaited = @drill.deliveries.sorted_by(it => it.due)
-pub live plan = Plan(@kitchen, @drill.deliveries)
-pub live advice = advise(@drill)
+pub live awaited = @playthrough.deliveries.sorted_by(it => it.due)
+pub live plan = Plan(@kitchen, @playthrough.deliveries)
+pub live advice = advise(@playthrough)
 pub live due = @advice.filter(it => it.at <= @now)
 pub live can_undo = not @rehearsal.turns.is_empty()
 
@@ -34,9 +34,9 @@ task run_clock {
   loop {
     // A clock that won't stop goes slower, to leave time to think.
     await sleep(if @stops_for_news { 400ms } else { 1500ms })
-    stop = next_stop(@drill)
+    stop = next_stop(@playthrough)
     go_to(@now + tick)
-    if @drill.is_over() or (@stops_for_news and @now == stop) { pause() }
+    if @playthrough.is_over() or (@stops_for_news and @now == stop) { pause() }
   }
 }
 
@@ -51,13 +51,13 @@ fn go_to(time: Minute) { change(it => it.now = time) }
 
 pub fn pause() { @is_running = false }
 
-pub fn run_or_pause() { @is_running = not @is_running and not @drill.is_over() }
+pub fn run_or_pause() { @is_running = not @is_running and not @playthrough.is_over() }
 
 pub fn set_stops_for_news(stops: Bool) { @stops_for_news = stops }
 
 pub fn skip_ahead() {
   pause()
-  go_to(next_stop(@drill))
+  go_to(next_stop(@playthrough))
 }
 
 pub fn play(move: Move) {
@@ -66,7 +66,7 @@ pub fn play(move: Move) {
 
 // Does the jobs that are showing, and not any that those give rise to.
 pub fn do_all_due() {
-  for job in due_now(@drill) { play(job.move()) }
+  for job in due_now(@playthrough) { play(job.move()) }
 }
 
 pub fn undo() {

@@ -1,7 +1,7 @@
 // The next thing to do with each cauldron, and when.
 import ./cauldron { Cauldron, CauldronId, cauldron_count }
 import ./clock { Minute, Sitting, current_sitting, tick }
-import ./drill { Drill, Move }
+import ./playthrough { Playthrough, Move }
 import ./kitchen { Kitchen }
 import ./outlook { Delivery, Outlook, time_to_cook }
 import ./planner { Plan, Proposal }
@@ -43,27 +43,27 @@ spec fn takes(job: Job, supply: Supply) -> Int {
 }
 
 // The soonest comes first.
-pub fn advise(drill: Drill) -> List<Advice> {
-  claim sends_oldest_first(result, drill.kitchen.cauldrons)
+pub fn advise(playthrough: Playthrough) -> List<Advice> {
+  claim sends_oldest_first(result, playthrough.kitchen.cauldrons)
 
   // These are the proposals that the page shows, so the planner's promises have to reach this far.
   claim every supply: Supply {
-    result.sum(it => takes(it.job, supply)) <= drill.kitchen.stock.of(supply)
+    result.sum(it => takes(it.job, supply)) <= playthrough.kitchen.stock.of(supply)
   }
 
   claim every it in result {
-    if it.job is :start(_) { drill.kitchen.cauldrons[it.cauldron] == :empty }
+    if it.job is :start(_) { playthrough.kitchen.cauldrons[it.cauldron] == :empty }
   }
 
   // Soaking beans can be thrown out, but that's never advised.
   claim every it in result {
-    if it.job == :throw_out { drill.kitchen.cauldrons[it.cauldron] is :filled(_) }
+    if it.job == :throw_out { playthrough.kitchen.cauldrons[it.cauldron] is :filled(_) }
   }
 
-  plan = Plan(drill.kitchen, drill.deliveries)
+  plan = Plan(playthrough.kitchen, playthrough.deliveries)
   to_start =
     plan.proposals.map(it => Advice { cauldron: it.cauldron, job: :start(it), at: it.start_at })
-  under_way = for_cooked_food(drill) + for_beans(drill.kitchen)
+  under_way = for_cooked_food(playthrough) + for_beans(playthrough.kitchen)
   prove every supply: Supply {
     to_start.sum(it => takes(it.job, supply))
       == plan.proposals.sum(it => it.recipe.takes(supply) * it.portions)
@@ -90,30 +90,35 @@ fn for_beans(kitchen: Kitchen) -> List<Advice> {
 }
 
 // The oldest food goes first, and a cauldron is due only if those before it leave someone hungry.
-fn for_cooked_food(drill: Drill) -> List<Advice> {
-  claim sends_oldest_first(result, drill.kitchen.cauldrons)
-  claim every it in result { it.at == drill.kitchen.now and it.job is :send | :throw_out }
-  claim every it in result { drill.kitchen.cauldrons[it.cauldron] is :filled(_) }
+fn for_cooked_food(playthrough: Playthrough) -> List<Advice> {
+  claim sends_oldest_first(result, playthrough.kitchen.cauldrons)
+  claim every it in result {
+    it.at == playthrough.kitchen.now and it.job is :send | :throw_out
+  }
 
-  at = drill.kitchen.now
+  claim every it in result { playthrough.kitchen.cauldrons[it.cauldron] is :filled(_) }
+
+  at = playthrough.kitchen.now
   var ready = List<(Minute, CauldronId)>()
   for cauldron in 0..cauldron_count {
-    invariant every it in ready { drill.kitchen.cauldrons[it.1] is :filled(_) }
-    invariant every it in ready { it.0 == ready_at(drill.kitchen.cauldrons[it.1]) }
+    invariant every it in ready { playthrough.kitchen.cauldrons[it.1] is :filled(_) }
+    invariant every it in ready { it.0 == ready_at(playthrough.kitchen.cauldrons[it.1]) }
 
-    food = drill.kitchen.cauldrons[cauldron].ready_food(at) else continue
+    food = playthrough.kitchen.cauldrons[cauldron].ready_food(at) else continue
     ready.push((food.ready_at, cauldron))
   }
 
-  var trial = copy drill.kitchen, all = List<Advice>(), leftovers = List<CauldronId>()
+  var trial = copy playthrough.kitchen, all = List<Advice>(), leftovers = List<CauldronId>()
   queue = ready.sorted()
   for i, (_, cauldron) in queue {
-    invariant every it in leftovers { drill.kitchen.cauldrons[it] is :filled(_) }
-    invariant every it in all { drill.kitchen.cauldrons[it.cauldron] is :filled(_) }
+    invariant every it in leftovers { playthrough.kitchen.cauldrons[it] is :filled(_) }
+    invariant every it in all { playthrough.kitchen.cauldrons[it.cauldron] is :filled(_) }
 
     // Nothing that has been advised is newer than what's still in the queue.
     invariant every it in all {
-      every j in i..queue.size { ready_at(drill.kitchen.cauldrons[it.cauldron]) <= queue[j].0 }
+      every j in i..queue.size {
+        ready_at(playthrough.kitchen.cauldrons[it.cauldron]) <= queue[j].0
+      }
     }
 
     trial.send(cauldron) catch refusal {
@@ -125,7 +130,7 @@ fn for_cooked_food(drill: Drill) -> List<Advice> {
     all.push(Advice { cauldron, job: :send, at })
   }
 
-  all + in_the_way(trial, drill.deliveries, leftovers)
+  all + in_the_way(trial, playthrough.deliveries, leftovers)
     .map(cauldron => Advice { cauldron, job: :throw_out, at })
 }
 
@@ -153,19 +158,19 @@ fn going_without(kitchen: Kitchen, deliveries: [Delivery]) -> Int {
   Plan(kitchen, deliveries).covers.first()?.gap() else 0
 }
 
-pub fn due_now(drill: Drill) -> List<Advice> {
-  claim sends_oldest_first(result, drill.kitchen.cauldrons)
+pub fn due_now(playthrough: Playthrough) -> List<Advice> {
+  claim sends_oldest_first(result, playthrough.kitchen.cauldrons)
 
-  advise(drill).filter(it => it.at <= drill.kitchen.now)
+  advise(playthrough).filter(it => it.at <= playthrough.kitchen.now)
 }
 
 // The next time that there's a report to hear or something new to do, or else the end of the day.
-pub fn next_stop(drill: Drill) -> Minute {
-  var ahead = copy drill, known = due_now(drill)
+pub fn next_stop(playthrough: Playthrough) -> Minute {
+  var ahead = copy playthrough, known = due_now(playthrough)
   while not ahead.is_over() {
     ahead.advance_to(ahead.kitchen.now + tick)
     due = due_now(ahead)
-    has_news = ahead.reports.size > drill.reports.size
+    has_news = ahead.reports.size > playthrough.reports.size
     if has_news or due.any(it => known.all(other => other.cauldron != it.cauldron)) { break }
     known = due
   }
@@ -174,12 +179,12 @@ pub fn next_stop(drill: Drill) -> Minute {
 }
 
 // Moves the clock on to `time`, doing all that's advised before then.
-pub fn follow_advice(edit drill: Drill, time: Minute) {
-  while drill.kitchen.now < time and not drill.is_over() {
-    if due_now(drill).first() is some(advice) {
-      drill.play(advice.move()) catch _ { panic("the kitchen refused what was advised") }
+pub fn follow_advice(edit playthrough: Playthrough, time: Minute) {
+  while playthrough.kitchen.now < time and not playthrough.is_over() {
+    if due_now(playthrough).first() is some(advice) {
+      playthrough.play(advice.move()) catch _ { panic("the kitchen refused what was advised") }
     } else {
-      drill.advance_to(min(next_stop(drill), time))
+      playthrough.advance_to(min(next_stop(playthrough), time))
     }
   }
 }

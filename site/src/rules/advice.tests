@@ -1,7 +1,7 @@
 import ./camp { Site }
 import ./cauldron { BatchSize }
 import ./clock { at, day_ends }
-import ./drill { quiet_drill }
+import ./playthrough { quiet_playthrough }
 import ./fixtures { BuiltIn, hatay, one_site, small_kitchen, two_soups, wait_until }
 import ./food { Holding }
 import ./recipes { Recipe, Supply }
@@ -9,15 +9,15 @@ import ./scenarios { Scenario, valley }
 import ./script { Order, Script }
 import ./sketches { Sketch, When }
 
-fn advised_day(scenario: Scenario, holding: Holding) -> Drill {
-  var drill = Drill(scenario, holding)
-  follow_advice(edit drill, day_ends)
-  drill
+fn advised_day(scenario: Scenario, holding: Holding) -> Playthrough {
+  var playthrough = Playthrough(scenario, holding)
+  follow_advice(edit playthrough, day_ends)
+  playthrough
 }
 
-fn missed(drill: Drill) -> List<Int> {
+fn missed(playthrough: Playthrough) -> List<Int> {
   Sitting.all.map(
-    sitting => drill.kitchen.tallies.filter(it => it.sitting == sitting).sum(it => it.missed)
+    sitting => playthrough.kitchen.tallies.filter(it => it.sitting == sitting).sum(it => it.missed)
   )
 }
 
@@ -25,9 +25,9 @@ fn missed(drill: Drill) -> List<Int> {
 // portions of canned beans and 485 of bulgur, so with 300 of bean stew there's lunch for 985 out of
 // 1,081.
 test "trusting the late tanker leaves lunch short, and every site bears its part" {
-  drill = advised_day(:late_tanker, 120)
-  expect missed(drill) == [0, 96, 0]
-  for tally in drill.kitchen.tallies.filter(it => it.sitting == :lunch) {
+  playthrough = advised_day(:late_tanker, 120)
+  expect missed(playthrough) == [0, 96, 0]
+  for tally in playthrough.kitchen.tallies.filter(it => it.sitting == :lunch) {
     expect (tally.fed * 1081 - 985 * (tally.fed + tally.missed)).abs() < 1081
   }
 }
@@ -43,14 +43,14 @@ test "the kitchen never refuses what's advised" (day: BuiltIn, holding: Holding)
 }
 
 test "leftovers are thrown out only to feed more people" {
-  var drill = Drill(:aftershock, 60)
-  drill.play(:start(0, :canned_beans, 10))
-  drill.advance_to(at(6, 25))
+  var playthrough = Playthrough(:aftershock, 60)
+  playthrough.play(:start(0, :canned_beans, 10))
+  playthrough.advance_to(at(6, 25))
 
   // These beans won't last until breakfast, but four cauldrons are enough for it.
-  expect advise(drill).all(it => it.job != :throw_out)
-  drill.play(:start(1, :beans, 10))
-  expect advise(drill).filter(it => it.job == :throw_out).map(it => it.cauldron) == [0]
+  expect advise(playthrough).all(it => it.job != :throw_out)
+  playthrough.play(:start(1, :beans, 10))
+  expect advise(playthrough).filter(it => it.job == :throw_out).map(it => it.cauldron) == [0]
 }
 
 test "good food isn't thrown out for a cauldron that sending will free anyway" {
@@ -59,24 +59,24 @@ test "good food isn't thrown out for a cauldron that sending will free anyway" {
   wait_until(edit kitchen, at(7, 30))
 
   // Four cauldrons feed the three sites in reach, and the other two sites need just one batch.
-  expect due_now(quiet_drill(kitchen)).map(it => it.job) == [Job.send, :send, :send, :send]
+  expect due_now(quiet_playthrough(kitchen)).map(it => it.job) == [Job.send, :send, :send, :send]
 }
 
 test "the clock stops for news and for new jobs, but not again for one that's ignored" {
-  var drill = Drill(:late_tanker, 120)
-  drill.play(:start(0, :tarhana, 100))
-  expect next_stop(drill) == at(6, 30)
-  drill.advance_to(at(6, 30))
-  expect next_stop(drill) == at(6, 35)
+  var playthrough = Playthrough(:late_tanker, 120)
+  playthrough.play(:start(0, :tarhana, 100))
+  expect next_stop(playthrough) == at(6, 30)
+  playthrough.advance_to(at(6, 30))
+  expect next_stop(playthrough) == at(6, 35)
 }
 
 test "the oldest food goes first, so that newer food can make up the far sites" {
   (older, newer): (CauldronId, CauldronId) = each((0, 1), (1, 0))
-  var drill = quiet_drill(two_soups((older, 150), (newer, 100)))
-  sends = due_now(drill).filter(it => it.job == :send)
+  var playthrough = quiet_playthrough(two_soups((older, 150), (newer, 100)))
+  sends = due_now(playthrough).filter(it => it.job == :send)
   expect sends.map(it => it.cauldron) == [older, newer]
-  for advice in sends { drill.play(advice.move()) }
-  expect drill.kitchen.camps.map(camp => camp.unserved()) == [100, 50, 50, 25, 25]
+  for advice in sends { playthrough.play(advice.move()) }
+  expect playthrough.kitchen.camps.map(camp => camp.unserved()) == [100, 50, 50, 25, 25]
 }
 
 fn forecast(kitchen: Kitchen) -> List<Size> {
@@ -87,15 +87,18 @@ fn forecast(kitchen: Kitchen) -> List<Size> {
 // and each is sent when it's due. Sending comes before cooking, as it does in the advice.
 fn fed_as_planned(kitchen: Kitchen) -> List<Size> {
   sitting = current_sitting(kitchen.now) else panic("the day is over")
-  var drill = quiet_drill(kitchen)
-  to_cook = advise(drill).filter(it => it.job is :start(_) | :light(_))
+  var playthrough = quiet_playthrough(kitchen)
+  to_cook = advise(playthrough).filter(it => it.job is :start(_) | :light(_))
   for now in kitchen.now..sitting.closes by tick {
-    for advice in due_now(drill).filter(it => it.job == :send) { drill.play(advice.move()) }
-    for advice in to_cook.filter(it => it.at == now) { drill.play(advice.move()) }
-    drill.advance_to(now + tick)
+    for advice in due_now(playthrough).filter(it => it.job == :send) {
+      playthrough.play(advice.move())
+    }
+
+    for advice in to_cook.filter(it => it.at == now) { playthrough.play(advice.move()) }
+    playthrough.advance_to(now + tick)
   }
 
-  drill.kitchen.tallies.filter(it => it.sitting == sitting).map(it => it.fed)
+  playthrough.kitchen.tallies.filter(it => it.sitting == sitting).map(it => it.fed)
 }
 
 test "the forecast allows for a proposal that will be ready before what's already cooking" {
@@ -112,35 +115,41 @@ pub type Deeds = [(Wait, Deed); 24]
 
 // The kitchens that a coordinator passes through, who dawdles and only sometimes takes advice.
 pub fn kitchens_along(scenario: Scenario, deeds: Deeds) -> List<Kitchen> {
-  var drill = Drill(scenario, 120), kitchens = List<Kitchen>()
+  var playthrough = Playthrough(scenario, 120), kitchens = List<Kitchen>()
   for (wait, deed) in deeds {
-    drill.advance_to(drill.kitchen.now + wait * tick)
-    if drill.is_over() { break }
-    carry_out(edit drill, deed)
-    kitchens.push(drill.kitchen)
+    playthrough.advance_to(playthrough.kitchen.now + wait * tick)
+    if playthrough.is_over() { break }
+    carry_out(edit playthrough, deed)
+    kitchens.push(playthrough.kitchen)
   }
 
   kitchens
 }
 
-// The same coordinator goes on from here, but keeps the holding time. Returns the drill as it is
+// The same coordinator goes on from here, but keeps the holding time. Returns how things stand
 // after each deed.
-pub fn play_on(edit drill: Drill, deeds: Deeds, longest_wait: Wait = 24) -> List<Drill> {
-  var steps = List<Drill>()
+pub fn play_on(
+  edit playthrough: Playthrough,
+  deeds: Deeds,
+  longest_wait: Wait = 24,
+) -> List<Playthrough> {
+  var steps = List<Playthrough>()
   for (wait, deed) in deeds {
-    drill.advance_to(drill.kitchen.now + wait % (longest_wait + 1) * tick)
-    if drill.is_over() { break }
-    if deed is not :own(:hold(_)) { carry_out(edit drill, deed) }
-    steps.push(drill)
+    playthrough.advance_to(playthrough.kitchen.now + wait % (longest_wait + 1) * tick)
+    if playthrough.is_over() { break }
+    if deed is not :own(:hold(_)) { carry_out(edit playthrough, deed) }
+    steps.push(playthrough)
   }
 
   steps
 }
 
-fn carry_out(edit drill: Drill, deed: Deed) {
+fn carry_out(edit playthrough: Playthrough, deed: Deed) {
   match deed {
-    :own(move) => drill.play(move) catch _ {}
-    :as_advised => if due_now(drill).first() is some(advice) { drill.play(advice.move()) }
+    :own(move) => playthrough.play(move) catch _ {}
+    :as_advised => if due_now(playthrough).first() is some(advice) {
+      playthrough.play(advice.move())
+    }
   }
 }
 
@@ -174,9 +183,9 @@ test "each site eats just what's forecast, after two batches are poured together
 
 // How many would go without at this sitting after these jobs, and the proposals that follow.
 fn gap_after(kitchen: Kitchen, jobs: [Advice]) -> Int {
-  var drill = quiet_drill(kitchen)
-  for advice in jobs { drill.play(advice.move()) }
-  Plan(drill.kitchen, []).covers[0].gap()
+  var playthrough = quiet_playthrough(kitchen)
+  for advice in jobs { playthrough.play(advice.move()) }
+  Plan(playthrough.kitchen, []).covers[0].gap()
 }
 
 test "a cauldron is due to be thrown out just if that feeds more, with all else that's due" (
@@ -185,7 +194,7 @@ test "a cauldron is due to be thrown out just if that feeds more, with all else 
 ) {
   set_time_limit(10m)
   for kitchen in kitchens_along(day.scenario(), deeds) {
-    jobs = due_now(quiet_drill(kitchen)).filter(it => it.job is :send | :throw_out)
+    jobs = due_now(quiet_playthrough(kitchen)).filter(it => it.job is :send | :throw_out)
     for cauldron in 0..cauldron_count {
       sending = Advice { cauldron, job: :send, at: kitchen.now }
       if kitchen.cauldrons[cauldron].ready_food(kitchen.now) is none or jobs.has(sending) {
@@ -235,7 +244,7 @@ fn kitchens_in_a_rush(sites: [(Crowd, Drive); 5], rush: Rush) -> List<Kitchen> {
 }
 
 fn send_all_due(edit kitchen: Kitchen) {
-  for advice in due_now(quiet_drill(kitchen)).filter(it => it.job == :send) {
+  for advice in due_now(quiet_playthrough(kitchen)).filter(it => it.job == :send) {
     kitchen.send(advice.cauldron)
   }
 }
@@ -278,10 +287,11 @@ test "any written drill can be played as advised, and each meal is then served o
 ) {
   set_time_limit(10m)
   day = sketch.day()
-  drill = advised_day(:written(day), holding)
-  expect drill.kitchen.tallies.size == 3 * day.sites.size and drill.deliveries.is_empty()
-  expect drill.kitchen.tallies.sum(it => it.fed) == drill.kitchen.served
-  for tally in drill.kitchen.tallies {
+  playthrough = advised_day(:written(day), holding)
+  expect playthrough.kitchen.tallies.size == 3 * day.sites.size
+    and playthrough.deliveries.is_empty()
+  expect playthrough.kitchen.tallies.sum(it => it.fed) == playthrough.kitchen.served
+  for tally in playthrough.kitchen.tallies {
     var at_close = day.sites[tally.site].people, left_while_open = 0
     for cue in day.events.filter(it => it.at < tally.sitting.closes) {
       if cue.event is :headcount(site, change) and site == tally.site {
@@ -308,8 +318,9 @@ test "nothing that can be seen of a drill depends on the events still to come" (
 ) {
   set_time_limit(10m)
   (day, now) = (sketch.day(), sketches.time(when))
-  var whole = Drill(:written(day), 120)
-  var so_far = Drill(:written(Script { ..day, events: day.events.filter(it => it.at <= now) }), 120)
+  var whole = Playthrough(:written(day), 120)
+  var so_far =
+    Playthrough(:written(Script { ..day, events: day.events.filter(it => it.at <= now) }), 120)
   follow_advice(edit whole, now)
   follow_advice(edit so_far, now)
   expect whole.kitchen == so_far.kitchen and whole.deliveries == so_far.deliveries
@@ -344,8 +355,8 @@ test "beans are soaked for a dinner that the other stores can't cover, near or f
   (people, drive, lentils, outcome): (Int, Int, Int, List<Int>) =
     each((400, 80, 0, [400, 400, 0]), (400, 80, 20, [0, 400, 0]), (600, 10, 0, [600, 600, 0]))
   script = one_site(people, drive, [(:dry_beans, 100), (:lentils, lentils)])
-  drill = advised_day(:written(script), 120)
-  expect missed(drill) == outcome and drill.kitchen.served == 3 * people - outcome.sum()
+  playthrough = advised_day(:written(script), 120)
+  expect missed(playthrough) == outcome and playthrough.kitchen.served == 3 * people - outcome.sum()
 }
 
 test "beans get just the cauldrons that breakfast and lunch can spare" {
@@ -366,7 +377,7 @@ test "beans get just the cauldrons that breakfast and lunch can spare" {
 test "beans leave a cauldron for a delivery that an earlier sitting is waiting on" {
   var script = one_site(1500, 10, [(:dry_beans, 200), (:water, 5000)])
   script.deliveries.push(Order { supply: :tarhana, amount: 30, at: at(8, 10) })
-  expect to_soak(Drill(:written(script), 120)) == 600
+  expect to_soak(Playthrough(:written(script), 120)) == 600
 
   // The other four make 1,200 breakfasts in the one round that there's time for, and then soak too.
   expect missed(advised_day(:written(script), 120)) == [300, 1500, 0]
@@ -376,26 +387,26 @@ test "beans make up just what a delivery won't, and all of it if that's too late
   (due, soaked) = each((at(15, 0), 200), (at(19, 0), 400))
   var script = one_site(400, 80, [(:dry_beans, 100)])
   script.deliveries.push(Order { supply: :lentils, amount: 10, at: due })
-  drill = advised_day(:written(script), 120)
-  expect to_soak(Drill(:written(script), 120)) == soaked and missed(drill)[2] == 0
+  playthrough = advised_day(:written(script), 120)
+  expect to_soak(Playthrough(:written(script), 120)) == soaked and missed(playthrough)[2] == 0
 }
 
 test "beans aren't proposed once they'd be too late for dinner" {
-  var drill = Drill(:written(one_site(400, 80, [(:dry_beans, 100)])), 120)
-  drill.advance_to(at(9, 5))
-  expect to_soak(drill) == 400
-  drill.advance_to(at(9, 10))
-  expect to_soak(drill) == 0
+  var playthrough = Playthrough(:written(one_site(400, 80, [(:dry_beans, 100)])), 120)
+  playthrough.advance_to(at(9, 5))
+  expect to_soak(playthrough) == 400
+  playthrough.advance_to(at(9, 10))
+  expect to_soak(playthrough) == 0
 }
 
 test "the menu's stew gives way to a smaller one, if it would take water that the lentils need" {
   script = one_site(68, 5, [(:lentils, 10), (:dry_beans, 2), (:water, 105)])
-  expect to_soak(Drill(:written(script), 120)) == 4
+  expect to_soak(Playthrough(:written(script), 120)) == 4
   expect missed(advised_day(:written(script), 120)) == [0, 0, 0]
 }
 
-fn to_soak(drill: Drill) -> Int {
-  Plan(drill.kitchen, drill.deliveries).proposals
+fn to_soak(playthrough: Playthrough) -> Int {
+  Plan(playthrough.kitchen, playthrough.deliveries).proposals
     .filter(it => it.recipe == :beans)
     .sum(it => it.portions)
 }

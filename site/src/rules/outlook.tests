@@ -2,7 +2,7 @@ import ./advice { Deeds, Wait, due_now, follow_advice, play_on }
 import ./camp { Site, SiteId }
 import ./cauldron { BatchSize, CauldronId }
 import ./clock { at }
-import ./drill { Drill, quiet_drill }
+import ./playthrough { Playthrough, quiet_playthrough }
 import ./fixtures { cue, hatay, one_site, small_kitchen, two_soups, wait_until, with_tarhana_on }
 import ./food { Holding }
 import ./scenarios { valley, village }
@@ -83,20 +83,20 @@ test "the meals under way allow for what's on the burner" {
 
 test "a site is out of reach once the quickest dish would get there as the sitting closes" {
   // The drive to Tepeköy now takes 70 minutes.
-  var drill = Drill(:late_tanker, 120)
-  drill.advance_to(at(12, 20))
-  expect Meals(drill.kitchen, drill.deliveries).out_of_reach == 0
-  drill.advance_to(at(12, 25))
-  meals = Meals(drill.kitchen, drill.deliveries)
+  var playthrough = Playthrough(:late_tanker, 120)
+  playthrough.advance_to(at(12, 20))
+  expect Meals(playthrough.kitchen, playthrough.deliveries).out_of_reach == 0
+  playthrough.advance_to(at(12, 25))
+  meals = Meals(playthrough.kitchen, playthrough.deliveries)
   expect meals.out_of_reach == 85 and meals.is_short() and meals.possible() > meals.needed
 }
 
 test "a cauldron on the burner has room only once its food is ready" {
-  var drill = Drill(:late_tanker, 120)
-  drill.advance_to(at(18, 50))
-  drill.play(:start(0, :lentil, 300))
-  drill.advance_to(at(19, 0))
-  meals = Meals(drill.kitchen, drill.deliveries)
+  var playthrough = Playthrough(:late_tanker, 120)
+  playthrough.advance_to(at(18, 50))
+  playthrough.play(:start(0, :lentil, 300))
+  playthrough.advance_to(at(19, 0))
+  meals = Meals(playthrough.kitchen, playthrough.deliveries)
   expect meals.started == 300 and meals.in_store == Capacity { portions: 1500, limit: none }
 }
 
@@ -222,23 +222,24 @@ test "however a sitting goes on, at least as many go without as are said to be o
 ) {
   set_time_limit(10m)
   kitchen = busy_kitchen(sitting.closes - (ticks_left + 1) * tick, holding, drives, batches)
-  var drill = quiet_drill(kitchen)
+  var playthrough = quiet_playthrough(kitchen)
   var said = Meals(kitchen, []).out_of_reach
   if each(true, false) {
-    for step in play_on(edit drill, deeds, longest_wait: 1)
+    for step in play_on(edit playthrough, deeds, longest_wait: 1)
         .filter(it => it.kitchen.now < sitting.closes) {
       said = max(said, Meals(step.kitchen, []).out_of_reach)
     }
   }
 
-  follow_advice(edit drill, sitting.closes)
-  expect drill.kitchen.tallies.filter(it => it.sitting == sitting).sum(it => it.missed) >= said
+  follow_advice(edit playthrough, sitting.closes)
+  expect playthrough.kitchen.tallies.filter(it => it.sitting == sitting).sum(it => it.missed)
+    >= said
 }
 
 // All that the panel says could have been served by the end of the day.
-fn upper_limit(drill: Drill) -> Int {
-  meals = Meals(drill.kitchen, drill.deliveries)
-  drill.kitchen.served + meals.possible() + meals.on_order
+fn upper_limit(playthrough: Playthrough) -> Int {
+  meals = Meals(playthrough.kitchen, playthrough.deliveries)
+  playthrough.kitchen.served + meals.possible() + meals.on_order
 }
 
 test "however the day goes on, nothing adds to the meals still possible, and no more are served" (
@@ -251,31 +252,32 @@ test "however the day goes on, nothing adds to the meals still possible, and no 
 
   // A batch that's started at 08:05 can keep for both breakfast and lunch.
   quiet_from = each(at(6, 0), at(8, 0), at(8, 45))
-  var drill = Drill(:written(sketch.lean_day(quiet_from)), holding)
-  drill.advance_to(min(quiet_from, at(8, 0)))
-  steps = [copy drill] + play_on(edit drill, deeds, longest_wait: longest_wait)
-  follow_advice(edit drill, day_ends)
+  var playthrough = Playthrough(:written(sketch.lean_day(quiet_from)), holding)
+  playthrough.advance_to(min(quiet_from, at(8, 0)))
+  steps = [copy playthrough] + play_on(edit playthrough, deeds, longest_wait: longest_wait)
+  follow_advice(edit playthrough, day_ends)
   limits =
-    steps.filter(it => it.kitchen.now >= quiet_from).map(upper_limit) + [drill.kitchen.served]
+    steps.filter(it => it.kitchen.now >= quiet_from).map(upper_limit) + [playthrough.kitchen.served]
   expect limits == limits.sorted().reversed()
 }
 
 test "one batch of beans counts at lunch or at dinner, but not at both" {
-  drill = Drill(:written(one_site(100, 10, [(:dry_beans, 24)], beans: 300)), each(60, 240))
-  expect Meals(drill.kitchen, []).possible() == 100
+  playthrough =
+    Playthrough(:written(one_site(100, 10, [(:dry_beans, 24)], beans: 300)), each(60, 240))
+  expect Meals(playthrough.kitchen, []).possible() == 100
 }
 
 test "a site's spare food counts at the next sitting, if it will keep" {
   (holding, meals): (Holding, Int) = each((240, 300), (180, 200))
   var script = one_site(300, 10, [(:bulgur, 24)])
   script.events.push(cue(at(8, 40), :headcount(0, -100)))
-  var drill = Drill(:written(script), holding)
-  drill.advance_to(at(8, 5))
-  drill.play(:start(0, :bulgur, 300))
-  follow_advice(edit drill, at(8, 40))
-  expect Meals(drill.kitchen, []).possible() == meals
-  follow_advice(edit drill, day_ends)
-  expect drill.kitchen.served == meals
+  var playthrough = Playthrough(:written(script), holding)
+  playthrough.advance_to(at(8, 5))
+  playthrough.play(:start(0, :bulgur, 300))
+  follow_advice(edit playthrough, at(8, 40))
+  expect Meals(playthrough.kitchen, []).possible() == meals
+  follow_advice(edit playthrough, day_ends)
+  expect playthrough.kitchen.served == meals
 }
 
 // Plays the day out with nothing new started, and any beans lit at this time.
@@ -310,37 +312,37 @@ test "all that's counted as under way to a lone site could be eaten there" (
 ) {
   set_time_limit(10m)
   script = one_site(people, drive * tick, [(:dry_beans, 24), (:bulgur, 100)], beans: beans)
-  var drill = Drill(:written(script), holding)
-  drill.advance_to(at(7, 30))
+  var playthrough = Playthrough(:written(script), holding)
+  playthrough.advance_to(at(7, 30))
   for id, (pause, portions) in batches {
-    drill.advance_to(drill.kitchen.now + pause / 2 * tick)
-    drill.play(:start(id, :bulgur, portions))
+    playthrough.advance_to(playthrough.kitchen.now + pause / 2 * tick)
+    playthrough.play(:start(id, :bulgur, portions))
   }
 
   var most = 0
-  for time in max(drill.kitchen.now, at(9, 0))..day_ends by 30 {
-    most = max(most, served_if_lit_at(drill.kitchen, time))
+  for time in max(playthrough.kitchen.now, at(9, 0))..day_ends by 30 {
+    most = max(most, served_if_lit_at(playthrough.kitchen, time))
   }
 
-  expect Meals(drill.kitchen, []).started == most
+  expect Meals(playthrough.kitchen, []).started == most
 }
 
 // How many eat at each sitting, if what's under way is lit and sent as advised, and nothing else is
 // cooked.
 fn fed_without_more(kitchen: Kitchen) -> List<Int> {
-  var drill = quiet_drill(kitchen)
-  while not drill.is_over() {
-    if drill.kitchen.cauldrons.any(it => it != :empty) {
-      for advice in due_now(drill).filter(it => it.job is :send | :light(_)) {
-        drill.play(advice.move())
+  var playthrough = quiet_playthrough(kitchen)
+  while not playthrough.is_over() {
+    if playthrough.kitchen.cauldrons.any(it => it != :empty) {
+      for advice in due_now(playthrough).filter(it => it.job is :send | :light(_)) {
+        playthrough.play(advice.move())
       }
     }
 
-    drill.advance_to(drill.kitchen.now + tick)
+    playthrough.advance_to(playthrough.kitchen.now + tick)
   }
 
   Sitting.all.map(
-    sitting => drill.kitchen.tallies.filter(it => it.sitting == sitting).sum(it => it.fed)
+    sitting => playthrough.kitchen.tallies.filter(it => it.sitting == sitting).sum(it => it.fed)
   )
 }
 
@@ -367,23 +369,23 @@ test "a batch's number for each sitting is how many more then eat at it" (
     script.sites.push(Site { name: "{script.sites.size}", people: people / 2, drive: drive * tick })
   }
 
-  var drill = Drill(:written(script), holding)
-  drill.advance_to(start.time)
+  var playthrough = Playthrough(:written(script), holding)
+  playthrough.advance_to(start.time)
   for id, (pause, recipe, portions) in batches {
-    drill.advance_to(drill.kitchen.now + pause * tick)
-    before = copy drill.kitchen
-    drill.play(:start(id, recipe, portions))
-    (without, with_it) = (fed_without_more(before), fed_without_more(drill.kitchen))
-    gains = gains_from(id, before, drill.kitchen)
+    playthrough.advance_to(playthrough.kitchen.now + pause * tick)
+    before = copy playthrough.kitchen
+    playthrough.play(:start(id, recipe, portions))
+    (without, with_it) = (fed_without_more(before), fed_without_more(playthrough.kitchen))
+    gains = gains_from(id, before, playthrough.kitchen)
     expect Sitting.all.map(sitting => gains.filter(it => it.sitting == sitting).sum(it => it.more))
       == List.filled_by(3, i => with_it[i] - without[i])
   }
 }
 
 fn on_order(script: Script, now: Minute = at(6, 0)) -> Int {
-  var drill = Drill(:written(script), 120)
-  drill.advance_to(now)
-  Meals(drill.kitchen, drill.deliveries).on_order
+  var playthrough = Playthrough(:written(script), 120)
+  playthrough.advance_to(now)
+  Meals(playthrough.kitchen, playthrough.deliveries).on_order
 }
 
 test "a delivery counts only if a batch started on its arrival could reach the nearest site" {

@@ -1,9 +1,10 @@
-// All that's saved of a drill is its scenario and the coordinator's moves. The rest is found by
-// playing those again, so nothing in the browser's storage can put the kitchen outside its rules.
+// All that's saved of a playthrough is its scenario and the coordinator's moves. The rest is found
+// by playing those again, so nothing in the browser's storage can put the kitchen outside its
+// rules.
 import json { Json }
 import ./advice { follow_advice }
 import ./clock { Minute, day_ends, day_starts }
-import ./drill { Drill, Move }
+import ./playthrough { Playthrough, Move }
 import ./food { Holding, holding_times }
 import ./scenarios { Scenario }
 
@@ -31,36 +32,36 @@ pub fn Rehearsal.checked(self) -> Rehearsal {
   if is_on_offer { self } else { Rehearsal {} }
 }
 
-pub fn Rehearsal.replay(self) -> Drill {
-  var drill = Drill(@scenario, @holding)
+pub fn Rehearsal.replay(self) -> Playthrough {
+  var playthrough = Playthrough(@scenario, @holding)
   for turn in @turns {
-    drill.advance_to(turn.at)
+    playthrough.advance_to(turn.at)
 
     // A saved move is refused only if it was edited, or saved under other rules. It's left out.
-    drill.play(turn.move) catch _ { continue }
+    playthrough.play(turn.move) catch _ { continue }
   }
 
-  drill.advance_to(@now)
-  drill
+  playthrough.advance_to(@now)
+  playthrough
 }
 
 // The whole day with every proposal followed, under the holding times that the coordinator chose.
-pub fn Rehearsal.as_advised(self) -> Drill {
-  var drill = Drill(@scenario, @holding)
+pub fn Rehearsal.as_advised(self) -> Playthrough {
+  var playthrough = Playthrough(@scenario, @holding)
   for turn in @turns.filter(it => it.move is :hold(_)) {
-    follow_advice(edit drill, turn.at)
-    drill.play(turn.move) catch _ { panic("a holding time is never refused") }
+    follow_advice(edit playthrough, turn.at)
+    playthrough.play(turn.move) catch _ { panic("a holding time is never refused") }
   }
 
-  follow_advice(edit drill, day_ends)
-  drill
+  follow_advice(edit playthrough, day_ends)
+  playthrough
 }
 
 // Fails with the kitchen's Refusal, and then records nothing.
 pub fn Rehearsal.play(edit self, move: Move) {
-  var drill = @replay()
-  drill.play(move)
-  @turns.push(Turn { at: drill.kitchen.now, move })
+  var playthrough = @replay()
+  playthrough.play(move)
+  @turns.push(Turn { at: playthrough.kitchen.now, move })
 }
 
 // Takes back the last move, and puts the clock back to when it was made.

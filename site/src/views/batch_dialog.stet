@@ -108,8 +108,8 @@ view Needs(recipe: Recipe, portions: Int) {
 }
 
 view Effects(id: CauldronId, portions: Int, after: Kitchen) {
-  meals_now = Meals(session.kitchen, session.drill.deliveries)
-  meals_after = Meals(after, session.drill.deliveries)
+  meals_now = Meals(session.kitchen, session.playthrough.deliveries)
+  meals_after = Meals(after, session.playthrough.deliveries)
   gains = gains_from(id, session.kitchen, after)
 
   if gains.any(it => it.more > 0) {

@@ -1,6 +1,6 @@
 import test_tabs { BrowserTab, css, open_tab }
 import ../rules/clock { Sitting, at, day_starts, tick }
-import ../rules/drill { Drill }
+import ../rules/playthrough { Playthrough }
 import ../rules/fixtures { one_site }
 import ../rules/recipes { Supply }
 import ../rules/sketches { When }
@@ -106,8 +106,8 @@ test "a card says that there's nothing left to cook just when the stores have no
 ) {
   stores = List.filled_by(6, i => (Recipe.all[i].staple, Int(kilos[i])))
   script = one_site(400, 80, stores + [(Supply.water, if has_water { 1000 } else { 0 })])
-  var drill = Drill(:written(script), 120)
-  drill.advance_to(day_starts + when * tick)
-  expect (why_idle(Plan(drill.kitchen, [])) == "There's nothing left to cook.")
+  var playthrough = Playthrough(:written(script), 120)
+  playthrough.advance_to(day_starts + when * tick)
+  expect (why_idle(Plan(playthrough.kitchen, [])) == "There's nothing left to cook.")
     == kilos.all(it => it == 0)
 }

@@ -20,7 +20,8 @@ const columns = [
 pub view Debrief(on.new_drill) {
   live kitchen = session.kitchen
   live advised = session.rehearsal.as_advised().kitchen
-  live table = data_table.table(rows_for(session.drill.sites, @kitchen), row => row.site, columns)
+  live table =
+    data_table.table(rows_for(session.playthrough.sites, @kitchen), row => row.site, columns)
 
   <section id="debrief" class="panel" aria-label="Debrief">
     <h2 tabindex="-1" autofocus>

@@ -33,7 +33,7 @@ pub view DrillPicker(on.write: Saved, on.close) {
   <dialog.Dialog aria-label="Choose a drill" on.close={on.close()}>
     <div class="stack">
       <h2>"Choose a drill"</h2>
-      if session.can_undo and not session.drill.is_over() {
+      if session.can_undo and not session.playthrough.is_over() {
         <p class="alert warning">"The drill that's under way will be lost."</p>
       }
       for i, scenario in @choices key i {

@@ -6,13 +6,13 @@ pub view RadioLog() {
   <section class="panel" aria-label="Radio">
     <h2>"Radio"</h2>
     <div class="reports" role="log" aria-label="Reports" tabindex="0">
-      for i, report in reverse session.drill.reports key i {
+      for i, report in reverse session.playthrough.reports key i {
         <div class="report tone-{report.tone.name}" class.fresh={session.now - report.at < 20}>
           <time>{words.time(report.at)}</time>
           <p>{report.text}</p>
         </div>
       }
-      <div class="report tone-news" class.fresh={session.drill.reports.is_empty()}>
+      <div class="report tone-news" class.fresh={session.playthrough.reports.is_empty()}>
         <strong>"Briefing"</strong>
         if not session.script.briefing.is_empty() { <p>{session.script.briefing}</p> }
         <p>

@@ -26,7 +26,7 @@ const columns = [
 ]
 
 pub view SendDialog(id: CauldronId, food: Food, on.close) {
-  live rows = rows_for(session.drill.sites, session.kitchen, food)
+  live rows = rows_for(session.playthrough.sites, session.kitchen, food)
   live table = data_table.table(@rows, row => row.site, columns)
   live total = @rows.sum(row => row.gets)
   live older = session.kitchen.to_send_before(food)

@@ -23,7 +23,7 @@ const columns = [
 
 pub view Shares(cover: Cover) {
   live table = data_table.table(
-    rows_for(session.drill.sites, session.kitchen, cover),
+    rows_for(session.playthrough.sites, session.kitchen, cover),
     row => row.site,
     columns,
   )

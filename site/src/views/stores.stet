@@ -34,7 +34,7 @@ pub view Stores() {
 }
 
 view MealsLeft() {
-  live meals = Meals(session.kitchen, session.drill.deliveries)
+  live meals = Meals(session.kitchen, session.playthrough.deliveries)
 
   <div class="meals" class.short={@meals.is_short()}>
     <h2>"Meals still possible"</h2>

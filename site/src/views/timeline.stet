@@ -2,7 +2,7 @@
 import ../rules/advice { Advice }
 import ../rules/cauldron { cauldron_count }
 import ../rules/clock { Minute, Sitting, day_ends, day_starts }
-import ../rules/drill { Drill, Spell }
+import ../rules/playthrough { Playthrough, Spell }
 import ../rules/outlook { Delivery }
 import ../rules/recipes { Recipe }
 import ../rules/words
@@ -62,7 +62,7 @@ view Arrival(delivery: Delivery, row: Int) {
 view Lane(id: Int) {
   <div id="lane-{id + 1}" class="lane">
     <b>"{id + 1}"</b>
-    for i, block in blocks(session.drill, session.advice, id) key i {
+    for i, block in blocks(session.playthrough, session.advice, id) key i {
       <div
         class="block stage-{block.stage.name} food-{block.recipe.name}"
         role="img"
@@ -85,12 +85,12 @@ fn describe(block: Block) -> Text {
   "{words.recipe_name(block.recipe)}, {block.stage.name}, {words.time(block.from)} to {words.time(block.to)}"
 }
 
-fn blocks(drill: Drill, advice: [Advice], id: Int) -> List<Block> {
-  var all = drill.spells.filter(it => it.cauldron == id).map(begun)
-  if drill.kitchen.cauldrons[id] is :filled(food) {
+fn blocks(playthrough: Playthrough, advice: [Advice], id: Int) -> List<Block> {
+  var all = playthrough.spells.filter(it => it.cauldron == id).map(begun)
+  if playthrough.kitchen.cauldrons[id] is :filled(food) {
     // Older food that's poured in moves only the end, so that holding never overlaps cooking.
     cooking = all.last() else panic("a cauldron is filled only by cooking in it")
-    to = food.good_until(drill.kitchen.holding)
+    to = food.good_until(playthrough.kitchen.holding)
     all.push(Block { stage: :holding, recipe: food.recipe, from: cooking.to, to })
   }
 

@@ -28,7 +28,7 @@ pub view TopBar(on.new_drill, on.help) {
       <label>
         "Holding time"
         <select
-          disabled={session.drill.is_over()}
+          disabled={session.playthrough.is_over()}
           value={session.kitchen.holding}
           on.change={session.play(:hold(value))}
         >
@@ -64,7 +64,7 @@ view DrillClock() {
     <button
       class="run"
       class.primary={session.due.is_empty()}
-      disabled={session.drill.is_over()}
+      disabled={session.playthrough.is_over()}
       on.click={session.run_or_pause()}
     >
       if session.is_running {
@@ -73,7 +73,7 @@ view DrillClock() {
         <Icon name={icons.play}/>"Run"
       }
     </button>
-    <button disabled={session.drill.is_over()} on.click={session.skip_ahead()}>
+    <button disabled={session.playthrough.is_over()} on.click={session.skip_ahead()}>
       <Icon name={icons.skip_forward}/>"Skip ahead"
     </button>
   </div>

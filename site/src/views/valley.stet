@@ -30,7 +30,7 @@ fn pitch_of(site: SiteId, sites: [Site], map: Layout) -> Pitch {
 }
 
 pub view Valley() {
-  sites = session.drill.sites
+  sites = session.playthrough.sites
   label = "Map of the kitchen and its {sites.size.with_noun("tent site", "tent sites")}"
 
   <figure>

@@ -1,4 +1,4 @@
-// A kitchen going through a scenario, with a record of what was heard and what was cooked.
+// A drill as it's being played: the kitchen, with a record of what was heard and what was cooked.
 import ./camp { Site }
 import ./cauldron { BatchSize, CauldronId }
 import ./clock { Minute, Sitting, at, day_ends, day_starts }
@@ -23,7 +23,7 @@ pub type Move =
 pub data Spell { cauldron: CauldronId, recipe: Recipe, is_soak: Bool, from: Minute, to: Minute }
 
 // The deliveries are those still awaited. The cues are private, so nothing else can see one coming.
-pub type Drill {
+pub type Playthrough {
   pub readonly sites: List<Site>,
   pub readonly kitchen: Kitchen,
   pub readonly deliveries: List<Delivery>,
@@ -32,7 +32,7 @@ pub type Drill {
   cues: List<Cue>,
 }
 
-pub fn Drill.new(scenario: Scenario, holding: Holding) -> Drill {
+pub fn Playthrough.new(scenario: Scenario, holding: Holding) -> Playthrough {
   script = scenario.script()
   kitchen = Kitchen(at(1, 0), holding, script.stock(), script.sites)
   deliveries = List.filled_by(script.deliveries.size, id => {
@@ -46,20 +46,22 @@ pub fn Drill.new(scenario: Scenario, holding: Holding) -> Drill {
     }
   })
 
-  var drill = Drill { sites: script.sites, kitchen, deliveries, cues: script.events }
+  var playthrough = Playthrough { sites: script.sites, kitchen, deliveries, cues: script.events }
 
   // The night shift has put beans to soak for lunch.
   if script.beans > 0 {
-    drill.play(:start(5, :beans, script.beans)) catch _ { panic("a Day's stores cover these") }
+    playthrough.play(:start(5, :beans, script.beans)) catch _ {
+      panic("a Day's stores cover these")
+    }
   }
 
-  drill.advance_to(day_starts)
-  drill
+  playthrough.advance_to(day_starts)
+  playthrough
 }
 
-pub fn Drill.is_over(self) -> Bool { @kitchen.now >= day_ends }
+pub fn Playthrough.is_over(self) -> Bool { @kitchen.now >= day_ends }
 
-pub fn Drill.play(edit self, move: Move) {
+pub fn Playthrough.play(edit self, move: Move) {
   match move {
     :start(id, recipe, portions) => @kitchen.start(id, recipe, portions)
     :light(id) => @kitchen.light(id)
@@ -79,7 +81,7 @@ pub fn Drill.play(edit self, move: Move) {
   if move is :start(id, _, _) | :light(id) { @record_spell(id) }
 }
 
-fn Drill.record_spell(edit self, cauldron: CauldronId) {
+fn Playthrough.record_spell(edit self, cauldron: CauldronId) {
   from = @kitchen.now
   @spells.push(match @kitchen.cauldrons[cauldron] {
     :soaking(_, until) => Spell { cauldron, recipe: :beans, is_soak: true, from, to: until }
@@ -95,17 +97,17 @@ fn Drill.record_spell(edit self, cauldron: CauldronId) {
 }
 
 // Throwing out beans cuts their soak short.
-fn Drill.end_spell(edit self, cauldron: CauldronId) {
+fn Playthrough.end_spell(edit self, cauldron: CauldronId) {
   for edit spell in @spells {
     if spell.cauldron == cauldron { spell.to = min(spell.to, @kitchen.now) }
   }
 }
 
-pub fn Drill.advance_to(edit self, time: Minute) {
+pub fn Playthrough.advance_to(edit self, time: Minute) {
   while @kitchen.now < min(time, day_ends) { @advance() }
 }
 
-fn Drill.advance(edit self) {
+fn Playthrough.advance(edit self) {
   wasted = @kitchen.wasted
   @kitchen.advance()
   @report_waste_since(wasted)
@@ -121,7 +123,7 @@ fn Drill.advance(edit self) {
   @reports.append(radio.from_kitchen(@kitchen))
 }
 
-fn Drill.follow(edit self, cue: Cue) {
+fn Playthrough.follow(edit self, cue: Cue) {
   @reports.push(radio.announce(cue, @sites, @deliveries, @kitchen))
   match cue.event {
     :headcount(site, change) => @kitchen.change_headcount(site, change)
@@ -134,7 +136,7 @@ fn Drill.follow(edit self, cue: Cue) {
   }
 }
 
-fn Drill.report_waste_since(edit self, wasted: Int) {
+fn Playthrough.report_waste_since(edit self, wasted: Int) {
   if @kitchen.wasted > wasted {
     @reports.push(radio.spoiled(@kitchen.now, @kitchen.wasted - wasted))
   }
