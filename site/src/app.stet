@@ -68,7 +68,7 @@ view Page() {
       />
       some(:editor(saved)) => <DrillEditor
         id={saved.id}
-        day={saved.day}
+        drill={saved.drill}
         on.close={@overlay = :picker}
       />
       some(:help) => <Help on.close={@overlay = none}><shortcuts.Sheet commands={commands}/></Help>

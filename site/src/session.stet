@@ -18,7 +18,7 @@ pub var stops_for_news = true
 
 pub live rehearsal = @saved.value.checked()
 pub live scenario = @rehearsal.scenario
-pub live script = @scenario.script()
+pub live drill = @scenario.drill()
 pub live playthrough = @rehearsal.replay()
 pub live kitchen = @playthrough.kitchen
 pub live now = @kitchen.now

@@ -37,9 +37,9 @@ test "six cauldrons are used twice over when the crowd outgrows them" {
   expect missed(advised_day(:aftershock, 120)) == [0, 128, 0]
 }
 
-test "the kitchen never refuses what's advised" (day: BuiltIn, holding: Holding) {
+test "the kitchen never refuses what's advised" (built_in: BuiltIn, holding: Holding) {
   set_time_limit(10m)
-  expect advised_day(day.scenario(), holding).kitchen.served > 2000
+  expect advised_day(built_in.scenario(), holding).kitchen.served > 2000
 }
 
 test "leftovers are thrown out only to feed more people" {
@@ -153,9 +153,12 @@ fn carry_out(edit playthrough: Playthrough, deed: Deed) {
   }
 }
 
-test "each site eats just what's forecast, if the plan is followed" (day: BuiltIn, deeds: Deeds) {
+test "each site eats just what's forecast, if the plan is followed" (
+  built_in: BuiltIn,
+  deeds: Deeds,
+) {
   set_time_limit(10m)
-  for kitchen in kitchens_along(day.scenario(), deeds) {
+  for kitchen in kitchens_along(built_in.scenario(), deeds) {
     expect forecast(kitchen) == fed_as_planned(kitchen)
   }
 }
@@ -189,11 +192,11 @@ fn gap_after(kitchen: Kitchen, jobs: [Advice]) -> Int {
 }
 
 test "a cauldron is due to be thrown out just if that feeds more, with all else that's due" (
-  day: BuiltIn,
+  built_in: BuiltIn,
   deeds: Deeds,
 ) {
   set_time_limit(10m)
-  for kitchen in kitchens_along(day.scenario(), deeds) {
+  for kitchen in kitchens_along(built_in.scenario(), deeds) {
     jobs = due_now(quiet_playthrough(kitchen)).filter(it => it.job is :send | :throw_out)
     for cauldron in 0..cauldron_count {
       sending = Advice { cauldron, job: :send, at: kitchen.now }
@@ -286,14 +289,14 @@ test "any written drill can be played as advised, and each meal is then served o
   holding: Holding,
 ) {
   set_time_limit(10m)
-  day = sketch.day()
-  playthrough = advised_day(:written(day), holding)
-  expect playthrough.kitchen.tallies.size == 3 * day.sites.size
+  drill = sketch.drill()
+  playthrough = advised_day(:written(drill), holding)
+  expect playthrough.kitchen.tallies.size == 3 * drill.sites.size
     and playthrough.deliveries.is_empty()
   expect playthrough.kitchen.tallies.sum(it => it.fed) == playthrough.kitchen.served
   for tally in playthrough.kitchen.tallies {
-    var at_close = day.sites[tally.site].people, left_while_open = 0
-    for cue in day.events.filter(it => it.at < tally.sitting.closes) {
+    var at_close = drill.sites[tally.site].people, left_while_open = 0
+    for cue in drill.events.filter(it => it.at < tally.sitting.closes) {
       if cue.event is :headcount(site, change) and site == tally.site {
         at_close += change
         if change < 0 and tally.sitting.is_open(cue.at) { left_while_open -= change }
@@ -307,7 +310,7 @@ test "any written drill can be played as advised, and each meal is then served o
 
 test "each site of a written drill eats just what's forecast" (sketch: Sketch, deeds: Deeds) {
   set_time_limit(10m)
-  if kitchens_along(:written(sketch.day()), deeds).last() is some(kitchen) {
+  if kitchens_along(:written(sketch.drill()), deeds).last() is some(kitchen) {
     expect forecast(kitchen) == fed_as_planned(kitchen)
   }
 }
@@ -317,10 +320,10 @@ test "nothing that can be seen of a drill depends on the events still to come" (
   when: When,
 ) {
   set_time_limit(10m)
-  (day, now) = (sketch.day(), sketches.time(when))
-  var whole = Playthrough(:written(day), 120)
+  (drill, now) = (sketch.drill(), sketches.time(when))
+  var whole = Playthrough(:written(drill), 120)
   var so_far =
-    Playthrough(:written(Script { ..day, events: day.events.filter(it => it.at <= now) }), 120)
+    Playthrough(:written(Script { ..drill, events: drill.events.filter(it => it.at <= now) }), 120)
   follow_advice(edit whole, now)
   follow_advice(edit so_far, now)
   expect whole.kitchen == so_far.kitchen and whole.deliveries == so_far.deliveries
@@ -456,7 +459,7 @@ test "soaking costs nobody their breakfast or lunch, if there's no news" (
   times_over: Scale,
 ) {
   set_time_limit(10m)
-  var script: Script = sketch.lean_day(at(6, 0))
+  var script: Script = sketch.lean_drill(at(6, 0))
   for edit site in script.sites { site.people = min(site.people * times_over, 2000) }
   expect_soaking_costs_nothing(script, holding)
 }

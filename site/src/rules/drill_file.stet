@@ -2,13 +2,13 @@
 import json
 import unicode
 import ./script { Script }
-import ./vetting { Day, approve }
+import ./vetting { Drill, approve }
 
 pub data BadFile { why: Text }
 
-pub fn write(day: Day) -> Text { json.pretty(json.encode<Script>(day)) }
+pub fn write(drill: Drill) -> Text { json.pretty(json.encode<Script>(drill)) }
 
-pub fn read(bytes: [u8]) -> Day {
+pub fn read(bytes: [u8]) -> Drill {
   // Some editors put a byte-order mark first.
   text = (bytes.strip_prefix("\u{feff}") else bytes).utf8()
     else fail BadFile { why: "It isn't text, so it isn't a drill." }

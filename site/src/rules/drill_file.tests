@@ -2,7 +2,7 @@ import ./fixtures { hatay, largest }
 import ./sketches { Sketch }
 
 test "a drill's file reads back as the same drill" (sketch: Sketch) {
-  expect read(write(sketch.day())) == sketch.day()
+  expect read(write(sketch.drill())) == sketch.drill()
 }
 
 test "the largest drill reads back, even after an editor has marked its file" {

@@ -5,7 +5,7 @@ import ./camp { Site }
 import ./clock { Minute, at }
 import ./recipes { Supply }
 import ./script { Cue, Event, Order, Script }
-import ./vetting { Day, Entry, Fault, approve }
+import ./vetting { Drill, Entry, Fault, approve }
 import ./words
 
 pub data SiteRow { key id: Int, name: Text = "", people: Text = "", drive: Text = "" }
@@ -53,17 +53,17 @@ pub type Form {
   next_id: Int,
 }
 
-// Each row's first id is its place in the day's list.
-pub fn Form.new(day: Day) -> Form {
+// Each row's first id is its place in the drill's list.
+pub fn Form.new(drill: Drill) -> Form {
   Form {
-    title: day.title,
-    briefing: day.briefing,
-    sites: List.filled_by(day.sites.size, id => site_row(id, day.sites[id])),
-    stores: Supply.all.map(supply => "{day.stored(supply)}"),
-    beans: "{day.beans}",
-    deliveries: List.filled_by(day.deliveries.size, id => delivery_row(id, day.deliveries[id])),
-    events: List.filled_by(day.events.size, id => event_row(id, day.events[id])),
-    next_id: day.sites.size + day.deliveries.size + day.events.size,
+    title: drill.title,
+    briefing: drill.briefing,
+    sites: List.filled_by(drill.sites.size, id => site_row(id, drill.sites[id])),
+    stores: Supply.all.map(supply => "{drill.stored(supply)}"),
+    beans: "{drill.beans}",
+    deliveries: List.filled_by(drill.deliveries.size, id => delivery_row(id, drill.deliveries[id])),
+    events: List.filled_by(drill.events.size, id => event_row(id, drill.events[id])),
+    next_id: drill.sites.size + drill.deliveries.size + drill.events.size,
   }
 }
 
@@ -130,7 +130,7 @@ pub fn Form.remove_delivery(edit self, id: Int) {
 }
 
 // Fails with a Fault if an entry can't be read, or breaks a rule.
-pub fn Form.day(self) -> Day {
+pub fn Form.drill(self) -> Drill {
   approve(Script {
     title: tidy(@title),
     briefing: tidy(@briefing),

@@ -26,12 +26,12 @@ test read_time {
 }
 
 test "a built-in drill is the same after a trip through the form" (built_in: BuiltIn) {
-  day = built_in.scenario().script()
-  expect Form(day).day() == day
+  drill = built_in.scenario().drill()
+  expect Form(drill).drill() == drill
 }
 
 test "a written drill is the same after a trip through the form" (sketch: Sketch) {
-  expect Form(sketch.day()).day() == sketch.day()
+  expect Form(sketch.drill()).drill() == sketch.drill()
 }
 
 test "events follow their site and their delivery when others are renamed or removed" {
@@ -39,20 +39,20 @@ test "events follow their site and their delivery when others are renamed or rem
   form.sites[2].name = " Yeni Köprü "
   form.remove_site(0)
   form.remove_delivery(0)
-  day = form.day()
-  expect day.sites.map(it => it.name) == ["Çarşı", "Yeni Köprü"]
-  expect day.deliveries.map(it => it.amount) == [200, 20]
-  expect day.events == [cue(at(6, 30), :headcount(1, 100)), cue(at(10, 30), :cancel(0))]
+  drill = form.drill()
+  expect drill.sites.map(it => it.name) == ["Çarşı", "Yeni Köprü"]
+  expect drill.deliveries.map(it => it.amount) == [200, 20]
+  expect drill.events == [cue(at(6, 30), :headcount(1, 100)), cue(at(10, 30), :cancel(0))]
 }
 
 // An event in terms that don't depend on any place in a list.
-fn spelled_out(day: Day, event: Event) -> Text {
+fn spelled_out(drill: Drill, event: Event) -> Text {
   match event {
-    :headcount(site, change) => "{day.sites[site].name}: {change} people"
-    :road(site, drive) => "{day.sites[site].name}: {drive} minutes"
+    :headcount(site, change) => "{drill.sites[site].name}: {change} people"
+    :road(site, drive) => "{drill.sites[site].name}: {drive} minutes"
     :loss(supply, amount) => "{supply.name}: {amount} lost"
-    :delay(i, until) => "{day.deliveries[i].amount} L: until {until}"
-    :cancel(i) => "{day.deliveries[i].amount} L: cancelled"
+    :delay(i, until) => "{drill.deliveries[i].amount} L: until {until}"
+    :cancel(i) => "{drill.deliveries[i].amount} L: cancelled"
   }
 }
 
@@ -61,7 +61,7 @@ test "removing and reordering rows leaves every other event about what it was" (
   site: u8,
   delivery: u8,
 ) {
-  var script: Script = sketch.day()
+  var script: Script = sketch.drill()
   for i in 0..script.deliveries.size { script.deliveries[i].amount = i + 1 }
   before = approve(script)
   var form = Form(before), gone = List<Text>()
@@ -74,7 +74,7 @@ test "removing and reordering rows leaves every other event about what it was" (
   gone.push("{delivery % 10 + 1} L:")
   form.sites.reverse()
   form.deliveries.reverse()
-  after = form.day()
+  after = form.drill()
   expect after.events.map(it => spelled_out(after, it.event))
     == before.events
       .map(it => spelled_out(before, it.event))
@@ -87,19 +87,22 @@ test "an event whose site has gone isn't given to a new one" {
   form.remove_site(2)
   form.add_site()
   form.sites[2] = SiteRow { ..form.sites[2], name: "Yeni", people: "5", drive: "5" }
-  expect form.day().events[0].event == :loss(:water, 100)
+  expect form.drill().events[0].event == :loss(:water, 100)
   form.events[0].kind = :arrive
-  expect form.day() fails Fault { entry: :event(0), why: "choose its site" }
+  expect form.drill() fails Fault { entry: :event(0), why: "choose its site" }
 }
 
 test "an entry that can't be read is named" {
   var form = Form(hatay())
   form.add_delivery()
-  expect form.day() fails Fault {
+  expect form.drill() fails Fault {
     entry: :delivery(3),
     why: "the amount must be a whole number, in digits",
   }
 
   form.deliveries[3].amount = "5"
-  expect form.day() fails Fault { entry: :delivery(3), why: "the time must be written like 09:30" }
+  expect form.drill() fails Fault {
+    entry: :delivery(3),
+    why: "the time must be written like 09:30",
+  }
 }

@@ -252,7 +252,7 @@ test "however the day goes on, nothing adds to the meals still possible, and no 
 
   // A batch that's started at 08:05 can keep for both breakfast and lunch.
   quiet_from = each(at(6, 0), at(8, 0), at(8, 45))
-  var playthrough = Playthrough(:written(sketch.lean_day(quiet_from)), holding)
+  var playthrough = Playthrough(:written(sketch.lean_drill(quiet_from)), holding)
   playthrough.advance_to(min(quiet_from, at(8, 0)))
   steps = [copy playthrough] + play_on(edit playthrough, deeds, longest_wait: longest_wait)
   follow_advice(edit playthrough, day_ends)

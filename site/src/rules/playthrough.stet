@@ -33,10 +33,10 @@ pub type Playthrough {
 }
 
 pub fn Playthrough.new(scenario: Scenario, holding: Holding) -> Playthrough {
-  script = scenario.script()
-  kitchen = Kitchen(at(1, 0), holding, script.stock(), script.sites)
-  deliveries = List.filled_by(script.deliveries.size, id => {
-    order = script.deliveries[id]
+  drill = scenario.drill()
+  kitchen = Kitchen(at(1, 0), holding, drill.stock(), drill.sites)
+  deliveries = List.filled_by(drill.deliveries.size, id => {
+    order = drill.deliveries[id]
     Delivery {
       id,
       supply: order.supply,
@@ -46,12 +46,12 @@ pub fn Playthrough.new(scenario: Scenario, holding: Holding) -> Playthrough {
     }
   })
 
-  var playthrough = Playthrough { sites: script.sites, kitchen, deliveries, cues: script.events }
+  var playthrough = Playthrough { sites: drill.sites, kitchen, deliveries, cues: drill.events }
 
   // The night shift has put beans to soak for lunch.
-  if script.beans > 0 {
-    playthrough.play(:start(5, :beans, script.beans)) catch _ {
-      panic("a Day's stores cover these")
+  if drill.beans > 0 {
+    playthrough.play(:start(5, :beans, drill.beans)) catch _ {
+      panic("a Drill's stores cover these")
     }
   }
 

@@ -39,10 +39,10 @@ test "food gets one warning before it's thrown out, whatever the holding time" (
   expect playthrough.reports.count(it => it.text.ends_with("still in the kitchen.")) == 1
 }
 
-test "every cue of every scenario is heard" (day: BuiltIn) {
-  var playthrough = Playthrough(day.scenario(), 120)
+test "every cue of every scenario is heard" (built_in: BuiltIn) {
+  var playthrough = Playthrough(built_in.scenario(), 120)
   playthrough.advance_to(day_ends)
-  for cue in day.scenario().script().events {
+  for cue in built_in.scenario().drill().events {
     expect playthrough.reports.any(
       report => report.at == cue.at and report.text.starts_with(cue.message)
     )
@@ -52,8 +52,8 @@ test "every cue of every scenario is heard" (day: BuiltIn) {
 }
 
 // Food is served as the clock ticks, so a van that came between ticks could be counted in vain.
-test "every drive takes a whole number of ticks" (day: BuiltIn) {
-  var playthrough = Playthrough(day.scenario(), 120)
+test "every drive takes a whole number of ticks" (built_in: BuiltIn) {
+  var playthrough = Playthrough(built_in.scenario(), 120)
   while not playthrough.is_over() {
     expect playthrough.kitchen.camps.all(camp => camp.travel > 0 and camp.travel % tick == 0)
     playthrough.advance()
@@ -121,15 +121,15 @@ test "events at one time happen in the order listed" {
 test "a written drill's sites stay within their limits, and its deliveries come as last announced" (
   sketch: Sketch,
 ) {
-  day = sketch.day()
-  var playthrough = Playthrough(:written(day), 120)
+  drill = sketch.drill()
+  var playthrough = Playthrough(:written(drill), 120)
   while not playthrough.is_over() {
     playthrough.advance()
     expect playthrough.kitchen.camps.all(
       it => it.headcount <= 2000 and 5 <= it.travel <= 180 and it.travel % 5 == 0
     )
-    past = day.events.filter(it => it.at <= playthrough.kitchen.now).sorted_by(it => it.at)
-    for id, order in day.deliveries {
+    past = drill.events.filter(it => it.at <= playthrough.kitchen.now).sorted_by(it => it.at)
+    for id, order in drill.deliveries {
       var due: Minute? = order.at
       for cue in past {
         if cue.event is :delay(delayed, until) and delayed == id { due = until }

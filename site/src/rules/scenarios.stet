@@ -1,13 +1,13 @@
-// The days that can be rehearsed: what each begins with, and what goes wrong.
+// The drills that can be rehearsed: what each begins with, and what goes wrong.
 import random
 import ./camp { Site }
 import ./clock { Minute, at, tick }
 import ./recipes { Supply }
 import ./script { Cue, Event, Order, Script }
-import ./vetting { Day }
+import ./vetting { Drill }
 
 // A trainer's drill is held whole, so a rehearsal of it doesn't depend on the one that's saved.
-pub type Scenario = late_tanker | gas_leak | aftershock | unscripted(seed: u16) | written(Day)
+pub type Scenario = late_tanker | gas_leak | aftershock | unscripted(seed: u16) | written(Drill)
 
 // The invented valley that the built-in drills are set in, with the drive to each site.
 const valley_sites: [(Str, Int); 5] = [
@@ -32,13 +32,13 @@ pub fn valley(headcounts: [Size; 5]) -> List<Site> {
   })
 }
 
-pub fn Scenario.script(self) -> Day {
+pub fn Scenario.drill(self) -> Drill {
   match self {
     :late_tanker => late_tanker()
     :gas_leak => gas_leak()
     :aftershock => aftershock()
     :unscripted(seed) => unscripted(seed)
-    :written(day) => day
+    :written(drill) => drill
   }
 }
 

@@ -1,5 +1,22 @@
 // A drill's whole day, as it's written: what it begins with, and what goes wrong. Amounts are in
 // whole liters or kilos.
+//
+// A drill has a different type at each stage of its life:
+// - A Script is a drill as it was typed or read from a file, so it may break the rules.
+// - A Drill is a Script that keeps them (vetting.stet). It's what the page calls a drill.
+// - A Scenario says which Drill to play. It names a built-in one, or holds a written one.
+// - A Rehearsal is a Scenario and the coordinator's moves, which is what a reload keeps.
+// - A Playthrough is how things stand once those moves have been played.
+//
+// Some things have one type as they're written, and another as they're played:
+// - A Site is a tent site at dawn. Its Camp has its `people` and `drive` as they are now, as
+//   `headcount` and `travel`, along with its food.
+// - An Order is a delivery as it was first promised. Its Delivery is the same one while it's
+//   awaited, in milliliters or grams, and may have been delayed.
+//
+// What the page calls an event is a Cue, which is a time, a radio message and the Event that then
+// happens. So a script's `events` are Cues, and its `deliveries` are Orders. The names of those
+// fields are in saved drills and downloaded files, and have to stay.
 import json { Json }
 import ./camp { Site }
 import ./clock { Minute }

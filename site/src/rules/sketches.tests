@@ -4,7 +4,7 @@ import ./clock { day_starts, tick }
 import ./fixtures { cue }
 import ./recipes { Recipe, Supply }
 import ./script { Event, Order, Script }
-import ./vetting { Day }
+import ./vetting { Drill }
 
 type People = Int where 0 <= it <= 2000
 type Drive = Int where 1 <= it <= 36
@@ -36,10 +36,10 @@ pub data Sketch {
 }
 
 // Leaves out the beans, and each mishap, if they would break a rule.
-pub fn Sketch.day(self) -> Day {
+pub fn Sketch.drill(self) -> Drill {
   sites = [@first_site] + @other_sites.filter_map(it => it)
   extra = if @is_stocked { 500 } else { 0 }
-  var day: Day = Script {
+  var drill: Drill = Script {
     title: "Drawn",
     briefing: "",
     sites: List.filled_by(sites.size, i => Site {
@@ -55,18 +55,18 @@ pub fn Sketch.day(self) -> Day {
     events: [],
   }
 
-  if Day.of(Script { ..day, beans: @beans }) is some(next) { day = next }
+  if Drill.of(Script { ..drill, beans: @beans }) is some(next) { drill = next }
   for (when, mishap) in @mishaps.filter_map(it => it) {
-    events = day.events + [cue(time(when), event(mishap))]
-    if Day.of(Script { ..day, events }) is some(next) { day = next }
+    events = drill.events + [cue(time(when), event(mishap))]
+    if Drill.of(Script { ..drill, events }) is some(next) { drill = next }
   }
 
-  day
+  drill
 }
 
-// A day with smaller sites, and stores that will run out. It has no news after `time`, though its
+// A drill with smaller sites, and stores that will run out. It has no news after `time`, though its
 // deliveries still come.
-pub fn Sketch.lean_day(self, time: Int) -> Day {
+pub fn Sketch.lean_drill(self, time: Int) -> Drill {
   var lean = self
   lean.is_stocked = false
   lean.first_site.0 %= 900
@@ -83,8 +83,8 @@ pub fn Sketch.lean_day(self, time: Int) -> Day {
     }
   }
 
-  day = lean.day()
-  Script { ..day, events: day.events.filter(it => it.at <= time) }
+  drill = lean.drill()
+  Script { ..drill, events: drill.events.filter(it => it.at <= time) }
 }
 
 // Enough for the night shift, in whole liters or kilos.

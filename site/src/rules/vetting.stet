@@ -17,8 +17,8 @@ const max_people = 2000
 const max_drive = 180
 const max_amount = 10_000
 
-// Only a Day can be played. The condition is tested whenever one is made, or read from storage.
-pub type Day = Script where is_sound(it)
+// Only a Drill can be played. The condition is tested whenever one is made, or read from storage.
+pub type Drill = Script where is_sound(it)
 
 // A part of a script. The numbers are places in its lists.
 pub type Entry =
@@ -53,7 +53,7 @@ pub data Fault { entry: Entry, why: Text }
 pub fn Fault.text(self) -> Text { "{@entry.label()}: {@why}." }
 
 // Fails with the first Fault that it finds.
-pub fn approve(take script: Script) -> Day {
+pub fn approve(take script: Script) -> Drill {
   claim succeeds == keeps_the_rules(script)
   claim if succeeds { identical(result, script) }
 

@@ -15,7 +15,7 @@ fn hatay_but(change: fn(edit Script)) -> Text {
 }
 
 test "the stores have to cover the night shift's beans" {
-  var script: Script = Scenario.late_tanker.script()
+  var script: Script = Scenario.late_tanker.drill()
   script.stores[:water] = 209
   expect verdict(script)
     == "Night shift's beans: they take 210 L of water, and the stores have 209 L."
@@ -147,6 +147,6 @@ test "events are accepted just if they could happen, one after another" (
 test "every unscripted day keeps the rules" {
   set_time_limit(10m)
   for seed in 0..65_536 {
-    expect Scenario.unscripted(u16(seed)).script().sites.size == 5
+    expect Scenario.unscripted(u16(seed)).drill().sites.size == 5
   }
 }

@@ -5,24 +5,24 @@ import ../rules/food { Holding }
 import ../rules/form { Form }
 import ../rules/recipes { Supply }
 import ../rules/rehearsal { Rehearsal }
-import ../rules/vetting { Day, Fault }
+import ../rules/vetting { Drill, Fault }
 import ../rules/words
 import ../session
 import ./editor_rows { Deliveries, Events, Field, Sites, element_of }
 
 type Verdict = refused(Fault) | trying | tried(missed: Int, holding: Holding)
 
-// The form begins as `day`, and is saved under `id`.
-pub view DrillEditor(id: Str, day: Day, on.close) {
-  var form = Form(day)
+// The form begins as `drill`, and is saved under `id`.
+pub view DrillEditor(id: Str, drill: Drill, on.close) {
+  var form = Form(drill)
 
   // A verdict is shown only while the form is as it was judged.
   var judged: (Form, Verdict)? = none
   live verdict = if @judged is some((then, it)) and then == @form { some(it) } else { none }
   live wrong = if @verdict is some(:refused(fault)) { some(fault.entry) } else { none }
 
-  fn approved() -> Day? {
-    @form.day() catch fault {
+  fn approved() -> Drill? {
+    @form.drill() catch fault {
       Window.scroll_into_view(element_of(fault.entry))
       Window.focus(element_of(fault.entry))
       @judged = (@form, :refused(fault))
@@ -50,7 +50,7 @@ pub view DrillEditor(id: Str, day: Day, on.close) {
   action cancel() {
     skip if running
 
-    if @form == Form(day)
+    if @form == Form(drill)
         or await dialog.confirm(
           "Discard your changes?",
           accept: "Discard",

@@ -1,4 +1,4 @@
-// Chooses the day to rehearse, and looks after the saved ones.
+// Chooses the drill to rehearse, and looks after the saved ones.
 import icons { Icon }
 import uploads
 import widgets/dialog
@@ -22,12 +22,12 @@ pub view DrillPicker(on.write: Saved, on.close) {
     queue if running
 
     @notice = none
-    day = await library.open(file) catch bad {
+    drill = await library.open(file) catch bad {
       @notice = Notice { text: "{Files.name(file)} wasn't opened. {bad.why}", is_refusal: true }
       return
     }
 
-    @notice = Notice { text: "{day.title} has been added." }
+    @notice = Notice { text: "{drill.title} has been added." }
   }
 
   <dialog.Dialog aria-label="Choose a drill" on.close={on.close()}>
@@ -43,7 +43,7 @@ pub view DrillPicker(on.write: Saved, on.close) {
       <div id="saved-drills" class="stack" tabindex="-1">
         for saved in library.drills {
           <div class="saved">
-            <Choice scenario={:written(saved.day)} on.choose={begin(:written(saved.day))}/>
+            <Choice scenario={:written(saved.drill)} on.choose={begin(:written(saved.drill))}/>
             <Tools saved={saved} on.change={on.write(saved)}/>
           </div>
         }
@@ -72,7 +72,7 @@ pub view DrillPicker(on.write: Saved, on.close) {
         </p>
       }
       <div class="row">
-        <button on.click={on.write(Saved { id: library.new_id(), day: session.script })}>
+        <button on.click={on.write(Saved { id: library.new_id(), drill: session.drill })}>
           <Icon name={icons.pencil}/>"Write a drill"
         </button>
         <uploads.FileButton multiple={false} on.files={for file in value { open(file) }}>
@@ -85,16 +85,16 @@ pub view DrillPicker(on.write: Saved, on.close) {
 }
 
 view Choice(scenario: Scenario, on.choose) {
-  script = scenario.script()
+  drill = scenario.drill()
 
-  <button class="plain scenario" aria-label={script.title} on.click={on.choose()}>
-    <strong>{script.title}</strong>
-    <span class="muted">{script.briefing}</span>
+  <button class="plain scenario" aria-label={drill.title} on.click={on.choose()}>
+    <strong>{drill.title}</strong>
+    <span class="muted">{drill.briefing}</span>
   </button>
 }
 
 view Tools(saved: Saved, on.change) {
-  title = saved.day.title
+  title = saved.drill.title
 
   <div class="tools">
     <button class="ghost small" aria-label="Edit {title}" on.click={on.change()}>
@@ -103,7 +103,7 @@ view Tools(saved: Saved, on.change) {
     <button
       class="ghost small"
       aria-label="Download {title}"
-      on.click={library.download(saved.day)}
+      on.click={library.download(saved.drill)}
     >
       <Icon name={icons.download}/>"Download"
     </button>

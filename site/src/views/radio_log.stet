@@ -14,10 +14,10 @@ pub view RadioLog() {
       }
       <div class="report tone-news" class.fresh={session.playthrough.reports.is_empty()}>
         <strong>"Briefing"</strong>
-        if not session.script.briefing.is_empty() { <p>{session.script.briefing}</p> }
+        if not session.drill.briefing.is_empty() { <p>{session.drill.briefing}</p> }
         <p>
           "Everyone needs one portion at breakfast, lunch and dinner."
-          if session.script.beans > 0 { " The night shift has put beans to soak." }
+          if session.drill.beans > 0 { " The night shift has put beans to soak." }
         </p>
         <p>
           "Start the batches proposed below, or choose your own. Then run the clock, and send the food out when it's ready."

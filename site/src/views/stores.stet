@@ -77,7 +77,7 @@ fn breakdown(meals: Meals) -> Text {
 }
 
 view Utility(supply: Supply, children: view()) {
-  live at_dawn = session.script.stock().of(supply)
+  live at_dawn = session.drill.stock().of(supply)
   live amount = session.kitchen.stock.of(supply)
 
   <div class="utility-{supply.name}" class.out={@amount == 0}>

@@ -11,7 +11,7 @@ pub view TopBar(on.new_drill, on.help) {
       <img src="/icon.svg" alt="" width="36" height="36"/>
       <div>
         <h1>"Relief Kitchen"</h1>
-        <small>{session.script.title}</small>
+        <small>{session.drill.title}</small>
       </div>
     </div>
     <DrillClock/>
