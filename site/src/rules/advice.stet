@@ -1,6 +1,6 @@
 // The next thing to do with each cauldron, and when.
 import ./cauldron { Cauldron, CauldronId, cauldron_count }
-import ./clock { Minute, Sitting, current_sitting, tick }
+import ./clock { Minute, Sitting, tick }
 import ./playthrough { Playthrough, Move }
 import ./kitchen { Kitchen }
 import ./outlook { Delivery, Outlook, time_to_cook }

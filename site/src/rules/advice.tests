@@ -1,25 +1,12 @@
-import ./camp { Site }
 import ./cauldron { BatchSize }
-import ./clock { at, day_ends }
-import ./playthrough { quiet_playthrough }
-import ./fixtures { BuiltIn, hatay, one_site, small_kitchen, two_soups, wait_until }
+import ./clock { at, current_sitting }
+import ./fixtures { BuiltIn, hatay, one_site, small_kitchen, two_soups, wait_until, with_sites }
 import ./food { Holding }
+import ./playing { Deeds, advised_day, fed, kitchens_along, missed, quiet_playthrough, tallies_at }
 import ./recipes { Recipe, Supply }
-import ./scenarios { Scenario, valley }
+import ./scenarios { valley }
 import ./script { Order, Script }
 import ./sketches { Sketch, When }
-
-fn advised_day(scenario: Scenario, holding: Holding) -> Playthrough {
-  var playthrough = Playthrough(scenario, holding)
-  follow_advice(edit playthrough, day_ends)
-  playthrough
-}
-
-fn missed(playthrough: Playthrough) -> List<Int> {
-  Sitting.all.map(
-    sitting => playthrough.kitchen.tallies.filter(it => it.sitting == sitting).sum(it => it.missed)
-  )
-}
 
 // Of 1,010 liters, breakfast takes 473 and two batches of beans 420. The other 117 make 200
 // portions of canned beans and 485 of bulgur, so with 300 of bean stew there's lunch for 985 out of
@@ -27,7 +14,7 @@ fn missed(playthrough: Playthrough) -> List<Int> {
 test "trusting the late tanker leaves lunch short, and every site bears its part" {
   playthrough = advised_day(:late_tanker, 120)
   expect missed(playthrough) == [0, 96, 0]
-  for tally in playthrough.kitchen.tallies.filter(it => it.sitting == :lunch) {
+  for tally in tallies_at(playthrough, :lunch) {
     expect (tally.fed * 1081 - 985 * (tally.fed + tally.missed)).abs() < 1081
   }
 }
@@ -98,7 +85,7 @@ fn fed_as_planned(kitchen: Kitchen) -> List<Size> {
     playthrough.advance_to(now + tick)
   }
 
-  playthrough.kitchen.tallies.filter(it => it.sitting == sitting).map(it => it.fed)
+  tallies_at(playthrough, sitting).map(it => it.fed)
 }
 
 test "the forecast allows for a proposal that will be ready before what's already cooking" {
@@ -107,50 +94,6 @@ test "the forecast allows for a proposal that will be ready before what's alread
   wait_until(edit kitchen, at(7, 50))
   kitchen.start(0, :lentil, 250)
   expect forecast(kitchen) == fed_as_planned(kitchen)
-}
-
-pub type Wait = Int where 0 <= it <= 24
-type Deed = own(Move) | as_advised
-pub type Deeds = [(Wait, Deed); 24]
-
-// The kitchens that a coordinator passes through, who dawdles and only sometimes takes advice.
-pub fn kitchens_along(scenario: Scenario, deeds: Deeds) -> List<Kitchen> {
-  var playthrough = Playthrough(scenario, 120), kitchens = List<Kitchen>()
-  for (wait, deed) in deeds {
-    playthrough.advance_to(playthrough.kitchen.now + wait * tick)
-    if playthrough.is_over() { break }
-    carry_out(edit playthrough, deed)
-    kitchens.push(playthrough.kitchen)
-  }
-
-  kitchens
-}
-
-// The same coordinator goes on from here, but keeps the holding time. Returns how things stand
-// after each deed.
-pub fn play_on(
-  edit playthrough: Playthrough,
-  deeds: Deeds,
-  longest_wait: Wait = 24,
-) -> List<Playthrough> {
-  var steps = List<Playthrough>()
-  for (wait, deed) in deeds {
-    playthrough.advance_to(playthrough.kitchen.now + wait % (longest_wait + 1) * tick)
-    if playthrough.is_over() { break }
-    if deed is not :own(:hold(_)) { carry_out(edit playthrough, deed) }
-    steps.push(playthrough)
-  }
-
-  steps
-}
-
-fn carry_out(edit playthrough: Playthrough, deed: Deed) {
-  match deed {
-    :own(move) => playthrough.play(move) catch _ {}
-    :as_advised => if due_now(playthrough).first() is some(advice) {
-      playthrough.play(advice.move())
-    }
-  }
 }
 
 test "each site eats just what's forecast, if the plan is followed" (
@@ -293,7 +236,7 @@ test "any written drill can be played as advised, and each meal is then served o
   playthrough = advised_day(:written(drill), holding)
   expect playthrough.kitchen.tallies.size == 3 * drill.sites.size
     and playthrough.deliveries.is_empty()
-  expect playthrough.kitchen.tallies.sum(it => it.fed) == playthrough.kitchen.served
+  expect fed(playthrough).sum() == playthrough.kitchen.served
   for tally in playthrough.kitchen.tallies {
     var at_close = drill.sites[tally.site].people, left_while_open = 0
     for cue in drill.events.filter(it => it.at < tally.sitting.closes) {
@@ -436,9 +379,9 @@ test "a lone site is fed all that its lentils can make, and then all the dinners
   stores: [(Supply, Int)] = [(:lentils, lentils), (:dry_beans, beans), (:water, water)]
   soup = min(lentils * 1000 / 50, water * 1000 / 500)
   stew = min(beans * 1000 / 80, (water * 1000 - soup * 500) / 700)
-  fed = [soup, soup - people, max(soup - 2 * people, 0) + stew].map(it => it.clamp(0, people))
+  eating = [soup, soup - people, max(soup - 2 * people, 0) + stew].map(it => it.clamp(0, people))
   expect missed(advised_day(:written(one_site(people, drive * tick, stores)), 120))
-    == fed.map(it => people - it)
+    == eating.map(it => people - it)
 }
 
 fn expect_soaking_costs_nothing(take script: Script, holding: Holding) {
@@ -462,17 +405,6 @@ test "soaking costs nobody their breakfast or lunch, if there's no news" (
   var script: Script = sketch.lean_drill(at(6, 0))
   for edit site in script.sites { site.people = min(site.people * times_over, 2000) }
   expect_soaking_costs_nothing(script, holding)
-}
-
-fn with_sites(sites: [(Int, Int)], stores: [(Supply, Int)], beans: Int = 0) -> Script {
-  Script {
-    ..one_site(0, 5, stores, beans: beans),
-    sites: List.filled_by(sites.size, i => Site {
-      name: "{i}",
-      people: sites[i].0,
-      drive: sites[i].1,
-    }),
-  }
 }
 
 test "soaking allows for a delivery that comes before lunch's proposals are due" {

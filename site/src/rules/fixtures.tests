@@ -87,12 +87,17 @@ pub fn hatay() -> Script {
 
 pub fn hatay_with(more: [Cue]) -> Script { Script { ..hatay(), events: hatay().events + more } }
 
-// A drill with one site, plenty of water, gas and oil unless `stores` says otherwise, and no news.
-pub fn one_site(people: Int, drive: Int, stores: [(Supply, Int)], beans: Int = 0) -> Script {
+// A drill with sites of these headcounts and drives, and no news. It has plenty of water, gas and
+// oil, unless `stores` says otherwise.
+pub fn with_sites(sites: [(Int, Int)], stores: [(Supply, Int)], beans: Int = 0) -> Script {
   var script = Script {
-    title: "One site",
+    title: "Plain",
     briefing: "",
-    sites: [Site { name: "Liman", people, drive }],
+    sites: List.filled_by(sites.size, i => Site {
+      name: "Site {i + 1}",
+      people: sites[i].0,
+      drive: sites[i].1,
+    }),
     stores: Map(),
     beans,
     deliveries: [],
@@ -102,6 +107,10 @@ pub fn one_site(people: Int, drive: Int, stores: [(Supply, Int)], beans: Int = 0
   basics: [(Supply, Int)] = [(:water, 1000), (:gas, 50), (:oil, 50)]
   for (supply, amount) in basics + stores { script.stores[supply] = amount }
   script
+}
+
+pub fn one_site(people: Int, drive: Int, stores: [(Supply, Int)], beans: Int = 0) -> Script {
+  with_sites([(people, drive)], stores, beans: beans)
 }
 
 // A drill with the most of everything, and the widest names.

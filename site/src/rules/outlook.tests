@@ -1,9 +1,12 @@
-import ./advice { Deeds, Wait, due_now, follow_advice, play_on }
-import ./camp { Site, SiteId }
+import ./advice { due_now, follow_advice }
+import ./camp { SiteId }
 import ./cauldron { BatchSize, CauldronId }
 import ./clock { at }
-import ./playthrough { Playthrough, quiet_playthrough }
-import ./fixtures { cue, hatay, one_site, small_kitchen, two_soups, wait_until, with_tarhana_on }
+import ./playing { Deeds, Wait, fed, missed, play_on, quiet_playthrough }
+import ./playthrough { Playthrough }
+import ./fixtures {
+  cue, hatay, one_site, small_kitchen, two_soups, wait_until, with_sites, with_tarhana_on,
+}
 import ./food { Holding }
 import ./scenarios { valley, village }
 import ./script { Script }
@@ -232,8 +235,7 @@ test "however a sitting goes on, at least as many go without as are said to be o
   }
 
   follow_advice(edit playthrough, sitting.closes)
-  expect playthrough.kitchen.tallies.filter(it => it.sitting == sitting).sum(it => it.missed)
-    >= said
+  expect missed(playthrough)[Int(sitting)] >= said
 }
 
 // All that the panel says could have been served by the end of the day.
@@ -341,9 +343,7 @@ fn fed_without_more(kitchen: Kitchen) -> List<Int> {
     playthrough.advance_to(playthrough.kitchen.now + tick)
   }
 
-  Sitting.all.map(
-    sitting => playthrough.kitchen.tallies.filter(it => it.sitting == sitting).sum(it => it.fed)
-  )
+  fed(playthrough)
 }
 
 table Start     | time: Minute {
@@ -364,11 +364,8 @@ test "a batch's number for each sitting is how many more then eat at it" (
   start: Start,
 ) {
   set_time_limit(10m)
-  var script = one_site(100, 10, Supply.all.map(it => (it, 2000)), beans: beans)
-  for (people, drive) in sites.filter_map(it => it) {
-    script.sites.push(Site { name: "{script.sites.size}", people: people / 2, drive: drive * tick })
-  }
-
+  others = sites.filter_map(it => it).map(((people, drive)) => (people / 2, drive * tick))
+  script = with_sites([(100, 10)] + others, Supply.all.map(it => (it, 2000)), beans: beans)
   var playthrough = Playthrough(:written(script), holding)
   playthrough.advance_to(start.time)
   for id, (pause, recipe, portions) in batches {

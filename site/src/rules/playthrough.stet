@@ -1,7 +1,7 @@
 // A drill as it's being played: the kitchen, with a record of what was heard and what was cooked.
 import ./camp { Site }
 import ./cauldron { BatchSize, CauldronId }
-import ./clock { Minute, Sitting, at, day_ends, day_starts }
+import ./clock { Minute, at, day_ends, day_starts }
 import ./food { Holding }
 import ./kitchen { Kitchen }
 import ./outlook { Delivery }
@@ -32,10 +32,17 @@ pub type Playthrough {
   cues: List<Cue>,
 }
 
+// A kitchen that goes on from where it is, with no deliveries or news to come.
+pub fn Playthrough.quiet(sites: [Site], take kitchen: Kitchen) -> Playthrough {
+  Playthrough { sites, kitchen, deliveries: [], cues: [] }
+}
+
 pub fn Playthrough.new(scenario: Scenario, holding: Holding) -> Playthrough {
   drill = scenario.drill()
   kitchen = Kitchen(at(1, 0), holding, drill.stock(), drill.sites)
-  deliveries = List.filled_by(drill.deliveries.size, id => {
+  var playthrough = Playthrough.quiet(drill.sites, kitchen)
+  playthrough.cues = drill.events
+  playthrough.deliveries = List.filled_by(drill.deliveries.size, id => {
     order = drill.deliveries[id]
     Delivery {
       id,
@@ -45,8 +52,6 @@ pub fn Playthrough.new(scenario: Scenario, holding: Holding) -> Playthrough {
       due: order.at,
     }
   })
-
-  var playthrough = Playthrough { sites: drill.sites, kitchen, deliveries, cues: drill.events }
 
   // The night shift has put beans to soak for lunch.
   if drill.beans > 0 {

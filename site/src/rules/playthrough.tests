@@ -3,12 +3,6 @@ import ./fixtures { BuiltIn, cue, hatay, hatay_with }
 import ./script { Script }
 import ./sketches { Sketch }
 
-// A drill in which nothing goes wrong.
-pub fn quiet_playthrough(take kitchen: Kitchen) -> Playthrough {
-  sites = kitchen.camps.map(camp => Site { name: "", people: camp.headcount, drive: camp.travel })
-  Playthrough { sites, kitchen, deliveries: [], cues: [] }
-}
-
 test "the tanker comes at its delayed time, and only once" {
   var playthrough = Playthrough(:late_tanker, 120)
   playthrough.advance_to(at(15, 25))

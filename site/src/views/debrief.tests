@@ -1,5 +1,5 @@
 import test_tabs { css, open_tab, role }
-import ../rules/fixtures { cue, hatay, one_site }
+import ../rules/fixtures { cue, hatay, one_site, with_sites }
 import ../rules/recipes { Supply }
 import ../steps { clock, column, follow_advice_until, open_drill, skip_to }
 
@@ -141,9 +141,7 @@ test "people who leave as a sitting opens have eaten, and those who come as it c
 
 test "a far site is left short with full stores, if a second round of cooking can't reach it" {
   set_time_limit(120s)
-  var script = one_site(1500, 10, Supply.all.map(it => (it, 10_000)))
-  script.sites.push(Site { name: "Yayla", people: 500, drive: 120 })
-  tab = open_drill(script)
+  tab = open_drill(with_sites([(1500, 10), (500, 120)], Supply.all.map(it => (it, 10_000))))
   follow_advice_until(tab, "20:00")
   expect column(tab, "#debrief", 2) == "all 1,500 | 428 of 500"
   expect tab.is_visible("72 meals were missed today.")
