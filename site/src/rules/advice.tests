@@ -3,6 +3,7 @@ import ./clock { at, current_sitting }
 import ./fixtures { BuiltIn, hatay, one_site, small_kitchen, two_soups, wait_until, with_sites }
 import ./food { Holding }
 import ./playing { Deeds, advised_day, fed, kitchens_along, missed, quiet_playthrough, tallies_at }
+import ./ranges { Crowd, ShortPause }
 import ./recipes { Recipe, Supply }
 import ./scenarios { valley }
 import ./script { Order, Script }
@@ -109,8 +110,8 @@ test "each site eats just what's forecast, if the plan is followed" (
 type HalfBatch = Int where 1 <= it <= 150
 
 test "each site eats just what's forecast, after two batches are poured together" (
-  batches: [(Pause, HalfBatch); 4],
-  later: Pause,
+  batches: [(ShortPause, HalfBatch); 4],
+  later: ShortPause,
 ) {
   set_time_limit(10m)
   var kitchen = small_kitchen(holding: 90)
@@ -155,14 +156,13 @@ test "a cauldron is due to be thrown out just if that feeds more, with all else 
   }
 }
 
-type Crowd = Int where 1 <= it <= 400
-type Drive = Int where 1 <= it <= 8
-type Pause = Int where 0 <= it <= 4
-type Rush = [(Pause, Recipe, BatchSize, Bool); 6]
+// With an hour's holding time, most longer drives would be beyond the reach of every batch.
+type ShortDrive = Int where 1 <= it <= 8
+type Rush = [(ShortPause, Recipe, BatchSize, Bool); 6]
 
 // The kitchens of a lunch that's cooked late, so that one batch won't get as far as the next. Some
 // food is left waiting, and some beans unlit.
-fn kitchens_in_a_rush(sites: [(Crowd, Drive); 5], rush: Rush) -> List<Kitchen> {
+fn kitchens_in_a_rush(sites: [(Crowd, ShortDrive); 5], rush: Rush) -> List<Kitchen> {
   stock = small_kitchen(scarce: [(:water, 2_000_000)]).stock
   var kitchen = Kitchen(at(1, 0), 60, stock, valley([0, 0, 0, 0, 0]))
   for i, (crowd, drive) in sites {
@@ -196,7 +196,7 @@ fn send_all_due(edit kitchen: Kitchen) {
 }
 
 test "each site eats just what's forecast, even in a rush" (
-  sites: [(Crowd, Drive); 5],
+  sites: [(Crowd, ShortDrive); 5],
   rush: Rush,
 ) {
   set_time_limit(10m)
@@ -206,7 +206,7 @@ test "each site eats just what's forecast, even in a rush" (
 }
 
 test "each proposed portion feeds one more person, even in a rush" (
-  sites: [(Crowd, Drive); 5],
+  sites: [(Crowd, ShortDrive); 5],
   rush: Rush,
 ) {
   set_time_limit(10m)
@@ -365,6 +365,8 @@ type Village = Int where 0 <= it <= 900
 type Kilos = Int where 0 <= it <= 150
 type Liters = Int where 0 <= it <= 2000
 type Scale = Int where 1 <= it <= 3
+
+// Food keeps for two hours in this test, and has to get there.
 type Journey = Int where 1 <= it <= 24
 
 // Three cauldrons are enough for any sitting here, which leaves three for beans.

@@ -1,5 +1,6 @@
 import ./clock { at }
 import ./fixtures { small_kitchen, two_soups, wait_until, with_tarhana_on }
+import ./ranges { Crowd, Drive, Pause, ShortPause }
 import ./scenarios { school, stadium, village }
 
 test "a short batch is cooked, shared by headcount, and served when the sitting opens" {
@@ -308,8 +309,7 @@ test "every portion is in a cauldron, out for serving, served or thrown out" (
 }
 
 // What can change while food is on its way. In a drill, a drive is a whole number of ticks.
-type Upset = send(CauldronId) | hold(Holding) | people(SiteId, i8) | road(SiteId, Ticks)
-type Pause = Int where 0 <= it <= 4
+type Upset = send(CauldronId) | hold(Holding) | people(SiteId, i8) | road(SiteId, Drive)
 
 test "a site is counted as having just what it goes on to eat, if nothing else changes" (
   holding: Holding,
@@ -362,7 +362,6 @@ test "the order in which cooked food is tried changes no site's total" (
   expect kitchen.camps.map(camp => camp.unserved()) == in_order.camps.map(camp => camp.unserved())
 }
 
-type Crowd = Int where 1 <= it <= 400
 type Quick = Recipe where it != :beans
 
 // A batch, and the sites that it would be in time for if it left as soon as it was ready.
@@ -394,15 +393,18 @@ fn evenest(headcounts: [Int], batches: [Potful]) -> List<F64> {
 }
 
 test "batches that cook together feed the sites as evenly as their reach allows" (
-  sites: [(Crowd, Ticks); 5],
+  sites: [(Crowd, Drive); 5],
   holding: Holding,
-  batches: [(Pause, Quick, BatchSize)?; 6],
+  batches: [(ShortPause, Quick, BatchSize)?; 6],
 ) {
+  // The model divides by the headcounts, so no site is empty.
+  headcounts = sites.map(it => it.0 + 1)
+
   // The last batch is lit before the first is ready.
   first_lit = each(at(7, 30), at(7, 45), at(8, 0))
   var kitchen = small_kitchen(holding: holding), cooked = List<Potful>()
-  for i, (crowd, drive) in sites {
-    kitchen.change_headcount(i, crowd - kitchen.camps[i].headcount)
+  for i, (_, drive) in sites {
+    kitchen.change_headcount(i, headcounts[i] - kitchen.camps[i].headcount)
     kitchen.change_road(i, drive * tick)
   }
 
@@ -423,7 +425,7 @@ test "batches that cook together feed the sites as evenly as their reach allows"
     kitchen.advance()
   }
 
-  best = evenest(sites.map(it => Int(it.0)), cooked)
+  best = evenest(headcounts, cooked)
 
   // Rounding can give one large site the odd portions of all four others.
   for i, tally in kitchen.tallies { expect (F64(tally.fed) - best[i]).abs() < 4.0 }

@@ -8,6 +8,7 @@ import ./fixtures {
   cue, hatay, one_site, small_kitchen, two_soups, wait_until, with_sites, with_tarhana_on,
 }
 import ./food { Holding }
+import ./ranges { Crowd, Drive, Pause }
 import ./scenarios { valley, village }
 import ./script { Script }
 import ./sketches { Sketch }
@@ -103,7 +104,6 @@ test "a cauldron on the burner has room only once its food is ready" {
   expect meals.started == 300 and meals.in_store == Capacity { portions: 1500, limit: none }
 }
 
-type Drive = Int where 1 <= it <= 16
 type Ticks = Int where 0 <= it <= 24
 
 // A kitchen at `time`, with no end of supplies. Each batch was started so many ticks earlier.
@@ -302,8 +302,6 @@ fn served_if_lit_at(take kitchen: Kitchen, time: Minute) -> Int {
   kitchen.served - before
 }
 
-type Crowd = Int where 0 <= it <= 700
-
 // With one site there are no shares to get in the way, so the upper limit can be met.
 test "all that's counted as under way to a lone site could be eaten there" (
   people: Crowd,
@@ -353,8 +351,6 @@ table Start     | time: Minute {
   in_lunch      | at(12, 15)
   before_dinner | at(16, 30)
 }
-
-type Pause = Int where 0 <= it <= 6
 
 test "a batch's number for each sitting is how many more then eat at it" (
   sites: [(Crowd, Drive)?; 3],

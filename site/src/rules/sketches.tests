@@ -2,12 +2,12 @@
 import ./camp { Site, SiteId }
 import ./clock { day_starts, tick }
 import ./fixtures { cue }
+import ./ranges { Drive }
 import ./recipes { Recipe, Supply }
 import ./script { Event, Order, Script }
 import ./vetting { Drill }
 
 type People = Int where 0 <= it <= 2000
-type Drive = Int where 1 <= it <= 36
 type Stored = Int where 0 <= it <= 10_000
 type Amount = Int where 1 <= it <= 10_000
 type Beans = Int where 0 <= it <= 300
