@@ -1,9 +1,9 @@
 import test_tabs { BrowserTab, css, open_tab, wait }
 import ./rules/camp { Site }
+import ./rules/fixtures { cue, hatay, hatay_with, largest }
 import ./rules/food { Holding }
 import ./rules/rehearsal { Rehearsal, Turn }
 import ./rules/script { Event, Script }
-import ./rules/fixtures { cue, hatay, hatay_with, largest }
 import ./steps {
   card, clock, column, cook, follow_advice_until, is_inside, open_drill, open_rehearsal, run_to,
   skip_to,

@@ -3,9 +3,9 @@ import storage
 import widgets/toasts
 import ./rules/advice { advise, due_now, next_stop }
 import ./rules/clock { Minute, tick }
-import ./rules/playthrough { Move }
 import ./rules/kitchen { Refusal }
 import ./rules/planner { Plan }
+import ./rules/playthrough { Move }
 import ./rules/rehearsal { Rehearsal }
 import ./rules/scenarios { Scenario }
 import ./rules/words

@@ -1,11 +1,13 @@
 // The next thing to do with each cauldron, and when.
 import ./cauldron { Cauldron, CauldronId, cauldron_count }
 import ./clock { Minute, Sitting, tick }
-import ./playthrough { Playthrough, Move }
+import ./delivery { Delivery }
 import ./kitchen { Kitchen }
-import ./outlook { Delivery, Outlook, time_to_cook }
+import ./outlook { Outlook }
 import ./planner { Plan, Proposal }
+import ./playthrough { Playthrough, Move }
 import ./recipes { Supply }
+import ./timing { time_to_cook }
 
 pub type Job = start(Proposal) | light(Sitting) | send | throw_out
 

@@ -2,13 +2,15 @@
 // of thumb. The planner cuts whatever they choose down to what's on hand.
 import ./cauldron { CauldronId, cauldron_size }
 import ./clock { Minute }
+import ./delivery { Delivery, stock_by }
 import ./food { Food }
 import ./kitchen { Kitchen }
 import ./menu { Dish, dish_of, menu }
-import ./outlook { Cover, Delivery, stock_by, time_to_cook }
+import ./outlook { Cover }
 import ./recipes { Recipe, Supply }
 import ./soaking { batch_to_soak }
 import ./stock { Stock }
+import ./timing { time_to_cook }
 
 // A delivery can be cooked for a sitting if it comes this many minutes before that opens.
 const delivery_margin = 60

@@ -3,8 +3,9 @@
 import ./cauldron { CauldronId, cauldron_count }
 import ./choosing { Batch, Draft }
 import ./clock { Minute }
+import ./delivery { Delivery, stock_by }
 import ./kitchen { Kitchen }
-import ./outlook { Cover, Delivery, Outlook, stock_by }
+import ./outlook { Cover, Outlook }
 import ./stock { Stock }
 
 // How each sitting would be covered if these batches were started now, with no news and no more

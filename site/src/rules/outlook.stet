@@ -1,28 +1,12 @@
-// Looks ahead: who will be fed by what's already cooking, and how many meals remain possible.
+// The forecast: who will be fed by the food that's under way.
 import ./allowance { Allowance, Shipment, share_on_top, sites_in, with_shares, within }
-import ./best_case { most_fed }
 import ./camp { Camp }
-import ./cauldron { Cauldron, CauldronId, cauldron_count, cauldron_size }
-import ./clock { Minute, Sitting, current_sitting, day_ends, sittings_left, tick }
+import ./cauldron { CauldronId, cauldron_count }
+import ./clock { Minute, Sitting, current_sitting, day_ends, sittings_left }
 import ./food { Food }
 import ./kitchen { Kitchen }
-import ./recipes { Recipe, Supply, quickest_cook }
-import ./sharing { Need, people, provided }
-import ./stock { Capacity, Stock }
-
-// A delivery that hasn't come yet. It's late if it's `due` after it was `promised`. Its id is
-// its place in the drill's script.
-pub data Delivery { key id: Int, supply: Supply, amount: Size, promised: Minute, due: Minute }
-
-// The stock that there would be at `time`, if the deliveries came when they're due.
-pub fn stock_by(stock: Stock, deliveries: [Delivery], time: Minute) -> Stock {
-  var later = stock
-  for delivery in deliveries {
-    if delivery.due <= time { later.add(delivery.supply, delivery.amount) }
-  }
-
-  later
-}
+import ./sharing { Need, people, unprovided }
+import ./timing { food_from }
 
 type Taken = [Int; cauldron_count]
 
@@ -42,13 +26,11 @@ fn Cover.new(sitting: Sitting, sent: [Need], foods: [Food]) -> Cover {
   Cover { sitting, needs: sent, foods, sent }
 }
 
-pub fn Cover.gap(self) -> Int { gap_in(@needs) }
-
-fn gap_in(needs: [Need]) -> Int { people(needs) - provided(needs) }
+pub fn Cover.gap(self) -> Int { unprovided(@needs) }
 
 // How many of the people who have nothing coming this food would reach in time.
 pub fn Cover.reach(self, kitchen: Kitchen, food: Food) -> Int {
-  gap_in(within(@needs, kitchen.reach_of(food, @sitting)))
+  unprovided(within(@needs, kitchen.reach_of(food, @sitting)))
 }
 
 // How many more people would eat if there were no end of this food. Some may be beyond its reach,
@@ -60,27 +42,27 @@ pub fn Cover.gain(self, kitchen: Kitchen, cauldron: CauldronId, food: Food) -> I
   }
 
   plenty = Shipment { cauldron, food: Food { ..food, portions: people(@needs) }, reaches }
-  @gap() - gap_in(after_sending(kitchen, @sent, @to_send + [plenty]).0)
+  @gap() - unprovided(after_sending(kitchen, @sent, @to_send + [plenty]).0)
 }
 
 // A batch can change the shares of those that were added before it, unless it leaves after them all
 // and gets as far.
 pub fn Cover.add(edit self, kitchen: Kitchen, cauldron: CauldronId, food: Food) {
   batch = Shipment { cauldron, food, reaches: kitchen.reach_of(food, @sitting) }
-  is_on_top = @to_send.all(
+  changes_no_shares = @to_send.all(
     it => (it.food.ready_at, it.cauldron) < (food.ready_at, cauldron)
       and sites_in(it.reaches) <= sites_in(batch.reaches)
   )
   @foods.push(food)
   @to_send.push(batch)
-  (needs, taken) = if is_on_top {
+  (needs, taken) = if changes_no_shares {
     after_sending(kitchen, @needs, [batch])
   } else {
     after_sending(kitchen, @sent, @to_send)
   }
 
   @needs = needs
-  if is_on_top { @taken[cauldron] = taken[cauldron] } else { @taken = taken }
+  if changes_no_shares { @taken[cauldron] = taken[cauldron] } else { @taken = taken }
 }
 
 // Counts the food that's ready by `time` as sent, so that later batches don't share it out again.
@@ -124,39 +106,6 @@ fn is_on_burner(kitchen: Kitchen, batch: Shipment, time: Minute) -> Bool {
   (is_lit or batch.food.ready_at - batch.food.recipe.cook < time) and time < batch.food.ready_at
 }
 
-// When to light the burner. Food is best ready an hour before the sitting, which leaves time for
-// the drive, unless it would then have less than a quarter of an hour left when the sitting opens.
-pub fn time_to_cook(kitchen: Kitchen, recipe: Recipe, sitting: Sitting) -> Minute {
-  claim if kitchen.now % tick == 0 { result % tick == 0 }
-
-  var lead = min(60, kitchen.holding - 15)
-
-  // A drive of two and a half hours or more needs a longer lead, to be there before the close.
-  for camp in kitchen.camps {
-    if camp.headcount > 0 and camp.travel <= kitchen.holding {
-      lead = max(lead, camp.travel + tick - (sitting.closes - sitting.opens))
-    }
-  }
-
-  max(kitchen.now, sitting.opens - lead / tick * tick - recipe.cook)
-}
-
-// Whether a batch that went on the burner now would be past its time when the sitting opens.
-pub fn is_too_soon(kitchen: Kitchen, recipe: Recipe, sitting: Sitting) -> Bool {
-  kitchen.now + recipe.cook + kitchen.holding < sitting.opens
-}
-
-fn food_from(kitchen: Kitchen, cauldron: Cauldron, sitting: Sitting) -> Food? {
-  match cauldron {
-    :empty => none
-    :filled(food) => food
-    :soaking(portions, until) => {
-      lit_at = max(until, time_to_cook(kitchen, :beans, sitting))
-      Food { recipe: :beans, portions, ready_at: lit_at + Recipe.beans.cook }
-    }
-  }
-}
-
 // There's a cover for each sitting that's left. A cauldron's purpose is the first sitting that can
 // use what's in it, and what's left of it then goes to the next, if it will keep.
 pub data Outlook { covers: List<Cover>, purposes: List<Sitting?> }
@@ -184,7 +133,8 @@ pub fn Outlook.new(kitchen: Kitchen) -> Outlook {
   outlook
 }
 
-fn already_sent(kitchen: Kitchen, sitting: Sitting) -> Cover {
+// How far a sitting is provided for by the food that has left the kitchen.
+pub fn already_sent(kitchen: Kitchen, sitting: Sitting) -> Cover {
   camps = kitchen.camps.map(camp => camp_at(kitchen, camp, sitting))
   Cover(
     sitting,
@@ -219,110 +169,4 @@ pub fn gains_from(id: CauldronId, before: Kitchen, after: Kitchen) -> List<Gain>
     more: without[i].gap() - with_it[i].gap(),
     is_served: with_it[i].taken[id] > 0,
   })
-}
-
-// Portions for the rest of today: those that people need, the most that could be eaten of those
-// that have been started, and the most that the stores could still add, now and after the
-// deliveries. The figures take it that the beans in `to_throw_out` are thrown out.
-// `out_of_reach` counts the people whom no new batch can reach at the current sitting, and who'd go
-// without even if all that's under way went to them.
-pub data Meals {
-  needed: Int,
-  started: Int,
-  in_store: Capacity,
-  on_order: Int,
-  is_room_the_limit: Bool = false,
-  out_of_reach: Int = 0,
-  to_throw_out: List<CauldronId> = [],
-}
-
-pub fn Meals.possible(self) -> Int { @started + @in_store.portions }
-
-pub fn Meals.is_short(self) -> Bool { @possible() < @needed or @out_of_reach > 0 }
-
-// Soaking beans hold gas and oil that could make more of a thriftier dish, so this tries throwing
-// out each set of them. What's best once the deliveries have come may be another set.
-pub fn Meals.new(kitchen: Kitchen, deliveries: [Delivery]) -> Meals {
-  var sets: List<List<CauldronId>> = [[]]
-  for id, cauldron in kitchen.cauldrons {
-    if cauldron is :soaking(_, _) { sets += sets.map(set => set + [id]) }
-  }
-
-  ways = sets.map(set => meals_without(kitchen, deliveries, set))
-  best = ways.min_by(it => (-it.possible(), it.to_throw_out.size)) else panic("one set is empty")
-  delivered = ways.map(it => it.possible() + it.on_order).max() else panic("one set is empty")
-  Meals { ..best, on_order: delivered - best.possible(), out_of_reach: out_of_reach(kitchen) }
-}
-
-fn meals_without(take kitchen: Kitchen, deliveries: [Delivery], beans: [CauldronId]) -> Meals {
-  for id in beans {
-    kitchen.throw_out(id) catch _ { panic("soaking beans can always be thrown out") }
-  }
-
-  // There's a need for each site at each sitting that's left.
-  needs = sittings_left(kitchen.now).flat_map(sitting => already_sent(kitchen, sitting).needs)
-  eaten = kitchen.camps.sum(camp => camp.fed)
-  nearest = kitchen.camps.map(camp => camp.travel).min() else panic("a kitchen has sites")
-
-  // The last meal is served a tick before the day ends.
-  last_van = day_ends - tick - nearest
-  minutes = last_van - kitchen.now
-  room = kitchen.cauldrons.sum(cauldron => room_in(cauldron, kitchen.now, last_van))
-  by_supplies = kitchen.stock.capacity(minutes: minutes)
-  is_room_the_limit = room <= by_supplies.portions
-  in_store = if is_room_the_limit { Capacity { portions: room } } else { by_supplies }
-  delivered =
-    stock_by(kitchen.stock, deliveries, last_van - quickest_cook).capacity(minutes: minutes)
-  Meals {
-    needed: people(needs) - eaten,
-    started: provided(needs) - eaten + most_from_cauldrons(kitchen, needs, 0, []),
-    in_store,
-    on_order: min(delivered.portions, room) - in_store.portions,
-    is_room_the_limit,
-    to_throw_out: beans,
-  }
-}
-
-// The most of the day's needs that these batches could meet, with the cauldrons from `id` on.
-// Cooked food counts at every sitting that it would keep for. Beans are lit for just one, and
-// wouldn't keep for another.
-fn most_from_cauldrons(kitchen: Kitchen, needs: [Need], id: Int, batches: [Shipment]) -> Int {
-  if id == cauldron_count { return most_fed(needs, batches) }
-  sittings = sittings_left(kitchen.now)
-  var choices = List<Shipment>()
-  for sitting in sittings {
-    food = food_from(kitchen, kitchen.cauldrons[id], sitting) else continue
-    if sites_in(kitchen.reach_of(food, sitting)) == 0 or choices.any(it => it.food == food) {
-      continue
-    }
-
-    reaches = sittings.flat_map(it => kitchen.reach_of(food, it))
-    choices.push(Shipment { cauldron: id, food, reaches })
-  }
-
-  choices.map(it => most_from_cauldrons(kitchen, needs, id + 1, batches + [copy it])).max()
-    else most_from_cauldrons(kitchen, needs, id + 1, batches)
-}
-
-// How many portions of the quickest dish a cauldron could have ready by `time`. Whatever is in it
-// could be thrown out, unless it's on the burner.
-fn room_in(cauldron: Cauldron, now: Minute, time: Minute) -> Int {
-  free_at = if cauldron is :filled(food) { max(now, food.ready_at) } else { now }
-  max(time - free_at, 0) / quickest_cook * cauldron_size
-}
-
-fn out_of_reach(kitchen: Kitchen) -> Int {
-  sitting = current_sitting(kitchen.now) else return 0
-  is_too_far = kitchen.camps.map(
-    camp => kitchen.now + quickest_cook + camp.travel >= sitting.closes
-      or camp.travel > kitchen.holding
-  )
-  far = within(already_sent(kitchen, sitting).needs, is_too_far)
-  var batches = List<Shipment>()
-  for id, cauldron in kitchen.cauldrons {
-    food = food_from(kitchen, cauldron, sitting) else continue
-    batches.push(Shipment { cauldron: id, food, reaches: kitchen.reach_of(food, sitting) })
-  }
-
-  gap_in(far) - most_fed(far, batches)
 }

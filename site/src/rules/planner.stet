@@ -2,8 +2,9 @@
 import ./cauldron { BatchSize, CauldronId, cauldron_count }
 import ./choosing { Batch, Draft, Substitution }
 import ./clock { Minute, Sitting }
+import ./delivery { Delivery }
 import ./kitchen { Kitchen }
-import ./outlook { Cover, Delivery, Outlook }
+import ./outlook { Cover, Outlook }
 import ./recipes { Recipe, Supply }
 import ./stock { Stock }
 

@@ -2,9 +2,9 @@
 import ./camp { Site }
 import ./cauldron { BatchSize, CauldronId }
 import ./clock { Minute, at, day_ends, day_starts }
+import ./delivery { Delivery }
 import ./food { Holding }
 import ./kitchen { Kitchen }
-import ./outlook { Delivery }
 import ./radio { Report }
 import ./recipes { Recipe }
 import ./scenarios { Scenario }

@@ -1,8 +1,8 @@
 // What the coordinator is told as the day goes on.
 import ./camp { Site }
 import ./clock { Minute, Sitting, tick }
+import ./delivery { Delivery }
 import ./kitchen { Kitchen }
-import ./outlook { Delivery }
 import ./script { Cue, per_unit }
 import ./words
 

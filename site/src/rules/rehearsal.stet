@@ -4,8 +4,8 @@
 import json { Json }
 import ./advice { follow_advice }
 import ./clock { Minute, day_ends, day_starts }
-import ./playthrough { Playthrough, Move }
 import ./food { Holding, holding_times }
+import ./playthrough { Playthrough, Move }
 import ./scenarios { Scenario }
 
 pub data Turn { at: Minute, move: Move }

@@ -16,6 +16,8 @@ pub fn people(needs: [Need]) -> Int { needs.sum(need => need.headcount) }
 
 pub fn provided(needs: [Need]) -> Int { needs.sum(need => need.has) }
 
+pub fn unprovided(needs: [Need]) -> Int { people(needs) - provided(needs) }
+
 // Returns how many of the available portions each site gets. A site's "exact share" is its part, by
 // headcount, of all that the sites have afterward.
 pub fn share(available: Size, needs: [Need]) -> List<Size> {

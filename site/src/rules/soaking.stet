@@ -2,8 +2,9 @@
 // water and gas than any other dish, so it runs through the rest of the day with and without them.
 import ./cauldron { cauldron_size }
 import ./choosing { Batch, Draft }
+import ./delivery { stock_by }
 import ./dry_run { dry_run }
-import ./outlook { Cover, stock_by }
+import ./outlook { Cover }
 
 // The menu's stew, unless a batch that's sized to what the last sitting lacks would feed more.
 pub fn batch_to_soak(draft: Draft) -> Batch? {

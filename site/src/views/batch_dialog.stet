@@ -2,7 +2,8 @@
 import widgets/dialog
 import ../rules/cauldron { BatchSize, CauldronId, cauldron_size }
 import ../rules/kitchen { Kitchen }
-import ../rules/outlook { Gain, Meals, gains_from }
+import ../rules/meals { Meals }
+import ../rules/outlook { Gain, gains_from }
 import ../rules/planner { Proposal }
 import ../rules/recipes { Recipe, Supply }
 import ../rules/words

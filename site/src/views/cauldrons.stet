@@ -5,10 +5,10 @@ import ../rules/cauldron { CauldronId, cauldron_count }
 import ../rules/choosing { Substitution }
 import ../rules/clock { Minute, Sitting }
 import ../rules/food { Food }
-import ../rules/outlook { is_too_soon }
 import ../rules/planner { Plan, Proposal }
 import ../rules/radio { near_limit }
 import ../rules/recipes { Recipe }
+import ../rules/timing { is_too_soon }
 import ../rules/words
 import ../session
 import ./bar { Bar }

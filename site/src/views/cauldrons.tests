@@ -1,7 +1,7 @@
 import test_tabs { BrowserTab, css, open_tab }
 import ../rules/clock { Sitting, at, day_starts, tick }
-import ../rules/playthrough { Playthrough }
 import ../rules/fixtures { one_site }
+import ../rules/playthrough { Playthrough }
 import ../rules/recipes { Supply }
 import ../rules/sketches { When }
 import ../rules/words

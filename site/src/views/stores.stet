@@ -1,7 +1,8 @@
 // How many meals remain possible, and the supplies that they'd be made from.
 import icons { Icon }
 import ../rules/clock { current_sitting }
-import ../rules/outlook { Delivery, Meals }
+import ../rules/delivery { Delivery }
+import ../rules/meals { Meals }
 import ../rules/recipes { Supply }
 import ../rules/words
 import ../session

@@ -2,8 +2,8 @@
 import ../rules/advice { Advice }
 import ../rules/cauldron { cauldron_count }
 import ../rules/clock { Minute, Sitting, day_ends, day_starts }
+import ../rules/delivery { Delivery }
 import ../rules/playthrough { Playthrough, Spell }
-import ../rules/outlook { Delivery }
 import ../rules/recipes { Recipe }
 import ../rules/words
 import ../session

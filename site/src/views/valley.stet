@@ -2,8 +2,8 @@
 import viewport
 import ../rules/camp { Camp, Load, Site, SiteId }
 import ../rules/clock { Minute, Sitting, current_sitting }
+import ../rules/delivery { Delivery }
 import ../rules/food { Holding }
-import ../rules/outlook { Delivery }
 import ../rules/words
 import ../session
 import ./terrain { KitchenTent, Layout, Pitch, Point, Road, RoadLine, Terrain }
