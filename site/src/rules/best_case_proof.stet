@@ -1,14 +1,14 @@
 // The terms that the claim about the best case uses. Nothing here is compiled into the page.
-import ./allowance { Shipment }
 import ./allowance_proof { gap_at }
+import ./best_case { Offer }
 import ./sharing { Need }
 
-// There's a list for each batch, of the portions that it gives to each site.
-pub spec fn is_division_of(given: [List<Size>], batches: [Shipment], sites: Int) -> Bool {
+// There's a list for each batch, of the portions that it gives toward each need.
+pub spec fn is_division_of(given: [List<Size>], batches: [Offer], sites: Int) -> Bool {
   given.size == batches.size and every b, batch in batches {
     given[b].size == sites
       and batch.reaches.size == sites
-      and given[b].sum() <= batch.food.portions
+      and given[b].sum() <= batch.portions
       and every site in 0..sites { batch.reaches[site] or given[b][site] == 0 }
   }
 }

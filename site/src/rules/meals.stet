@@ -1,9 +1,10 @@
 // The panel's figures: how many meals remain possible, and how many people are out of reach.
-import ./allowance { Shipment, sites_in, within }
-import ./best_case { most_fed }
+import ./allowance { sites_in, within }
+import ./best_case { Offer, most_fed }
 import ./cauldron { Cauldron, CauldronId, cauldron_count, cauldron_size }
 import ./clock { Minute, current_sitting, day_ends, sittings_left, tick }
 import ./delivery { Delivery, stock_by }
+import ./food { Food }
 import ./kitchen { Kitchen }
 import ./outlook { already_sent }
 import ./recipes { quickest_cook }
@@ -76,22 +77,24 @@ fn meals_without(take kitchen: Kitchen, deliveries: [Delivery], beans: [Cauldron
 // The most of the day's needs that these batches could meet, with the cauldrons from `id` on.
 // Cooked food counts at every sitting that it would keep for. Beans are lit for just one, and
 // wouldn't keep for another.
-fn most_from_cauldrons(kitchen: Kitchen, needs: [Need], id: Int, batches: [Shipment]) -> Int {
+fn most_from_cauldrons(kitchen: Kitchen, needs: [Need], id: Int, batches: [Offer]) -> Int {
   if id == cauldron_count { return most_fed(needs, batches) }
   sittings = sittings_left(kitchen.now)
-  var choices = List<Shipment>()
+  var choices = List<Food>()
   for sitting in sittings {
     food = food_from(kitchen, kitchen.cauldrons[id], sitting) else continue
-    if sites_in(kitchen.reach_of(food, sitting)) == 0 or choices.any(it => it.food == food) {
-      continue
+    if not choices.has(food) and sites_in(kitchen.reach_of(food, sitting)) > 0 {
+      choices.push(food)
     }
-
-    reaches = sittings.flat_map(it => kitchen.reach_of(food, it))
-    choices.push(Shipment { cauldron: id, food, reaches })
   }
 
-  choices.map(it => most_from_cauldrons(kitchen, needs, id + 1, batches + [copy it])).max()
-    else most_from_cauldrons(kitchen, needs, id + 1, batches)
+  totals = choices.map(food => {
+    reaches = sittings.flat_map(sitting => kitchen.reach_of(food, sitting))
+    offer = Offer { portions: food.portions, reaches }
+    most_from_cauldrons(kitchen, needs, id + 1, batches + [offer])
+  })
+
+  totals.max() else most_from_cauldrons(kitchen, needs, id + 1, batches)
 }
 
 // How many portions of the quickest dish a cauldron could have ready by `time`. Whatever is in it
@@ -108,10 +111,10 @@ fn out_of_reach(kitchen: Kitchen) -> Int {
       or camp.travel > kitchen.holding
   )
   far = within(already_sent(kitchen, sitting).needs, is_too_far)
-  var batches = List<Shipment>()
-  for id, cauldron in kitchen.cauldrons {
+  var batches = List<Offer>()
+  for cauldron in kitchen.cauldrons {
     food = food_from(kitchen, cauldron, sitting) else continue
-    batches.push(Shipment { cauldron: id, food, reaches: kitchen.reach_of(food, sitting) })
+    batches.push(Offer { portions: food.portions, reaches: kitchen.reach_of(food, sitting) })
   }
 
   unprovided(far) - most_fed(far, batches)
