@@ -7,7 +7,7 @@ import ./outlook { Outlook }
 import ./planner { Plan, Proposal }
 import ./playthrough { Playthrough, Move }
 import ./recipes { Supply }
-import ./timing { time_to_cook }
+import ./timing { time_to_light }
 
 pub type Job = start(Proposal) | light(Sitting) | send | throw_out
 
@@ -83,7 +83,7 @@ fn for_beans(kitchen: Kitchen) -> List<Advice> {
   var all = List<Advice>()
   for cauldron in 0..cauldron_count {
     if kitchen.cauldrons[cauldron] is :soaking(_, until) and purposes[cauldron] is some(sitting) {
-      at = max(until, time_to_cook(kitchen, :beans, sitting))
+      at = time_to_light(kitchen, :beans, sitting, until)
       all.push(Advice { cauldron, job: :light(sitting), at })
     }
   }

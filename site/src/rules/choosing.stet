@@ -10,7 +10,7 @@ import ./outlook { Cover }
 import ./recipes { Recipe, Supply }
 import ./soaking { batch_to_soak }
 import ./stock { Stock }
-import ./timing { time_to_cook }
+import ./timing { time_to_light }
 
 // A delivery can be cooked for a sitting if it comes this many minutes before that opens.
 const delivery_margin = 60
@@ -116,12 +116,12 @@ pub fn Draft.start_of(self, recipe: Recipe, cover: Size) -> Minute {
   if recipe.soak > 0 {
     @now
   } else {
-    max(@now, time_to_cook(@kitchen, recipe, @covers[cover].sitting))
+    time_to_light(@kitchen, recipe, @covers[cover].sitting, @now)
   }
 }
 
 pub fn Draft.food(self, recipe: Recipe, portions: Size, cover: Size) -> Food {
-  lit_at = max(@now + recipe.soak, time_to_cook(@kitchen, recipe, @covers[cover].sitting))
+  lit_at = time_to_light(@kitchen, recipe, @covers[cover].sitting, @now + recipe.soak)
   Food { recipe, portions, ready_at: lit_at + recipe.cook }
 }
 

@@ -7,6 +7,7 @@ import ./delivery { Delivery, stock_by }
 import ./kitchen { Kitchen }
 import ./outlook { Cover, Outlook }
 import ./stock { Stock }
+import ./timing { cooking_begins }
 
 // How each sitting would be covered if these batches were started now, with no news and no more
 // beans, and each cauldron were filled again as soon as its food was ready.
@@ -26,8 +27,7 @@ pub fn dry_run(draft: Draft, due: [(CauldronId, Batch)]) -> List<Cover> {
 
   var free_at = List.filled_by(cauldron_count, id => when_free(kitchen, covers, id))
   for i in 0..covers.size {
-    // Lentil soup is the slowest dish that needs no soak, so nothing is started before it would be.
-    var now = draft.start_of(:lentil, i)
+    var now = cooking_begins(kitchen, covers[i].sitting)
     while now < covers[i].sitting.closes {
       covers[i].send_by(kitchen, now)
       stock = stock_by(stock, deliveries, now)

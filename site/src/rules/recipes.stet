@@ -31,6 +31,11 @@ pub const quickest_cook = Recipe.canned_beans.cook
 
 claim every recipe: Recipe { quickest_cook <= recipe.cook }
 
+// No batch takes more minutes than this, unless it has to soak.
+pub const slowest_cook = Recipe.lentil.cook
+
+claim every recipe: Recipe { recipe.soak > 0 or recipe.cook <= slowest_cook }
+
 // How much of a supply one portion takes.
 pub fn Recipe.takes(self, supply: Supply) -> Int {
   match supply {

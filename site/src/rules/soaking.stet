@@ -5,6 +5,7 @@ import ./choosing { Batch, Draft }
 import ./delivery { stock_by }
 import ./dry_run { dry_run }
 import ./outlook { Cover }
+import ./timing { cooking_begins }
 
 // The menu's stew, unless a batch that's sized to what the last sitting lacks would feed more.
 pub fn batch_to_soak(draft: Draft) -> Batch? {
@@ -31,7 +32,8 @@ pub fn batch_to_soak(draft: Draft) -> Batch? {
 
 // Whether the other stores, with what's due before the last sitting is cooked, are enough for all.
 fn is_well_stocked(draft: Draft) -> Bool {
-  by_then = stock_by(draft.stock, draft.deliveries, draft.start_of(:lentil, draft.covers.size - 1))
+  last = draft.covers[draft.covers.size - 1].sitting
+  by_then = stock_by(draft.stock, draft.deliveries, cooking_begins(draft.kitchen, last))
   by_then.capacity().portions >= draft.covers.sum(cover => cover.gap())
 }
 

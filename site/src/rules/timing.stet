@@ -3,13 +3,11 @@ import ./cauldron { Cauldron }
 import ./clock { Minute, Sitting, tick }
 import ./food { Food }
 import ./kitchen { Kitchen }
-import ./recipes { Recipe }
+import ./recipes { Recipe, slowest_cook }
 
-// When to light the burner. Food is best ready an hour before the sitting, which leaves time for
-// the drive, unless it would then have less than a quarter of an hour left when the sitting opens.
-pub fn time_to_cook(kitchen: Kitchen, recipe: Recipe, sitting: Sitting) -> Minute {
-  claim if kitchen.now % tick == 0 { result % tick == 0 }
-
+// Food is best ready an hour before the sitting, which leaves time for the drive, unless it would
+// then have less than a quarter of an hour left when the sitting opens.
+fn best_ready_at(kitchen: Kitchen, sitting: Sitting) -> Minute {
   var lead = min(60, kitchen.holding - 15)
 
   // A drive of two and a half hours or more needs a longer lead, to be there before the close.
@@ -19,7 +17,24 @@ pub fn time_to_cook(kitchen: Kitchen, recipe: Recipe, sitting: Sitting) -> Minut
     }
   }
 
-  max(kitchen.now, sitting.opens - lead / tick * tick - recipe.cook)
+  sitting.opens - lead / tick * tick
+}
+
+// `earliest` is the soonest that the batch could be lit, which for beans is the end of their soak.
+pub fn time_to_light(
+  kitchen: Kitchen,
+  recipe: Recipe,
+  sitting: Sitting,
+  earliest: Minute,
+) -> Minute {
+  claim if max(kitchen.now, earliest) % tick == 0 { result % tick == 0 }
+
+  max(max(kitchen.now, earliest), best_ready_at(kitchen, sitting) - recipe.cook)
+}
+
+// No batch for this sitting is due to be lit any sooner, unless it's of dry beans.
+pub fn cooking_begins(kitchen: Kitchen, sitting: Sitting) -> Minute {
+  max(kitchen.now, best_ready_at(kitchen, sitting) - slowest_cook)
 }
 
 // Whether a batch that went on the burner now would be past its time when the sitting opens.
@@ -33,7 +48,7 @@ pub fn food_from(kitchen: Kitchen, cauldron: Cauldron, sitting: Sitting) -> Food
     :empty => none
     :filled(food) => food
     :soaking(portions, until) => {
-      lit_at = max(until, time_to_cook(kitchen, :beans, sitting))
+      lit_at = time_to_light(kitchen, :beans, sitting, until)
       Food { recipe: :beans, portions, ready_at: lit_at + Recipe.beans.cook }
     }
   }
