@@ -103,8 +103,8 @@ fn Draft.squandered(self, batch: Batch, left: Stock) -> Supply? {
   for i, cover in @covers {
     needed += cover.gap()
     cutoff = if i == 0 { @now } else { cover.sitting.opens - delivery_margin }
-    before = stock_by(@stock, @deliveries, cutoff).capacity()
-    after = stock_by(left, @deliveries, cutoff).capacity()
+    before = stock_by(@stock, @deliveries, cutoff).capacity_without_dry_beans()
+    after = stock_by(left, @deliveries, cutoff).capacity_without_dry_beans()
     made = if i >= batch.cover { batch.portions } else { 0 }
     if made + after.portions < min(needed, before.portions) { return after.limit }
   }

@@ -59,11 +59,10 @@ fn meals_without(take kitchen: Kitchen, deliveries: [Delivery], beans: [Cauldron
   last_van = day_ends - tick - nearest
   minutes = last_van - kitchen.now
   room = kitchen.cauldrons.sum(cauldron => room_in(cauldron, kitchen.now, last_van))
-  by_supplies = kitchen.stock.capacity(minutes: minutes)
+  by_supplies = kitchen.stock.capacity_within(minutes)
   is_room_the_limit = room <= by_supplies.portions
   in_store = if is_room_the_limit { Capacity { portions: room } } else { by_supplies }
-  delivered =
-    stock_by(kitchen.stock, deliveries, last_van - quickest_cook).capacity(minutes: minutes)
+  delivered = stock_by(kitchen.stock, deliveries, last_van - quickest_cook).capacity_within(minutes)
   Meals {
     needed: people(needs) - eaten,
     started: provided(needs) - eaten + most_from_cauldrons(kitchen, needs, 0, []),

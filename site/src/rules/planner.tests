@@ -70,7 +70,7 @@ test "nothing is proposed from water that's still on the road" {
 test "the plan feeds as many at the next sitting as the stock allows" (amounts: [u16; 9]) {
   kitchen = small_kitchen(scarce: Supply.all.map(it => (it, Size(amounts[Int(it)]))))
   plan = Plan(kitchen, [])
-  expect 500 - plan.covers[0].gap() == min(500, kitchen.stock.capacity().portions)
+  expect 500 - plan.covers[0].gap() == min(500, kitchen.stock.capacity_without_dry_beans().portions)
 }
 
 test "the last of a supply isn't split between two cauldrons" {

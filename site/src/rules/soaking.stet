@@ -34,7 +34,7 @@ pub fn batch_to_soak(draft: Draft) -> Batch? {
 fn is_well_stocked(draft: Draft) -> Bool {
   last = draft.covers[draft.covers.size - 1].sitting
   by_then = stock_by(draft.stock, draft.deliveries, cooking_begins(draft.kitchen, last))
-  by_then.capacity().portions >= draft.covers.sum(cover => cover.gap())
+  by_then.capacity_without_dry_beans().portions >= draft.covers.sum(cover => cover.gap())
 }
 
 // Returns a size, and how many more it would feed. It's all that's wanted, unless fewer would feed

@@ -56,13 +56,13 @@ pub fn Stock.after(self, recipe: Recipe, portions: Size) -> Stock {
 // `limit` is the supply that runs out first, or none if every ingredient can be used up.
 pub data Capacity { portions: Int = 0, limit: Supply? = none }
 
-// The most portions that any mix of recipes can make. A recipe that takes less water than another
-// never takes more gas, so it's best to make all we can of the thriftiest, and then of the next.
-// It counts the recipes that take at most `minutes`, which by default leaves out dry beans.
-pub fn Stock.capacity(self, minutes: Int = Recipe.beans.soak) -> Capacity {
+// The most portions that any mix of the recipes can make. A recipe that takes less water than
+// another never takes more gas, so it's best to make all we can of the thriftiest, and then of the
+// next.
+pub fn Stock.capacity(self, can_cook: fn(Recipe) -> Bool) -> Capacity {
   var left = self, capacity = Capacity {}
   for recipe in Recipe.all {
-    if recipe.soak + recipe.cook > minutes { continue }
+    if not can_cook(recipe) { continue }
     portions = left.most_of(recipe)
     left = left.after(recipe, portions)
     capacity.portions += portions
@@ -73,6 +73,13 @@ pub fn Stock.capacity(self, minutes: Int = Recipe.beans.soak) -> Capacity {
   capacity
 }
 
+pub fn Stock.capacity_within(self, minutes: Int) -> Capacity {
+  @capacity(recipe => recipe.soak + recipe.cook <= minutes)
+}
+
+pub fn Stock.capacity_without_dry_beans(self) -> Capacity { @capacity(recipe => recipe != :beans) }
+
+// `capacity` relies on this order of the recipes.
 claim every a: Recipe {
   every b: Recipe {
     if Int(a) < Int(b) {

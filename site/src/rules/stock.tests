@@ -25,8 +25,8 @@ test "no more can be lost than there is" {
 
 test "dry beans count only while there's time to soak them" {
   stock = stock_of([(:water, 7000), (:gas, 900), (:oil, 900), (:dry_beans, 9000)])
-  expect stock.capacity(minutes: 570) == Capacity { portions: 10, limit: :water }
-  expect stock.capacity() == Capacity { portions: 0, limit: none }
+  expect stock.capacity_within(570) == Capacity { portions: 10, limit: :water }
+  expect stock.capacity_without_dry_beans() == Capacity { portions: 0, limit: none }
 }
 
 // Tries every mix of the recipes.
@@ -52,6 +52,6 @@ test "no mix of recipes makes more than the stock's capacity" (
 ) {
   var stock = stock_of([(:water, Int(water) * 30), (:gas, gas), (:oil, oil)])
   for i, recipe in Recipe.all { stock.add(recipe.staple, staples[i] * recipe.grams + 7) }
-  expect stock.capacity(minutes: 570).portions
+  expect stock.capacity_within(570).portions
     == best_mix(stock, Recipe.all, Int(water) * 30, gas, oil)
 }

@@ -113,8 +113,11 @@ view Empty(id: CauldronId, proposal: Proposal?) {
 fn why_idle(plan: Plan) -> Text {
   cover = plan.covers.first() else return "The day is over."
   if cover.gap() == 0 { return "It isn't needed for {cover.sitting.name}." }
-  if plan.spare.capacity().portions > 0 { return "No new batch could be served in time." }
-  with_beans = plan.spare.capacity(minutes: Recipe.beans.soak + Recipe.beans.cook)
+  if plan.spare.capacity_without_dry_beans().portions > 0 {
+    return "No new batch could be served in time."
+  }
+
+  with_beans = plan.spare.capacity(_ => true)
   if with_beans.portions > 0 {
     return "Only dry beans are left, and they can't be ready for {cover.sitting.name}."
   }
