@@ -1,11 +1,13 @@
 // Decides what to put in each empty cauldron.
 import ./cauldron { BatchSize, CauldronId, cauldron_count }
-import ./choosing { Batch, Draft, Substitution }
+import ./choosing { Substitution, batch_to_cook }
 import ./clock { Minute, Sitting }
 import ./delivery { Delivery }
+import ./draft { Batch, Draft }
 import ./kitchen { Kitchen }
-import ./outlook { Cover, Outlook }
+import ./outlook { Cover }
 import ./recipes { Recipe, Supply }
+import ./soaking { batch_to_soak }
 import ./stock { Stock }
 
 pub data Proposal {
@@ -34,31 +36,29 @@ pub fn Plan.new(kitchen: Kitchen, deliveries: [Delivery]) -> Plan {
     result.proposals[i - 1].cauldron < result.proposals[i].cauldron
   }
 
-  var stock = copy kitchen.stock
-  var covers = Outlook(kitchen).covers
-  var proposals = List<Proposal>()
-  var due = List<(CauldronId, Batch)>()
+  var draft = Draft(kitchen, deliveries), proposals = List<Proposal>(), due = List<Batch>()
   for cauldron in 0..cauldron_count {
     invariant every supply: Supply {
-      proposals.sum(it => it.recipe.takes(supply) * it.portions) + stock.of(supply)
+      proposals.sum(it => it.recipe.takes(supply) * it.portions) + draft.stock.of(supply)
         == kitchen.stock.of(supply)
     }
 
     if kitchen.cauldrons[cauldron] != :empty { continue }
-    draft = Draft { kitchen, now: kitchen.now, cauldron, deliveries, stock, covers, due }
-    (batch, substitution) = draft.next_batch() else break
-    recipe = batch.recipe
-    portions = BatchSize.of(min(batch.portions, stock.most_of(recipe)))
+    (wanted, substitution) = next_batch(draft, cauldron, due) else break
+    batch = draft.add(wanted)
+    (recipe, sitting, start_at) = (batch.recipe, batch.sitting, draft.start_of(batch))
+    portions = BatchSize.of(batch.portions)
       else panic("a chosen batch fits a cauldron, and some of it is on hand")
-    start_at = draft.start_of(recipe, batch.cover)
-    food = draft.food(recipe, portions, batch.cover)
-    sitting = covers[batch.cover].sitting
-
     proposals.push(Proposal { cauldron, recipe, portions, sitting, start_at, substitution })
-    stock = stock.after(recipe, portions)
-    covers[batch.cover].add(kitchen, cauldron, food)
-    if start_at == kitchen.now { due.push((cauldron, Batch { ..batch, portions })) }
+    if start_at == kitchen.now { due.push(batch) }
   }
 
-  Plan { proposals, covers, spare: stock }
+  Plan { proposals, covers: draft.covers, spare: draft.stock }
+}
+
+// The current sitting comes first. Beans are put to soak only in a cauldron that can be spared.
+fn next_batch(draft: Draft, cauldron: CauldronId, due: [Batch]) -> (Batch, Substitution?)? {
+  if draft.covers.is_empty() { return none }
+  if batch_to_cook(draft, cauldron) is some(choice) { return choice }
+  (try batch_to_soak(draft, cauldron, due), none)
 }
