@@ -1,6 +1,8 @@
 import ./cauldron { BatchSize }
 import ./clock { at, current_sitting }
-import ./fixtures { BuiltIn, hatay, one_site, small_kitchen, two_soups, wait_until, with_sites }
+import ./fixtures {
+  BuiltIn, cue, hatay, one_site, small_kitchen, two_soups, wait_until, with_sites,
+}
 import ./food { Holding }
 import ./playing { Deeds, advised_day, fed, kitchens_along, missed, quiet_playthrough, tallies_at }
 import ./ranges { Crowd, ShortPause }
@@ -67,13 +69,13 @@ test "the oldest food goes first, so that newer food can make up the far sites" 
   expect playthrough.kitchen.camps.map(camp => camp.unserved()) == [100, 50, 50, 25, 25]
 }
 
-fn forecast(kitchen: Kitchen) -> List<Size> {
-  Plan(kitchen, []).covers[0].needs.map(need => need.has)
+fn forecast(kitchen: Kitchen) -> List<Int> {
+  Plan(kitchen, []).covers[0].needs.map(need => Int(need.has))
 }
 
 // Who eats at this sitting if there's no news, just the batches that are now advised are cooked,
 // and each is sent when it's due. Sending comes before cooking, as it does in the advice.
-fn fed_as_planned(kitchen: Kitchen) -> List<Size> {
+fn fed_as_planned(kitchen: Kitchen) -> List<Int> {
   sitting = current_sitting(kitchen.now) else panic("the day is over")
   var playthrough = quiet_playthrough(kitchen)
   to_cook = advise(playthrough).filter(it => it.job is :start(_) | :light(_))
@@ -86,7 +88,8 @@ fn fed_as_planned(kitchen: Kitchen) -> List<Size> {
     playthrough.advance_to(now + tick)
   }
 
-  tallies_at(playthrough, sitting).map(it => it.fed)
+  // A tally also counts those who have eaten and left, and the forecast is of those still there.
+  tallies_at(playthrough, sitting).map(it => it.fed - kitchen.camps[it.site].fed_and_gone)
 }
 
 test "the forecast allows for a proposal that will be ready before what's already cooking" {
@@ -95,6 +98,14 @@ test "the forecast allows for a proposal that will be ready before what's alread
   wait_until(edit kitchen, at(7, 50))
   kitchen.start(0, :lentil, 250)
   expect forecast(kitchen) == fed_as_planned(kitchen)
+}
+
+test "the forecast leaves out people who have eaten and left" {
+  var script = one_site(100, 10, [(:lentils, 50)])
+  script.events.push(cue(at(8, 0), :headcount(0, -30)))
+  var playthrough = Playthrough(:written(script), 120)
+  follow_advice(edit playthrough, at(8, 0))
+  expect forecast(playthrough.kitchen) == [70] and fed_as_planned(playthrough.kitchen) == [70]
 }
 
 test "each site eats just what's forecast, if the plan is followed" (
