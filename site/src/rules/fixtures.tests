@@ -35,6 +35,13 @@ pub fn wait_until(edit kitchen: Kitchen, time: Minute) {
   while kitchen.now < time { kitchen.advance() }
 }
 
+// Returns what left for each site.
+pub fn send(edit kitchen: Kitchen, id: CauldronId) -> List<Int> {
+  before = kitchen.camps.map(camp => camp.unserved())
+  kitchen.send(id)
+  List.filled_by(before.size, i => kitchen.camps[i].unserved() - before[i])
+}
+
 // It's 07:30. The older soup will keep as far as the nearest three sites, and the newer to all
 // five.
 pub fn two_soups(older: (CauldronId, BatchSize), newer: (CauldronId, BatchSize)) -> Kitchen {

@@ -1,13 +1,21 @@
-// The kitchen and its tent sites at one moment, and all that the coordinator can do to them.
+// The kitchen and its tent sites at one moment, and every step that changes them: first the
+// coordinator's moves, then the clock, and then the news. dividing.stet works out a cauldron's
+// shares, and kitchen_proof.stet has the terms that the claims use.
 import ./allowance { Allowance, Shipment, share_on_top, sites_in }
 import ./allowance_proof { counting_leaves_room, is_counted, is_on_top, leaves_room }
 import ./camp { Camp, Site, SiteId, can_be_eaten, cooked_at, is_rerouted, provided_for, servable }
 import ./cauldron { BatchSize, Cauldron, CauldronId, cauldron_count, cauldron_size, may_become }
 import ./clock { Minute, Sitting, current_sitting, tick }
 import ./food { Food, Holding }
+import ./kitchen_proof {
+  can_feed, can_pour, can_wait, could_use, goes_before, is_allowed_for, is_mix_of, is_wanted,
+  portions_in, portions_of, set_aside, sites_reached, will_reach,
+}
 import ./recipes { Recipe, Supply }
 import ./sharing { Need, share }
 import ./stock { Stock }
+
+part dividing
 
 pub type Refusal =
   | in_use
@@ -201,240 +209,6 @@ pub fn Kitchen.light(edit self, id: CauldronId) {
   @cauldrons[id] = :filled(Food { recipe: :beans, portions, ready_at: @now + Recipe.beans.cook })
 }
 
-// What each site needs of this food if it leaves now. One that it can't reach in time needs none.
-pub fn Kitchen.needs_for(self, food: Food) -> List<Need> {
-  claim result.size == @camps.size
-
-  // No site is left out if the food could be served there, still good, before the sitting closes.
-  claim if current_sitting(@now) is some(sitting) {
-    every i, camp in @camps {
-      served_at = max(@now + camp.travel, sitting.opens)
-      if served_at < sitting.closes and served_at - food.ready_at <= @holding {
-        result[i].headcount == camp.headcount
-      }
-    }
-  }
-
-  // Such a site is counted with just what it has, and no other site is counted at all.
-  claim every i, camp in @camps {
-    if current_sitting(@now) is some(sitting)
-        and can_be_eaten(food.ready_at, @now + camp.travel, sitting, @holding) {
-      result[i].headcount == camp.headcount
-        and result[i].has == provided_for(camp, sitting, @holding)
-    } else {
-      result[i].headcount == 0
-    }
-  }
-
-  @camps.map(camp => {
-    if current_sitting(@now) is some(sitting)
-        and camp.load_of(food, @now).is_in_time(sitting, @holding) {
-      camp.need(sitting, @holding)
-    } else {
-      Need { headcount: 0, has: 0 }
-    }
-  })
-}
-
-// How many portions each site would get if this food left now.
-pub fn Kitchen.shares_of(self, food: Food) -> List<Size> {
-  claim result.size == @camps.size and result.sum() <= food.portions
-
-  // If there's nothing to allow for, all that `share` claims is true of the kitchen's shares.
-  claim if every camp in @camps { not can_wait(self, camp, food) } {
-    result == share(food.portions, @needs_for(food))
-  }
-
-  // No site gets food that would be past its time when the van got there.
-  claim every i, camp in @camps {
-    result[i] == 0 or @now + camp.travel - food.ready_at <= @holding
-  }
-
-  // No site gets food that it couldn't serve at this sitting, or that nobody there is left to eat.
-  claim every i, camp in @camps { result[i] <= could_use(self, camp, food) }
-
-  // None is kept back while anyone whom it could reach has nothing coming.
-  claim if result.sum() < food.portions {
-    every i, camp in @camps { result[i] == could_use(self, camp, food) }
-  }
-
-  // No site that could use it is passed over for a better fed one, give or take a portion each,
-  // unless it can wait for what's on the burner.
-  claim if current_sitting(@now) is some(sitting) {
-    every i, camp in @camps {
-      every j, other in @camps {
-        if result[i] > 0 and could_use(self, other, food) > 0 and not can_wait(self, other, food) {
-          (provided_for(camp, sitting, @holding) + result[i] - 1) * other.headcount
-            < (provided_for(other, sitting, @holding) + result[j] + 1) * camp.headcount
-        }
-      }
-    }
-  }
-
-  // While a site that can't wait is left short, no portion goes where it would leave food that's on
-  // the burner with nobody to eat it.
-  claim every i, camp in @camps {
-    if result[i] < could_use(self, camp, food) and not can_wait(self, camp, food) {
-      every cauldron in @cauldrons {
-        if cauldron is :filled(later) and is_allowed_for(self, later, food) {
-          leaves_room(result, @needs_for(food), sites_reached(self, later), later.portions)
-        }
-      }
-    }
-  }
-
-  needs = @needs_for(food)
-  allowed = @allowance_for(food).needs
-  shares = share_on_top(food.portions, needs, allowed)
-  prove every cauldron in @cauldrons {
-    if cauldron is :filled(later)
-        and is_allowed_for(self, later, food)
-        and (every i, need in allowed { need.has + shares[i] <= need.headcount }) {
-      leaves_room(shares, needs, sites_reached(self, later), later.portions)
-    }
-  } by {
-    if cauldron is :filled(later) {
-      counting_leaves_room(shares, needs, allowed, sites_reached(self, later), later.portions)
-    }
-  }
-
-  shares
-}
-
-// The cauldrons on the burner that this food's shares rely on, if they change those at all.
-pub fn Kitchen.relied_on_by(self, food: Food) -> List<CauldronId> {
-  if @shares_of(food) == share(food.portions, @needs_for(food)) { return [] }
-  @allowance_for(food).cauldrons.sorted()
-}
-
-fn Kitchen.allowance_for(self, food: Food) -> Allowance {
-  claim is_on_top(result.needs, @needs_for(food))
-  claim every i, camp in @camps {
-    can_wait(self, camp, food) or result.needs[i] == @needs_for(food)[i]
-  }
-
-  claim every cauldron in @cauldrons {
-    if cauldron is :filled(later) and is_allowed_for(self, later, food) {
-      is_counted(result.needs, @needs_for(food), sites_reached(self, later), later.portions)
-    }
-  }
-
-  needs = @needs_for(food)
-  sitting = current_sitting(@now) else return Allowance { needs, cauldrons: [] }
-  var on_burner = List<Shipment>()
-  for cauldron in 0..cauldron_count {
-    if @cauldrons[cauldron] is :filled(later) and @now < later.ready_at {
-      on_burner.push(Shipment { cauldron, food: later, reaches: @reach_of(later, sitting) })
-    }
-  }
-
-  Allowance(needs, @reach_of(food, sitting), on_burner)
-}
-
-// Whether each site could be served this food at a sitting, if it left as soon as it could, on the
-// present roads.
-pub fn Kitchen.reach_of(self, food: Food, sitting: Sitting) -> List<Bool> {
-  claim result.size == @camps.size
-  claim every i, camp in @camps {
-    result[i]
-      == can_be_eaten(food.ready_at, max(@now, food.ready_at) + camp.travel, sitting, @holding)
-  }
-
-  claim if sitting == current_sitting(@now) {
-    identical(result, sites_reached(self, food))
-      and sites_in(result) == @camps.count(camp => will_reach(self, food, camp))
-  }
-
-  @camps.map(camp => camp.load_of(food, max(@now, food.ready_at)).is_in_time(sitting, @holding))
-}
-
-// How many people at a site have nothing coming, and could eat this food if it left now.
-spec fn could_use(kitchen: Kitchen, camp: Camp, food: Food) -> Int {
-  sitting = current_sitting(kitchen.now) else return 0
-  if not can_be_eaten(food.ready_at, kitchen.now + camp.travel, sitting, kitchen.holding) {
-    return 0
-  }
-
-  camp.headcount - provided_for(camp, sitting, kitchen.holding)
-}
-
-// Whether a batch on the burner will reach this site, and fewer sites in all than this food does.
-spec fn can_wait(kitchen: Kitchen, camp: Camp, food: Food) -> Bool {
-  any cauldron in kitchen.cauldrons {
-    cauldron is :filled(later)
-      and is_allowed_for(kitchen, later, food)
-      and will_reach(kitchen, later, camp)
-  }
-}
-
-spec fn is_allowed_for(kitchen: Kitchen, later: Food, food: Food) -> Bool {
-  kitchen.now < later.ready_at
-    and kitchen.camps.count(camp => will_reach(kitchen, later, camp))
-      < kitchen.camps.count(camp => will_reach(kitchen, food, camp))
-}
-
-spec fn sites_reached(kitchen: Kitchen, food: Food) -> [Bool] {
-  kitchen.camps.map(camp => will_reach(kitchen, food, camp))
-}
-
-spec fn will_reach(kitchen: Kitchen, food: Food, camp: Camp) -> Bool {
-  sitting = current_sitting(kitchen.now) else return false
-  arrives_at = max(kitchen.now, food.ready_at) + camp.travel
-  can_be_eaten(food.ready_at, arrives_at, sitting, kitchen.holding)
-}
-
-spec fn is_wanted(kitchen: Kitchen, food: Food) -> Bool {
-  any camp in kitchen.camps { could_use(kitchen, camp, food) > 0 }
-}
-
-// Older food may keep only as far as the nearest sites. If it goes first, newer food can make up
-// the others, but not the other way around.
-spec fn goes_before(kitchen: Kitchen, cauldron: Cauldron, food: Food) -> Bool {
-  :filled(older) = cauldron else return false
-  sitting = current_sitting(kitchen.now) else return false
-  older.ready_at < food.ready_at and is_wanted(kitchen, older) and any camp in kitchen.camps {
-    arrives_at = kitchen.now + camp.travel
-    camp.headcount > 0
-      and can_be_eaten(food.ready_at, arrives_at, sitting, kitchen.holding)
-      and not can_be_eaten(older.ready_at, arrives_at, sitting, kitchen.holding)
-  }
-}
-
-// The oldest of the cauldrons that have to be sent, or thrown out, before this cooked food may go.
-pub fn Kitchen.to_send_before(self, food: Food) -> CauldronId? {
-  claim match result {
-    some(id) => goes_before(self, @cauldrons[id], food)
-    none => every cauldron in @cauldrons { not goes_before(self, cauldron, food) }
-  }
-
-  var oldest: CauldronId? = none, ready_at = food.ready_at
-  for id in 0..cauldron_count {
-    if @cauldrons[id] is :filled(other)
-        and other.ready_at < ready_at
-        and @feeds_only_nearer(other, food) {
-      oldest = id
-      ready_at = other.ready_at
-    }
-  }
-
-  oldest
-}
-
-// Whether someone needs the older food, and it can't reach a site that the newer can.
-fn Kitchen.feeds_only_nearer(self, older: Food, newer: Food) -> Bool {
-  require older.ready_at < newer.ready_at
-  claim result == goes_before(self, :filled(older), newer)
-
-  near = @needs_for(older)
-  far = @needs_for(newer)
-  if near.all(need => need.has == need.headcount) { return false }
-  for i, need in near {
-    if need.headcount < far[i].headcount { return true }
-  }
-
-  false
-}
-
 // Sends each site its share of a cauldron. Whatever nobody needs stays in it.
 pub fn Kitchen.send(edit self, id: CauldronId) {
   claim if fails { identical(self, old self) }
@@ -515,8 +289,6 @@ pub fn Kitchen.send(edit self, id: CauldronId) {
   @cauldrons[id] = if left == 0 { :empty } else { :filled(Food { ..food, portions: left }) }
 }
 
-spec fn portions_in(camp: Camp) -> Int { camp.loads.sum(load => load.food.portions) }
-
 // Frees a cauldron by throwing out its cooked food, or its soaking beans. The gas and oil that were
 // set aside for those go back to the stores.
 pub fn Kitchen.throw_out(edit self, id: CauldronId) {
@@ -546,37 +318,6 @@ pub fn Kitchen.throw_out(edit self, id: CauldronId) {
 
   @wasted += @cauldrons[id].portions()
   @cauldrons[id] = :empty
-}
-
-// How much of a supply a batch of beans took, if they haven't been lit.
-spec fn set_aside(cauldron: Cauldron, supply: Supply) -> Int {
-  if cauldron is :soaking(portions, _) { Recipe.beans.takes(supply) * portions } else { 0 }
-}
-
-// The batch that `into` would hold if `from` were poured into it, or none if it can't be. Once
-// they're mixed, the older food can't be told from the newer, so all of it is as old as the older.
-fn Kitchen.after_pouring(self, from: CauldronId, into: CauldronId) -> Food? {
-  poured = try @cauldrons[from].ready_food(@now)
-  held = try @cauldrons[into].ready_food(@now)
-  portions = poured.portions + held.portions
-  if from == into or poured.recipe != held.recipe or portions > cauldron_size { return none }
-  Food { recipe: held.recipe, portions, ready_at: min(poured.ready_at, held.ready_at) }
-}
-
-// Every cauldron that can take this one's food, in order.
-pub fn Kitchen.pours_from(self, from: CauldronId) -> List<Pour> {
-  claim every into in 0..cauldron_count {
-    can_pour(self, from, into) == any it in result { it.into == into }
-  }
-
-  claim every it in result { is_mix_of(it.mixed, @cauldrons[from], @cauldrons[it.into]) }
-
-  var pours = List<Pour>()
-  for into in 0..cauldron_count {
-    if @after_pouring(from, into) is some(mixed) { pours.push(Pour { into, mixed }) }
-  }
-
-  pours
 }
 
 // Frees a cauldron by tipping its cooked food into another of the same dish.
@@ -613,30 +354,30 @@ pub fn Kitchen.pour(edit self, from: CauldronId, into: CauldronId) {
   @cauldrons[into] = :filled(mixed)
 }
 
-spec fn can_pour(kitchen: Kitchen, from: CauldronId, into: CauldronId) -> Bool {
-  from != into
-    and kitchen.cauldrons[from] is :filled(poured)
-    and kitchen.cauldrons[into] is :filled(held)
-    and poured.recipe == held.recipe
-    and max(poured.ready_at, held.ready_at) <= kitchen.now
-    and poured.portions + held.portions <= 300
-}
-
-spec fn is_mix_of(mixed: Food, first: Cauldron, second: Cauldron) -> Bool {
-  first is :filled(one)
-    and second is :filled(other)
-    and mixed.recipe == one.recipe
-    and mixed.recipe == other.recipe
-    and mixed.portions == one.portions + other.portions
-    and mixed.ready_at == min(one.ready_at, other.ready_at)
-}
-
-spec fn portions_of(cauldron: Cauldron, dish: Recipe) -> Int {
-  match cauldron {
-    :empty => 0
-    :soaking(portions, _) => if dish == :beans { portions } else { 0 }
-    :filled(food) => if dish == food.recipe { food.portions } else { 0 }
+// Every cauldron that can take this one's food, in order.
+pub fn Kitchen.pours_from(self, from: CauldronId) -> List<Pour> {
+  claim every into in 0..cauldron_count {
+    can_pour(self, from, into) == any it in result { it.into == into }
   }
+
+  claim every it in result { is_mix_of(it.mixed, @cauldrons[from], @cauldrons[it.into]) }
+
+  var pours = List<Pour>()
+  for into in 0..cauldron_count {
+    if @after_pouring(from, into) is some(mixed) { pours.push(Pour { into, mixed }) }
+  }
+
+  pours
+}
+
+// The batch that `into` would hold if `from` were poured into it, or none if it can't be. Once
+// they're mixed, the older food can't be told from the newer, so all of it is as old as the older.
+fn Kitchen.after_pouring(self, from: CauldronId, into: CauldronId) -> Food? {
+  poured = try @cauldrons[from].ready_food(@now)
+  held = try @cauldrons[into].ready_food(@now)
+  portions = poured.portions + held.portions
+  if from == into or poured.recipe != held.recipe or portions > cauldron_size { return none }
+  Food { recipe: held.recipe, portions, ready_at: min(poured.ready_at, held.ready_at) }
 }
 
 // A shorter holding time applies at once to the food that's already cooked.
@@ -674,11 +415,6 @@ pub fn Kitchen.advance(edit self) {
   if sitting is some(current) {
     if current.is_open(@now) { @serve() } else if @now >= current.closes { @close(current) }
   }
-}
-
-// How many of a headcount haven't eaten, and have good food at their site.
-spec fn can_feed(camp: Camp, headcount: Int, now: Int, holding: Int) -> Int {
-  min(max(headcount - camp.fed, 0), camp.loads.sum(load => servable(load, now, holding)))
 }
 
 // Nothing else changes the time or the holding time, so spoiled food is thrown out only here.
