@@ -244,16 +244,6 @@ pub fn Kitchen.send(edit self, id: CauldronId) {
 
   claim every other, cauldron in old @cauldrons { other == id or @cauldrons[other] == cauldron }
 
-  // Sending food doesn't make it any younger.
-  claim if succeeds and old @cauldrons[id] is :filled(food) {
-    (if @cauldrons[id] is :filled(rest) { rest.ready_at == food.ready_at })
-      and every i, camp in old @camps {
-        every load in @camps[i].loads {
-          load.food.ready_at == food.ready_at or camp.loads.has(load)
-        }
-      }
-  }
-
   // Each site's share has the cauldron's date, and what was there already keeps its own.
   claim if succeeds and old @cauldrons[id] is :filled(food) {
     due = (old self).shares_of(food)
@@ -265,10 +255,13 @@ pub fn Kitchen.send(edit self, id: CauldronId) {
     }
   }
 
-  // A van is due after the whole of its drive.
-  claim every i, camp in old @camps {
-    every load in @camps[i].loads {
-      camp.loads.has(load) or load.arrives_at == @now + camp.travel
+  // Any new load is of that date, and is due after the whole of its drive.
+  claim if succeeds and old @cauldrons[id] is :filled(food) {
+    every i, camp in old @camps {
+      every load in @camps[i].loads {
+        camp.loads.has(load)
+          or (load.food.ready_at == food.ready_at and load.arrives_at == @now + camp.travel)
+      }
     }
   }
 
