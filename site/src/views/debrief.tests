@@ -60,31 +60,6 @@ test "whoever follows every proposal matches the advised day, whenever the holdi
     == tab.texts(css(".yours")).map(figure => "{figure} by following every proposal")
 }
 
-test "choosing another drill warns of what's lost, and keeps the holding time" {
-  tab = open_tab("/")
-  tab.type("Holding time", "3 h")
-  tab.click("Skip ahead")
-  tab.click("New drill")
-  expect tab.is_visible("The drill that's under way will be lost.")
-  tab.click("Cancel")
-  expect clock(tab) == "06:35"
-
-  tab.click("New drill")
-  tab.click(role(:button, "Aftershock"))
-  expect clock(tab) == "06:00" and tab.value("Holding time") == "180"
-  expect tab.texts(css("#site-1 .name")) == ["Stadyum · 365"]
-}
-
-test "an unscripted day is the same after a reload" {
-  tab = open_tab("/")
-  tab.click("New drill")
-  tab.click(role(:button, "An unscripted day"))
-  for _ in 0..5 { tab.click("Skip ahead") }
-  before = tab.texts(css(".name, .report p"))
-  tab.reload()
-  expect tab.texts(css(".name, .report p")) == before
-}
-
 test "beans that are thrown out count as never eaten" {
   tab = open_tab("/")
   tab.click("Throw out cauldron 6")

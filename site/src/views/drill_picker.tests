@@ -6,6 +6,31 @@ import ../steps { clock, column, open_file, saved_titles, send_soup, with_saved 
 
 with test_tabs
 
+test "choosing another drill warns of what's lost, and keeps the holding time" {
+  tab = open_tab("/")
+  tab.type("Holding time", "3 h")
+  tab.click("Skip ahead")
+  tab.click("New drill")
+  expect tab.is_visible("The drill that's under way will be lost.")
+  tab.click("Cancel")
+  expect clock(tab) == "06:35"
+
+  tab.click("New drill")
+  tab.click(role(:button, "Aftershock"))
+  expect clock(tab) == "06:00" and tab.value("Holding time") == "180"
+  expect tab.texts(css("#site-1 .name")) == ["Stadyum · 365"]
+}
+
+test "an unscripted day is the same after a reload" {
+  tab = open_tab("/")
+  tab.click("New drill")
+  tab.click(role(:button, "An unscripted day"))
+  for _ in 0..5 { tab.click("Skip ahead") }
+  before = tab.texts(css(".name, .report p"))
+  tab.reload()
+  expect tab.texts(css(".name, .report p")) == before
+}
+
 test "a drill that's downloaded plays the same in a fresh browser, and never replaces one" {
   first = with_saved(hatay())
   first.click("Download Hatay")
