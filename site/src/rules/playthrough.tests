@@ -1,7 +1,8 @@
+import ./advice { advise, follow_advice }
 import ./clock { tick }
 import ./fixtures { BuiltIn, cue, hatay, hatay_with }
 import ./script { Script }
-import ./sketches { Sketch }
+import ./sketches { Sketch, When }
 
 test "the tanker comes at its delayed time, and only once" {
   var playthrough = Playthrough(:late_tanker, 120)
@@ -134,4 +135,20 @@ test "a written drill's sites stay within their limits, and its deliveries come 
       expect playthrough.deliveries.first_where(it => it.id == id)?.due == awaited
     }
   }
+}
+
+test "nothing that can be seen of a drill depends on the events still to come" (
+  sketch: Sketch,
+  when: When,
+) {
+  set_time_limit(10m)
+  (drill, now) = (sketch.drill(), sketches.time(when))
+  var whole = Playthrough(:written(drill), 120)
+  var so_far =
+    Playthrough(:written(Script { ..drill, events: drill.events.filter(it => it.at <= now) }), 120)
+  follow_advice(edit whole, now)
+  follow_advice(edit so_far, now)
+  expect whole.kitchen == so_far.kitchen and whole.deliveries == so_far.deliveries
+  expect whole.reports == so_far.reports and whole.spells == so_far.spells
+  expect advise(whole) == advise(so_far)
 }
