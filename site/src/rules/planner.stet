@@ -62,3 +62,23 @@ fn next_batch(draft: Draft, cauldron: CauldronId, due: [Batch]) -> (Batch, Subst
   if batch_to_cook(draft, cauldron) is some(choice) { return choice }
   (try batch_to_soak(draft, cauldron, due), none)
 }
+
+// Why a plan has no proposal for an empty cauldron.
+pub type Idle =
+  | day_over
+  | not_needed(Sitting)
+  | too_late
+  | only_dry_beans(Sitting)
+  | short_of(Supply)
+  | all_proposed
+  | nothing_left
+
+pub fn Plan.why_idle(self) -> Idle {
+  cover = @covers.first() else return :day_over
+  if cover.gap() == 0 { return :not_needed(cover.sitting) }
+  if @spare.capacity_without_dry_beans().portions > 0 { return :too_late }
+  with_beans = @spare.capacity(_ => true)
+  if with_beans.portions > 0 { return :only_dry_beans(cover.sitting) }
+  if with_beans.limit is some(supply) { return :short_of(supply) }
+  if @proposals.is_empty() { :nothing_left } else { :all_proposed }
+}

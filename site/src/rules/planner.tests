@@ -1,6 +1,8 @@
 import ./choosing { Objection }
-import ./clock { at }
-import ./fixtures { small_kitchen, wait_until, with_tarhana_on }
+import ./clock { at, day_starts, tick }
+import ./fixtures { one_site, small_kitchen, wait_until, with_tarhana_on }
+import ./playthrough { Playthrough }
+import ./sketches { When }
 
 fn batches(plan: Plan) -> Text {
   plan.proposals.map(it => "{it.portions} {it.recipe.name}").join(", ")
@@ -102,4 +104,18 @@ test "food that's due to be sent doesn't allow for a proposal" {
   plan = Plan(kitchen, [])
   expect batches(plan) == "150 tarhana"
   expect plan.covers[0].needs.map(need => need.has) == [200, 100, 50, 25, 25]
+}
+
+type Kilos = Int where 0 <= it <= 2
+
+test "there's nothing left to cook just when the stores have no ingredient" (
+  kilos: [Kilos; 6],
+  has_water: Bool,
+  when: When,
+) {
+  stores = List.filled_by(6, i => (Recipe.all[i].staple, Int(kilos[i])))
+  script = one_site(400, 80, stores + [(Supply.water, if has_water { 1000 } else { 0 })])
+  var playthrough = Playthrough(:written(script), 120)
+  playthrough.advance_to(day_starts + when * tick)
+  expect (Plan(playthrough.kitchen, []).why_idle() == :nothing_left) == kilos.all(it => it == 0)
 }

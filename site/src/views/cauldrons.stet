@@ -5,7 +5,7 @@ import ../rules/cauldron { CauldronId, cauldron_count }
 import ../rules/choosing { Substitution }
 import ../rules/clock { Minute, Sitting }
 import ../rules/food { Food }
-import ../rules/planner { Plan, Proposal }
+import ../rules/planner { Idle, Proposal }
 import ../rules/radio { near_limit }
 import ../rules/recipes { Recipe }
 import ../rules/timing { is_too_soon }
@@ -84,7 +84,7 @@ view Empty(id: CauldronId, proposal: Proposal?) {
     <Proposed proposal={batch}/>
   } else {
     <span class="badge">"Empty"</span>
-    <div class="about"><p>{why_idle(session.plan)}</p></div>
+    <div class="about"><p>{explain_idle(session.plan.why_idle())}</p></div>
   }
   <footer>
     if proposal is some(batch) {
@@ -110,26 +110,16 @@ view Empty(id: CauldronId, proposal: Proposal?) {
   }
 }
 
-fn why_idle(plan: Plan) -> Text {
-  cover = plan.covers.first() else return "The day is over."
-  if cover.gap() == 0 { return "It isn't needed for {cover.sitting.name}." }
-  if plan.spare.capacity_without_dry_beans().portions > 0 {
-    return "No new batch could be served in time."
-  }
-
-  with_beans = plan.spare.capacity(_ => true)
-  if with_beans.portions > 0 {
-    return "Only dry beans are left, and they can't be ready for {cover.sitting.name}."
-  }
-
-  if with_beans.limit is some(supply) {
-    return "There's too little {words.supply_name(supply)} to cook with."
-  }
-
-  if plan.proposals.is_empty() {
-    "There's nothing left to cook."
-  } else {
-    "The proposals take all that's left."
+fn explain_idle(reason: Idle) -> Text {
+  match reason {
+    :day_over => "The day is over."
+    :not_needed(sitting) => "It isn't needed for {sitting.name}."
+    :too_late => "No new batch could be served in time."
+    :only_dry_beans(sitting) =>
+      "Only dry beans are left, and they can't be ready for {sitting.name}."
+    :short_of(supply) => "There's too little {words.supply_name(supply)} to cook with."
+    :all_proposed => "The proposals take all that's left."
+    :nothing_left => "There's nothing left to cook."
   }
 }
 
@@ -145,7 +135,7 @@ view Proposed(proposal: Proposal) {
       <SpoilWarning recipe={proposal.recipe} sitting={proposal.sitting}/>
     }
     if proposal.substitution is some(substitution) {
-      <p class="substitution">{explain(substitution)}</p>
+      <p class="substitution">{explain_substitution(substitution)}</p>
     }
   </div>
 }
@@ -157,7 +147,7 @@ view SpoilWarning(recipe: Recipe, sitting: Sitting) {
   }
 }
 
-fn explain(substitution: Substitution) -> Text {
+fn explain_substitution(substitution: Substitution) -> Text {
   reason: Text = match substitution.objection {
     :not_soaked => "no time to soak"
     :too_slow => "no time to cook it"

@@ -1,9 +1,6 @@
 import test_tabs { BrowserTab, css, open_tab }
-import ../rules/clock { Sitting, at, day_starts, tick }
+import ../rules/clock { Sitting, at }
 import ../rules/fixtures { one_site }
-import ../rules/playthrough { Playthrough }
-import ../rules/recipes { Supply }
-import ../rules/sketches { When }
 import ../rules/words
 import ../steps { card, cook, follow_advice_until, open_drill, skip_to }
 
@@ -95,19 +92,4 @@ test "the other cards say that the proposals take all that's left, and then that
   expect cards(tab)[2..] == empty_cards(4, "The proposals take all that's left.")
   tab.click("Do all that's due")
   expect cards(tab)[2..] == empty_cards(4, "There's nothing left to cook.")
-}
-
-type Kilos = Int where 0 <= it <= 2
-
-test "a card says that there's nothing left to cook just when the stores have no ingredient" (
-  kilos: [Kilos; 6],
-  has_water: Bool,
-  when: When,
-) {
-  stores = List.filled_by(6, i => (Recipe.all[i].staple, Int(kilos[i])))
-  script = one_site(400, 80, stores + [(Supply.water, if has_water { 1000 } else { 0 })])
-  var playthrough = Playthrough(:written(script), 120)
-  playthrough.advance_to(day_starts + when * tick)
-  expect (why_idle(Plan(playthrough.kitchen, [])) == "There's nothing left to cook.")
-    == kilos.all(it => it == 0)
 }
