@@ -183,13 +183,7 @@ view Soaking(id: CauldronId, portions: Int, until: Minute, advice: Advice?) {
     >
       "Light"
     </button>
-    <button
-      class="ghost"
-      aria-label="Throw out cauldron {id + 1}"
-      on.click={session.play(:throw_out(id))}
-    >
-      "Throw out"
-    </button>
+    <ThrowOut id={id}/>
   </footer>
 }
 
@@ -247,13 +241,7 @@ view Ready(id: CauldronId, food: Food, is_in_the_way: Bool) {
     >
       "Send…"
     </button>
-    <button
-      class={if is_in_the_way { "advised" } else { "ghost" }}
-      aria-label="Throw out cauldron {id + 1}"
-      on.click={session.play(:throw_out(id))}
-    >
-      "Throw out"
-    </button>
+    <ThrowOut id={id} is_advised={is_in_the_way}/>
   </footer>
   if @is_sharing {
     <SendDialog id={id} food={food} on.close={@is_sharing = false}/>
@@ -261,4 +249,14 @@ view Ready(id: CauldronId, food: Food, is_in_the_way: Bool) {
   if @is_pouring {
     <PourDialog id={id} food={food} pours={@pours} on.close={@is_pouring = false}/>
   }
+}
+
+view ThrowOut(id: CauldronId, is_advised: Bool = false) {
+  <button
+    class={if is_advised { "advised" } else { "ghost" }}
+    aria-label="Throw out cauldron {id + 1}"
+    on.click={session.play(:throw_out(id))}
+  >
+    "Throw out"
+  </button>
 }
