@@ -5,6 +5,7 @@ import ../rules/camp { Site, SiteId }
 import ../rules/clock { Sitting }
 import ../rules/kitchen { Kitchen }
 import ../session
+import ./cell { Cell }
 
 data Row { site: Text, breakfast: Text, lunch: Text, dinner: Text, missed: Int }
 pub Row is fields.Fields
@@ -42,13 +43,7 @@ pub view Debrief(on.new_drill) {
       </p>
     }
     <data_table.Table table={@table} label="People fed">
-      view cell(row, field) {
-        if field == "missed" {
-          "{row.missed.with_commas()}"
-        } else {
-          "{@table.cell_text(row, field)}"
-        }
-      }
+      view cell(row, field) { <Cell row={row} field={field}/> }
     </data_table.Table>
     <div class="row">
       <button class="primary" on.click={session.begin(session.scenario)}>

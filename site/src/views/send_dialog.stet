@@ -9,11 +9,12 @@ import ../rules/food { Food, Holding }
 import ../rules/kitchen { Kitchen }
 import ../rules/words
 import ../session
+import ./cell { Cell }
 
 // How many portions an insulated container takes.
 const container_size = 50
 
-data Row { site: Text, people: Text, has: Text, gets: Int, containers: Int, arrival: Text }
+data Row { site: Text, people: Int, has: Int, gets: Int, containers: Int, arrival: Text }
 pub Row is fields.Fields
 
 const columns = [
@@ -45,7 +46,9 @@ pub view SendDialog(id: CauldronId, food: Food, on.close) {
         "{words.time(food.good_until(session.kitchen.holding))}. "
         "It's divided by headcount, counting what each site has had for this sitting."
       </p>
-      <data_table.Table table={@table} label="Shares" cards={false}/>
+      <data_table.Table table={@table} label="Shares" cards={false}>
+        view cell(row, field) { <Cell row={row} field={field}/> }
+      </data_table.Table>
       if not @relied_on.is_empty() { <p class="reliance">{reliance(@relied_on)}</p> }
       if @older is some(older) {
         <p class="alert warning">
@@ -72,8 +75,8 @@ fn rows_for(sites: [Site], kitchen: Kitchen, food: Food) -> List<Row> {
     camp = kitchen.camps[i]
     Row {
       site: sites[i].name,
-      people: camp.headcount.with_commas(),
-      has: camp.need(sitting, kitchen.holding).has.with_commas(),
+      people: camp.headcount,
+      has: camp.need(sitting, kitchen.holding).has,
       gets: shares[i],
       containers: shares[i].ceil_div(container_size),
       arrival: arrival(camp.load_of(food, kitchen.now), sitting, kitchen.holding),

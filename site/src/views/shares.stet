@@ -8,6 +8,7 @@ import ../rules/sharing { people, provided }
 import ../rules/words
 import ../session
 import ./bar { Bar }
+import ./cell { Cell }
 
 data Row { site: Text, people: Int, sent: Int, share: Int, short: Int, percent: Int }
 pub Row is fields.Fields
@@ -36,15 +37,12 @@ pub view Shares(cover: Cover) {
     </p>
     <data_table.Table table={@table} label="Shares by site" cards={false}>
       view cell(row, field) {
-        match field {
-          "people" => "{row.people.with_commas()}"
-          "sent" => "{row.sent.with_commas()}"
-          "share" => "{row.share.with_commas()}"
-          "short" => "{row.short.with_commas()}"
-          "percent" => <div class="covered" class.short={row.short > 0}>
+        if field == "percent" {
+          <div class="covered" class.short={row.short > 0}>
             <Bar part={row.percent} whole={100}/>"{row.percent}%"
           </div>
-          else => "{@table.cell_text(row, field)}"
+        } else {
+          <Cell row={row} field={field}/>
         }
       }
     </data_table.Table>
