@@ -51,13 +51,19 @@ fn sized(draft: Draft, cauldron: CauldronId, recipe: Recipe) -> Batch {
 }
 
 pub fn objection_to(draft: Draft, batch: Batch) -> Objection? {
-  reach = draft.reach(batch.recipe, batch.sitting)
-  is_outrun = Recipe.all.any(
-    other => draft.stock.most_of(other) > 0 and draft.reach(other, batch.sitting) > reach
-  )
-  if batch.portions == 0 or is_outrun { return :too_slow }
+  if batch.portions == 0 or is_outrun(draft, batch) { return :too_slow }
   if draft.stock.short_of(batch.recipe, batch.portions) is some(supply) { return :short_of(supply) }
   :must_save(try squandered(draft, batch, draft.stock.after(batch.recipe, batch.portions)))
+}
+
+// Whether something else that's on hand would reach more people in time.
+fn is_outrun(draft: Draft, batch: Batch) -> Bool {
+  reach = draft.reach(batch.recipe, batch.sitting)
+  Recipe.all.any(
+    other => other != batch.recipe
+      and draft.stock.most_of(other) > 0
+      and draft.reach(other, batch.sitting) > reach
+  )
 }
 
 // The supply that would run out, if this batch would cost someone a meal that a thriftier one
