@@ -22,6 +22,28 @@ test "the day opens with soup proposed for breakfast, and beans to soak for dinn
   expect tab.is_disabled("Light cauldron 6")
 }
 
+test "the day in README.md goes as it says" {
+  set_time_limit(120s)
+  tab = open_tab("/")
+  expect tab.texts(css(".title small, .figure"))
+    == ["The late tanker", "3,375 for 2,700 needed today"]
+  tab.click("Do all that's due")
+  expect [1, 2, 3].all(it => card(tab, it).starts_with("Cooking | Lentil soup"))
+  expect card(tab, 4).starts_with("Soaking") and card(tab, 4).ends_with("for dinner")
+  for time in ["06:35", "06:50"] {
+    tab.click("Skip ahead")
+    expect clock(tab) == time
+  }
+
+  tab.click("Send cauldron 1")
+  expect column(tab, "dialog", 4) == "114 | 69 | 52 | 38 | 27"
+  tab.click("Send 300 portions")
+  follow_advice_until(tab, "10:40")
+  expect tab.has_text(css(".summary"), "985 of 1,081 people")
+  follow_advice_until(tab, "20:00")
+  expect tab.texts(css(".yours")) == ["3,134", "96", "58"]
+}
+
 test "a batch cooks, nears its limit, and is thrown out" {
   tab = open_tab("/")
   tab.click("Start cauldron 2")
